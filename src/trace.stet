@@ -1,0 +1,159 @@
+// A run in a file. Its frames come in this order:
+//
+//   source  the program's text, in as many frames as it takes
+//   steps   a count in 2 bytes, and then each step's values as zigzag varints, in many frames
+//   end     nothing if the program exited, or else one byte for what stopped it
+//
+// A step's address isn't stored, since it follows from the step before. So a trace is small, and
+// can't describe a jump that its program couldn't have made.
+import io
+import leb128
+import ./assembler
+import ./frames
+import ./program { Address, Instruction, Program }
+import ./run { Ending, Step, Stop, value_count }
+
+const count_size = 2
+const steps_per_frame = 2048  // This many of the largest steps fit in a frame.
+
+pub type Writer { frames: frames.Writer, code: [Instruction], payload: List<u8>, count: u16 }
+
+pub fn Writer.start<E>(loaded: Program, add: fn([u8]) fails E) -> Writer fails E {
+  from loaded
+
+  var output = frames.Writer.start(add)
+  for piece in loaded.source.bytes.chunks(frames.max_payload) { output.write(:source, piece, add) }
+  Writer { frames: output, code: loaded.code, payload: List.filled(count_size, u8(0)), count: 0 }
+}
+
+pub fn Writer.write<E>(edit self, step: Step, add: fn([u8]) fails E) fails E {
+  values = value_count(@code[step.address])
+  if values >= 1 { leb128.put_zigzag(edit @payload, step.first) }
+  if values == 2 { leb128.put_zigzag(edit @payload, step.second) }
+  @count += 1
+  if @count == steps_per_frame { @flush(add) }
+}
+
+pub fn Writer.finish<E>(edit self, ending: Ending, add: fn([u8]) fails E) fails E {
+  if @count > 0 { @flush(add) }
+  match ending {
+    :exited(_) => @frames.write(:end, [], add)
+    :stopped(stop, _) => @frames.write(:end, [u8(Int(stop))], add)
+  }
+}
+
+fn Writer.flush<E>(edit self, add: fn([u8]) fails E) fails E {
+  @payload.store_le16(0, @count)
+  @frames.write(:steps, @payload, add)
+  @payload.truncate(count_size)
+  @count = 0
+}
+
+// Follows a run through its program. `status` is set once the program has exited.
+type Decoder { next: Address, returns: List<Address> = [], status: Int? = none }
+
+// Adds the steps of one frame to `steps`, or returns false if the payload is malformed.
+fn Decoder.decode(edit self, code: [Instruction], payload: [u8], edit steps: List<Step>) -> Bool {
+  count = payload.le16(0) else return false
+  var offset = count_size, next = @next
+  for _ in 0..count {
+    if @status is not none { return false }
+    instruction = code[next]
+    values = value_count(instruction)
+    var step = Step { address: next }
+    if values >= 1 {
+      step.first = read_value(payload, edit offset) else return false
+    }
+
+    if values == 2 {
+      step.second = read_value(payload, edit offset) else return false
+    }
+
+    steps.push(step)
+
+    next += 1
+    match instruction {
+      :jump(target) => next = target
+      :branch(condition, _, _, target) => {
+        if condition.holds(step.first, step.second) { next = target }
+      }
+      :call(target) => {
+        @returns.push(next)
+        next = target
+      }
+      :ret => if @returns.pop() is some(caller) { next = caller } else { @status = 0 }
+      :halt(_) => @status = step.first
+      :set(_, _) | :compute(_, _, _, _) | :load(_, _) | :store(_, _) => {}
+      :input(_) | :output(_) | :nop => {}
+    }
+  }
+
+  @next = next
+  offset == payload.size
+}
+
+inline fn read_value(payload: [u8], edit offset: Int) -> Int? {
+  leb128.from_zigzag(try leb128.read(payload, edit offset))
+}
+
+// Returns none if the last frame's payload doesn't agree with the steps before it.
+fn Decoder.ending(self, payload: [u8]) -> Ending? {
+  match (@status, payload) {
+    (some(status), []) => :exited(status)
+    (none, [stop]) => :stopped(try Stop.all.get(stop), @next)
+    else => none
+  }
+}
+
+// Holds only one frame's steps at a time.
+pub type Reader {
+  pub readonly loaded: Program,
+  pub readonly ending: Ending? = none,  // This is set by the time `next` returns none.
+  frames: frames.Reader,
+  payload: List<u8>,
+  decoder: Decoder,
+  steps: List<Step> = [],
+  taken: Size = 0,
+}
+
+pub fn Reader.open(path: Path) -> Reader {
+  var input = frames.Reader.start(io.reader(path)), payload = List<u8>(), source = List<u8>()
+  var kind = input.read(edit payload)
+  while kind is :source {
+    source.extend(payload)
+    kind = input.read(edit payload)
+  }
+
+  text = source.utf8() else fail input.refusal(:damaged)
+  loaded = assembler.assemble(text) catch _ { fail input.refusal(:damaged) }
+  decoder = Decoder { next: loaded.entry }
+  var reader = Reader { loaded, frames: input, payload, decoder }
+  reader.decode_frame(kind)
+  reader
+}
+
+pub inline fn Reader.next(edit self) -> Step? {
+  while @taken == @steps.size {
+    if @ending is not none { return none }
+    @decode_frame(@frames.read(edit @payload))
+  }
+
+  @taken += 1
+  @steps[@taken - 1]
+}
+
+fn Reader.decode_frame(edit self, kind: frames.Kind) {
+  @steps.clear()
+  @taken = 0
+  match kind {
+    :source => fail @frames.refusal(:damaged)
+    :steps => {
+      if not @decoder.decode(@loaded.code, @payload, edit @steps) { fail @frames.refusal(:damaged) }
+    }
+    :end => {
+      ending = @decoder.ending(@payload) else fail @frames.refusal(:damaged)
+      @frames.expect_end_of_file()
+      @ending = ending
+    }
+  }
+}
