@@ -1,0 +1,1 @@
+72 100 95

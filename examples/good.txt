@@ -1,0 +1,1 @@
+72 10 95
