@@ -1,5 +1,6 @@
 // A slow and obvious version of the method, which uses nothing of the real one.
 import ./program { Instruction, Program }
+import ./run { Step }
 
 pub fn exits(code: [Instruction], address: Int) -> List<Int> {
   var found = List<Int>()
@@ -42,4 +43,39 @@ pub fn loops_in(loaded: Program, entry: Int) -> Map<Int, List<Int>> {
   }
 
   loops
+}
+
+// Each loop around a step with its pass, and each call and the step's own address with a 0.
+pub type Index = List<(Int, Int)>
+
+type Activation { loops: Map<Int, List<Int>>, address: Int? = none, passes: Map<Int, Int> = Map() }
+
+pub fn indexes(loaded: Program, steps: [Step]) -> List<Index> {
+  var known = Map<Int, Map<Int, List<Int>>>(), stack = List<Activation>(), found = List<Index>()
+  var is_entering = true
+  for step in steps {
+    address = Int(step.address)
+    if is_entering {
+      loops = known.get_or_insert_by(address, () => loops_in(loaded, address))
+      stack.push(Activation { loops })
+    }
+
+    edit top = stack[stack.size - 1]
+    for head in top.loops[address] {
+      was_inside = top.address is some(before) and top.loops[before].has(head)
+      if not was_inside { top.passes[head] = 1 } else if address == head { top.passes[head] += 1 }
+    }
+
+    top.address = address
+    found.push(stack.flat_map(activation => activation.index()))
+    is_entering = loaded.code[address] is :call(_)
+    if loaded.code[address] is :ret { _ = stack.pop() }
+  }
+
+  found
+}
+
+fn Activation.index(self) -> Index {
+  address = @address else panic("each activation has taken a step")
+  @loops[address].map(head => (head, @passes[head])) + [(address, 0)]
 }

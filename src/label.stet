@@ -1,0 +1,58 @@
+// A step's label, or execution index: the calls and loop passes that enclose it, outermost first,
+// and then its own instruction. No two steps of a run have the same label.
+//
+// The branches that enclose a step follow from those parts, so they aren't stored.
+import ./flow { Flow }
+import ./program { Address }
+
+// A pass of the loop whose head is at `address`, counted from 1. If `pass` is 0, it's the
+// instruction there, which is a call unless it's the last part.
+pub data Part { address: Address, pass: Int = 0 }
+
+// It's empty until the run's first step.
+pub data Label { parts: List<Part> = [] }
+
+// Makes this the label of the run's next step, and returns how many leading parts were left alone.
+// The work is in proportion to the parts that change, however deep the calls go.
+pub fn Label.move_to(edit self, paths: Flow, next: Address) -> Size {
+  if @parts.last() is some(current) {
+    match paths.code[current.address] {
+      :call(_) => {}
+      :ret => @parts.truncate(@parts.size - 2)  // A ret is in no loop, so its call is just above.
+      else => @parts.truncate(@parts.size - 1)
+    }
+  }
+
+  while @open_loop() is some(head) and not paths.is_in_loop(next, head) { _ = @parts.pop() }
+
+  var kept = @parts.size
+  open = @open_loop()
+  if open == next {
+    kept -= 1
+    @parts[kept].pass += 1
+  }
+
+  first_new = @parts.size
+  var entered = paths.innermost_loop(next)
+  while entered != open and entered is some(head) {
+    @parts.push(Part { address: head, pass: 1 })
+    entered = paths.nodes[head].parent
+  }
+
+  @parts[first_new..].reverse()
+  @parts.push(Part { address: next })
+  kept
+}
+
+// The head of the loop that the last part is a pass of, if it is one.
+fn Label.open_loop(self) -> Address? {
+  part = try @parts.last()
+  if part.pass > 0 { part.address } else { none }
+}
+
+// Labels are ordered as words are in a dictionary, by this order on their parts. Every run goes
+// through its labels in rising order, which is what lets two runs be merged in one pass.
+pub fn Part.is_before(self, other: Part, paths: Flow) -> Bool {
+  if @address == other.address { return @pass < other.pass }
+  paths.nodes[@address].rank < paths.nodes[other.address].rank
+}
