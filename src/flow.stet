@@ -14,7 +14,8 @@ pub data Node {
   parent: Address? = none,  // The innermost loop around it. For a head, that's around its loop.
 }
 
-pub data Flow { code: [Instruction], nodes: List<Node> }
+// `order` has the addresses of the code that can run, by rank.
+pub data Flow { code: [Instruction], nodes: List<Node>, order: List<u32> }
 
 // Where control can go next in the same function. Falling through comes first, so a loop with
 // several ways in gets the head that's reached by not taking branches.
@@ -51,7 +52,7 @@ pub fn Flow.of(loaded: Program) -> Flow {
   // Outer loops have lower ranks, so they come first, and the inner ones overwrite their marks.
   for head in order { mark_loop(head, predecessors, edit nodes) }
 
-  Flow { code: loaded.code, nodes }
+  Flow { code: loaded.code, nodes, order }
 }
 
 // Searches backward from `head`, and makes it the parent of all that's in its loop, if it has one.
