@@ -3,18 +3,22 @@ import cli
 import io
 import system
 import ./assembler
+import ./flow { Flow }
+import ./label { Label }
 import ./machine
 import ./trace
-import ./wording
+import ./wording { Namer }
 
 const name = "tracealign"
 const trouble: u8 = 2
+const default_depth = 16
 
 // Lines up a good run with a bad one, and shows where they part and rejoin.
 data Options { command: Command }
 
 type Command =
   | record(program: cli.File, Record)  // run a program, and save its trace
+  | show(trace: cli.File, Show)        // list a run's steps with their labels
 
 type Count = Int where 0 <= it <= 1 << 56, "has to be from 0 to 2^56"
 
@@ -24,8 +28,15 @@ data Record {
   max_steps: Count?,       // stop a run that's still going after N steps
 }
 
+data Show {
+  first: Count = 1,              // start at step N
+  last: Count?,                  // stop after step N
+  depth: Count = default_depth,  // show only the innermost N parts of a label
+}
+
 Options is cli.Cli { command as "COMMAND" }
 Record is cli.Cli { input as "-i --input", out as "-o --out" }
+Show is cli.Cli { first as "--from", last as "--to" }
 
 // A failure whose message is ready to print.
 data Refusal { message: Text }
@@ -75,9 +86,31 @@ fn refuse_to_overwrite(input: Path, out: Path) {
   }
 }
 
+fn show(path: Path, options: Show) -> u8 {
+  var reader = trace.Reader.open(path), position = Label {}, number = 0
+  loaded = copy reader.loaded
+  paths = Flow.of(loaded)
+  namer = Namer(loaded, paths, options.depth)
+  while number != options.last and reader.next() is some(step) {
+    number += 1
+    _ = position.move_to(paths, step.address)
+    if number < options.first { continue }
+    context = namer.context_text(position)
+    instruction = wording.instruction_text(loaded, step.address)
+    Console.print("{number}\t{context}\t{instruction}\t{wording.values_text(loaded, step)}")
+  }
+
+  if reader.ending is some(ending) {
+    io.print_error("The run {wording.ending_text(loaded, number, ending)}.")
+  }
+
+  0
+}
+
 fn run(command: Command) -> u8 {
   match command {
     :record(source, options) => record(source.path(), options)
+    :show(file, options) => show(file.path(), options)
   }
 }
 
