@@ -79,3 +79,15 @@ fn Activation.index(self) -> Index {
   address = @address else panic("each activation has taken a step")
   @loops[address].map(head => (head, @passes[head])) + [(address, 0)]
 }
+
+// Returns the numbers of every good step and bad step that have the same index.
+pub fn pairs(good: [Index], bad: [Index]) -> List<(Int, Int)> {
+  var found = List<(Int, Int)>()
+  for i, good_index in good {
+    for j, bad_index in bad {
+      if good_index == bad_index { found.push((i + 1, j + 1)) }
+    }
+  }
+
+  found
+}

@@ -1,0 +1,110 @@
+// Lines up two runs of one program, in one pass over each.
+//
+// Each run's labels rise, so this is the merge of two sorted lists. If the current steps have the
+// same label, they're paired. Otherwise the other run is already past the lower label, and can
+// never have it, so that step is unique.
+import ./flow { Flow }
+import ./label { Label }
+import ./positions { Positions, Turn }
+import ./program { Address }
+import ./run { Step }
+
+pub type Side = good | bad
+
+// Steps are numbered from 1 in each run.
+pub data Pair { good_number: Int, bad_number: Int, good: Step, bad: Step }
+pub data Stretch { first: Int, last: Int, first_address: Address, last_address: Address }
+
+// Events come in the order of the runs. `rejoined` comes just before its pair's `paired`, and
+// `parted` just after.
+pub type Event = paired(Pair) | parted(Pair) | unique(Side, Stretch) | rejoined(Pair)
+
+// Accounts for each step of one run. `open` has the unique steps since the last pair.
+pub type Ledger {
+  pub readonly steps: Int = 0,
+  pub readonly paired: Int = 0,
+  pub readonly listed: Int = 0,
+  open: Stretch? = none,
+}
+
+fn Ledger.add_paired(edit self) {
+  @steps += 1
+  @paired += 1
+}
+
+fn Ledger.add_unique(edit self, address: Address) {
+  @steps += 1
+  @open = if @open is some(stretch) {
+    Stretch { ..stretch, last: @steps, last_address: address }
+  } else {
+    Stretch { first: @steps, last: @steps, first_address: address, last_address: address }
+  }
+}
+
+fn Ledger.close(edit self) -> Stretch? {
+  stretch = try @open.take()
+  @listed += stretch.last - stretch.first + 1
+  stretch
+}
+
+pub data Totals { good: Ledger = Ledger {}, bad: Ledger = Ledger {} }
+
+// `next_good` and `next_bad` give each run's steps, and then none. An event about a pair comes with
+// that pair's label.
+pub fn align<E>(
+  paths: Flow,
+  next_good: fn() -> Step? fails E,
+  next_bad: fn() -> Step? fails E,
+  on_event: fn(Event, Label) fails E,
+) -> Totals fails E {
+  var totals = Totals {}, at = Positions.new()
+  var good = next_good(), bad = next_bad(), turn = Turn.both
+  loop {
+    // Whichever run has just had its turn is at a new step.
+    if turn is not :bad and good is some(step) { at.move_good(paths, step.address) }
+    if turn is not :good and bad is some(step) { at.move_bad(paths, step.address) }
+    turn = if bad is none { :good } else if good is none { :bad } else { at.turn(paths) }
+
+    match (turn, good, bad) {
+      (:good, some(step), _) => {
+        totals.good.add_unique(step.address)
+        good = next_good()
+      }
+      (:bad, _, some(step)) => {
+        totals.bad.add_unique(step.address)
+        bad = next_bad()
+      }
+      (:both, some(good_step), some(bad_step)) => {
+        pair = Pair {
+          good_number: totals.good.steps + 1,
+          bad_number: totals.bad.steps + 1,
+          good: good_step,
+          bad: bad_step,
+        }
+
+        if totals.good.open is not none or totals.bad.open is not none {
+          totals.list_unique(on_event)
+          on_event(:rejoined(pair), at.good)
+        }
+
+        totals.good.add_paired()
+        totals.bad.add_paired()
+        on_event(:paired(pair), at.good)
+
+        // From equal labels, the same next instruction always leads to equal labels.
+        good = next_good()
+        bad = next_bad()
+        if good?.address != bad?.address { on_event(:parted(pair), at.good) }
+      }
+      else => break  // Both runs have ended.
+    }
+  }
+
+  totals.list_unique(on_event)
+  totals
+}
+
+fn Totals.list_unique<E>(edit self, on_event: fn(Event, Label) fails E) fails E {
+  if @good.close() is some(stretch) { on_event(:unique(:good, stretch), Label {}) }
+  if @bad.close() is some(stretch) { on_event(:unique(:bad, stretch), Label {}) }
+}
