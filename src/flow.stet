@@ -41,6 +41,8 @@ pub fn entries(loaded: Program) -> List<Int> {
 pub fn Flow.of(loaded: Program) -> Flow {
   size = loaded.code.size
   edges = Graph.of_lists(List.filled_by(size, address => successors(loaded.code, address)))
+
+  // allow(slow-guard): the entries are checked once for each program.
   order = edges.postorder(entries(loaded)).reversed()
 
   var nodes = List.filled(size, Node {}), predecessors = List.filled(size, List<Address>())

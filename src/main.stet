@@ -2,14 +2,17 @@
 import cli
 import io
 import system
+import ./align
 import ./assembler
 import ./flow { Flow }
 import ./label { Label }
 import ./machine
+import ./report { Report }
 import ./trace
 import ./wording { Namer }
 
 const name = "tracealign"
+const runs_differ: u8 = 1
 const trouble: u8 = 2
 const default_depth = 16
 
@@ -17,8 +20,9 @@ const default_depth = 16
 data Options { command: Command }
 
 type Command =
-  | record(program: cli.File, Record)  // run a program, and save its trace
-  | show(trace: cli.File, Show)        // list a run's steps with their labels
+  | record(program: cli.File, Record)          // run a program, and save its trace
+  | show(trace: cli.File, Show)                // list a run's steps with their labels
+  | diff(good: cli.File, bad: cli.File, Diff)  // line up two traces of one program
 
 type Count = Int where 0 <= it <= 1 << 56, "has to be from 0 to 2^56"
 
@@ -34,9 +38,16 @@ data Show {
   depth: Count = default_depth,  // show only the innermost N parts of a label
 }
 
+data Diff {
+  values: Count = 3,             // show the first N pairs whose values differ
+  partings: Count?,              // show only the first N times that the runs part
+  depth: Count = default_depth,  // show only the innermost N parts of a label
+}
+
 Options is cli.Cli { command as "COMMAND" }
 Record is cli.Cli { input as "-i --input", out as "-o --out" }
 Show is cli.Cli { first as "--from", last as "--to" }
+Diff is cli.Cli
 
 // A failure whose message is ready to print.
 data Refusal { message: Text }
@@ -107,10 +118,32 @@ fn show(path: Path, options: Show) -> u8 {
   0
 }
 
+fn diff(good_path: Path, bad_path: Path, options: Diff) -> u8 {
+  var good = trace.Reader.open(good_path), bad = trace.Reader.open(bad_path)
+  if good.loaded.source != bad.loaded.source {
+    fail Refusal { message: "{good_path} and {bad_path} are traces of different programs" }
+  }
+
+  loaded = copy good.loaded
+  paths = Flow.of(loaded)
+  var report = Report(loaded, Namer(loaded, paths, options.depth), options.values, options.partings)
+  totals = align.align(
+    paths,
+    () => good.next(),
+    () => bad.next(),
+    (event, position) => report.add(event, position),
+  )
+
+  (some(good_ending), some(bad_ending)) =
+    (good.ending, bad.ending) else panic("align reads both traces to their ends")
+  if report.finish(totals, good_ending, bad_ending) { 0 } else { runs_differ }
+}
+
 fn run(command: Command) -> u8 {
   match command {
     :record(source, options) => record(source.path(), options)
     :show(file, options) => show(file.path(), options)
+    :diff(good, bad, options) => diff(good.path(), bad.path(), options)
   }
 }
 

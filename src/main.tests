@@ -1,7 +1,10 @@
 // These tests run the real main on a simulated machine.
-import server/scenarios { CommandResult, check_all_or_nothing, read_file, run_command, write_file }
+import server/scenarios {
+  CommandResult, check_all_or_nothing, read_file, read_file_bytes, run_command, write_file,
+}
 
 const scores: Str = embed "../examples/scores.asm"
+const scores_report: Str = embed "../examples/report.txt"
 
 fn with_tool(scene: fn()) {
   files = [("scores.asm", scores), ("good.txt", "72 10 95\n"), ("bad.txt", "72 100 95\n")]
@@ -97,5 +100,144 @@ test "--depth keeps the innermost parts of a label" with scenarios {
 test "show refuses a file that isn't a trace" with scenarios {
   with_tool(() => {
     expect run_command("show scores.asm") == refused("scores.asm isn't a trace")
+  })
+}
+
+test "diff shows where the example's runs part and rejoin" with scenarios {
+  with_tool(() => {
+    record_both()
+    expect run_command("diff good bad") == CommandResult { exit_code: 1, stdout: scores_report }
+  })
+}
+
+test "a run is the same as itself" with scenarios {
+  with_tool(() => {
+    record_both()
+    expect run_command("diff bad bad") == CommandResult {
+      stdout: """
+        The good run exited with 1 after 126 steps: 126 paired, 0 unique.
+        The bad run exited with 1 after 126 steps: 126 paired, 0 unique.
+        The runs are the same.
+
+        """,
+    }
+  })
+}
+
+test "the summary counts what the options hide" with scenarios {
+  with_tool(() => {
+    record_both()
+    expect run_command("diff good bad --values 0 --partings 1 --depth 1").stdout == """
+      The runs part after good step 38, bad step 38
+        in    ... > digits pass 2
+        at    line 33: bge r2, 48, digits
+        good  32 >= 48: not taken
+        bad   48 >= 48: taken
+
+      Only in the bad run: steps 39 to 43 (5 steps)
+        from  line 29: mul r1, r1, 10
+        to    line 33: bge r2, 48, digits
+
+      They rejoin at good step 39, bad step 44
+        in    ... > read_number from line 6
+        at    line 35: ret
+
+      The good run exited with 0 after 122 steps: 120 paired, 2 unique.
+      The bad run exited with 1 after 126 steps: 120 paired, 6 unique.
+      They part 2 times (1 shown), and values differ in 17 pairs (0 shown).
+
+      """
+  })
+}
+
+// Records a main function, whose lines are separated by " / ", on two inputs, and compares them.
+fn diff_of(body: Str, good: Str, bad: Str, bad_options: Str = "") -> CommandResult {
+  write_file("p.asm", "fn main\n" + body.replace(" / ", "\n"))
+  expect run_command("record p.asm -i - -o good", input: good).exit_code == 0
+  expect run_command("record p.asm -i - -o bad {bad_options}", input: bad).exit_code == 0
+  run_command("diff good bad")
+}
+
+test "runs that differ only in a value aren't the same" with scenarios {
+  with_tool(() => {
+    expect diff_of("in r1 / ret", "a", "b") == CommandResult {
+      exit_code: 1,
+      stdout: """
+        Values differ at good step 1, bad step 1
+          in    main
+          at    line 2: in r1
+          good  r1 = 97
+          bad   r1 = 98
+
+        The good run exited with 0 after 2 steps: 2 paired, 0 unique.
+        The bad run exited with 0 after 2 steps: 2 paired, 0 unique.
+        They part 0 times, and values differ in 1 pair.
+
+        """,
+    }
+  })
+}
+
+test "a fault parts the runs for good" with scenarios {
+  with_tool(() => {
+    expect diff_of("in r1 / nop / load r2, r1 / ret", "a", "").stdout.ends_with("""
+      The runs part after good step 2, bad step 2
+        in    main
+        at    line 3: nop
+
+      Only in the good run: steps 3 to 4 (2 steps)
+        from  line 4: load r2, r1
+        to    line 5: ret
+
+      The good run exited with 0 after 4 steps: 2 paired, 2 unique.
+      The bad run used an address outside memory at line 4 after 2 steps: 2 paired, 0 unique.
+      They part 1 time, and values differ in 1 pair.
+
+      """)
+  })
+}
+
+test "a run with no steps parts at the start" with scenarios {
+  with_tool(() => {
+    expect diff_of("ret", "", "", "--max-steps 0").stdout == """
+      Only in the good run: step 1
+        at    line 2: ret
+
+      The good run exited with 0 after 1 step: 0 paired, 1 unique.
+      The bad run reached the step limit at line 2 after 0 steps: 0 paired, 0 unique.
+      They part 1 time, and values differ in 0 pairs.
+
+      """
+  })
+}
+
+test "runs with the same steps and different endings aren't the same" with scenarios {
+  with_tool(() => {
+    expect diff_of("nop / div r1, 1, 0 / ret", "", "", "--max-steps 1").exit_code == 1
+  })
+}
+
+test "traces of different programs are refused" with scenarios {
+  with_tool(() => {
+    record_both()
+    write_file("other.asm", scores.replace("48", "47"))
+    expect run_command("record other.asm -i bad.txt -o other").exit_code == 0
+    expect run_command("diff good other")
+      == refused("good and other are traces of different programs")
+  })
+}
+
+test "a trace that's damaged near its end gets no summary" with scenarios {
+  with_tool(() => {
+    record_both()
+    var bytes = read_file_bytes("bad") else panic("it was just recorded")
+    is_cut = each(false, true)
+    if is_cut { bytes.truncate(bytes.size - 1) } else { bytes[bytes.size - 1] ^= 1 }
+    write_file("broken", bytes)
+
+    result = run_command(each("diff good broken", "diff broken good", "diff bad broken"))
+    expect CommandResult { ..result, stdout: "" }
+      == refused(if is_cut { "broken is cut short" } else { "broken is damaged" })
+    expect not result.stdout.contains(" paired, ")
   })
 }
