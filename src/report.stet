@@ -104,10 +104,15 @@ pub fn Report.finish(self, totals: Totals, good: Ending, bad: Ending) -> Bool {
 
 fn Report.print_run(self, side: Side, ledger: Ledger, ending: Ending) {
   outcome = wording.ending_text(@loaded, ledger.steps, ending)
-  Console.print("The {side.name} run {outcome}: {ledger.paired} paired, {ledger.listed} unique.")
+  counts = "{ledger.paired.with_commas()} paired, {ledger.listed.with_commas()} unique"
+  Console.print("The {side.name} run {outcome}: {counts}.")
 }
 
 fn shown_text(count: Int, noun: Str, limit: Size?) -> Text {
   counted = count.with_noun(noun)
-  if limit is some(shown) and shown < count { "{counted} ({shown} shown)" } else { counted }
+  if limit is some(shown) and shown < count {
+    "{counted} ({shown.with_commas()} shown)"
+  } else {
+    counted
+  }
 }

@@ -1,0 +1,78 @@
+#!/bin/sh
+# Runs long traces, deep recursion and large programs through each command.
+set -eu
+
+# Records the program $1 on the inputs $2 and $3, and leaves the report in the file out.
+compare() {
+  printf "$2" | "$PROGRAM" record "$1" -i - -o good.trace
+  printf "$3" | "$PROGRAM" record "$1" -i - -o bad.trace
+  code=0
+  "$PROGRAM" diff good.trace bad.trace > out || code=$?
+  [ "$code" = 1 ] || { echo "$1: diff exited with $code"; exit 1; }
+}
+
+expect_line() {
+  grep -qxF -- "$1" out || { echo "expected '$1', but the output ends:"; tail out; exit 1; }
+}
+
+# A million rows of 5 steps and 10 passes of 5. In the bad run, row 500,000 has 11 passes.
+cat > long.asm <<'END'
+fn main
+  in r9
+rows:
+  add r1, r1, 1
+  set r2, 10
+  bne r1, 500000, columns
+  add r2, r2, r9
+columns:
+  call mix
+  sub r2, r2, 1
+  bgt r2, 0, columns
+  out r0
+  blt r1, 1000000, rows
+  ret
+fn mix
+  mul r3, r1, 2654435761
+  ret
+END
+compare long.asm '\000' '\001' > /dev/null
+expect_line 'Only in the bad run: steps 27500001 to 27500005 (5 steps)'
+expect_line 'They rejoin at good step 27500001, bad step 27500006'
+expect_line 'The good run exited with 0 after 55,000,003 steps: 55,000,003 paired, 0 unique.'
+expect_line 'The bad run exited with 0 after 55,000,008 steps: 55,000,003 paired, 5 unique.'
+"$PROGRAM" show bad.trace --from 27500002 --to 27500002 | cut -f 2 > out
+expect_line 'main > rows pass 500000 > columns pass 11 > mix from line 9'
+
+# The runs part 100,000 times, a million calls deep.
+cat > deep.asm <<'END'
+fn main
+  in r9
+  call down
+  ret
+fn down
+  add r1, r1, 1
+  beq r1, 1000000, bottom
+  call down
+  ret
+bottom:
+  beq r9, 0, skip
+  nop
+skip:
+  add r2, r2, 1
+  blt r2, 100000, bottom
+  ret
+END
+compare deep.asm '\000' '\001'
+expect_line 'The bad run exited with 0 after 4,400,002 steps: 4,300,002 paired, 100,000 unique.'
+[ "$(grep -c '^Only in the bad run' out)" = 100000 ]
+
+# 2,000 nested loops around 50,000 branches. The bad run goes round the innermost loop twice.
+awk 'BEGIN {
+  print "fn main"
+  for (i = 0; i < 2000; i++) print "loop" i ":\nnop"
+  for (i = 0; i < 50000; i++) print "beq r0, 1, end" i "\nnop\nend" i ":"
+  for (i = 1999; i >= 0; i--) print "in r1\nbgt r1, 0, loop" i
+  print "ret"
+}' > wide.asm
+compare wide.asm '' '\001'
+expect_line 'The bad run exited with 0 after 206,004 steps: 106,001 paired, 100,003 unique.'
