@@ -15,6 +15,10 @@ pub type Side = good | bad
 pub data Pair { good_number: Int, bad_number: Int, good: Step, bad: Step }
 pub data Stretch { first: Int, last: Int, first_address: Address, last_address: Address }
 
+fn Pair.followed_by(self, good: Step, bad: Step) -> Pair {
+  Pair { good_number: @good_number + 1, bad_number: @bad_number + 1, good, bad }
+}
+
 // Events come in the order of the runs. `rejoined` comes just before its pair's `paired`, and
 // `parted` just after.
 pub type Event = paired(Pair) | parted(Pair) | unique(Side, Stretch) | rejoined(Pair)
@@ -75,7 +79,7 @@ pub fn align<E>(
         bad = next_bad()
       }
       (:both, some(good_step), some(bad_step)) => {
-        pair = Pair {
+        var pair = Pair {
           good_number: totals.good.steps + 1,
           bad_number: totals.bad.steps + 1,
           good: good_step,
@@ -87,14 +91,23 @@ pub fn align<E>(
           on_event(:rejoined(pair), at.good)
         }
 
-        totals.good.add_paired()
-        totals.bad.add_paired()
-        on_event(:paired(pair), at.good)
+        // From equal labels, the same next instruction always leads to equal labels. So until the
+        // runs part, there's only one label to keep, and nothing to compare but addresses.
+        loop {
+          totals.good.add_paired()
+          totals.bad.add_paired()
+          on_event(:paired(pair), at.good)
+          good = next_good()
+          bad = next_bad()
+          (some(good_next), some(bad_next)) = (good, bad) else break
+          if good_next.address != bad_next.address { break }
 
-        // From equal labels, the same next instruction always leads to equal labels.
-        good = next_good()
-        bad = next_bad()
-        if good?.address != bad?.address { on_event(:parted(pair), at.good) }
+          at.move_good(paths, good_next.address)
+          pair = pair.followed_by(good_next, bad_next)
+        }
+
+        at.bring_bad_to_good()
+        if good is not none or bad is not none { on_event(:parted(pair), at.good) }
       }
       else => break  // Both runs have ended.
     }

@@ -11,7 +11,8 @@ import ./program { Address, Instruction, Program }
 pub data Node {
   rank: Size = 0,
   is_head: Bool = false,
-  parent: Address? = none,  // The innermost loop around it. For a head, that's around its loop.
+  parent: Address? = none,      // The innermost loop around it. For a head, that's around its loop.
+  stays_in_pass: Bool = false,  // Whether the next step is always in the same call and loop pass.
 }
 
 // `order` has the addresses of the code that can run, by rank.
@@ -54,7 +55,18 @@ pub fn Flow.of(loaded: Program) -> Flow {
   // Outer loops have lower ranks, so they come first, and the inner ones overwrite their marks.
   for head in order { mark_loop(head, predecessors, edit nodes) }
 
-  Flow { code: loaded.code, nodes, order }
+  var paths = Flow { code: loaded.code, nodes, order }
+  for address in order {
+    paths.nodes[address].stays_in_pass = paths.stays_in_pass(address)
+  }
+
+  paths
+}
+
+fn Flow.stays_in_pass(self, address: Address) -> Bool {
+  if @code[address] is :call(_) | :ret { return false }
+  around = @innermost_loop(address)
+  successors(@code, address).all(next => not @nodes[next].is_head and @nodes[next].parent == around)
 }
 
 // Searches backward from `head`, and makes it the parent of all that's in its loop, if it has one.

@@ -12,7 +12,7 @@ pub type Positions { pub readonly good: Label, pub readonly bad: Label, shared: 
 
 pub fn Positions.new() -> Positions { Positions { good: Label {}, bad: Label {}, shared: 0 } }
 
-pub fn Positions.move_good(edit self, paths: Flow, next: Address) {
+pub inline fn Positions.move_good(edit self, paths: Flow, next: Address) {
   kept = @good.move_to(paths, next)
   @shared = min(@shared, kept)
 }
@@ -20,6 +20,13 @@ pub fn Positions.move_good(edit self, paths: Flow, next: Address) {
 pub fn Positions.move_bad(edit self, paths: Flow, next: Address) {
   kept = @bad.move_to(paths, next)
   @shared = min(@shared, kept)
+}
+
+// Gives the bad run the good run's label, by copying just the parts that may differ.
+pub fn Positions.bring_bad_to_good(edit self) {
+  @bad.parts.truncate(@shared)
+  @bad.parts.extend(@good.parts[@shared..])
+  @shared = @good.parts.size
 }
 
 pub fn Positions.turn(edit self, paths: Flow) -> Turn {
