@@ -30,8 +30,15 @@ pub type Ledger {
   pub readonly listed: Int = 0,
   open: Stretch? = none,
 }
+  claim @steps
+    == @paired
+      + @listed
+      + (if @open is some(stretch) { stretch.last - stretch.first + 1 } else { 0 })
+  claim if @open is some(stretch) { stretch.first <= stretch.last and stretch.last == @steps }
 
 fn Ledger.add_paired(edit self) {
+  proved require @open is none
+
   @steps += 1
   @paired += 1
 }
@@ -61,9 +68,25 @@ pub fn align<E>(
   next_bad: fn() -> Step? fails E,
   on_event: fn(Event, Label) fails E,
 ) -> Totals fails E {
+  // Each run is read to its end, and every step that it gave is counted.
+  claim if succeeds { last read_good returned none and last read_bad returned none }
+  claim if succeeds {
+    read_good.calls.size == result.good.steps + 1 and read_bad.calls.size == result.bad.steps + 1
+  }
+
+  // Every step that was counted is in one pair or in one listed stretch.
+  claim if succeeds {
+    result.good.paired == result.bad.paired
+      and result.good.steps == result.good.paired + result.good.listed
+      and result.bad.steps == result.bad.paired + result.bad.listed
+  }
+
   var totals = Totals {}, at = Positions.new()
-  var good = next_good(), bad = next_bad(), turn = Turn.both
+  var good = read_good(next_good), bad = read_bad(next_bad), turn = Turn.both
   loop {
+    invariant last read_good returned latest_good and latest_good == good
+    invariant last read_bad returned latest_bad and latest_bad == bad
+
     // Whichever run has just had its turn is at a new step.
     if turn is not :bad and good is some(step) { at.move_good(paths, step.address) }
     if turn is not :good and bad is some(step) { at.move_bad(paths, step.address) }
@@ -72,11 +95,11 @@ pub fn align<E>(
     match (turn, good, bad) {
       (:good, some(step), _) => {
         totals.good.add_unique(step.address)
-        good = next_good()
+        good = read_good(next_good)
       }
       (:bad, _, some(step)) => {
         totals.bad.add_unique(step.address)
-        bad = next_bad()
+        bad = read_bad(next_bad)
       }
       (:both, some(good_step), some(bad_step)) => {
         var pair = Pair {
@@ -97,8 +120,8 @@ pub fn align<E>(
           totals.good.add_paired()
           totals.bad.add_paired()
           on_event(:paired(pair), at.good)
-          good = next_good()
-          bad = next_bad()
+          good = read_good(next_good)
+          bad = read_bad(next_bad)
           (some(good_next), some(bad_next)) = (good, bad) else break
           if good_next.address != bad_next.address { break }
 
@@ -121,3 +144,7 @@ fn Totals.list_unique<E>(edit self, on_event: fn(Event, Label) fails E) fails E 
   if @good.close() is some(stretch) { on_event(:unique(:good, stretch), Label {}) }
   if @bad.close() is some(stretch) { on_event(:unique(:bad, stretch), Label {}) }
 }
+
+// A claim can't count the calls of a parameter, so they go through these.
+inline fn read_good<E>(next: fn() -> Step? fails E) -> Step? fails E { next() }
+inline fn read_bad<E>(next: fn() -> Step? fails E) -> Step? fails E { next() }

@@ -15,6 +15,10 @@ pub data Label { parts: List<Part> = [] }
 // Makes this the label of the run's next step, and returns how many leading parts were left alone.
 // The work is in proportion to the parts that change, however deep the calls go.
 pub inline fn Label.move_to(edit self, paths: Flow, next: Address) -> Size {
+  claim result <= (old @parts).size and result < @parts.size
+  claim @parts[..result] == (old @parts)[..result]
+  claim @parts.last() == Part { address: next }
+
   last = @parts.size - 1
   if last >= 0 and paths.nodes[@parts[last].address].stays_in_pass {
     @parts[last] = Part { address: next }
@@ -26,6 +30,10 @@ pub inline fn Label.move_to(edit self, paths: Flow, next: Address) -> Size {
 
 // Handles any move, including those that call, return, or enter, repeat or leave loops.
 fn Label.move_across(edit self, paths: Flow, next: Address) -> Size {
+  claim result <= (old @parts).size and result < @parts.size
+  claim @parts[..result] == (old @parts)[..result]
+  claim @parts.last() == Part { address: next }
+
   if @parts.last() is some(current) {
     match paths.code[current.address] {
       :call(_) => {}

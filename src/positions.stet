@@ -9,6 +9,8 @@ pub type Turn = good | bad | both
 // The first `shared` parts of the labels are known to be equal. Comparing starts from there, so it
 // takes no longer when the calls are a million deep.
 pub type Positions { pub readonly good: Label, pub readonly bad: Label, shared: Size }
+  claim @shared <= @good.parts.size and @shared <= @bad.parts.size
+  claim @good.parts[..@shared] == @bad.parts[..@shared]
 
 pub fn Positions.new() -> Positions { Positions { good: Label {}, bad: Label {}, shared: 0 } }
 
@@ -24,12 +26,17 @@ pub fn Positions.move_bad(edit self, paths: Flow, next: Address) {
 
 // Gives the bad run the good run's label, by copying just the parts that may differ.
 pub fn Positions.bring_bad_to_good(edit self) {
+  claim @bad == old @good and @good == old @good
+
   @bad.parts.truncate(@shared)
   @bad.parts.extend(@good.parts[@shared..])
   @shared = @good.parts.size
 }
 
 pub fn Positions.turn(edit self, paths: Flow) -> Turn {
+  claim (result is :both) == (@good == @bad)
+  claim @good == old @good and @bad == old @bad
+
   while @shared < @good.parts.size and @shared < @bad.parts.size {
     good = @good.parts[@shared]
     bad = @bad.parts[@shared]
