@@ -1,9 +1,8 @@
 // Runs a program on the invented machine.
-import ./program { Address, Operand, Operator, Program, register_count }
+import ./program { Address, Operand, Operator, Program, max_call_depth, register_count }
 import ./run { Ending, Step }
 
 pub const memory_words = 1 << 20
-pub const max_call_depth = 1 << 20
 
 type Registers = [Int; register_count]
 

@@ -1,6 +1,7 @@
 // The invented machine's instructions, and a program that's made of them.
 
 pub const register_count = 16
+pub const max_call_depth = 1 << 20
 
 pub type Register = u8 where it < register_count
 pub type Operand = register(Register) | number(Int)

@@ -10,7 +10,7 @@ import io
 import leb128
 import ./assembler
 import ./frames
-import ./program { Address, Instruction, Program }
+import ./program { Address, Instruction, Program, max_call_depth }
 import ./run { Ending, Step, Stop, value_count }
 
 const count_size = 2
@@ -78,6 +78,7 @@ fn Decoder.decode(edit self, code: [Instruction], payload: [u8], edit steps: Lis
         if condition.holds(step.first, step.second) { next = target }
       }
       :call(target) => {
+        if @returns.size == max_call_depth { return false }
         @returns.push(next)
         next = target
       }

@@ -99,3 +99,13 @@ test "frames that make no sense are refused, though their checksums are right" {
 test "any steps frame is read or refused" (count: u8, values: List<u8>, last: List<u8>) {
   _ = is_damaged(sample, [(:steps, concat([[count, 0], values])), (:end, last)])
 }
+
+test "calls may go as deep as the machine's stack, and no deeper" {
+  source = "fn main\ncall main\nret"
+  expect_round_trip(source, "", none)
+
+  // Each of these frames has 0x8000 calls.
+  calls: List<(frames.Kind, List<u8>)> = List.filled(max_call_depth / 0x8000, (:steps, [0, 0x80]))
+  expect not is_damaged(source, calls + [(:end, [0])])
+  expect is_damaged(source, calls + [(:steps, [1, 0]), (:end, [0])])
+}
