@@ -19,3 +19,26 @@
 5. A trace that is damaged, cut short or from another program is refused. It never passes for a run
    that differs or one that matches.
 6. A longer run needs no more memory, unless its calls go deeper.
+
+## Other rules that a user would notice
+- A loop's pass starts at its head, which is where it's entered, and the loop is named by the label
+  there. So a `while` loop's last, failing test is a pass of its own.
+- Jumps back to one label are one loop, as with `continue`. For two nested loops that start at the
+  same place, write two labels, the outer one first. A label that's followed by a label runs as a
+  `nop`, which is a step.
+- Code that can't get back to a loop's head is outside the loop. So the lines just before a `break`
+  are paired even if the two runs broke out in different passes.
+- If a loop can be entered in several places, its head is the one that's found first by following
+  each branch's fall-through before its target. Entering anywhere starts pass 1.
+- A label names a branch only if every path to the step takes that arm of it, and the step is still
+  in the branch's loop.
+- The values that are compared are a step's result, the address and word of a load or a store, the
+  two sides of a branch, and the operand of `out` or `halt`.
+- Steps count from 1. An instruction that faults isn't a step.
+- Runs with the same steps and values still differ if they ended in different ways.
+- A trace holds its program's text. Two traces are of the same program only if that's identical,
+  comments included.
+- `record` exits with 0 once the trace is saved, however the run ended. With no `-i`, the input is
+  empty. With no `--max-steps`, an endless run goes on until it's interrupted or the disk is full.
+- `diff` prints as it reads. If it meets damage, it stops with 2 and prints no summary. `show --to`
+  doesn't look at the rest of the trace.
