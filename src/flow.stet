@@ -52,8 +52,9 @@ pub fn Flow.of(loaded: Program) -> Flow {
     for next in edges.successors(address) { predecessors[next].push(address) }
   }
 
-  // Outer loops have lower ranks, so they come first, and the inner ones overwrite their marks.
-  for head in order { mark_loop(head, predecessors, edit nodes) }
+  // Inner loops have higher ranks, so they come first, and each is then searched as one node.
+  var regions = Regions { predecessors, leaders: List.filled_by(size, address => address) }
+  for head in reverse order { regions.mark_loop(head, edit nodes) }
 
   var paths = Flow { code: loaded.code, nodes, order }
   for address in order {
@@ -69,17 +70,35 @@ fn Flow.stays_in_pass(self, address: Address) -> Bool {
   successors(@code, address).all(next => not @nodes[next].is_head and @nodes[next].parent == around)
 }
 
-// Searches backward from `head`, and makes it the parent of all that's in its loop, if it has one.
-fn mark_loop(head: Address, predecessors: [List<Address>], edit nodes: [Node]) {
-  var pending: List<Address> = [head]
-  while pending.pop() is some(member) {
-    for address in predecessors[member] {
-      if nodes[address].rank < nodes[head].rank { continue }
-      nodes[head].is_head = true
-      if address != head and nodes[address].parent != head {
-        nodes[address].parent = head
-        pending.push(address)
-      }
+// A region is an instruction, or a whole loop that's known by its head. Following `leaders` from an
+// instruction ends at its region, whose `predecessors` include all that lead into it from outside.
+type Regions { predecessors: List<List<Address>>, leaders: List<Address> }
+
+fn Regions.region_of(edit self, address: Address) -> Address {
+  var found = address
+  while @leaders[found] != found {
+    @leaders[found] = @leaders[@leaders[found]]  // This shortens the next search.
+    found = @leaders[found]
+  }
+
+  found
+}
+
+// Searches backward from `head`, and makes it the parent of the regions in its loop, if it has one.
+fn Regions.mark_loop(edit self, head: Address, edit nodes: [Node]) {
+  var pending = @predecessors[head].take()
+  while pending.pop() is some(address) {
+    if nodes[address].rank < nodes[head].rank {
+      @predecessors[head].push(address)
+      continue
+    }
+
+    nodes[head].is_head = true
+    region = @region_of(address)
+    if region != head {
+      nodes[region].parent = head
+      @leaders[region] = head
+      pending.append(@predecessors[region].take())
     }
   }
 }
