@@ -12,6 +12,9 @@ pub data Part { address: Address, pass: Int = 0 }
 // It's empty until the run's first step.
 pub data Label { parts: List<Part> = [] }
 
+// The calls and passes, without the step's own instruction.
+pub fn Label.around(self) -> [Part] { @parts[..max(@parts.size - 1, 0)] }
+
 // Makes this the label of the run's next step, and returns how many leading parts were left alone.
 // The work is in proportion to the parts that change, however deep the calls go.
 pub inline fn Label.move_to(edit self, paths: Flow, next: Address) -> Size {

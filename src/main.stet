@@ -7,9 +7,10 @@ import ./assembler
 import ./flow { Flow }
 import ./label { Label }
 import ./machine
-import ./report { Report }
+import ./phrases { Phrases }
+import ./report { Limits, Report }
 import ./trace
-import ./wording { Namer }
+import ./wording
 
 const name = "tracealign"
 const runs_differ: u8 = 1
@@ -98,17 +99,17 @@ fn refuse_to_overwrite(input: Path, out: Path) {
 }
 
 fn show(path: Path, options: Show) -> u8 {
-  var reader = trace.Reader.open(path), position = Label {}, number = 0
+  var reader = trace.Reader.open(path), position = Label {}, number = 0, row = List<u8>()
   loaded = copy reader.loaded
   paths = Flow.of(loaded)
-  namer = Namer(loaded, paths, options.depth)
+  words = Phrases(loaded, paths, options.depth)
   while number != options.last and reader.next() is some(step) {
     number += 1
     _ = position.move_to(paths, step.address)
     if number < options.first { continue }
-    context = namer.context_text(position)
-    instruction = wording.instruction_text(loaded, step.address)
-    Console.print("{number}\t{context}\t{instruction}\t{wording.values_text(loaded, step)}")
+    row.clear()
+    words.put_row(edit row, number, position.around(), step)
+    Stdout.write(row)
   }
 
   if reader.ending is some(ending) {
@@ -126,17 +127,23 @@ fn diff(good_path: Path, bad_path: Path, options: Diff) -> u8 {
 
   loaded = copy good.loaded
   paths = Flow.of(loaded)
-  var report = Report(loaded, Namer(loaded, paths, options.depth), options.values, options.partings)
+  words = Phrases(loaded, paths, options.depth)
+  var report = Report(Limits { values: options.values, partings: options.partings })
   totals = align.align(
     paths,
     () => good.next(),
     () => bad.next(),
-    (event, position) => report.add(event, position),
+    (event, position) => {
+      report.add(words, event, position.around())
+      if not report.text.is_empty() { report.print() }
+    },
   )
 
   (some(good_ending), some(bad_ending)) =
     (good.ending, bad.ending) else panic("align reads both traces to their ends")
-  if report.finish(totals, good_ending, bad_ending) { 0 } else { runs_differ }
+  are_same = report.finish(loaded, totals, good_ending, bad_ending)
+  report.print()
+  if are_same { 0 } else { runs_differ }
 }
 
 fn run(command: Command) -> u8 {

@@ -2,6 +2,8 @@
 import server/scenarios {
   CommandResult, check_all_or_nothing, read_file, read_file_bytes, run_command, write_file,
 }
+import ./plain_report
+import ./tangles { Tangle, run_with }
 
 const scores: Str = embed "../examples/scores.asm"
 const scores_report: Str = embed "../examples/report.txt"
@@ -239,5 +241,27 @@ test "a trace that's damaged near its end gets no summary" with scenarios {
     expect CommandResult { ..result, stdout: "" }
       == refused(if is_cut { "broken is cut short" } else { "broken is damaged" })
     expect not result.stdout.contains(" paired, ")
+  })
+}
+
+test "diff prints what the plain version does" (
+  tangle: Tangle,
+  good: List<Bool>,
+  bad: List<Bool>,
+  values: u8,
+  partings: u8?,
+) with scenarios {
+  loaded = tangle.assembled()
+  options = plain_report.Options { values: values % 5, partings: partings.map(n => Size(n % 5)) }
+  expected = plain_report.diff_text(loaded, run_with(loaded, good), run_with(loaded, bad), options)
+  with_tool(() => {
+    write_file("p.asm", loaded.source)
+    for (run_name, choices) in [("good", good), ("bad", bad)] {
+      write_file("input", choices.map(choice => u8(Int(choice))))
+      expect run_command("record p.asm -i input -o {run_name} --max-steps 150").exit_code == 0
+    }
+
+    limit = if options.partings is some(count) { " --partings {count}" } else { "" }
+    expect run_command("diff good bad --values {options.values}{limit}").stdout == expected
   })
 }

@@ -1,111 +1,131 @@
-// Prints an alignment as it's found.
+// Puts an alignment into words as it's found.
 import ./align { Event, Ledger, Pair, Side, Stretch, Totals }
-import ./label { Label }
+import ./label { Part }
+import ./phrases { Phrases }
 import ./program { Program }
 import ./run { Ending }
-import ./wording { Namer }
+import ./wording
 
+// How many pairs with differing values, and how many partings, are shown.
+pub data Limits { values: Size, partings: Size? }
+
+// `text` has what's yet to be printed.
 pub type Report {
-  loaded: read Program,
-  namer: Namer,
-  max_values: Size,
-  max_partings: Size?,
+  limits: Limits,
   differing_pairs: Int = 0,
   partings: Int = 0,
+  pub readonly text: List<u8> = [],
 }
 
-pub fn Report.new(
-  loaded: Program,
-  take namer: Namer,
-  max_values: Size,
-  max_partings: Size?,
-) -> Report {
-  Report { loaded, namer, max_values, max_partings }
+pub fn Report.new(limits: Limits) -> Report { Report { limits } }
+
+pub fn Report.print(edit self) {
+  Stdout.write(@text)
+  @text.clear()
 }
 
-pub inline fn Report.add(edit self, event: Event, position: Label) {
+// `around` has the calls and passes that enclose the event's pair, if it has one.
+pub inline fn Report.add(edit self, phrases: Phrases, event: Event, around: [Part]) {
   match event {
     :paired(pair) => {
       if pair.good == pair.bad { return }
       @differing_pairs += 1
-      if @differing_pairs <= @max_values { @print_values("Values differ at", pair, position) }
+      if @differing_pairs <= @limits.values {
+        @text.extend("Values differ at")
+        @put_values(phrases, pair, around)
+      }
     }
     :parted(pair) => {
       @partings += 1
-      if @shows_parting() { @print_parting(pair, position) }
+      if @shows_parting() { @put_parting(phrases, pair, around) }
     }
     :unique(side, stretch) => {
       @partings = max(@partings, 1)  // If a run has no steps, they part before any pair.
-      if @shows_parting() { @print_stretch(side, stretch) }
+      if @shows_parting() { @put_stretch(phrases, side, stretch) }
     }
-    :rejoined(pair) => if @shows_parting() { @print_rejoining(pair, position) }
+    :rejoined(pair) => if @shows_parting() {
+      @text.extend("They rejoin at")
+      @put_place(phrases, pair, around)
+      @text.extend("\n\n")
+    }
   }
 }
 
-fn Report.shows_parting(self) -> Bool { @partings <= (@max_partings else @partings) }
+fn Report.shows_parting(self) -> Bool { @partings <= (@limits.partings else @partings) }
 
-fn Report.print_place(self, heading: Str, pair: Pair, position: Label) {
-  Console.print("{heading} good step {pair.good_number}, bad step {pair.bad_number}")
-  Console.print("  in    {@namer.context_text(position)}")
-  Console.print("  at    {wording.instruction_text(@loaded, pair.good.address)}")
+fn Report.put_place(edit self, phrases: Phrases, pair: Pair, around: [Part]) {
+  @text.extend(" good step {pair.good_number}, bad step {pair.bad_number}\n  in    ")
+  phrases.put_context(edit @text, around, pair.good.address)
+  @text.extend("\n  at    ")
+  phrases.put_instruction(edit @text, pair.good.address)
 }
 
-fn Report.print_values(self, heading: Str, pair: Pair, position: Label) {
-  @print_place(heading, pair, position)
+fn Report.put_values(edit self, phrases: Phrases, pair: Pair, around: [Part]) {
+  @put_place(phrases, pair, around)
   if pair.good != pair.bad {
-    Console.print("  good  {wording.values_text(@loaded, pair.good)}")
-    Console.print("  bad   {wording.values_text(@loaded, pair.bad)}")
+    @text.extend("\n  good  ")
+    phrases.put_values(edit @text, pair.good)
+    @text.extend("\n  bad   ")
+    phrases.put_values(edit @text, pair.bad)
   }
 
-  Console.print("")
+  @text.extend("\n\n")
 }
 
-fn Report.print_parting(self, pair: Pair, position: Label) {
-  was_just_printed = pair.good != pair.bad and @differing_pairs <= @max_values
-  if was_just_printed {
-    Console.print("The runs part after that step.\n")
+fn Report.put_parting(edit self, phrases: Phrases, pair: Pair, around: [Part]) {
+  was_just_shown = pair.good != pair.bad and @differing_pairs <= @limits.values
+  if was_just_shown {
+    @text.extend("The runs part after that step.\n\n")
   } else {
-    @print_values("The runs part after", pair, position)
+    @text.extend("The runs part after")
+    @put_values(phrases, pair, around)
   }
 }
 
-fn Report.print_rejoining(self, pair: Pair, position: Label) {
-  @print_place("They rejoin at", pair, position)
-  Console.print("")
-}
+fn Report.put_stretch(edit self, phrases: Phrases, side: Side, stretch: Stretch) {
+  match side {
+    :good => @text.extend("Only in the good run: step")
+    :bad => @text.extend("Only in the bad run: step")
+  }
 
-fn Report.print_stretch(self, side: Side, stretch: Stretch) {
-  first = wording.instruction_text(@loaded, stretch.first_address)
   if stretch.first == stretch.last {
-    Console.print("Only in the {side.name} run: step {stretch.first}\n  at    {first}\n")
-    return
+    @text.extend(" {stretch.first}\n  at    ")
+  } else {
+    length = (stretch.last - stretch.first + 1).with_commas()
+    @text.extend("s {stretch.first} to {stretch.last} ({length} steps)\n  from  ")
+    phrases.put_instruction(edit @text, stretch.first_address)
+    @text.extend("\n  to    ")
   }
 
-  length = (stretch.last - stretch.first + 1).with_noun("step")
-  Console.print("Only in the {side.name} run: steps {stretch.first} to {stretch.last} ({length})")
-  Console.print("  from  {first}")
-  Console.print("  to    {wording.instruction_text(@loaded, stretch.last_address)}\n")
+  phrases.put_instruction(edit @text, stretch.last_address)
+  @text.extend("\n\n")
 }
 
-// Prints the summary, and returns whether the runs were the same in every way.
-pub fn Report.finish(self, totals: Totals, good: Ending, bad: Ending) -> Bool {
-  @print_run(:good, totals.good, good)
-  @print_run(:bad, totals.bad, bad)
+// Adds the summary, and returns whether the runs were the same in every way.
+pub fn Report.finish(
+  edit self,
+  loaded: Program,
+  totals: Totals,
+  good: Ending,
+  bad: Ending,
+) -> Bool {
+  @put_run(loaded, :good, totals.good, good)
+  @put_run(loaded, :bad, totals.bad, bad)
   if totals.good.listed == 0 and totals.bad.listed == 0 and @differing_pairs == 0 and good == bad {
-    Console.print("The runs are the same.")
+    @text.extend("The runs are the same.\n")
     return true
   }
 
-  partings = shown_text(@partings, "time", @max_partings)
-  pairs = shown_text(@differing_pairs, "pair", @max_values)
-  Console.print("They part {partings}, and values differ in {pairs}.")
+  partings = shown_text(@partings, "time", @limits.partings)
+  pairs = shown_text(@differing_pairs, "pair", @limits.values)
+  @text.extend("They part {partings}, and values differ in {pairs}.\n")
   false
 }
 
-fn Report.print_run(self, side: Side, ledger: Ledger, ending: Ending) {
-  outcome = wording.ending_text(@loaded, ledger.steps, ending)
+fn Report.put_run(edit self, loaded: Program, side: Side, ledger: Ledger, ending: Ending) {
+  outcome = wording.ending_text(loaded, ledger.steps, ending)
   counts = "{ledger.paired.with_commas()} paired, {ledger.listed.with_commas()} unique"
-  Console.print("The {side.name} run {outcome}: {counts}.")
+  @text.extend("The {side.name} run {outcome}: {counts}.\n")
 }
 
 fn shown_text(count: Int, noun: Str, limit: Size?) -> Text {

@@ -3,7 +3,7 @@ import ./arms { Arm, Arms }
 import ./flow { Flow }
 import ./label { Label, Part }
 import ./program { Address, Program }
-import ./run { Ending, Step }
+import ./run { Ending }
 
 pub fn ending_text(loaded: Program, steps: Int, ending: Ending) -> Text {
   length = steps.with_noun("step")
@@ -20,23 +20,11 @@ pub fn instruction_text(loaded: Program, address: Address) -> Text {
   "line {origin.line}: {origin.text}"
 }
 
-// This is empty for an instruction that has no values.
-pub fn values_text(loaded: Program, step: Step) -> Text {
-  match loaded.code[step.address] {
-    :set(target, _) | :compute(_, target, _, _) | :input(target) => "r{target} = {step.first}"
-    :load(target, _) => "r{target} = {step.second} from address {step.first}"
-    :store(_, _) => "{step.second} to address {step.first}"
-    :output(_) => "prints {step.first}"
-    :halt(_) => "exits with {step.first}"
-    :branch(condition, _, _, _) => {
-      outcome = taken_text(condition.holds(step.first, step.second))
-      "{step.first} {condition.symbol} {step.second}: {outcome}"
-    }
-    :nop | :jump(_) | :call(_) | :ret => ""
-  }
+pub fn call_text(loaded: Program, call: Address, inside: Address) -> Text {
+  "{loaded.origins[inside].function} from line {loaded.origins[call].line}"
 }
 
-fn taken_text(is_taken: Bool) -> Str {
+pub fn taken_text(is_taken: Bool) -> Str {
   if is_taken { "taken" } else { "not taken" }
 }
 
@@ -54,12 +42,7 @@ pub fn Namer.context_text(self, position: Label) -> Text {
   for index, part in reverse position.parts {
     if names.size > @depth { break }
     if index + 1 < position.parts.size { names.push(@part_text(part, position.parts[index + 1])) }
-
-    var around = @arm_around(part)
-    while around is some(arm) and names.size <= @depth {
-      names.push("line {@loaded.origins[arm.branch].line} {taken_text(arm.is_taken)}")
-      around = @arms.around(arm.branch, @paths)
-    }
+    names.append(@arm_names(part, @depth + 1 - names.size))
   }
 
   names.push("main")
@@ -72,10 +55,23 @@ pub fn Namer.context_text(self, position: Label) -> Text {
   names.join(" > ")
 }
 
+// The names of at most `limit` of the arms around a part, from the inside out.
+pub fn Namer.arm_names(self, part: Part, limit: Int) -> List<Text> {
+  var names = List<Text>(), around = @arm_around(part)
+  while around is some(arm) and names.size < limit {
+    names.push("line {@loaded.origins[arm.branch].line} {taken_text(arm.is_taken)}")
+    around = @arms.around(arm.branch, @paths)
+  }
+
+  names
+}
+
 fn Namer.part_text(self, part: Part, inner: Part) -> Text {
-  origin = @loaded.origins[part.address]
-  if part.pass > 0 { return "{origin.label} pass {part.pass}" }
-  "{@loaded.origins[inner.address].function} from line {origin.line}"
+  if part.pass > 0 {
+    return "{@loaded.origins[part.address].label} pass {part.pass}"
+  }
+
+  call_text(@loaded, part.address, inner.address)
 }
 
 fn Namer.arm_around(self, part: Part) -> Arm? {

@@ -1,0 +1,149 @@
+// Writes labels, instructions and values quickly, from text that's prepared once for each address.
+import ./flow { Flow }
+import ./label { Label, Part }
+import ./program { Address, Program }
+import ./run { Step }
+import ./wording { Namer }
+
+const separator = " > "
+
+// Text for every arm around every instruction could take the square of the program's size. So a
+// label that has more arms than this in a row is left to the Namer.
+const max_arms = 8
+
+// Some text in the pool. If it's part of a label, it has this many names, each after a separator.
+data Phrase { start: Size = 0, size: Size = 0, names: Size = 0 }
+
+// What an address is called in each of its roles.
+data Roles {
+  instruction: Phrase,
+  step: Phrase? = none,  // The arms around it.
+  call: Phrase? = none,  // Those, and the call that it makes.
+  // The arms around its loop, and the loop's name up to the pass's number.
+  in_loop: Phrase? = none,
+}
+
+pub type Phrases {
+  pub readonly loaded: read Program,
+  namer: Namer,
+  depth: Size,
+  pool: List<u8> = [],
+  roles: List<Roles> = [],
+}
+
+pub fn Phrases.new(loaded: Program, paths: Flow, depth: Size) -> Phrases {
+  var phrases = Phrases { loaded, namer: Namer(loaded, paths, depth), depth }
+  for address, origin in loaded.origins {
+    var roles = Roles { instruction: phrases.keep(wording.instruction_text(loaded, address), 0) }
+    roles.step = phrases.prepare(Part { address }, none)
+    if loaded.code[address] is :call(target) {
+      roles.call = phrases.prepare(Part { address }, wording.call_text(loaded, address, target))
+    }
+
+    if paths.nodes[address].is_head {
+      roles.in_loop = phrases.prepare(Part { address, pass: 1 }, "{origin.label} pass ")
+    }
+
+    phrases.roles.push(roles)
+  }
+
+  phrases
+}
+
+fn Phrases.prepare(edit self, part: Part, own_name: Str?) -> Phrase? {
+  var names = @namer.arm_names(part, max_arms + 1)
+  if names.size > max_arms { return none }
+  names.reverse()
+  if own_name is some(name) { names.push(name) }
+  @keep(names.map(name => separator + name).join(""), names.size)
+}
+
+fn Phrases.keep(edit self, text: Str, names: Size) -> Phrase {
+  @pool.extend(text)
+  Phrase { start: @pool.size - text.size, size: text.size, names }
+}
+
+inline fn Phrases.put(self, edit out: List<u8>, phrase: Phrase) {
+  out.extend(@pool[phrase.start..phrase.start + phrase.size])
+}
+
+pub fn Phrases.put_instruction(self, edit out: List<u8>, address: Address) {
+  @put(edit out, @roles[address].instruction)
+}
+
+inline fn Phrases.phrase_for(self, part: Part) -> Phrase? {
+  if part.pass > 0 { @roles[part.address].in_loop } else { @roles[part.address].call }
+}
+
+// Appends the Namer's `context_text` for the step at `address`, inside the calls and passes
+// `around`.
+pub fn Phrases.put_context(self, edit out: List<u8>, around: [Part], address: Address) {
+  innermost = @roles[address].step else return @put_long_context(edit out, around, address)
+  var first = around.size, names = innermost.names
+  while first > 0 and names < @depth {
+    first -= 1
+    names += (@phrase_for(around[first])
+      else return @put_long_context(edit out, around, address)).names
+  }
+
+  if names < @depth { out.extend("main") } else { out.extend("...") }
+  start = out.size
+  for part in around[first..] {
+    @put(edit out, @phrase_for(part) else panic("it was there when its names were counted"))
+    if part.pass > 0 { out.extend_number(part.pass, 10) }
+  }
+
+  @put(edit out, innermost)
+  if names > @depth { remove_names(edit out, start, names - @depth) }
+}
+
+// Removes the first `count` names from the label that's in `out[start..]`.
+fn remove_names(edit out: List<u8>, start: Size, count: Int) {
+  var end = start
+  for _ in 0..count {
+    end += separator.size
+    end = if out[end..].find('>') is some(next) { end + next - 1 } else { out.size }
+  }
+
+  out.remove_range(start, end)
+}
+
+fn Phrases.put_long_context(self, edit out: List<u8>, around: [Part], address: Address) {
+  out.extend(@namer.context_text(@visible_label(around, address)))
+}
+
+// The innermost parts of a label, which read the same as all of it at this depth.
+pub fn Phrases.visible_label(self, around: [Part], address: Address) -> Label {
+  var parts = copy around[max(around.size - @depth, 0)..]
+  parts.push(Part { address })
+  Label { parts }
+}
+
+// Appends nothing for an instruction that has no values.
+pub fn Phrases.put_values(self, edit out: List<u8>, step: Step) {
+  match @loaded.code[step.address] {
+    :set(target, _) | :compute(_, target, _, _) | :input(target) => {
+      out.extend("r{target} = {step.first}")
+    }
+    :load(target, _) => out.extend("r{target} = {step.second} from address {step.first}")
+    :store(_, _) => out.extend("{step.second} to address {step.first}")
+    :output(_) => out.extend("prints {step.first}")
+    :halt(_) => out.extend("exits with {step.first}")
+    :branch(condition, _, _, _) => {
+      out.extend("{step.first} {condition.symbol} {step.second}: ")
+      out.extend(wording.taken_text(condition.holds(step.first, step.second)))
+    }
+    :nop | :jump(_) | :call(_) | :ret => {}
+  }
+}
+
+// Appends one of `show`'s lines.
+pub fn Phrases.put_row(self, edit out: List<u8>, number: Int, around: [Part], step: Step) {
+  out.extend("{number}\t")
+  @put_context(edit out, around, step.address)
+  out.push('\t')
+  @put_instruction(edit out, step.address)
+  out.push('\t')
+  @put_values(edit out, step)
+  out.push('\n')
+}
