@@ -107,6 +107,17 @@ pub fn Flow.innermost_loop(self, address: Address) -> Address? {
   if @nodes[address].is_head { address } else { @nodes[address].parent }
 }
 
+// For each address, how many loops it's in.
+pub fn Flow.loop_depths(self) -> List<Size> {
+  var depths = List<Size>.filled(@code.size, 0)
+  for address in @order {
+    node = @nodes[address]
+    depths[address] = Int(node.is_head) + (if node.parent is some(head) { depths[head] } else { 0 })
+  }
+
+  depths
+}
+
 pub fn Flow.is_in_loop(self, address: Address, head: Address) -> Bool {
   var inner = address
   while @nodes[inner].rank > @nodes[head].rank { inner = @nodes[inner].parent else return false }

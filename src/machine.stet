@@ -84,7 +84,7 @@ fn value_of(operand: Operand, registers: Registers) -> Int {
 }
 
 // The machine's arithmetic wraps, and a shift uses the low six bits of its count.
-fn compute(operator: Operator, a: Int, b: Int) -> Int? {
+pub inline fn compute(operator: Operator, a: Int, b: Int) -> Int? {
   claim never panics
   claim (result is none) == (b == 0 and operator is :div | :rem)
 

@@ -1,0 +1,226 @@
+// A program in the form that runs fastest. Each instruction becomes one op, whose operands are all
+// slots. What a jump does to the label is worked out here, once, and becomes extra ops on its way.
+import ./flow { Flow }
+import ./program { Address, Condition, Instruction, Operand, Operator, Program, register_count }
+
+// The slots hold the registers, then two spares, and then as many of the constants as fit.
+pub type Slots = [Int; 256]
+const first_spare = register_count
+const first_constant = first_spare + 2
+
+pub type Kind =
+  | add
+  | sub
+  | mul
+  | div
+  | rem
+  | band
+  | bor
+  | bxor
+  | shl
+  | shr
+  | set
+  | load
+  | store
+  | input
+  | output
+  | nop
+  | call
+  | ret
+  | halt
+  | jump
+  | jump_back
+  | beq
+  | bne
+  | blt
+  | ble
+  | constant       // Puts a constant that has no slot in a spare, for the instruction that follows.
+  | leave          // Leaves `value` loops.
+  | next_pass      // Starts another pass of the innermost loop.
+  | enter          // Enters the loop whose head is at `value`.
+  | enter_several  // Enters that loop, and those around it that the run isn't in yet.
+
+// `next` is the op that it jumps to. If `target` is 1 in a branch, taking it starts another pass.
+// `value` is a call's address, or a constant's position in `far_constants`.
+pub data Op {
+  kind: Kind,
+  target: u8 = 0,
+  a: u8 = 0,
+  b: u8 = 0,
+  next: u32 = 0,
+  value: u32 = 0,
+  rank: u32 = 0,
+}
+
+// Whether it's part of a move between two steps, where a run has no label.
+pub inline fn Op.is_move(self) -> Bool { @kind is :leave | :next_pass | :enter | :enter_several }
+
+// The positions of an instruction's first op, and of the op that follows its own.
+pub data Span { start: u32, end: u32 }
+
+pub type Code {
+  pub readonly paths: read Flow,
+  pub readonly ops: List<Op> = [],
+  // For each op, its instruction, or the one that it's moving from.
+  pub readonly addresses: List<u32> = [],
+  pub readonly spans: List<Span> = [],
+  pub readonly slots: Slots = [0; 256],  // As they are when a run starts.
+  pub readonly far_constants: List<Int> = [],
+  pub readonly entry: Address,
+}
+
+pub fn Code.of(loaded: Program, paths: Flow) -> Code {
+  from paths
+
+  var code = Code { paths, entry: loaded.entry }, slot_of = Map<Int, u8>()
+  depths = paths.loop_depths()
+  for address, instruction in loaded.code {
+    start = code.ops.size
+    code.push(code.translate(instruction, address, edit slot_of), address)
+    code.spans.push(Span { start: u32(start), end: u32(code.ops.size) })
+
+    // This keeps a place for the move's first op, until it's known where that leads.
+    if falls_through(instruction) and not Move.of(paths, depths, address, address + 1).is_plain() {
+      code.push(Op { kind: :nop }, address)
+    }
+  }
+
+  for address in paths.order { code.link(address, depths) }
+  code
+}
+
+fn falls_through(instruction: Instruction) -> Bool { instruction is not :jump(_) | :ret | :halt(_) }
+
+fn Code.push(edit self, op: Op, address: Address) {
+  @ops.push(Op { ..op, rank: u32(@paths.nodes[address].rank) })
+  @addresses.push(u32(address))
+}
+
+// Returns an instruction's op, after pushing those that fetch its far constants.
+fn Code.translate(
+  edit self,
+  instruction: Instruction,
+  address: Address,
+  edit slot_of: Map<Int, u8>,
+) -> Op {
+  unused = Operand.register(0)
+  (kind, target, a, b): (Kind, u8, Operand, Operand) = match instruction {
+    :set(register, value) => (:set, register, value, unused)
+    :compute(operator, register, left, right) => (kind_for(operator), register, left, right)
+    :load(register, place) => (:load, register, place, unused)
+    :store(place, value) => (:store, 0, place, value)
+    :input(register) => (:input, register, unused, unused)
+    :output(value) => (:output, 0, value, unused)
+    :nop => (:nop, 0, unused, unused)
+    :jump(_) => (:jump, 0, unused, unused)
+    :branch(condition, left, right, _) => match condition {
+      :beq => (:beq, 0, left, right)
+      :bne => (:bne, 0, left, right)
+      :blt => (:blt, 0, left, right)
+      :ble => (:ble, 0, left, right)
+      :bgt => (:blt, 0, right, left)
+      :bge => (:ble, 0, right, left)
+    }
+    :call(_) => (:call, 0, unused, unused)
+    :ret => (:ret, 0, unused, unused)
+    :halt(status) => (:halt, 0, status, unused)
+  }
+
+  a_slot = @slot_for(a, first_spare, address, edit slot_of)
+  b_slot = @slot_for(b, first_spare + 1, address, edit slot_of)
+  Op { kind, target, a: a_slot, b: b_slot, value: u32(address) }
+}
+
+fn kind_for(operator: Operator) -> Kind {
+  Kind.from_name(operator.name) else panic("each operator has an op of the same name")
+}
+
+fn Code.slot_for(
+  edit self,
+  operand: Operand,
+  spare: u8,
+  address: Address,
+  edit slot_of: Map<Int, u8>,
+) -> u8 {
+  number = match operand {
+    :register(register) => return register
+    :number(number) => number
+  }
+
+  if slot_of.get(number) is some(slot) { return slot }
+  if u8.of(first_constant + slot_of.size) is some(slot) {
+    slot_of[number] = slot
+    @slots[slot] = number
+    return slot
+  }
+
+  @push(Op { kind: :constant, target: spare, value: u32(@far_constants.size) }, address)
+  @far_constants.push(number)
+  spare
+}
+
+// What going to an instruction does to the label's loops. It first leaves some. Then it may start
+// another pass of one, or enter some.
+data Move { to: Address, leaves: Size = 0, is_next_pass: Bool = false, enters: Size = 0 }
+
+fn Move.of(paths: Flow, depths: [Size], source: Address, to: Address) -> Move {
+  var move = Move { to }, left = paths.innermost_loop(source), entered = paths.innermost_loop(to)
+  while left != entered {
+    if depths[source] - move.leaves >= depths[to] - move.enters {
+      left = paths.nodes[left else panic("the deeper one is in a loop")].parent
+      move.leaves += 1
+    } else {
+      entered = paths.nodes[entered else panic("the deeper one is in a loop")].parent
+      move.enters += 1
+    }
+  }
+
+  Move { ..move, is_next_pass: left == to }
+}
+
+fn Move.is_plain(self) -> Bool { self == Move { to: @to } }
+
+// Points an instruction's ops at those that follow them.
+fn Code.link(edit self, address: Address, depths: [Size]) {
+  instruction = @paths.code[address]
+  own = Int(@spans[address].end) - 1
+  if falls_through(instruction) {
+    move = Move.of(@paths, depths, address, address + 1)
+    if not move.is_plain() { @ops[own + 1] = @first_op(move, address) }
+  }
+
+  if instruction is :call(to) {
+    next = @start_of(Move { to, enters: depths[to] }, address)
+    @ops[own].next = next
+  } else if instruction is :jump(to) | :branch(_, _, _, to) {
+    var move = Move.of(@paths, depths, address, to)
+
+    // Most loops end like this, so it takes no extra op.
+    if move.is_next_pass and move.leaves == 0 {
+      move.is_next_pass = false
+      if instruction is :jump(_) { @ops[own].kind = :jump_back } else { @ops[own].target = 1 }
+    }
+
+    next = @start_of(move, address)
+    @ops[own].next = next
+  }
+}
+
+// Returns where to jump to make a move, after pushing any ops that it takes.
+fn Code.start_of(edit self, move: Move, source: Address) -> u32 {
+  if move.is_plain() { return @spans[move.to].start }
+  @push(@first_op(move, source), source)
+  u32(@ops.size - 1)
+}
+
+fn Code.first_op(edit self, move: Move, source: Address) -> Op {
+  if move.leaves > 0 {
+    next = @start_of(Move { ..move, leaves: 0 }, source)
+    return Op { kind: :leave, next, value: u32(move.leaves) }
+  }
+
+  next = @spans[move.to].start
+  if move.is_next_pass { return Op { kind: :next_pass, next } }
+  head = @paths.innermost_loop(move.to) else panic("the move enters a loop")
+  Op { kind: if move.enters == 1 { :enter } else { :enter_several }, next, value: u32(head) }
+}
