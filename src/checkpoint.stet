@@ -1,0 +1,65 @@
+// All that's needed to resume a run before one of its steps, apart from memory. It's a series of
+// varints: how many parts the step's label has, each part's address and pass, and then each
+// register in zigzag form. A state has only one checkpoint, so two are compared by their bytes.
+import leb128
+import ./engine { Place }
+import ./flow { Flow }
+import ./label { Part }
+import ./ops { Code, Slots }
+import ./program { Address, max_call_depth, register_count }
+
+pub fn encode(code: Code, place: Place, slots: Slots, edit out: List<u8>) {
+  out.clear()
+  leb128.put(edit out, u64(place.around.size + 1))
+  for part in place.around { put_part(edit out, part) }
+  put_part(edit out, Part { address: place.address(code) })
+  for value in slots[..register_count] { leb128.put_zigzag(edit out, value) }
+}
+
+fn put_part(edit out: List<u8>, part: Part) {
+  leb128.put(edit out, u64(part.address))
+  leb128.put(edit out, u64(part.pass))
+}
+
+// Sets the registers, and returns the place. Returns none unless the label fits the program's loops
+// and calls. Whether the run really got there is only known by replaying the steps before it.
+pub fn decode(code: Code, bytes: [u8], edit slots: Slots) -> Place? {
+  var offset = 0, around = List<Part>(), calls = 0, open: Address? = none
+  for _ in 0..(try read_size(bytes, edit offset)) {
+    if around.last() is some(outer) and outer.pass == 0 {
+      if code.paths.code[outer.address] is not :call(_) { return none }
+      calls += 1
+    }
+
+    part = try read_part(code.paths, bytes, edit offset)
+    node = code.paths.nodes[part.address]
+    if part.pass > 0 {
+      if not node.is_head or node.parent != open { return none }
+      open = part.address
+    } else {
+      if code.paths.innermost_loop(part.address) != open { return none }
+      open = none
+    }
+
+    around.push(part)
+  }
+
+  step = try around.pop()
+  for register in 0..register_count {
+    slots[register] = leb128.from_zigzag(try leb128.read(bytes, edit offset))
+  }
+
+  if step.pass > 0 or calls > max_call_depth or offset != bytes.size { return none }
+  Place { op: code.spans[step.address].start, around, calls }
+}
+
+fn read_size(bytes: [u8], edit offset: Int) -> Size? {
+  Size.of(try leb128.read(bytes, edit offset))
+}
+
+// Returns none for an address that no run can reach.
+fn read_part(paths: Flow, bytes: [u8], edit offset: Int) -> Part? {
+  address = try read_size(bytes, edit offset)
+  if paths.order[(try paths.nodes.get(address)).rank] != address { return none }
+  Part { address, pass: try read_size(bytes, edit offset) }
+}

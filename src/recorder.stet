@@ -1,0 +1,130 @@
+// Runs a program on the whole machine, and cuts the run into chunks.
+import hint
+import leb128
+import ./checkpoint
+import ./chunk { Chunk, Finish, Tags, empty_tags, line_of }
+import ./engine { Core, Place, Progress }
+import ./machine { memory_words }
+import ./ops { Code, Slots }
+import ./run { Ending }
+
+// A chunk has about `chunk_steps` steps, or more if the calls are deep.
+pub data Settings { max_steps: Size? = none, chunk_steps: Size = 1 << 13 }
+  where 1 <= chunk_steps <= 1 << 15
+
+pub data Outcome { steps: Int, ending: Ending }
+
+// `next_input` gives the input a piece at a time, and `print` gets the program's output.
+pub fn record<E>(
+  code: Code,
+  settings: Settings,
+  next_input: fn() -> List<u8>? fails E,
+  print: fn([u8]) fails E,
+  on_chunk: fn(Chunk) fails E,
+) -> Outcome fails E {
+  var core = Recorder { slots: code.slots, memory: List.filled(memory_words, 0) }
+  var place = Place.start(code), steps = 0
+
+  // A chunk is held back until it's known whether another step follows it.
+  var held: Chunk? = none
+  loop {
+    var start = List<u8>()
+    checkpoint.encode(code, place, core.slots, edit start)
+    var length = max(settings.chunk_steps, 2 * place.around.size)
+    if settings.max_steps is some(limit) { length = min(length, limit - steps) }
+
+    core.start_chunk(length, next_input)
+    progress = core.run(code, edit place, length)
+    steps += progress.steps
+    if not core.printed.is_empty() { print(core.printed) }
+
+    if progress.steps > 0 or held is none {
+      if take held is some(earlier) { on_chunk(Chunk { ..earlier, finish: :checkpoint(start) }) }
+      held = core.chunk(progress.steps)
+    }
+
+    var ending = place.ending(code, core, progress.halt)
+    if ending is none and steps == settings.max_steps {
+      ending = :stopped(:step_limit, place.address(code))
+    }
+
+    if ending is some(found) and held is some(last) {
+      on_chunk(Chunk {
+        ..last,
+        finish: if found is :stopped(stop, _) { :stop(stop) } else { :exit },
+      })
+
+      return Outcome { steps, ending: found }
+    }
+  }
+}
+
+// The chunk has read `input[first_byte..next_byte]`. The tags are those of a replay's cache.
+type Recorder {
+  slots: Slots,
+  tags: Tags = empty_tags,
+  memory: List<Int>,
+  input: List<u8> = [],
+  first_byte: Size = 0,
+  next_byte: Size = 0,
+  has_all_input: Bool = false,
+  loads: List<u8> = [],
+  printed: List<u8> = [],
+}
+
+// Fetches enough input for each of its steps to read a byte.
+fn Recorder.start_chunk<E>(edit self, length: Size, next_input: fn() -> List<u8>? fails E) fails E {
+  while not @has_all_input and @input.size - @next_byte < length {
+    @input.remove_range(0, @next_byte)
+    @next_byte = 0
+    if next_input() is some(piece) { @input.extend(piece) } else { @has_all_input = true }
+  }
+
+  @first_byte = @next_byte
+  @tags = empty_tags
+  @loads.clear()
+  @printed.clear()
+}
+
+fn Recorder.run(edit self, code: Code, edit place: Place, limit: Size) -> Progress {
+  hint.no_inline()
+  place.run(code, edit self, limit)
+}
+
+fn Recorder.chunk(self, steps: Size) -> Chunk {
+  Chunk { steps, input: @input[@first_byte..@next_byte], loads: @loads, finish: :exit }
+}
+
+Recorder is Core {
+  inline fn get(self, slot: u8) -> Int { @slots[slot] }
+  inline fn set(edit self, slot: u8, value: Int) { @slots[slot] = value }
+
+  inline fn load(edit self, address: Int) -> Int? {
+    word = try @memory.get(address)
+    if @tags[line_of(address)] != address {
+      hint.cold_path()
+      @tags[line_of(address)] = address
+      leb128.put_zigzag(edit @loads, word)
+    }
+
+    word
+  }
+
+  inline fn store(edit self, address: Int, word: Int) -> Bool {
+    if not 0 <= address < @memory.size { return false }
+    @memory[address] = word
+    @tags[line_of(address)] = address
+    true
+  }
+
+  inline fn input(edit self) -> Int {
+    byte = @input.get(@next_byte) else return -1
+    @next_byte += 1
+    byte
+  }
+
+  inline fn output(edit self, number: Int) {
+    @printed.extend_number(number, 10)
+    @printed.push('\n')
+  }
+}

@@ -1,0 +1,190 @@
+// Takes a recorded run's steps again, and checks that each chunk ends as it says that it does.
+import hint
+import leb128
+import ./checkpoint
+import ./chunk { Chunk, Tags, cache_lines, empty_tags, line_of }
+import ./engine { Core, Place, Progress }
+import ./frames { Refused }
+import ./machine { memory_words }
+import ./ops { Code, Slots }
+import ./program { Operand }
+import ./run { Ending, Step }
+
+// Some chunks in a row, from the trace in `file`. They follow the checkpoint `start`, or begin the
+// run if that's none.
+pub data Portion {
+  file: Text,
+  start: List<u8>? = none,
+  steps_before: Int = 0,
+  chunks: List<Chunk> = [],
+}
+
+pub fn Portion.refusal(self) -> Refused { Refused { file: @file, problem: :damaged } }
+
+// `steps` counts from the start of the run. `left` is what remains of the current chunk, so it's
+// only 0 at the portion's end, where `ending` is set if the run has ended too.
+pub type Replay {
+  pub place: Place,
+  pub readonly steps: Int,
+  pub readonly left: Size = 0,
+  pub readonly chunks_done: Size = 0,
+  pub readonly ending: Ending? = none,
+  core: Playback,
+  scratch: List<u8> = [],
+}
+
+pub fn Replay.new(code: Code, portion: Portion) -> Replay fails Refused {
+  require portion.chunks.size > 0
+
+  var core = Playback { slots: code.slots }
+  place = if portion.start is some(start) {
+    checkpoint.decode(code, start, edit core.slots) else fail portion.refusal()
+  } else {
+    Place.start(code)
+  }
+
+  var replay = Replay { place, steps: portion.steps_before, core }
+  replay.start_chunk(portion.chunks[0])
+  if replay.left == 0 { replay.finish_chunk(code, portion, none) }
+  replay
+}
+
+fn Replay.start_chunk(edit self, next: Chunk) {
+  @left = next.steps
+  @core.start_chunk(next)
+}
+
+// `exit` is the run's ending, if the last step exited.
+fn Replay.finish_chunk(edit self, code: Code, portion: Portion, exit: Ending?) fails Refused {
+  if @left > 0 or not @core.has_used_all() { fail portion.refusal() }
+  match (portion.chunks[@chunks_done].finish, exit) {
+    (:checkpoint(expected), none) => {
+      checkpoint.encode(code, @place, @core.slots, edit @scratch)
+      if @scratch != expected { fail portion.refusal() }
+    }
+    (:exit, some(ending)) => @ending = ending
+    (:stop(stop), none) => @ending = :stopped(stop, @place.address(code))
+    else => fail portion.refusal()
+  }
+
+  @chunks_done += 1
+  if portion.chunks.get(@chunks_done) is some(next) { @start_chunk(next) }
+}
+
+// Counts the steps that the engine has taken, and goes on to the next chunk if they end this one.
+inline fn Replay.account(edit self, code: Code, portion: Portion, progress: Progress)
+    fails Refused {
+  if progress.halt is :faulted { fail portion.refusal() }
+  @steps += progress.steps
+  @left -= progress.steps
+  if @left == 0 or progress.halt is :exited {
+    @finish_chunk(code, portion, @place.ending(code, @core, progress.halt))
+  }
+}
+
+pub fn Replay.advance(edit self, code: Code, portion: Portion, steps: Size) fails Refused {
+  require 0 < steps <= @left
+
+  @account(code, portion, @core.run(code, edit @place, steps))
+}
+
+// Replays a whole portion, and returns how the run ended, if it did.
+pub fn check(code: Code, portion: Portion) -> Ending? fails Refused {
+  var replay = Replay(code, portion)
+  while replay.left > 0 { replay.advance(code, portion, replay.left) }
+  replay.ending
+}
+
+// Returns the next step, without taking it.
+pub fn Replay.peek(self, code: Code, portion: Portion) -> Step fails Refused {
+  require @left > 0
+
+  address = @place.address(code)
+  (first, second) = match code.paths.code[address] {
+    :nop | :jump(_) | :call(_) | :ret => (0, 0)
+    :set(_, value) | :output(value) | :halt(value) => (@value_of(value), 0)
+    :store(a, b) | :branch(_, a, b, _) => (@value_of(a), @value_of(b))
+    :compute(operator, _, a, b) => {
+      (machine.compute(operator, @value_of(a), @value_of(b)) else fail portion.refusal(), 0)
+    }
+    :load(_, place) =>
+      (@value_of(place), @core.peek_word(@value_of(place)) else fail portion.refusal())
+    :input(_) => (@core.peek_byte(), 0)
+  }
+
+  Step { address, first, second }
+}
+
+inline fn Replay.value_of(self, operand: Operand) -> Int {
+  match operand {
+    :register(register) => @core.slots[register]
+    :number(number) => number
+  }
+}
+
+// The machine as a replay has it, with a cache in place of its memory.
+type Playback {
+  slots: Slots,
+  tags: Tags = empty_tags,
+  words: [Int; cache_lines] = [0; cache_lines],
+  input: List<u8> = [],
+  next_byte: Size = 0,
+  loads: List<u8> = [],
+  next_load: Int = 0,
+}
+
+fn Playback.start_chunk(edit self, next: Chunk) {
+  @tags = empty_tags
+  @input.clear()
+  @input.extend(next.input)
+  @loads.clear()
+  @loads.extend(next.loads)
+  (@next_byte, @next_load) = (0, 0)
+}
+
+fn Playback.has_used_all(self) -> Bool { @next_byte == @input.size and @next_load == @loads.size }
+
+fn Playback.run(edit self, code: Code, edit place: Place, limit: Size) -> Progress {
+  hint.no_inline()
+  place.run(code, edit self, limit)
+}
+
+fn Playback.peek_byte(self) -> Int {
+  if @input.get(@next_byte) is some(byte) { byte } else { -1 }
+}
+
+fn Playback.peek_word(self, address: Int) -> Int? {
+  if @tags[line_of(address)] == address { return @words[line_of(address)] }
+  var offset = @next_load
+  leb128.from_zigzag(try leb128.read(@loads, edit offset))
+}
+
+Playback is Core {
+  inline fn get(self, slot: u8) -> Int { @slots[slot] }
+  inline fn set(edit self, slot: u8, value: Int) { @slots[slot] = value }
+
+  inline fn load(edit self, address: Int) -> Int? {
+    if @tags[line_of(address)] != address {
+      hint.cold_path()
+      word = leb128.from_zigzag(try leb128.read(@loads, edit @next_load))
+      if not @store(address, word) { return none }
+    }
+
+    @words[line_of(address)]
+  }
+
+  inline fn store(edit self, address: Int, word: Int) -> Bool {
+    if not 0 <= address < memory_words { return false }
+    @tags[line_of(address)] = address
+    @words[line_of(address)] = word
+    true
+  }
+
+  inline fn input(edit self) -> Int {
+    byte = @input.get(@next_byte) else return -1
+    @next_byte += 1
+    byte
+  }
+
+  inline fn output(edit self, _number: Int) {}
+}
