@@ -1,7 +1,8 @@
 // A whole run's chunks in memory, for other modules' tests.
 import ./chunk { Chunk }
 import ./ops { Code }
-import ./recorder { Outcome, Settings }
+import ./recorder { Settings }
+import ./run { Outcome }
 
 pub data Chunked { chunks: List<Chunk>, printed: List<u8>, outcome: Outcome }
 

@@ -6,7 +6,7 @@ type Frame = (Kind, List<u8>)
 
 fn written(frames: [Frame]) -> List<u8> {
   var file = List<u8>()
-  var writer = Writer.start(bytes => file.extend(bytes))
+  var writer = Writer.start(:chunks, bytes => file.extend(bytes))
   for (kind, payload) in frames { writer.write(kind, payload, bytes => file.extend(bytes)) }
   file
 }
@@ -25,18 +25,19 @@ fn read_back(file: [u8], count: Size) -> List<Frame> {
 
 fn sample() -> List<u8> { written([(:source, [1, 2]), (:steps, [3, 4]), (:end, [])]) }
 
-test "frames read back as they were written" (frames: List<Frame>) {
+test "frames read back as they were written" (any_frames: List<Frame>) {
+  frames = any_frames.filter(frame => frame.0 is not :more)  // Only the writer makes those.
   expect read_back(written(frames), frames.size) == frames
 }
 
-test "the largest frame reads back" {
-  frames: List<Frame> = [(:source, List.filled(max_payload, u8(7)))]
+test "the largest frame reads back, and so do payloads that take several" {
+  frames: List<Frame> = [(:source, List.filled(each(1, 2) * max_payload + each(0, 1), u8(7)))]
   expect read_back(written(frames), 1) == frames
 }
 
 test "a file that's cut short anywhere is refused" {
   size = each(0..sample().size)
-  problem: Problem = if size < magic.size { :not_a_trace } else { :cut_short }
+  problem: Problem = if size < magic_size { :not_a_trace } else { :cut_short }
   expect read_back(sample()[..size], 3) fails Refused { file: "t", problem }
 }
 

@@ -1,9 +1,31 @@
 import ./assembler { assemble }
+import ./chunking { chunked }
+import ./flow { Flow }
+import ./ops { Code }
+import ./program { max_call_depth }
+import ./recorder { Settings }
 import ./recording { Recording, record }
+import ./replay { Portion, Replay }
+import ./run { Step }
 
-// Runs a main function whose lines are separated by " / ".
+// Records and replays a main function whose lines are separated by " / ". The plain machine has to
+// agree.
 fn run_main(body: Str, input: Str = "", max_steps: Size? = none) -> Recording {
-  record(assemble("fn main\n" + body.replace(" / ", "\n")), input, max_steps)
+  loaded = assemble("fn main\n" + body.replace(" / ", "\n"))
+  paths = Flow.of(loaded)
+  code = Code.of(loaded, paths)
+  ran = chunked(code, input, Settings { max_steps })
+  portion = Portion { file: "t", chunks: ran.chunks }
+  var playing = Replay(code, portion), steps = List<Step>()
+  while playing.left > 0 {
+    steps.push(playing.peek(code, portion))
+    playing.advance(code, portion, 1)
+  }
+
+  output = ran.printed.words().filter_map(word => word.to_int())
+  found = Recording { steps, output, ending: ran.outcome.ending }
+  expect found == record(loaded, input, max_steps) and playing.ending == found.ending
+  found
 }
 
 test "each step has the values that it worked with" {

@@ -2,13 +2,13 @@
 import cli
 import io
 import system
-import ./align
 import ./assembler
+import ./comparison
 import ./flow { Flow }
-import ./label { Label }
-import ./machine
-import ./phrases { Phrases }
-import ./report { Limits, Report }
+import ./listing
+import ./ops { Code }
+import ./recorder
+import ./report { Limits }
 import ./trace
 import ./wording
 
@@ -64,32 +64,42 @@ fn record(source: Path, options: Record) -> u8 {
     fail Refusal { message: "{source}: {mistake}" }
   }
 
-  var input = List<u8>()
+  var input: io.Reader? = none
   if options.input is some(named) {
     if named.path() is some(path) { refuse_to_overwrite(path, out) }
-    input = io.reader_or_stdin(named.path()).read_all()
+    var reader = io.reader_or_stdin(named.path())
+    _ = reader.fill(1)  // Nothing is started if it can't be read.
+    input = reader
   }
 
+  paths = Flow.of(loaded)
+  code = Code.of(loaded, paths)
   var outcome = ""
   io.save_with(out, add => {
-    var writer = trace.Writer.start(loaded, add), steps = 0
-    ending = machine.execute(
-      loaded,
-      input,
-      options.max_steps,
-      step => {
-        writer.write(step, add)
-        steps += 1
-      },
-      number => Console.print("{number}"),
+    var writer = trace.Writer.start(loaded, add)
+    ran = recorder.record(
+      code,
+      recorder.Settings { max_steps: options.max_steps },
+      () => next_piece(edit input),
+      printed => Stdout.write(printed),
+      chunk => writer.write(chunk, add),
     )
 
-    writer.finish(ending, add)
-    outcome = wording.ending_text(loaded, steps, ending)
+    // A command that pipes the input in would be killed if it couldn't write it all.
+    while next_piece(edit input) is not none {}
+    outcome = wording.ending_text(loaded, ran.steps, ran.ending)
   })
 
   io.print_error("The run {outcome}.")
   0
+}
+
+// Drops the reader at its end, since a terminal would wait for more.
+fn next_piece(edit input: io.Reader?) -> List<u8>? {
+  edit reader = try input
+  piece = reader.next()
+  if piece is none { input = none }
+  piece
 }
 
 fn refuse_to_overwrite(input: Path, out: Path) {
@@ -99,51 +109,24 @@ fn refuse_to_overwrite(input: Path, out: Path) {
 }
 
 fn show(path: Path, options: Show) -> u8 {
-  var reader = trace.Reader.open(path), position = Label {}, number = 0, row = List<u8>()
-  loaded = copy reader.loaded
-  paths = Flow.of(loaded)
-  words = Phrases(loaded, paths, options.depth)
-  while number != options.last and reader.next() is some(step) {
-    number += 1
-    _ = position.move_to(paths, step.address)
-    if number < options.first { continue }
-    row.clear()
-    words.put_row(edit row, number, position.around(), step)
-    Stdout.write(row)
-  }
-
-  if reader.ending is some(ending) {
-    io.print_error("The run {wording.ending_text(loaded, number, ending)}.")
+  (loaded, source) = trace.open(path)
+  wanted = listing.Range { first: options.first, last: options.last }
+  if listing.print(loaded, source, wanted, options.depth) is some(outcome) {
+    io.print_error("The run {wording.ending_text(loaded, outcome.steps, outcome.ending)}.")
   }
 
   0
 }
 
 fn diff(good_path: Path, bad_path: Path, options: Diff) -> u8 {
-  var good = trace.Reader.open(good_path), bad = trace.Reader.open(bad_path)
-  if good.loaded.source != bad.loaded.source {
+  (loaded, good) = trace.open(good_path)
+  (other, bad) = trace.open(bad_path)
+  if loaded.source != other.source {
     fail Refusal { message: "{good_path} and {bad_path} are traces of different programs" }
   }
 
-  loaded = copy good.loaded
-  paths = Flow.of(loaded)
-  words = Phrases(loaded, paths, options.depth)
-  var report = Report(Limits { values: options.values, partings: options.partings })
-  totals = align.align(
-    paths,
-    () => good.next(),
-    () => bad.next(),
-    (event, position) => {
-      report.add(words, event, position.around())
-      if not report.text.is_empty() { report.print() }
-    },
-  )
-
-  (some(good_ending), some(bad_ending)) =
-    (good.ending, bad.ending) else panic("align reads both traces to their ends")
-  are_same = report.finish(loaded, totals, good_ending, bad_ending)
-  report.print()
-  if are_same { 0 } else { runs_differ }
+  limits = Limits { values: options.values, partings: options.partings }
+  if comparison.print(loaded, good, bad, limits, options.depth) { 0 } else { runs_differ }
 }
 
 fn run(command: Command) -> u8 {

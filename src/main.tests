@@ -265,3 +265,27 @@ test "diff prints what the plain version does" (
     expect run_command("diff good bad --values {options.values}{limit}").stdout == expected
   })
 }
+
+const old_good: [u8] = embed "../test/data/good.v1"
+const old_bad: [u8] = embed "../test/data/bad.v1"
+
+test "traces that the first version wrote still open, and can be compared with new ones"
+    with scenarios {
+  with_tool(() => {
+    record_both()
+    write_file("old_good", old_good)
+    write_file("old_bad", old_bad)
+    expect run_command(each("diff old_good old_bad", "diff old_good bad", "diff good old_bad"))
+      == CommandResult { exit_code: 1, stdout: scores_report }
+    expect run_command("diff good old_good").exit_code == 0
+  })
+}
+
+test "show lists a new trace as it does an old one" with scenarios {
+  with_tool(() => {
+    record_both()
+    write_file("old_good", old_good)
+    range = each("", "--from 0 --to 0", "--to 122", "--to 123", "--from 123", "--from 9 --to 5")
+    expect run_command("show good {range}") == run_command("show old_good {range}")
+  })
+}

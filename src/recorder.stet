@@ -6,13 +6,11 @@ import ./chunk { Chunk, Finish, Tags, empty_tags, line_of }
 import ./engine { Core, Place, Progress }
 import ./machine { memory_words }
 import ./ops { Code, Slots }
-import ./run { Ending }
+import ./run { Outcome }
 
 // A chunk has about `chunk_steps` steps, or more if the calls are deep.
 pub data Settings { max_steps: Size? = none, chunk_steps: Size = 1 << 13 }
   where 1 <= chunk_steps <= 1 << 15
-
-pub data Outcome { steps: Int, ending: Ending }
 
 // `next_input` gives the input a piece at a time, and `print` gets the program's output.
 pub fn record<E>(

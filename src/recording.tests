@@ -1,5 +1,5 @@
 // A whole run in memory, for other modules' tests.
-import ./machine
+import ./plain_machine
 import ./program { Program }
 import ./run { Ending, Step }
 
@@ -7,6 +7,7 @@ pub data Recording { steps: List<Step>, output: List<Int>, ending: Ending }
 
 pub fn record(loaded: Program, input: [u8], max_steps: Size? = none) -> Recording {
   var steps = List<Step>(), output = List<Int>()
-  ending = machine.execute(loaded, input, max_steps, step => steps.push(step), n => output.push(n))
+  ending =
+    plain_machine.execute(loaded, input, max_steps, step => steps.push(step), n => output.push(n))
   Recording { steps, output, ending }
 }

@@ -19,6 +19,14 @@ pub data Portion {
   chunks: List<Chunk> = [],
 }
 
+pub fn Portion.steps(self) -> Int { @chunks.sum(each_chunk => each_chunk.steps) }
+
+// An empty portion that starts where this one ends, unless the run ends there.
+pub fn Portion.following(self) -> Portion? {
+  :checkpoint(start) = (try @chunks.last()).finish else return none
+  Portion { file: @file, start, steps_before: @steps_before + @steps() }
+}
+
 pub fn Portion.refusal(self) -> Refused { Refused { file: @file, problem: :damaged } }
 
 // `steps` counts from the start of the run. `left` is what remains of the current chunk, so it's

@@ -4,8 +4,9 @@ import ./chunk { Finish }
 import ./chunking { chunked }
 import ./flow { Flow }
 import ./program { Program, max_call_depth }
-import ./recorder { Outcome, Settings }
+import ./recorder { Settings }
 import ./recording { record }
+import ./run { Outcome }
 import ./samples { any_input, any_program }
 
 fn steps_of(code: Code, portion: Portion) -> (List<Step>, Ending?) {

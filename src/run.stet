@@ -25,3 +25,5 @@ pub table Stop     | message: Str {
 // A run that was stopped has the address of the instruction that it didn't get through, which
 // isn't one of its steps.
 pub type Ending = exited(status: Int) | stopped(Stop, Address)
+
+pub data Outcome { steps: Int, ending: Ending }

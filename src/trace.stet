@@ -1,123 +1,76 @@
-// A run in a file. Its frames come in this order:
+// A run in a file. First come the `source` frames, which have the program's text. Each later
+// payload is a `chunk`, and has:
 //
-//   source  the program's text, in as many frames as it takes
-//   steps   a count in 2 bytes, and then each step's values as zigzag varints, in many frames
-//   end     nothing if the program exited, or else one byte for what stopped it
-//
-// A step's address isn't stored, since it follows from the step before. So a trace is small, and
-// can't describe a jump that its program couldn't have made.
+//   varint  the number of steps
+//   varint  the size of the input, and then those bytes
+//   varint  the size of the loads, and then those bytes
+//   1 byte  0 if a checkpoint fills the rest, 1 if the program exited, or 2 and a byte for its stop
 import io
 import leb128
 import ./assembler
+import ./chunk { Chunk, Finish, max_steps_after }
 import ./frames
-import ./program { Address, Instruction, Program, max_call_depth }
-import ./run { Ending, Step, Stop, value_count }
+import ./old_trace
+import ./ops { Code }
+import ./program { Program }
+import ./replay { Portion, Replay }
+import ./run { Ending, Step, Stop }
 
-const count_size = 2
-const steps_per_frame = 2048  // This many of the largest steps fit in a frame.
-
-pub type Writer { frames: frames.Writer, code: [Instruction], payload: List<u8>, count: u16 }
+pub type Writer { frames: frames.Writer, payload: List<u8> = [] }
 
 pub fn Writer.start<E>(loaded: Program, add: fn([u8]) fails E) -> Writer fails E {
-  from loaded
-
-  var output = frames.Writer.start(add)
-  for piece in loaded.source.bytes.chunks(frames.max_payload) { output.write(:source, piece, add) }
-  Writer { frames: output, code: loaded.code, payload: List.filled(count_size, u8(0)), count: 0 }
+  var output = frames.Writer.start(:chunks, add)
+  output.write(:source, loaded.source, add)
+  Writer { frames: output }
 }
 
-pub fn Writer.write<E>(edit self, step: Step, add: fn([u8]) fails E) fails E {
-  values = value_count(@code[step.address])
-  if values >= 1 { leb128.put_zigzag(edit @payload, step.first) }
-  if values == 2 { leb128.put_zigzag(edit @payload, step.second) }
-  @count += 1
-  if @count == steps_per_frame { @flush(add) }
-}
-
-pub fn Writer.finish<E>(edit self, ending: Ending, add: fn([u8]) fails E) fails E {
-  if @count > 0 { @flush(add) }
-  match ending {
-    :exited(_) => @frames.write(:end, [], add)
-    :stopped(stop, _) => @frames.write(:end, [u8(Int(stop))], add)
-  }
-}
-
-fn Writer.flush<E>(edit self, add: fn([u8]) fails E) fails E {
-  @payload.store_le16(0, @count)
-  @frames.write(:steps, @payload, add)
-  @payload.truncate(count_size)
-  @count = 0
-}
-
-// Follows a run through its program. `status` is set once the program has exited.
-type Decoder { next: Address, returns: List<Address> = [], status: Int? = none }
-
-// Adds the steps of one frame to `steps`, or returns false if the payload is malformed.
-fn Decoder.decode(edit self, code: [Instruction], payload: [u8], edit steps: List<Step>) -> Bool {
-  count = payload.le16(0) else return false
-  var offset = count_size, next = @next
-  for _ in 0..count {
-    if @status is not none { return false }
-    instruction = code[next]
-    values = value_count(instruction)
-    var step = Step { address: next }
-    if values >= 1 {
-      step.first = read_value(payload, edit offset) else return false
+pub fn Writer.write<E>(edit self, next: Chunk, add: fn([u8]) fails E) fails E {
+  @payload.clear()
+  leb128.put(edit @payload, u64(next.steps))
+  put_bytes(edit @payload, next.input)
+  put_bytes(edit @payload, next.loads)
+  match next.finish {
+    :checkpoint(bytes) => {
+      @payload.push(0)
+      @payload.extend(bytes)
     }
-
-    if values == 2 {
-      step.second = read_value(payload, edit offset) else return false
-    }
-
-    steps.push(step)
-
-    next += 1
-    match instruction {
-      :jump(target) => next = target
-      :branch(condition, _, _, target) => {
-        if condition.holds(step.first, step.second) { next = target }
-      }
-      :call(target) => {
-        if @returns.size == max_call_depth { return false }
-        @returns.push(next)
-        next = target
-      }
-      :ret => if @returns.pop() is some(caller) { next = caller } else { @status = 0 }
-      :halt(_) => @status = step.first
-      :set(_, _) | :compute(_, _, _, _) | :load(_, _) | :store(_, _) => {}
-      :input(_) | :output(_) | :nop => {}
-    }
+    :exit => @payload.push(1)
+    :stop(stop) => @payload.extend([2, u8(Int(stop))])
   }
 
-  @next = next
-  offset == payload.size
+  @frames.write(:chunk, @payload, add)
 }
 
-inline fn read_value(payload: [u8], edit offset: Int) -> Int? {
-  leb128.from_zigzag(try leb128.read(payload, edit offset))
+fn put_bytes(edit payload: List<u8>, bytes: [u8]) {
+  leb128.put(edit payload, u64(bytes.size))
+  payload.extend(bytes)
 }
 
-// Returns none if the last frame's payload doesn't agree with the steps before it.
-fn Decoder.ending(self, payload: [u8]) -> Ending? {
-  match (@status, payload) {
-    (some(status), []) => :exited(status)
-    (none, [stop]) => :stopped(try Stop.all.get(stop), @next)
-    else => none
+fn decode(payload: [u8]) -> Chunk? {
+  var offset = 0
+  steps = try Size.of(try leb128.read(payload, edit offset))
+  input = try read_bytes(payload, edit offset)
+  loads = try read_bytes(payload, edit offset)
+  finish: Finish = match payload[offset..] {
+    [0, ..] => :checkpoint(payload[offset + 1..])
+    [1] => :exit
+    [2, stop] => :stop(try Stop.all.get(stop))
+    else => return none
   }
+
+  Chunk { steps, input, loads, finish }
 }
 
-// Holds only one frame's steps at a time.
-pub type Reader {
-  pub readonly loaded: Program,
-  pub readonly ending: Ending? = none,  // This is set by the time `next` returns none.
-  frames: frames.Reader,
-  payload: List<u8>,
-  decoder: Decoder,
-  steps: List<Step> = [],
-  taken: Size = 0,
+fn read_bytes(payload: [u8], edit offset: Int) -> List<u8>? {
+  size = try Size.of(try leb128.read(payload, edit offset))
+  bytes = try payload.slice(offset, offset + size)
+  offset += size
+  bytes
 }
 
-pub fn Reader.open(path: Path) -> Reader {
+pub type Source = old(old_trace.Reader) | new(Reader)
+
+pub fn open(path: Path) -> (Program, Source) {
   var input = frames.Reader.start(io.reader(path)), payload = List<u8>(), source = List<u8>()
   var kind = input.read(edit payload)
   while kind is :source {
@@ -127,34 +80,90 @@ pub fn Reader.open(path: Path) -> Reader {
 
   text = source.utf8() else fail input.refusal(:damaged)
   loaded = assembler.assemble(text) catch _ { fail input.refusal(:damaged) }
-  decoder = Decoder { next: loaded.entry }
-  var reader = Reader { loaded, frames: input, payload, decoder }
-  reader.decode_frame(kind)
+  opened: Source = match input.version {
+    :steps => :old(old_trace.Reader(loaded, input, kind, payload))
+    :chunks => :new(Reader(input, kind, payload))
+  }
+
+  (loaded, opened)
+}
+
+// Reads chunks, whose checksums it checks. Only a replay shows whether they make sense.
+pub type Reader {
+  frames: frames.Reader,
+  payload: List<u8>,
+  first: Chunk? = none,
+  max_steps: Int = max_steps_after([]),  // For the next chunk.
+}
+
+fn Reader.new(take input: frames.Reader, kind: frames.Kind, take payload: List<u8>) -> Reader {
+  var reader = Reader { frames: input, payload }
+  reader.first = reader.accept(kind, is_first: true)
   reader
 }
 
-pub inline fn Reader.next(edit self) -> Step? {
-  while @taken == @steps.size {
-    if @ending is not none { return none }
-    @decode_frame(@frames.read(edit @payload))
-  }
+// An empty portion, at the start of the run.
+pub fn Reader.start(self) -> Portion { Portion { file: @frames.name() } }
 
-  @taken += 1
-  @steps[@taken - 1]
+// Call it only until a chunk ends the run.
+pub fn Reader.next(edit self) -> Chunk {
+  if @first.take() is some(first) { return first }
+  @accept(@frames.read(edit @payload), is_first: false)
 }
 
-fn Reader.decode_frame(edit self, kind: frames.Kind) {
-  @steps.clear()
-  @taken = 0
-  match kind {
-    :source => fail @frames.refusal(:damaged)
-    :steps => {
-      if not @decoder.decode(@loaded.code, @payload, edit @steps) { fail @frames.refusal(:damaged) }
+fn Reader.accept(edit self, kind: frames.Kind, is_first: Bool) -> Chunk {
+  found = decode(@payload) else fail @frames.refusal(:damaged)
+  is_whole_run = is_first and found.finish is not :checkpoint(_)
+  if kind is not :chunk or found.steps > @max_steps or (found.steps == 0 and not is_whole_run) {
+    fail @frames.refusal(:damaged)
+  }
+
+  if found.finish is :checkpoint(bytes) {
+    @max_steps = max_steps_after(bytes)
+  } else {
+    @frames.expect_end_of_file()
+  }
+
+  found
+}
+
+// Gives the steps of a trace in either format, one at a time.
+pub type Steps {
+  source: Source,
+  current: (Portion, Replay)? = none,
+  pub readonly ending: Ending? = none,  // This is set by the time `next` returns none.
+}
+
+pub fn Steps.of(take source: Source) -> Steps { Steps { source } }
+
+pub inline fn Steps.next(edit self, code: Code) -> Step? {
+  match edit @source {
+    :old(reader) => {
+      step = reader.next(code.paths.code)
+      if step is none { @ending = reader.ending }
+      step
     }
-    :end => {
-      ending = @decoder.ending(@payload) else fail @frames.refusal(:damaged)
-      @frames.expect_end_of_file()
-      @ending = ending
+    :new(reader) => next_replayed(code, edit reader, edit @current, edit @ending)
+  }
+}
+
+fn next_replayed(
+  code: Code,
+  edit reader: Reader,
+  edit current: (Portion, Replay)?,
+  edit ending: Ending?,
+) -> Step? {
+  loop {
+    if edit current is some((portion, playing)) and playing.left > 0 {
+      step = playing.peek(code, portion)
+      playing.advance(code, portion, 1)
+      return step
     }
+
+    var next = if current is some((done, _)) { try done.following() } else { reader.start() }
+    next.chunks.push(reader.next())
+    ending = replay.check(code, next)
+    playing = Replay(code, next)
+    current = (next, playing)
   }
 }

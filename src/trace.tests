@@ -1,81 +1,74 @@
 import system { FakeDisk }
 import ./assembler { assemble }
-import ./recording { Recording, record }
+import ./chunking { chunked }
+import ./flow { Flow }
+import ./recorder { Settings }
+import ./recording { record }
+import ./samples { any_input, any_program }
 
 with Fs, Disk, FileInfo, FileControl = FakeDisk.new()
 
-// Uses every kind of instruction. A 0 in the input is a fault, and a 1 halts it.
-const sample = """
-  fn main
-  next:
-    in r1
-    blt r1, 0, done
-    call work
-    jmp next
-  done:
-    ret
-  fn work
-    div r2, -9223372036854775808, r1
-    store r1, r2
-    load r3, r1
-    set r4, r3
-    out r4
-    nop
-    bne r1, 1, back
-    halt 5
-  back:
-    ret
-  """
-
-fn written(loaded: Program, ran: Recording) -> List<u8> {
+fn written(loaded: Program, input: [u8], settings: Settings) -> List<u8> {
+  paths = Flow.of(loaded)
   var file = List<u8>()
   var writer = Writer.start(loaded, bytes => file.extend(bytes))
-  for step in ran.steps { writer.write(step, bytes => file.extend(bytes)) }
-  writer.finish(ran.ending, bytes => file.extend(bytes))
+  for next in chunked(Code.of(loaded, paths), input, settings).chunks {
+    writer.write(next, bytes => file.extend(bytes))
+  }
+
   file
 }
 
 fn read_back(file: [u8]) -> (Text, List<Step>, Ending?) {
   Fs.files["t"] = file
-  var reader = Reader.open("t"), steps = List<Step>()
-  while reader.next() is some(step) { steps.push(step) }
-  (reader.loaded.source, steps, reader.ending)
+  (loaded, source) = open("t")
+  paths = Flow.of(loaded)
+  code = Code.of(loaded, paths)
+  var reader = Steps.of(source), steps = List<Step>()
+  while reader.next(code) is some(step) { steps.push(step) }
+  (loaded.source, steps, reader.ending)
 }
 
-fn expect_round_trip(source: Str, input: [u8], max_steps: Size?) {
-  loaded = assemble(source)
-  ran = record(loaded, input, max_steps)
-  expect read_back(written(loaded, ran)) == (source, ran.steps, ran.ending)
+fn expect_round_trip(loaded: Program, input: [u8], settings: Settings) {
+  ran = record(loaded, input, settings.max_steps)
+  expect read_back(written(loaded, input, settings)) == (loaded.source, ran.steps, ran.ending)
 }
 
 // Makes a file with correct checksums out of any frames.
 fn framed(source: [u8], rest: [(frames.Kind, List<u8>)]) -> List<u8> {
   var file = List<u8>()
-  var writer = frames.Writer.start(bytes => file.extend(bytes))
+  var writer = frames.Writer.start(:chunks, bytes => file.extend(bytes))
   writer.write(:source, source, bytes => file.extend(bytes))
   for (kind, payload) in rest { writer.write(kind, payload, bytes => file.extend(bytes)) }
   file
 }
 
-test "a run reads back as it was recorded" (input: List<u8>, max_steps: u8?) {
-  expect_round_trip(sample, input, max_steps.map(limit => Size(limit)))
+test "a run reads back as it was recorded" (max_steps: u8, chunk_steps: u8) {
+  expect_round_trip(any_program(), any_input(), Settings {
+    max_steps,
+    chunk_steps: 1 + Int(chunk_steps),
+  })
 }
 
-test "runs of the largest steps, which end at the edges of a frame" {
-  source = "fn main\nagain:\nblt -9223372036854775808, 9223372036854775807, again\nret"
-  expect_round_trip(source, "", each(1, 2, 3) * steps_per_frame + each(-1..=1))
-}
+const tiny = "fn main\nagain:\nin r1\nload r2, r1\nbgt r1, 0, again\nret"
 
 test "a program that takes several frames" {
-  expect_round_trip("; {"é".repeat(frames.max_payload)}\n{sample}", "ab", none)
+  expect_round_trip(assemble("; {"é".repeat(frames.max_payload)}\n{tiny}"), "ab", Settings {
+    max_steps: 6,
+  })
 }
 
-const tiny = "fn main\nstore 1, -2\nhalt 70"
+test "calls so deep that their checkpoints take several frames, and their chunks are longer" {
+  expect_round_trip(assemble("fn main\ncall main\nret"), "", Settings { max_steps: 250_000 })
+}
+
+// The label is pass 2 of the loop at 0, and then the instruction at 0. r1 is 7.
+const after_a_pass: List<u8> = concat([[3, 1, 7, 1, 0, 0, 2, 0, 2, 0, 0, 0, 14], [u8(0); 14]])
+const to_the_end: List<u8> = [4, 1, 0, 1, 0, 1]
 
 test "the format, worked by hand" {
-  loaded = assemble(tiny)
-  expect written(loaded, record(loaded, ""))
-    == framed(tiny, [(:steps, [2, 0, 2, 3, 0x8c, 1]), (:end, [])])
+  expect written(assemble(tiny), [7, 0], Settings { chunk_steps: 3, max_steps: 5 })
+    == framed(tiny, [(:chunk, after_a_pass), (:chunk, [2, 1, 0, 1, 0, 2, 0])])
 }
 
 fn is_damaged(source: [u8], rest: [(frames.Kind, List<u8>)]) -> Bool {
@@ -84,28 +77,27 @@ fn is_damaged(source: [u8], rest: [(frames.Kind, List<u8>)]) -> Bool {
 }
 
 test "frames that make no sense are refused, though their checksums are right" {
-  expect not is_damaged(tiny, [(:steps, [1, 0, 2, 3]), (:end, [0])])
-  expect is_damaged(tiny, [(:steps, [1, 0, 2, 3]), (:end, [])])        // It hasn't exited.
-  expect is_damaged(tiny, [(:steps, [1, 0, 2, 3]), (:end, [4])])       // There's no such stop.
-  expect is_damaged(tiny, [(:steps, [2, 0, 2, 3, 0]), (:end, [0])])    // It has exited.
-  expect is_damaged(tiny, [(:steps, [3, 0, 2, 3, 0, 0]), (:end, [])])  // A step follows the exit.
-  expect is_damaged(tiny, [(:steps, [1, 0, 2]), (:end, [0])])          // A value is missing.
-  expect is_damaged(tiny, [(:steps, [1, 0, 2, 3, 0]), (:end, [0])])    // One is left over.
-  expect is_damaged(tiny, [(:steps, [0, 0]), (:source, []), (:end, [0])])
-  expect is_damaged(tiny, [(:end, [0]), (:end, [0])])
-  expect is_damaged("fn main", [(:end, [0])]) and is_damaged([0xff], [(:end, [0])])
+  expect not is_damaged(tiny, [(:chunk, after_a_pass), (:chunk, to_the_end)])
+  expect not is_damaged(tiny, [(:chunk, [0, 0, 0, 2, 0])])
+  expect is_damaged(tiny, [(:chunk, [0, 0, 0, 2, 4])])  // There's no such stop.
+  expect is_damaged(tiny, [(:chunk, [0, 9, 0, 2, 0])])  // The input isn't there.
+  expect is_damaged(tiny, [(:chunk, after_a_pass), (:chunk, [0, 0, 0, 2, 0])])  // No step follows.
+  expect is_damaged(tiny, [(:chunk, to_the_end), (:chunk, to_the_end)])
+  expect is_damaged(tiny, [(:steps, to_the_end)])
+  expect is_damaged("fn main", [(:chunk, to_the_end)])
+
+  endless = "fn main\nagain:\njmp again"
+  expect not is_damaged(endless, [(:chunk, [0x80, 0x80, 4, 0, 0, 2, 0])])
+  expect is_damaged(endless, [(:chunk, [0x81, 0x80, 4, 0, 0, 2, 0])])  // It has too many steps.
 }
 
-test "any steps frame is read or refused" (count: u8, values: List<u8>, last: List<u8>) {
-  _ = is_damaged(sample, [(:steps, concat([[count, 0], values])), (:end, last)])
+test "a trace that ends at a checkpoint is cut short" {
+  expect read_back(framed(tiny, [(:chunk, after_a_pass)])) fails frames.Refused {
+    problem: :cut_short,
+    ..,
+  }
 }
 
-test "calls may go as deep as the machine's stack, and no deeper" {
-  source = "fn main\ncall main\nret"
-  expect_round_trip(source, "", none)
-
-  // Each of these frames has 0x8000 calls.
-  calls: List<(frames.Kind, List<u8>)> = List.filled(max_call_depth / 0x8000, (:steps, [0, 0x80]))
-  expect not is_damaged(source, calls + [(:end, [0])])
-  expect is_damaged(source, calls + [(:steps, [1, 0]), (:end, [0])])
+test "any chunk is read or refused" (steps: u8, rest: List<u8>) {
+  _ = is_damaged(tiny, [(:chunk, concat([[steps], rest.map(byte => byte % 4)]))])
 }
