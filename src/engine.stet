@@ -4,7 +4,7 @@ import ./flow { Flow }
 import ./label { Part }
 import ./machine
 import ./ops { Code, Kind, Op }
-import ./program { Address, Operator, max_call_depth }
+import ./program { Address, Condition, Operator, max_call_depth }
 import ./run { Ending }
 
 // A machine's slots, and all that's outside them. A load or a store is refused for a bad address.
@@ -17,9 +17,9 @@ pub trait Core {
   output(edit self, number: Int)
 }
 
-// Where a run is. `around` has the calls and passes that enclose its next step. Its first `kept`
-// parts have been left alone since the caller last set that.
-pub data Place { op: Size, around: List<Part> = [], calls: Size = 0, kept: Size = 0 }
+// Where a run is. `around` has the calls and passes that enclose its next step. `floor` is the
+// smallest size that `around` has had since the last `mark`.
+pub data Place { op: Size, around: List<Part> = [], calls: Size = 0, floor: Size = 0 }
 
 pub fn Place.start(code: Code) -> Place {
   var place = Place { op: code.spans[code.entry].start }
@@ -31,6 +31,20 @@ pub fn Place.start(code: Code) -> Place {
 }
 
 pub inline fn Place.address(self, code: Code) -> Address { code.addresses[@op] }
+
+// Returns how many leading parts have been left alone since it was last called.
+pub inline fn Place.mark(edit self) -> Size {
+  kept = max(@floor - 1, 0)  // The part at the floor may be in another pass.
+  @floor = @around.size
+  kept
+}
+
+// Moves to the same place as `leader`, whose first `kept` parts it already has.
+pub inline fn Place.follow(edit self, leader: Place, kept: Size) {
+  @around.truncate(kept)
+  for part in leader.around[kept..] { @around.push(part) }
+  (@op, @calls, @floor) = (leader.op, leader.calls, @around.size)
+}
 
 fn enter_several(edit around: List<Part>, paths: Flow, innermost: Address) {
   open: Address? = if around.last() is some(part) and part.pass > 0 { part.address } else { none }
@@ -44,16 +58,23 @@ fn enter_several(edit around: List<Part>, paths: Flow, innermost: Address) {
   around[first_new..].reverse()
 }
 
-// Why a run came back. It's `paused` if it can go on. An instruction that faults isn't a step.
-pub type Halt = paused | exited | faulted
+// Why a run came back. An instruction that faults isn't a step. It's `split` before a branch that
+// it and its partner would take different ways.
+pub type Halt = paused | split | exited | faulted | partner_faulted
 
-pub data Progress { steps: Size, halt: Halt }
+// `differing` counts the steps whose values weren't the partner's. `last` is the op of a watched
+// run's last step.
+pub data Progress { steps: Size, halt: Halt, differing: Size = 0, last: Size = 0 }
+
+// A run pauses before a step with at most `depth` parts around it and at least this rank. It also
+// pauses after any move that changes one of the first `depth` parts, or enters a loop just inside.
+pub data Watch { depth: Size, rank: Size }
 
 // How the run ended, if it did.
 pub fn Place.ending<C: Core>(self, code: Code, core: C, halt: Halt) -> Ending? {
   op = code.ops[@op]
   match halt {
-    :paused => none
+    :paused | :split | :partner_faulted => none
     :exited => :exited(if op.kind is :halt { core.get(op.a) } else { 0 })
     :faulted => :stopped(
       if op.kind is :call {
@@ -68,10 +89,48 @@ pub fn Place.ending<C: Core>(self, code: Code, core: C, halt: Halt) -> Ending? {
   }
 }
 
-// Takes at most `limit` steps.
+// Each of these takes at most `limit` steps.
 pub inline fn Place.run<C: Core>(edit self, code: Code, edit core: C, limit: Size) -> Progress {
+  var nobody = Nobody {}
+  @execute(:alone, code, edit core, edit nobody, limit, Watch { depth: 0, rank: 0 })
+}
+
+pub inline fn Place.run_until<C: Core>(
+  edit self,
+  code: Code,
+  edit core: C,
+  limit: Size,
+  watch: Watch,
+) -> Progress {
+  var nobody = Nobody {}
+  @execute(:watched, code, edit core, edit nobody, limit, watch)
+}
+
+// Runs two machines that are at the same place, for the cost of not much more than one.
+pub inline fn Place.run_both<C: Core>(
+  edit self,
+  code: Code,
+  edit core: C,
+  edit partner: C,
+  limit: Size,
+) -> Progress {
+  @execute(:paired, code, edit core, edit partner, limit, Watch { depth: 0, rank: 0 })
+}
+
+type Mode = alone | watched | paired
+
+// `mode` is always a literal, so each caller's copy has only the parts that it needs.
+inline fn Place.execute<C: Core, P: Core>(
+  edit self,
+  mode: Mode,
+  code: Code,
+  edit core: C,
+  edit partner: P,
+  limit: Size,
+  watch: Watch,
+) -> Progress {
   ops = code.ops[..]
-  var at: Size = @op, left: Size = limit, halt = Halt.faulted
+  var at: Size = @op, last: Size = @op, left: Size = limit, differing: Size = 0, halt = Halt.faulted
   loop {
     if left == 0 {
       halt = :paused
@@ -79,133 +138,263 @@ pub inline fn Place.run<C: Core>(edit self, code: Code, edit core: C, limit: Siz
     }
 
     op = ops[at]
+    if pauses(mode, @around.size <= watch.depth and op.rank >= watch.rank, edit halt) { break }
+
     match op.kind {
-      :add => if not compute(:add, op, edit core) { break }
-      :sub => if not compute(:sub, op, edit core) { break }
-      :mul => if not compute(:mul, op, edit core) { break }
-      :div => if not compute(:div, op, edit core) { break }
-      :rem => if not compute(:rem, op, edit core) { break }
-      :band => if not compute(:band, op, edit core) { break }
-      :bor => if not compute(:bor, op, edit core) { break }
-      :bxor => if not compute(:bxor, op, edit core) { break }
-      :shl => if not compute(:shl, op, edit core) { break }
-      :shr => if not compute(:shr, op, edit core) { break }
-      :set => core.set(op.target, core.get(op.a))
-      :load => {
-        word = core.load(core.get(op.a)) else break
-        core.set(op.target, word)
-      }
-      :store => if not core.store(core.get(op.a), core.get(op.b)) { break }
+      :add => differing += compute(mode, :add, op, edit core, edit partner, edit halt) else break
+      :sub => differing += compute(mode, :sub, op, edit core, edit partner, edit halt) else break
+      :mul => differing += compute(mode, :mul, op, edit core, edit partner, edit halt) else break
+      :div => differing += compute(mode, :div, op, edit core, edit partner, edit halt) else break
+      :rem => differing += compute(mode, :rem, op, edit core, edit partner, edit halt) else break
+      :band => differing += compute(mode, :band, op, edit core, edit partner, edit halt) else break
+      :bor => differing += compute(mode, :bor, op, edit core, edit partner, edit halt) else break
+      :bxor => differing += compute(mode, :bxor, op, edit core, edit partner, edit halt) else break
+      :shl => differing += compute(mode, :shl, op, edit core, edit partner, edit halt) else break
+      :shr => differing += compute(mode, :shr, op, edit core, edit partner, edit halt) else break
+      :load => differing += load(mode, op, edit core, edit partner, edit halt) else break
+      :store => differing += store(mode, op, edit core, edit partner, edit halt) else break
+      :set => differing += put(mode, op, core.get(op.a), partner.get(op.a), edit core, edit partner)
       :input => {
-        byte = core.input()
-        core.set(op.target, byte)
+        (byte, other) = (core.input(), partner.input())
+        differing += put(mode, op, byte, other, edit core, edit partner)
       }
-      :output => core.output(core.get(op.a))
+      :output => {
+        core.output(core.get(op.a))
+        differing += count(mode, core.get(op.a) != partner.get(op.a))
+      }
       :nop => {}
-      :beq => if core.get(op.a) == core.get(op.b) {
-        if op.target == 1 { @start_next_pass() }
-        (at, left) = (op.next, left - 1)
-        continue
+      :beq => {
+        is_taken = decide(mode, :beq, op, core, partner, edit differing, edit halt) else break
+        if is_taken {
+          (last, at, left) = (at, op.next, left - 1)
+          if op.target == 1 and @start_next_pass(mode, watch, edit halt) { break }
+          continue
+        }
       }
-      :bne => if core.get(op.a) != core.get(op.b) {
-        if op.target == 1 { @start_next_pass() }
-        (at, left) = (op.next, left - 1)
-        continue
+      :bne => {
+        is_taken = decide(mode, :bne, op, core, partner, edit differing, edit halt) else break
+        if is_taken {
+          (last, at, left) = (at, op.next, left - 1)
+          if op.target == 1 and @start_next_pass(mode, watch, edit halt) { break }
+          continue
+        }
       }
-      :blt => if core.get(op.a) < core.get(op.b) {
-        if op.target == 1 { @start_next_pass() }
-        (at, left) = (op.next, left - 1)
-        continue
+      :blt => {
+        is_taken = decide(mode, :blt, op, core, partner, edit differing, edit halt) else break
+        if is_taken {
+          (last, at, left) = (at, op.next, left - 1)
+          if op.target == 1 and @start_next_pass(mode, watch, edit halt) { break }
+          continue
+        }
       }
-      :ble => if core.get(op.a) <= core.get(op.b) {
-        if op.target == 1 { @start_next_pass() }
-        (at, left) = (op.next, left - 1)
-        continue
+      :ble => {
+        is_taken = decide(mode, :ble, op, core, partner, edit differing, edit halt) else break
+        if is_taken {
+          (last, at, left) = (at, op.next, left - 1)
+          if op.target == 1 and @start_next_pass(mode, watch, edit halt) { break }
+          continue
+        }
       }
       :jump => {
-        (at, left) = (op.next, left - 1)
+        (last, at, left) = (at, op.next, left - 1)
         continue
       }
       :jump_back => {
-        @start_next_pass()
-        (at, left) = (op.next, left - 1)
+        (last, at, left) = (at, op.next, left - 1)
+        if @start_next_pass(mode, watch, edit halt) { break }
         continue
       }
       :call => {
         if @calls == max_call_depth { break }
         @calls += 1
         @around.push(Part { address: op.value })
-        (at, left) = (op.next, left - 1)
+        (last, at, left) = (at, op.next, left - 1)
         continue
       }
       :ret => {
-        left -= 1
-        caller = @around.pop() else {
+        (last, left) = (at, left - 1)
+        caller = @around.last() else {
           halt = :exited
           break
         }
 
         @calls -= 1
         at = code.spans[caller.address].end
+        if @leave(1, mode, watch, edit halt) { break }
         continue
       }
       :halt => {
-        (halt, left) = (:exited, left - 1)
+        (last, halt, left) = (at, :exited, left - 1)
         break
       }
       :constant => {
-        core.set(op.target, code.far_constants[op.value])
+        number = code.far_constants[op.value]
+        _ = put(mode, op, number, number, edit core, edit partner)
         at += 1
         continue
       }
       :leave => {
-        @around.truncate(@around.size - op.value)
         at = op.next
+        if @leave(op.value, mode, watch, edit halt) { break }
         continue
       }
       :next_pass => {
-        @start_next_pass()
         at = op.next
+        if @start_next_pass(mode, watch, edit halt) { break }
         continue
       }
       :enter => {
+        must_pause = pauses(mode, @around.size <= watch.depth, edit halt)
         @around.push(Part { address: op.value, pass: 1 })
         at = op.next
+        if must_pause { break }
         continue
       }
       :enter_several => {
+        must_pause = pauses(mode, @around.size <= watch.depth, edit halt)
         enter_several(edit @around, code.paths, op.value)
         at = op.next
+        if must_pause { break }
         continue
       }
     }
 
-    (at, left) = (at + 1, left - 1)
+    (last, at, left) = (at, at + 1, left - 1)
   }
 
   @op = at
   if ops[at].is_move() { @finish_move(code) }
-  Progress { steps: limit - left, halt }
+  Progress { steps: limit - left, halt, differing, last: if mode is :watched { last } else { 0 } }
 }
 
+// A run has no label in the middle of a move, so it never rests there.
 fn Place.finish_move(edit self, code: Code) {
   loop {
     op = code.ops[@op]
     match op.kind {
       :leave => @around.truncate(@around.size - op.value)
-      :next_pass => @start_next_pass()
+      :next_pass => @around[@around.size - 1].pass += 1
       :enter | :enter_several => enter_several(edit @around, code.paths, op.value)
       else => return
     }
 
-    @op = op.next
+    (@op, @floor) = (op.next, min(@floor, @around.size))
   }
 }
 
-inline fn Place.start_next_pass(edit self) { @around[@around.size - 1].pass += 1 }
+// These three return whether the watch pauses the run.
+inline fn Place.start_next_pass(edit self, mode: Mode, watch: Watch, edit halt: Halt) -> Bool {
+  @around[@around.size - 1].pass += 1
+  pauses(mode, @around.size <= watch.depth, edit halt)
+}
 
-inline fn compute<C: Core>(operator: Operator, op: Op, edit core: C) -> Bool {
-  result = machine.compute(operator, core.get(op.a), core.get(op.b)) else return false
-  core.set(op.target, result)
+inline fn Place.leave(edit self, parts: Size, mode: Mode, watch: Watch, edit halt: Halt) -> Bool {
+  @around.truncate(@around.size - parts)
+  @floor = min(@floor, @around.size)
+  pauses(mode, @around.size < watch.depth, edit halt)
+}
+
+inline fn pauses(mode: Mode, is_watched: Bool, edit halt: Halt) -> Bool {
+  if mode is not :watched or not is_watched { return false }
+  halt = :paused
   true
+}
+
+// The rest give 1 for a step whose values differ from the partner's, and none for a fault.
+inline fn count(mode: Mode, differs: Bool) -> Size {
+  if mode is :paired { Int(differs) } else { 0 }
+}
+
+inline fn put<C: Core, P: Core>(
+  mode: Mode,
+  op: Op,
+  value: Int,
+  other: Int,
+  edit core: C,
+  edit partner: P,
+) -> Size {
+  target = op.target
+  core.set(target, value)
+  partner.set(target, other)
+  count(mode, value != other)
+}
+
+inline fn compute<C: Core, P: Core>(
+  mode: Mode,
+  operator: Operator,
+  op: Op,
+  edit core: C,
+  edit partner: P,
+  edit halt: Halt,
+) -> Size? {
+  value = try machine.compute(operator, core.get(op.a), core.get(op.b))
+  other = machine.compute(operator, partner.get(op.a), partner.get(op.b))
+    else return partner_fault(edit halt)
+  put(mode, op, value, other, edit core, edit partner)
+}
+
+inline fn load<C: Core, P: Core>(
+  mode: Mode,
+  op: Op,
+  edit core: C,
+  edit partner: P,
+  edit halt: Halt,
+) -> Size? {
+  (address, other_address) = (core.get(op.a), partner.get(op.a))
+  word = try core.load(address)
+  other = partner.load(other_address) else return partner_fault(edit halt)
+  _ = put(mode, op, word, other, edit core, edit partner)
+  count(mode, ((address ^ other_address) | (word ^ other)) != 0)
+}
+
+inline fn store<C: Core, P: Core>(
+  mode: Mode,
+  op: Op,
+  edit core: C,
+  edit partner: P,
+  edit halt: Halt,
+) -> Size? {
+  (address, other_address) = (core.get(op.a), partner.get(op.a))
+  (word, other) = (core.get(op.b), partner.get(op.b))
+  if not core.store(address, word) { return none }
+  if not partner.store(other_address, other) { return partner_fault(edit halt) }
+  count(mode, ((address ^ other_address) | (word ^ other)) != 0)
+}
+
+inline fn partner_fault(edit halt: Halt) -> Size? {
+  halt = :partner_faulted
+  none
+}
+
+// Returns whether a branch is taken, or none if the partner would go the other way.
+inline fn decide<C: Core, P: Core>(
+  mode: Mode,
+  condition: Condition,
+  op: Op,
+  core: C,
+  partner: P,
+  edit differing: Size,
+  edit halt: Halt,
+) -> Bool? {
+  (a, b, other_a, other_b) = (core.get(op.a), core.get(op.b), partner.get(op.a), partner.get(op.b))
+  is_taken = condition.holds(a, b)
+  if mode is :paired and is_taken != condition.holds(other_a, other_b) {
+    halt = :split
+    return none
+  }
+
+  differing += count(mode, ((a ^ other_a) | (b ^ other_b)) != 0)
+  is_taken
+}
+
+// The partner of a run that has none. It never faults, and compiles to nothing.
+type Nobody {}
+
+Nobody is Core {
+  inline fn get(self, _slot: u8) -> Int { 1 }
+  inline fn set(edit self, _slot: u8, _value: Int) {}
+  inline fn load(edit self, _address: Int) -> Int? { 0 }
+  inline fn store(edit self, _address: Int, _word: Int) -> Bool { true }
+  inline fn input(edit self) -> Int { 0 }
+  inline fn output(edit self, _number: Int) {}
 }

@@ -3,7 +3,7 @@ import hint
 import leb128
 import ./checkpoint
 import ./chunk { Chunk, Tags, cache_lines, empty_tags, line_of }
-import ./engine { Core, Place, Progress }
+import ./engine { Core, Place, Progress, Watch }
 import ./frames { Refused }
 import ./machine { memory_words }
 import ./ops { Code, Slots }
@@ -37,6 +37,7 @@ pub type Replay {
   pub readonly left: Size = 0,
   pub readonly chunks_done: Size = 0,
   pub readonly ending: Ending? = none,
+  is_in_last_chunk: Bool = false,
   core: Playback,
   scratch: List<u8> = [],
 }
@@ -59,6 +60,7 @@ pub fn Replay.new(code: Code, portion: Portion) -> Replay fails Refused {
 
 fn Replay.start_chunk(edit self, next: Chunk) {
   @left = next.steps
+  @is_in_last_chunk = next.finish is not :checkpoint(_)
   @core.start_chunk(next)
 }
 
@@ -94,6 +96,41 @@ pub fn Replay.advance(edit self, code: Code, portion: Portion, steps: Size) fail
   require 0 < steps <= @left
 
   @account(code, portion, @core.run(code, edit @place, steps))
+}
+
+// Takes at most `limit` steps, and doesn't go past the end of the chunk.
+pub fn Replay.advance_until(
+  edit self,
+  code: Code,
+  portion: Portion,
+  limit: Size,
+  watch: Watch,
+) -> Progress fails Refused {
+  progress = @place.run_until(code, edit @core, min(limit, @left), watch)
+  @account(code, portion, progress)
+  progress
+}
+
+// How many steps it can take in this chunk, and still have a step to come.
+pub fn Replay.steps_before_last(self) -> Int { @left - Int(@is_in_last_chunk) }
+
+// Advances two replays that have the same label, as far as they stay together in their chunks. It
+// stops before either run's last step.
+pub fn advance_both(
+  code: Code,
+  edit one: Replay,
+  portion: Portion,
+  edit other: Replay,
+  other_portion: Portion,
+) -> Progress fails Refused {
+  limit = min(one.steps_before_last(), other.steps_before_last())
+  progress = one.place.run_both(code, edit one.core, edit other.core, limit)
+  if progress.halt is :partner_faulted { fail other_portion.refusal() }
+  kept = one.place.mark()
+  other.place.follow(one.place, kept)
+  one.account(code, portion, progress)
+  other.account(code, other_portion, progress)
+  progress
 }
 
 // Replays a whole portion, and returns how the run ended, if it did.

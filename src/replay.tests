@@ -110,3 +110,37 @@ test "a changed checkpoint is refused by the chunk before it, and can't crash th
     })
   }
 }
+
+test "two replays advance together until they'd take a branch different ways" {
+  loaded = main_of("again: / in r1 / store 1, r1 / load r2, 2 / bgt r1, 0, again / ret")
+  paths = Flow.of(loaded)
+  code = Code.of(loaded, paths)
+  good = Portion { file: "good", chunks: chunked(code, [1, 2, 3, 0], Settings {}).chunks }
+  bad = Portion { file: "bad", chunks: chunked(code, [1, 5, 0], Settings {}).chunks }
+  var one = Replay(code, good), other = Replay(code, bad)
+  progress = advance_both(code, edit one, good, edit other, bad)
+  expect (progress.steps, progress.halt, progress.differing) == (11, :split, 5)
+  expect one.place == other.place and one.place.address(code) == 3
+
+  broken = Portion { file: "bad", chunks: [Chunk { ..bad.chunks[0], loads: [] }] }
+  (one, other) = (Replay(code, good), Replay(code, broken))
+  expect advance_both(code, edit one, good, edit other, broken) fails Refused { file: "bad", .. }
+}
+
+test "a watch pauses a run at a rank or a new pass, and not inside the calls and loops below it" {
+  loaded = main_of("a: / call f / nop / nop / in r1 / bgt r1, 0, a / ret / fn f / nop / nop / ret")
+  paths = Flow.of(loaded)
+  code = Code.of(loaded, paths)
+  portion = Portion { file: "t", chunks: chunked(code, [1, 0], Settings {}).chunks }
+  var playing = Replay(code, portion)
+  expect playing.advance_until(code, portion, 99, Watch {
+    depth: 1,
+    rank: paths.nodes[2].rank,
+  }).steps == 5
+
+  expect playing.advance_until(code, portion, 99, Watch { depth: 1, rank: 99 }).steps == 3
+  expect playing.advance_until(code, portion, 99, Watch {
+    depth: 0,
+    rank: paths.nodes[5].rank,
+  }).steps == 8
+}
