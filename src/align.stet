@@ -15,6 +15,14 @@ pub type Side = good | bad
 pub data Pair { good_number: Int, bad_number: Int, good: Step, bad: Step }
 pub data Stretch { first: Int, last: Int, first_address: Address, last_address: Address }
 
+pub inline fn Stretch.joined_to(self, earlier: Stretch?) -> Stretch {
+  if earlier is some(open) {
+    Stretch { ..open, last: @last, last_address: @last_address }
+  } else {
+    self
+  }
+}
+
 fn Pair.followed_by(self, good: Step, bad: Step) -> Pair {
   Pair { good_number: @good_number + 1, bad_number: @bad_number + 1, good, bad }
 }
@@ -50,6 +58,23 @@ fn Ledger.add_unique(edit self, address: Address) {
   } else {
     Stretch { first: @steps, last: @steps, first_address: address, last_address: address }
   }
+}
+
+// Counts steps that were aligned elsewhere: `paired` pairs, and the `listed` steps among them.
+pub fn Ledger.add_aligned(edit self, paired: Size, listed: Size) {
+  require @open is none
+
+  @steps += paired + listed
+  @paired += paired
+  @listed += listed
+}
+
+// Counts the unique steps that come next.
+pub fn Ledger.add_stretch(edit self, next: Stretch) {
+  require next.first == @steps + 1 and next.first <= next.last
+
+  @steps = next.last
+  @open = next.joined_to(@open)
 }
 
 fn Ledger.close(edit self) -> Stretch? {
@@ -109,7 +134,7 @@ pub fn align<E>(
           bad: bad_step,
         }
 
-        if totals.good.open is not none or totals.bad.open is not none {
+        if totals.are_apart() {
           totals.list_unique(on_event)
           on_event(:rejoined(pair), at.good)
         }
@@ -140,7 +165,9 @@ pub fn align<E>(
   totals
 }
 
-fn Totals.list_unique<E>(edit self, on_event: fn(Event, Label) fails E) fails E {
+pub fn Totals.are_apart(self) -> Bool { @good.open is not none or @bad.open is not none }
+
+pub fn Totals.list_unique<E>(edit self, on_event: fn(Event, Label) fails E) fails E {
   if @good.close() is some(stretch) { on_event(:unique(:good, stretch), Label {}) }
   if @bad.close() is some(stretch) { on_event(:unique(:bad, stretch), Label {}) }
 }

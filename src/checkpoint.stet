@@ -6,6 +6,7 @@ import ./engine { Place }
 import ./flow { Flow }
 import ./label { Part }
 import ./ops { Code, Slots }
+import ./positions { Turn }
 import ./program { Address, max_call_depth, register_count }
 
 pub fn encode(code: Code, place: Place, slots: Slots, edit out: List<u8>) {
@@ -62,4 +63,20 @@ fn read_part(paths: Flow, bytes: [u8], edit offset: Int) -> Part? {
   address = try read_size(bytes, edit offset)
   if paths.order[(try paths.nodes.get(address)).rank] != address { return none }
   Part { address, pass: try read_size(bytes, edit offset) }
+}
+
+// Says whose label comes first. One that's malformed may go anywhere, since its replay refuses it.
+pub fn turn(paths: Flow, good: [u8], bad: [u8]) -> Turn {
+  var good_offset = 0, bad_offset = 0
+  good_size = read_size(good, edit good_offset) else return :good
+  bad_size = read_size(bad, edit bad_offset) else return :bad
+  for _ in 0..min(good_size, bad_size) {
+    one = read_part(paths, good, edit good_offset) else return :good
+    other = read_part(paths, bad, edit bad_offset) else return :bad
+    if one != other {
+      return if one.is_before(other, paths) { :good } else { :bad }
+    }
+  }
+
+  if good_size < bad_size { :good } else if bad_size < good_size { :bad } else { :both }
 }

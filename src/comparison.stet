@@ -1,11 +1,17 @@
 // Compares two traces of one program, for `diff`.
-import ./align
+import ./align { Totals }
 import ./flow { Flow }
+import ./jobs { Job, Planner }
+import ./merge { Gap, Merge, Piece }
 import ./ops { Code }
 import ./phrases { Phrases }
 import ./program { Program }
 import ./report { Limits, Report }
+import ./run { Ending }
 import ./trace { Source, Steps }
+
+// About how many steps a job has, and how much of its report is held before it's printed.
+pub data Sizes { job_steps: Size = 1 << 17, piece_bytes: Size = 1 << 20 }
 
 // Prints the report, and returns whether the runs were the same.
 pub fn print(
@@ -14,13 +20,85 @@ pub fn print(
   take bad: Source,
   limits: Limits,
   depth: Size,
+  sizes: Sizes = Sizes {},
 ) -> Bool {
   paths = Flow.of(loaded)
   code = Code.of(loaded, paths)
   words = Phrases(loaded, paths, depth)
-  print_by_steps(code, words, Steps.of(good), Steps.of(bad), Report(limits))
+  match take (good, bad) {
+    (:new(one), :new(other)) => {
+      print_by_jobs(code, words, Planner(one, other, sizes.job_steps), Report(limits), sizes)
+    }
+    (one, other) => print_by_steps(code, words, Steps.of(one), Steps.of(other), Report(limits))
+  }
 }
 
+fn print_by_jobs(
+  code: Code,
+  words: Phrases,
+  take planner: Planner,
+  take report: Report,
+  sizes: Sizes,
+) -> Bool {
+  var joiner = Joiner { report }
+  while planner.next(code.paths) is some(job) {
+    joiner.complete(code, words, job, Merge(code, job), sizes)
+  }
+
+  joiner.finish(words)
+}
+
+// Prints the pieces of an alignment in order, and the stretches that cross from one to the next.
+type Joiner { report: Report, totals: Totals = Totals {}, endings: (Ending, Ending)? = none }
+
+fn Joiner.complete(
+  edit self,
+  code: Code,
+  words: Phrases,
+  job: Job,
+  take merge: Merge,
+  sizes: Sizes,
+) {
+  while not merge.is_done {
+    @add(words, merge.next_piece(code, words, job, @report.limits_left(), sizes.piece_bytes))
+  }
+}
+
+fn Joiner.add(edit self, words: Phrases, piece: Piece) {
+  @add_gap(piece.opening)
+  if piece.first_pair is some((pair, position)) {
+    if @totals.are_apart() {
+      @list_unique(words)
+      @report.add(words, :rejoined(pair), position.around())
+    }
+
+    @report.print_with(piece.report)
+    @totals.good.add_aligned(piece.paired, piece.good_listed)
+    @totals.bad.add_aligned(piece.paired, piece.bad_listed)
+  }
+
+  @add_gap(piece.closing)
+  @endings = piece.endings
+}
+
+fn Joiner.add_gap(edit self, gap: Gap) {
+  if gap.good is some(stretch) { @totals.good.add_stretch(stretch) }
+  if gap.bad is some(stretch) { @totals.bad.add_stretch(stretch) }
+}
+
+fn Joiner.list_unique(edit self, words: Phrases) {
+  @totals.list_unique((event, _) => @report.add(words, event, []))
+}
+
+fn Joiner.finish(edit self, words: Phrases) -> Bool {
+  @list_unique(words)
+  (good, bad) = @endings else panic("the last job reads both traces to their ends")
+  are_same = @report.finish(words.loaded, @totals, good, bad)
+  @report.print()
+  are_same
+}
+
+// A trace in the old format has no checkpoints, so it's aligned a step at a time.
 fn print_by_steps(
   code: Code,
   words: Phrases,

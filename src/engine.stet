@@ -32,6 +32,11 @@ pub fn Place.start(code: Code) -> Place {
 
 pub inline fn Place.address(self, code: Code) -> Address { code.addresses[@op] }
 
+// A part of its next step's label, which ends with the step's own instruction.
+pub inline fn Place.part(self, code: Code, index: Size) -> Part {
+  if index == @around.size { Part { address: @address(code) } } else { @around[index] }
+}
+
 // Returns how many leading parts have been left alone since it was last called.
 pub inline fn Place.mark(edit self) -> Size {
   kept = max(@floor - 1, 0)  // The part at the floor may be in another pass.

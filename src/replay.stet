@@ -21,10 +21,22 @@ pub data Portion {
 
 pub fn Portion.steps(self) -> Int { @chunks.sum(each_chunk => each_chunk.steps) }
 
+// The checkpoint that it ends with, unless the run ends there.
+pub fn Portion.end_point(self) -> [u8]? {
+  if (try @chunks.last()).finish is :checkpoint(bytes) { bytes[..] } else { none }
+}
+
+// The same portion without the chunks before `index`.
+pub fn Portion.from_chunk(self, index: Size) -> Portion {
+  if index == 0 { return self }
+  :checkpoint(start) = @chunks[index - 1].finish else panic("only a checkpoint has steps after it")
+  steps_before = @steps_before + @chunks[..index].sum(earlier => earlier.steps)
+  Portion { file: @file, start, steps_before, chunks: @chunks[index..] }
+}
+
 // An empty portion that starts where this one ends, unless the run ends there.
 pub fn Portion.following(self) -> Portion? {
-  :checkpoint(start) = (try @chunks.last()).finish else return none
-  Portion { file: @file, start, steps_before: @steps_before + @steps() }
+  if @end_point() is none { none } else { @from_chunk(@chunks.size) }
 }
 
 pub fn Portion.refusal(self) -> Refused { Refused { file: @file, problem: :damaged } }

@@ -51,6 +51,28 @@ pub inline fn Report.add(edit self, phrases: Phrases, event: Event, around: [Par
   }
 }
 
+// Whether the next pair with differing values would be shown. If not, such pairs may just be
+// counted.
+pub fn Report.wants_values(self) -> Bool { @differing_pairs < @limits.values }
+
+pub fn Report.count_differing(edit self, pairs: Size) { @differing_pairs += pairs }
+
+// The limits for a separate report on what comes next.
+pub fn Report.limits_left(self) -> Limits {
+  Limits {
+    values: max(@limits.values - @differing_pairs, 0),
+    partings: @limits.partings.map(limit => max(limit - @partings, 0)),
+  }
+}
+
+// Prints such a report after this one's text, and takes over its counts.
+pub fn Report.print_with(edit self, later: Report) {
+  @print()
+  Stdout.write(later.text)
+  @differing_pairs += later.differing_pairs
+  @partings += later.partings
+}
+
 fn Report.shows_parting(self) -> Bool { @partings <= (@limits.partings else @partings) }
 
 fn Report.put_place(edit self, phrases: Phrases, pair: Pair, around: [Part]) {

@@ -1,0 +1,104 @@
+import sim
+import system { FakeDisk, FakeStdout }
+import ./chunk { Chunk }
+import ./chunking { chunked }
+import ./frames { Refused }
+import ./plain_report { Options }
+import ./recorder { Settings }
+import ./recording { record }
+import ./samples { any_input, any_program, changed }
+import ./tangles { Tangle }
+
+with Fs, Disk, FileInfo, FileControl = FakeDisk.new(), Stdout, Console = FakeStdout.new()
+
+fn chunks_of(loaded: Program, input: [u8], settings: Settings) -> List<Chunk> {
+  paths = Flow.of(loaded)
+  chunked(Code.of(loaded, paths), input, settings).chunks
+}
+
+fn save(name: Str, loaded: Program, chunks: [Chunk]) {
+  var file = List<u8>()
+  var writer = trace.Writer.start(loaded, bytes => file.extend(bytes))
+  for next in chunks { writer.write(next, bytes => file.extend(bytes)) }
+  Fs.files[name] = file
+}
+
+// Compares the two saved traces, in jobs and pieces that are small enough to end anywhere.
+fn compare_saved(options: Options) -> Bool {
+  (loaded, good) = trace.open("good")
+  (_, bad) = trace.open("bad")
+  sizes = Sizes { job_steps: Sim.below(80), piece_bytes: sim.one_of([0, 500, 1 << 20]) }
+  limits = Limits { values: options.values, partings: options.partings }
+  print(loaded, good, bad, limits, options.depth, sizes)
+}
+
+fn any_settings() -> Settings {
+  Settings { max_steps: sim.one_of([200, 200, Sim.below(200)]), chunk_steps: 1 + Sim.below(30) }
+}
+
+fn any_options() -> Options {
+  Options {
+    values: sim.one_of([0, 0, 1, 3, 1000]),
+    partings: if Sim.below(2) == 0 { none } else { Sim.below(4) },
+    depth: sim.one_of([16, 16, Sim.below(5)]),
+  }
+}
+
+fn expect_plain_report(loaded: Program, good_input: [u8], bad_input: [u8]) {
+  (good_settings, bad_settings, options) = (any_settings(), any_settings(), any_options())
+  good = record(loaded, good_input, good_settings.max_steps)
+  bad = record(loaded, bad_input, bad_settings.max_steps)
+  save("good", loaded, chunks_of(loaded, good_input, good_settings))
+  save("bad", loaded, chunks_of(loaded, bad_input, bad_settings))
+
+  before = Stdout.out.size
+  expect compare_saved(options) == (good.steps == bad.steps and good.ending == bad.ending)
+  expect Stdout.out[before..].utf8() == plain_report.diff_text(loaded, good, bad, options)
+}
+
+test "any instructions give the plain report" (_: u8) {
+  loaded = any_program()
+  input = any_input()
+  for _ in 0..3 { expect_plain_report(loaded, input, changed(input)) }
+  expect_plain_report(loaded, input, any_input())
+}
+
+test "any jumps give the plain report" (tangle: Tangle) {
+  loaded = tangle.assembled()
+  for _ in 0..4 {
+    choices = any_input().map(byte => byte % 2)
+    expect_plain_report(
+      loaded,
+      choices,
+      if Sim.below(2) == 0 { changed(choices) } else { any_input() },
+    )
+  }
+}
+
+test "a trace with a false checkpoint is refused, wherever that puts the ends of the jobs" (
+  tangle: Tangle,
+) {
+  loaded = tangle.assembled()
+  (honest, forged) = each(("good", "bad"), ("bad", "good"))
+  var chunks = chunks_of(loaded, any_input(), any_settings())
+  if chunks.size < 2 { return }
+  save(
+    honest,
+    loaded,
+    if Sim.below(2) == 0 { copy chunks } else { chunks_of(loaded, any_input(), any_settings()) },
+  )
+
+  // It gets another chunk's checkpoint, or a changed byte.
+  index = Sim.below(chunks.size - 1)
+  :checkpoint(original) = copy chunks[Sim.below(chunks.size - 1)].finish else return
+  var bytes = take original
+  if chunks[index].finish == :checkpoint(bytes) {
+    bytes[Sim.below(bytes.size)] ^= u8(1 + Sim.below(7))
+  }
+
+  chunks[index].finish = :checkpoint(bytes)
+  save(forged, loaded, chunks)
+
+  expect compare_saved(any_options()) fails Refused { file: forged, problem: :damaged }
+  expect not Stdout.out.contains(" paired, ")
+}
