@@ -1,5 +1,6 @@
 import sim
 import system { FakeDisk, FakeStdout }
+import ./assembler { assemble }
 import ./chunk { Chunk }
 import ./chunking { chunked }
 import ./frames { Refused }
@@ -23,11 +24,17 @@ fn save(name: Str, loaded: Program, chunks: [Chunk]) {
   Fs.files[name] = file
 }
 
-// Compares the two saved traces, in jobs and pieces that are small enough to end anywhere.
+// Its jobs and pieces are small enough to end anywhere.
 fn compare_saved(options: Options) -> Bool {
+  print_saved(options, Sizes {
+    job_steps: Sim.below(80),
+    piece_bytes: sim.one_of([0, 500, 1 << 20]),
+  })
+}
+
+fn print_saved(options: Options, sizes: Sizes) -> Bool {
   (loaded, good) = trace.open("good")
   (_, bad) = trace.open("bad")
-  sizes = Sizes { job_steps: Sim.below(80), piece_bytes: sim.one_of([0, 500, 1 << 20]) }
   limits = Limits { values: options.values, partings: options.partings }
   print(loaded, good, bad, limits, options.depth, sizes)
 }
@@ -45,7 +52,8 @@ fn any_options() -> Options {
 }
 
 fn expect_plain_report(loaded: Program, good_input: [u8], bad_input: [u8]) {
-  (good_settings, bad_settings, options) = (any_settings(), any_settings(), any_options())
+  (good_settings, options) = (any_settings(), any_options())
+  bad_settings = sim.one_of([good_settings, any_settings()])  // Equal settings give twin chunks.
   good = record(loaded, good_input, good_settings.max_steps)
   bad = record(loaded, bad_input, bad_settings.max_steps)
   save("good", loaded, chunks_of(loaded, good_input, good_settings))
@@ -101,4 +109,15 @@ test "a trace with a false checkpoint is refused, wherever that puts the ends of
 
   expect compare_saved(any_options()) fails Refused { file: forged, problem: :damaged }
   expect not Stdout.out.contains(" paired, ")
+}
+
+test "equal chunks aren't twins if their registers differ, even if the difference is then lost" {
+  loaded = assemble("fn main\nin r1\nnop\nout r1\nset r1, 0\nret")
+  settings = Settings { chunk_steps: 1 }
+  (good, bad) = (chunks_of(loaded, "a", settings), chunks_of(loaded, "b", settings))
+  expect good[1] == bad[1]
+  save("good", loaded, good)
+  save("bad", loaded, bad)
+  expect not print_saved(Options { values: 0 }, Sizes {})
+  expect Stdout.out.ends_with("values differ in 2 pairs (0 shown).\n")
 }

@@ -75,6 +75,8 @@ pub data Progress { steps: Size, halt: Halt, differing: Size = 0, last: Size = 0
 // pauses after any move that changes one of the first `depth` parts, or enters a loop just inside.
 pub data Watch { depth: Size, rank: Size }
 
+pub inline fn Watch.for_moves(depth: Size) -> Watch { Watch { depth, rank: 1 << 56 } }
+
 // How the run ended, if it did.
 pub fn Place.ending<C: Core>(self, code: Code, core: C, halt: Halt) -> Ending? {
   op = code.ops[@op]
@@ -97,7 +99,7 @@ pub fn Place.ending<C: Core>(self, code: Code, core: C, halt: Halt) -> Ending? {
 // Each of these takes at most `limit` steps.
 pub inline fn Place.run<C: Core>(edit self, code: Code, edit core: C, limit: Size) -> Progress {
   var nobody = Nobody {}
-  @execute(:alone, code, edit core, edit nobody, limit, Watch { depth: 0, rank: 0 })
+  @execute(:alone, code, edit core, edit nobody, limit, Watch.for_moves(0))
 }
 
 pub inline fn Place.run_until<C: Core>(
@@ -119,7 +121,7 @@ pub inline fn Place.run_both<C: Core>(
   edit partner: C,
   limit: Size,
 ) -> Progress {
-  @execute(:paired, code, edit core, edit partner, limit, Watch { depth: 0, rank: 0 })
+  @execute(:paired, code, edit core, edit partner, limit, Watch.for_moves(0))
 }
 
 type Mode = alone | watched | paired

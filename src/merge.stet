@@ -33,10 +33,7 @@ pub data Piece {
 pub type Merge { good: Replay, bad: Replay, shared: Size = 0, pub readonly is_done: Bool = false }
 
 // Whose step comes first, and how far that run can go before it may have caught up.
-data Move { turn: Turn, watch: Watch, limit: Size = no_limit }
-
-const no_limit = 1 << 56
-const no_watch = Watch { depth: 0, rank: no_limit }
+data Move { turn: Turn, watch: Watch = Watch.for_moves(0), limit: Size = 1 << 56 }
 
 // The job begins at the later of its two checkpoints, as earlier jobs have covered what's before
 // it.
@@ -91,9 +88,9 @@ pub fn Merge.next_piece(
 // Returns none if the next step isn't in this job.
 inline fn Merge.next_move(edit self, code: Code) -> Move? {
   move = if @bad.ending is not none {
-    Move { turn: :good, watch: no_watch }
+    Move { turn: :good }
   } else if @good.ending is not none {
-    Move { turn: :bad, watch: no_watch }
+    Move { turn: :bad }
   } else {
     @compare(code)
   }
@@ -112,11 +109,11 @@ inline fn Merge.compare(edit self, code: Code) -> Move {
 
   (good, bad) = (@good.place.part(code, level), @bad.place.part(code, level))
   if good == bad {
-    if good_around.size == bad_around.size { return Move { turn: :both, watch: no_watch } }
+    if good_around.size == bad_around.size { return Move { turn: :both } }
 
     // One run is at a call that the other is inside.
     turn: Turn = if good_around.size < bad_around.size { :good } else { :bad }
-    return Move { turn, watch: no_watch, limit: 1 }
+    return Move { turn, limit: 1 }
   }
 
   // If they're in different passes of a loop, nothing changes until the next pass or the loop's
@@ -124,7 +121,7 @@ inline fn Merge.compare(edit self, code: Code) -> Move {
   is_good_behind = good.is_before(bad, code.paths)
   ahead = if is_good_behind { bad } else { good }
   watch = if good.address == bad.address {
-    Watch { depth: level + 1, rank: no_limit }
+    Watch.for_moves(level + 1)
   } else {
     Watch { depth: level, rank: code.paths.nodes[ahead.address].rank }
   }
@@ -171,6 +168,12 @@ inline fn Merge.close_gap(edit self, code: Code, words: Phrases, edit piece: Pie
 
 // Pairs at least one step.
 inline fn Merge.pair_up(edit self, code: Code, words: Phrases, job: Job, edit piece: Piece) {
+  if replay.are_twins(@good, job.good, @bad, job.bad) {
+    piece.paired += replay.advance_twins(code, edit @good, job.good, edit @bad, job.bad)
+    @shared = @good.place.around.size
+    return
+  }
+
   if not piece.report.wants_values() {
     progress = replay.advance_both(code, edit @good, job.good, edit @bad, job.bad)
     @shared = @good.place.around.size

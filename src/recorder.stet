@@ -3,12 +3,12 @@ import hint
 import leb128
 import ./checkpoint
 import ./chunk { Chunk, Finish, Tags, empty_tags, line_of }
-import ./engine { Core, Place, Progress }
+import ./engine { Core, Place, Progress, Watch }
 import ./machine { memory_words }
 import ./ops { Code, Slots }
 import ./run { Outcome }
 
-// A chunk has about `chunk_steps` steps, or more if the calls are deep.
+// A chunk has from `chunk_steps` steps to twice that, or more if the calls are deep.
 pub data Settings { max_steps: Size? = none, chunk_steps: Size = 1 << 13 }
   where 1 <= chunk_steps <= 1 << 15
 
@@ -28,11 +28,15 @@ pub fn record<E>(
   loop {
     var start = List<u8>()
     checkpoint.encode(code, place, core.slots, edit start)
-    var length = max(settings.chunk_steps, 2 * place.around.size)
-    if settings.max_steps is some(limit) { length = min(length, limit - steps) }
+    length = max(settings.chunk_steps, 2 * place.around.size)
+    most = if settings.max_steps is some(limit) {
+      min(2 * length, limit - steps)
+    } else {
+      2 * length
+    }
 
-    core.start_chunk(length, next_input)
-    progress = core.run(code, edit place, length)
+    core.start_chunk(most, next_input)
+    progress = core.run_chunk(code, edit place, min(length, most), most)
     steps += progress.steps
     if not core.printed.is_empty() { print(core.printed) }
 
@@ -84,9 +88,21 @@ fn Recorder.start_chunk<E>(edit self, length: Size, next_input: fn() -> List<u8>
   @printed.clear()
 }
 
-fn Recorder.run(edit self, code: Code, edit place: Place, limit: Size) -> Progress {
+// After `least` steps, a chunk goes on to the next move in the outermost loop that it has reached,
+// such as a new pass. So runs that part and rejoin soon have chunks that end at equal labels again.
+fn Recorder.run_chunk(
+  edit self,
+  code: Code,
+  edit place: Place,
+  least: Size,
+  most: Size,
+) -> Progress {
   hint.no_inline()
-  place.run(code, edit self, limit)
+  _ = place.mark()
+  start = place.run(code, edit self, least)
+  if start.halt is not :paused { return start }
+  rest = place.run_until(code, edit self, most - least, Watch.for_moves(place.floor))
+  Progress { ..rest, steps: start.steps + rest.steps }
 }
 
 fn Recorder.chunk(self, steps: Size) -> Chunk {

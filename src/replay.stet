@@ -7,7 +7,7 @@ import ./engine { Core, Place, Progress, Watch }
 import ./frames { Refused }
 import ./machine { memory_words }
 import ./ops { Code, Slots }
-import ./program { Operand }
+import ./program { Operand, register_count }
 import ./run { Ending, Step }
 
 // Some chunks in a row, from the trace in `file`. They follow the checkpoint `start`, or begin the
@@ -89,6 +89,10 @@ fn Replay.finish_chunk(edit self, code: Code, portion: Portion, exit: Ending?) f
     else => fail portion.refusal()
   }
 
+  @go_to_next_chunk(portion)
+}
+
+fn Replay.go_to_next_chunk(edit self, portion: Portion) {
   @chunks_done += 1
   if portion.chunks.get(@chunks_done) is some(next) { @start_chunk(next) }
 }
@@ -143,6 +147,39 @@ pub fn advance_both(
   one.account(code, portion, progress)
   other.account(code, other_portion, progress)
   progress
+}
+
+// Whether two replays that have the same label are about to start equal chunks, from equal
+// registers.
+pub inline fn are_twins(
+  one: Replay,
+  portion: Portion,
+  other: Replay,
+  other_portion: Portion,
+) -> Bool {
+  one.left == other.left
+    and one.left == portion.chunks[one.chunks_done].steps
+    and portion.chunks[one.chunks_done] == other_portion.chunks[other.chunks_done]
+    and one.core.slots[..register_count] == other.core.slots[..register_count]
+}
+
+// Twins would take the same steps and pass the same checks, so one replay does for both. Returns
+// the number of steps.
+pub fn advance_twins(
+  code: Code,
+  edit one: Replay,
+  portion: Portion,
+  edit other: Replay,
+  other_portion: Portion,
+) -> Size fails Refused {
+  steps = one.left
+  one.advance(code, portion, steps)
+  kept = one.place.mark()
+  other.place.follow(one.place, kept)
+  other.core.slots[..register_count].copy_from(one.core.slots[..register_count])
+  (other.steps, other.left, other.ending) = (other.steps + steps, 0, one.ending)
+  other.go_to_next_chunk(other_portion)
+  steps
 }
 
 // Replays a whole portion, and returns how the run ended, if it did.

@@ -144,3 +144,11 @@ test "a watch pauses a run at a rank or a new pass, and not inside the calls and
     rank: paths.nodes[5].rank,
   }).steps == 8
 }
+
+test "a chunk goes on to the outer loop's next move, unless that doubles its length" {
+  loaded = main_of("a: / set r1, 4 / b: / sub r1, r1, 1 / bgt r1, 0, b / jmp a")
+  paths = Flow.of(loaded)
+  (chunk_steps, lengths) = each((12, [20, 20]), (10, [11, 19]), (4, [8, 8]))
+  ran = chunked(Code.of(loaded, paths), "", Settings { max_steps: 50, chunk_steps })
+  expect ran.chunks[..2].map(next => Int(next.steps)) == lengths[..]
+}

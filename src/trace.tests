@@ -67,7 +67,7 @@ const after_a_pass: List<u8> = concat([[3, 1, 7, 1, 0, 0, 2, 0, 2, 0, 0, 0, 14],
 const to_the_end: List<u8> = [4, 1, 0, 1, 0, 1]
 
 test "the format, worked by hand" {
-  expect written(assemble(tiny), [7, 0], Settings { chunk_steps: 3, max_steps: 5 })
+  expect written(assemble(tiny), [7, 0], Settings { chunk_steps: 2, max_steps: 5 })
     == framed(tiny, [(:chunk, after_a_pass), (:chunk, [2, 1, 0, 1, 0, 2, 0])])
 }
 
