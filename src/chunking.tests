@@ -1,8 +1,11 @@
 // A whole run's chunks in memory, for other modules' tests.
 import ./chunk { Chunk }
+import ./flow { Flow }
 import ./ops { Code }
+import ./program { Program }
 import ./recorder { Settings }
 import ./run { Outcome }
+import ./trace
 
 pub data Chunked { chunks: List<Chunk>, printed: List<u8>, outcome: Outcome }
 
@@ -19,4 +22,16 @@ pub fn chunked(code: Code, input: [u8], settings: Settings) -> Chunked {
   )
 
   Chunked { chunks, printed, outcome }
+}
+
+pub fn chunks_of(loaded: Program, input: [u8], settings: Settings) -> List<Chunk> {
+  paths = Flow.of(loaded)
+  chunked(Code.of(loaded, paths), input, settings).chunks
+}
+
+pub fn file_of(loaded: Program, chunks: [Chunk]) -> List<u8> {
+  var file = List<u8>()
+  var writer = trace.Writer.start(loaded, bytes => file.extend(bytes))
+  for next in chunks { writer.write(next, bytes => file.extend(bytes)) }
+  file
 }

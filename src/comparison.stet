@@ -8,6 +8,7 @@ import ./phrases { Phrases }
 import ./program { Program }
 import ./report { Limits, Report }
 import ./run { Ending }
+import ./spread
 import ./trace { Source, Steps }
 
 // About how many steps a job has, and how much of its report is held before it's printed.
@@ -27,7 +28,7 @@ pub fn print(
   words = Phrases(loaded, paths, depth)
   match take (good, bad) {
     (:new(one), :new(other)) => {
-      print_by_jobs(code, words, Planner(one, other, sizes.job_steps), Report(limits), sizes)
+      print_by_jobs(code, words, Planner(one, other, sizes.job_steps), limits, sizes)
     }
     (one, other) => print_by_steps(code, words, Steps.of(one), Steps.of(other), Report(limits))
   }
@@ -37,19 +38,48 @@ fn print_by_jobs(
   code: Code,
   words: Phrases,
   take planner: Planner,
-  take report: Report,
+  limits: Limits,
   sizes: Sizes,
 ) -> Bool {
-  var joiner = Joiner { report }
-  while planner.next(code.paths) is some(job) {
-    joiner.complete(code, words, job, Merge(code, job), sizes)
-  }
+  (joiner, _) = spread.in_order(
+    planner,
+    (edit rest) => rest.next(code.paths),
+    job => job.good.is_heavy() or job.bad.is_heavy(),
+    job => attempt(code, words, job, limits.guess(), sizes),
+    Joiner { report: Report(limits) },
+    (edit joiner, job, take attempted) => joiner.add_job(code, words, job, attempted, sizes),
+  )
 
   joiner.finish(words)
 }
 
+// A job's first piece, which is usually all of it.
+data Attempt { piece: Piece, rest: Box<Merge>? }
+
+fn attempt(code: Code, words: Phrases, job: Job, limits: Limits, sizes: Sizes) -> Attempt {
+  var merge = Merge(code, job)
+  piece = merge.next_piece(code, words, job, limits, sizes.piece_bytes)
+  Attempt { piece, rest: if merge.is_done { none } else { Box.of(merge) } }
+}
+
 // Prints the pieces of an alignment in order, and the stretches that cross from one to the next.
 type Joiner { report: Report, totals: Totals = Totals {}, endings: (Ending, Ending)? = none }
+
+fn Joiner.add_job(
+  edit self,
+  code: Code,
+  words: Phrases,
+  job: Job,
+  take attempted: Attempt?,
+  sizes: Sizes,
+) {
+  if take attempted is some(done) and not @report.would_show_more_of(done.piece.report) {
+    @add(words, done.piece)
+    if done.rest is some(merge) { @complete(code, words, job, merge, sizes) }
+  } else {
+    @complete(code, words, job, Merge(code, job), sizes)
+  }
+}
 
 fn Joiner.complete(
   edit self,
@@ -90,7 +120,7 @@ fn Joiner.list_unique(edit self, words: Phrases) {
   @totals.list_unique((event, _) => @report.add(words, event, []))
 }
 
-fn Joiner.finish(edit self, words: Phrases) -> Bool {
+fn Joiner.finish(take self, words: Phrases) -> Bool {
   @list_unique(words)
   (good, bad) = @endings else panic("the last job reads both traces to their ends")
   are_same = @report.finish(words.loaded, @totals, good, bad)

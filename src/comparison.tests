@@ -2,7 +2,7 @@ import sim
 import system { FakeDisk, FakeStdout }
 import ./assembler { assemble }
 import ./chunk { Chunk }
-import ./chunking { chunked }
+import ./chunking { chunks_of, file_of }
 import ./frames { Refused }
 import ./plain_report { Options }
 import ./recorder { Settings }
@@ -12,17 +12,7 @@ import ./tangles { Tangle }
 
 with Fs, Disk, FileInfo, FileControl = FakeDisk.new(), Stdout, Console = FakeStdout.new()
 
-fn chunks_of(loaded: Program, input: [u8], settings: Settings) -> List<Chunk> {
-  paths = Flow.of(loaded)
-  chunked(Code.of(loaded, paths), input, settings).chunks
-}
-
-fn save(name: Str, loaded: Program, chunks: [Chunk]) {
-  var file = List<u8>()
-  var writer = trace.Writer.start(loaded, bytes => file.extend(bytes))
-  for next in chunks { writer.write(next, bytes => file.extend(bytes)) }
-  Fs.files[name] = file
-}
+fn save(name: Str, loaded: Program, chunks: [Chunk]) { Fs.files[name] = file_of(loaded, chunks) }
 
 // Its jobs and pieces are small enough to end anywhere.
 fn compare_saved(options: Options) -> Bool {
@@ -120,4 +110,35 @@ test "equal chunks aren't twins if their registers differ, even if the differenc
   save("bad", loaded, bad)
   expect not print_saved(Options { values: 0 }, Sizes {})
   expect Stdout.out.ends_with("values differ in 2 pairs (0 shown).\n")
+}
+
+test "runs that part while their calls are too deep to share out, and again afterward" {
+  loaded = assemble("""
+    fn main
+      call down
+    again:
+      in r1
+      beq r1, 1, again
+      bgt r1, 1, again
+      ret
+    fn down
+      add r2, r2, 1
+      beq r2, 9000, bottom
+      call down
+      ret
+    bottom:
+      in r1
+      bgt r1, 0, bottom
+      ret
+    """)
+  inputs = [concat([[1, 0], [u8(1); 20_000]]), concat([[0, 2], [u8(1); 19_000]])]
+  save("good", loaded, chunks_of(loaded, inputs[0], Settings { chunk_steps: 500 }))
+  save("bad", loaded, chunks_of(loaded, inputs[1], Settings { chunk_steps: 700 }))
+  expect not print_saved(Options {}, Sizes { job_steps: 2000 })
+  expect Stdout.out.utf8() == plain_report.diff_text(
+    loaded,
+    record(loaded, inputs[0]),
+    record(loaded, inputs[1]),
+    Options {},
+  )
 }

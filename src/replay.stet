@@ -10,6 +10,8 @@ import ./ops { Code, Slots }
 import ./program { Operand, register_count }
 import ./run { Ending, Step }
 
+const heavy_checkpoint = 1 << 14
+
 // Some chunks in a row, from the trace in `file`. They follow the checkpoint `start`, or begin the
 // run if that's none.
 pub data Portion {
@@ -20,6 +22,14 @@ pub data Portion {
 }
 
 pub fn Portion.steps(self) -> Int { @chunks.sum(each_chunk => each_chunk.steps) }
+
+pub fn Portion.steps_after(self) -> Int { @steps_before + @steps() }
+
+// Whether it's so deep in calls that it shouldn't be in memory on several cores at once.
+pub fn Portion.is_heavy(self) -> Bool {
+  (@start?.size else 0) > heavy_checkpoint
+    or @chunks.any(next => next.finish is :checkpoint(bytes) and bytes.size > heavy_checkpoint)
+}
 
 // The checkpoint that it ends with, unless the run ends there.
 pub fn Portion.end_point(self) -> [u8]? {

@@ -65,7 +65,16 @@ pub fn Report.limits_left(self) -> Limits {
   }
 }
 
-// Prints such a report after this one's text, and takes over its counts.
+// The limits for a report on a later part, before it's known what's left of these. They're right
+// unless that part turns out to have something that this report still has room to show.
+pub fn Limits.guess(self) -> Limits { Limits { values: 0, partings: @partings.map(_ => Size(0)) } }
+
+pub fn Report.would_show_more_of(self, guessed: Report) -> Bool {
+  (@wants_values() and guessed.differing_pairs > 0)
+    or (@limits.partings is some(limit) and @partings < limit and guessed.partings > 0)
+}
+
+// Prints a later report after this one's text, and takes over its counts.
 pub fn Report.print_with(edit self, later: Report) {
   @print()
   Stdout.write(later.text)

@@ -1,6 +1,6 @@
 import system { FakeDisk }
 import ./assembler { assemble }
-import ./chunking { chunked }
+import ./chunking { chunks_of, file_of }
 import ./flow { Flow }
 import ./recorder { Settings }
 import ./recording { record }
@@ -9,14 +9,7 @@ import ./samples { any_input, any_program }
 with Fs, Disk, FileInfo, FileControl = FakeDisk.new()
 
 fn written(loaded: Program, input: [u8], settings: Settings) -> List<u8> {
-  paths = Flow.of(loaded)
-  var file = List<u8>()
-  var writer = Writer.start(loaded, bytes => file.extend(bytes))
-  for next in chunked(Code.of(loaded, paths), input, settings).chunks {
-    writer.write(next, bytes => file.extend(bytes))
-  }
-
-  file
+  file_of(loaded, chunks_of(loaded, input, settings))
 }
 
 fn read_back(file: [u8]) -> (Text, List<Step>, Ending?) {
