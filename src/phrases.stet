@@ -1,7 +1,7 @@
 // Writes labels, instructions and values quickly, from text that's prepared once for each address.
 import ./flow { Flow }
 import ./label { Label, Part }
-import ./program { Address, Program }
+import ./program { Address, Condition, Program }
 import ./run { Step }
 import ./wording { Namer }
 
@@ -10,6 +10,9 @@ const separator = " > "
 // Text for every arm around every instruction could take the square of the program's size. So a
 // label that has more arms than this in a row is left to the Namer.
 const max_arms = 8
+
+// Phrases are copied this many bytes at a time, which is quicker than copying their exact size.
+const block = 64
 
 // Some text in the pool. If it's part of a label, it has this many names, each after a separator.
 data Phrase { start: Size = 0, size: Size = 0, names: Size = 0 }
@@ -29,6 +32,8 @@ pub type Phrases {
   depth: Size,
   pool: List<u8> = [],
   roles: List<Roles> = [],
+  symbols: List<Phrase> = [],   // For each condition.
+  outcomes: List<Phrase> = [],  // For a branch that isn't taken, and one that is.
 }
 
 pub fn Phrases.new(loaded: Program, paths: Flow, depth: Size) -> Phrases {
@@ -47,6 +52,10 @@ pub fn Phrases.new(loaded: Program, paths: Flow, depth: Size) -> Phrases {
     phrases.roles.push(roles)
   }
 
+  symbols = Condition.all.map(condition => phrases.keep(" {condition.symbol} ", 0))
+  outcomes = [false, true].map(is_taken => phrases.keep(": {wording.taken_text(is_taken)}", 0))
+  (phrases.symbols, phrases.outcomes) = (symbols, outcomes)
+  phrases.pool.grow_by(block, 0)
   phrases
 }
 
@@ -64,7 +73,15 @@ fn Phrases.keep(edit self, text: Str, names: Size) -> Phrase {
 }
 
 inline fn Phrases.put(self, edit out: List<u8>, phrase: Phrase) {
-  out.extend(@pool[phrase.start..phrase.start + phrase.size])
+  end = out.size + phrase.size
+  var start = phrase.start
+  loop {
+    out.extend(@pool[start..start + block])
+    start += block
+    if out.size >= end { break }
+  }
+
+  out.truncate(end)
 }
 
 pub fn Phrases.put_instruction(self, edit out: List<u8>, address: Address) {
@@ -130,8 +147,10 @@ pub fn Phrases.put_values(self, edit out: List<u8>, step: Step) {
     :output(_) => out.extend("prints {step.first}")
     :halt(_) => out.extend("exits with {step.first}")
     :branch(condition, _, _, _) => {
-      out.extend("{step.first} {condition.symbol} {step.second}: ")
-      out.extend(wording.taken_text(condition.holds(step.first, step.second)))
+      out.extend_number(step.first, 10)
+      @put(edit out, @symbols[Int(condition)])
+      out.extend_number(step.second, 10)
+      @put(edit out, @outcomes[Int(condition.holds(step.first, step.second))])
     }
     :nop | :jump(_) | :call(_) | :ret => {}
   }
@@ -139,7 +158,8 @@ pub fn Phrases.put_values(self, edit out: List<u8>, step: Step) {
 
 // Appends one of `show`'s lines.
 pub fn Phrases.put_row(self, edit out: List<u8>, number: Int, around: [Part], step: Step) {
-  out.extend("{number}\t")
+  out.extend_number(number, 10)
+  out.push('\t')
   @put_context(edit out, around, step.address)
   out.push('\t')
   @put_instruction(edit out, step.address)

@@ -84,8 +84,16 @@ pub fn Report.print_with(edit self, later: Report) {
 
 fn Report.shows_parting(self) -> Bool { @partings <= (@limits.partings else @partings) }
 
+// This is several times quicker than making a Text.
+inline fn Report.put_number(edit self, before: Str, number: Int) {
+  @text.extend(before)
+  @text.extend_number(number, 10)
+}
+
 fn Report.put_place(edit self, phrases: Phrases, pair: Pair, around: [Part]) {
-  @text.extend(" good step {pair.good_number}, bad step {pair.bad_number}\n  in    ")
+  @put_number(" good step ", pair.good_number)
+  @put_number(", bad step ", pair.bad_number)
+  @text.extend("\n  in    ")
   phrases.put_context(edit @text, around, pair.good.address)
   @text.extend("\n  at    ")
   phrases.put_instruction(edit @text, pair.good.address)
@@ -120,10 +128,14 @@ fn Report.put_stretch(edit self, phrases: Phrases, side: Side, stretch: Stretch)
   }
 
   if stretch.first == stretch.last {
-    @text.extend(" {stretch.first}\n  at    ")
+    @put_number(" ", stretch.first)
+    @text.extend("\n  at    ")
   } else {
-    length = (stretch.last - stretch.first + 1).with_commas()
-    @text.extend("s {stretch.first} to {stretch.last} ({length} steps)\n  from  ")
+    @put_number("s ", stretch.first)
+    @put_number(" to ", stretch.last)
+    length = stretch.last - stretch.first + 1
+    if length < 1000 { @put_number(" (", length) } else { @text.extend(" ({length.with_commas()}") }
+    @text.extend(" steps)\n  from  ")
     phrases.put_instruction(edit @text, stretch.first_address)
     @text.extend("\n  to    ")
   }
