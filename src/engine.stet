@@ -137,15 +137,20 @@ inline fn Place.execute<C: Core, P: Core>(
   watch: Watch,
 ) -> Progress {
   ops = code.ops[..]
-  var at: Size = @op, last: Size = @op, left: Size = limit, differing: Size = 0, halt = Halt.faulted
+  var at: Size = @op, last: Size = @op, left: Size = limit, differing = 0, halt = Halt.faulted
   loop {
+    invariant 0 <= differing <= limit - left
+
     if left == 0 {
       halt = :paused
       break
     }
 
     op = ops[at]
-    if pauses(mode, @around.size <= watch.depth and op.rank >= watch.rank, edit halt) { break }
+    if mode is :watched and @around.size <= watch.depth and op.rank >= watch.rank {
+      halt = :paused
+      break
+    }
 
     match op.kind {
       :add => differing += compute(mode, :add, op, edit core, edit partner, edit halt) else break
@@ -380,18 +385,22 @@ inline fn decide<C: Core, P: Core>(
   op: Op,
   core: C,
   partner: P,
-  edit differing: Size,
+  edit differing: Int,
   edit halt: Halt,
 ) -> Bool? {
   (a, b, other_a, other_b) = (core.get(op.a), core.get(op.b), partner.get(op.a), partner.get(op.b))
-  is_taken = condition.holds(a, b)
-  if mode is :paired and is_taken != condition.holds(other_a, other_b) {
-    halt = :split
-    return none
+  if condition.holds(a, b) {
+    if mode is not :paired or condition.holds(other_a, other_b) {
+      differing += count(mode, ((a ^ other_a) | (b ^ other_b)) != 0)
+      return true
+    }
+  } else if mode is not :paired or not condition.holds(other_a, other_b) {
+    differing += count(mode, ((a ^ other_a) | (b ^ other_b)) != 0)
+    return false
   }
 
-  differing += count(mode, ((a ^ other_a) | (b ^ other_b)) != 0)
-  is_taken
+  halt = :split
+  none
 }
 
 // The partner of a run that has none. It never faults, and compiles to nothing.
