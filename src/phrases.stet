@@ -1,4 +1,5 @@
 // Writes labels, instructions and values quickly, from text that's prepared once for each address.
+import ./digits { put_decimal }
 import ./flow { Flow }
 import ./label { Label, Part }
 import ./program { Address, Condition, Program }
@@ -11,7 +12,7 @@ const separator = " > "
 // label that has more arms than this in a row is left to the Namer.
 const max_arms = 8
 
-// Phrases are copied this many bytes at a time, which is quicker than copying their exact size.
+// A short phrase is copied as this many bytes, which is quicker than copying its exact size.
 const block = 64
 
 // Some text in the pool. If it's part of a label, it has this many names, each after a separator.
@@ -73,18 +74,16 @@ fn Phrases.keep(edit self, text: Str, names: Size) -> Phrase {
 }
 
 inline fn Phrases.put(self, edit out: List<u8>, phrase: Phrase) {
-  end = out.size + phrase.size
-  var start = phrase.start
-  loop {
-    out.extend(@pool[start..start + block])
-    start += block
-    if out.size >= end { break }
+  if phrase.size > block {
+    return out.extend(@pool[phrase.start..phrase.start + phrase.size])
   }
 
+  end = out.size + phrase.size
+  out.extend(@pool[phrase.start..phrase.start + block])
   out.truncate(end)
 }
 
-pub fn Phrases.put_instruction(self, edit out: List<u8>, address: Address) {
+pub inline fn Phrases.put_instruction(self, edit out: List<u8>, address: Address) {
   @put(edit out, @roles[address].instruction)
 }
 
@@ -107,7 +106,7 @@ pub fn Phrases.put_context(self, edit out: List<u8>, around: [Part], address: Ad
   start = out.size
   for part in around[first..] {
     @put(edit out, @phrase_for(part) else panic("it was there when its names were counted"))
-    if part.pass > 0 { out.extend_number(part.pass, 10) }
+    if part.pass > 0 { put_decimal(edit out, part.pass) }
   }
 
   @put(edit out, innermost)
@@ -147,9 +146,9 @@ pub fn Phrases.put_values(self, edit out: List<u8>, step: Step) {
     :output(_) => out.extend("prints {step.first}")
     :halt(_) => out.extend("exits with {step.first}")
     :branch(condition, _, _, _) => {
-      out.extend_number(step.first, 10)
+      put_decimal(edit out, step.first)
       @put(edit out, @symbols[Int(condition)])
-      out.extend_number(step.second, 10)
+      put_decimal(edit out, step.second)
       @put(edit out, @outcomes[Int(condition.holds(step.first, step.second))])
     }
     :nop | :jump(_) | :call(_) | :ret => {}
@@ -158,7 +157,7 @@ pub fn Phrases.put_values(self, edit out: List<u8>, step: Step) {
 
 // Appends one of `show`'s lines.
 pub fn Phrases.put_row(self, edit out: List<u8>, number: Int, around: [Part], step: Step) {
-  out.extend_number(number, 10)
+  put_decimal(edit out, number)
   out.push('\t')
   @put_context(edit out, around, step.address)
   out.push('\t')

@@ -1,5 +1,6 @@
 // Puts an alignment into words as it's found.
 import ./align { Event, Ledger, Pair, Side, Stretch, Totals }
+import ./digits { put_decimal }
 import ./label { Part }
 import ./phrases { Phrases }
 import ./program { Program }
@@ -87,7 +88,7 @@ fn Report.shows_parting(self) -> Bool { @partings <= (@limits.partings else @par
 // This is several times quicker than making a Text.
 inline fn Report.put_number(edit self, before: Str, number: Int) {
   @text.extend(before)
-  @text.extend_number(number, 10)
+  put_decimal(edit @text, number)
 }
 
 fn Report.put_place(edit self, phrases: Phrases, pair: Pair, around: [Part]) {

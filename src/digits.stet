@@ -1,0 +1,26 @@
+// Writes numbers in decimal, four digits at a time. A long report is largely made of them.
+
+import arrays
+
+// The digits of 0000 to 9999, with the first in the lowest byte.
+const groups: [u32; 10_000] = arrays.filled_by(n => n.zero_pad(4).bytes.load_le32(0))
+
+pub inline fn put_decimal(edit out: List<u8>, number: Int) {
+  if 0 <= number < 10_000 {
+    put_first_group(edit out, number)
+  } else if 0 <= number < 100_000_000 {
+    put_first_group(edit out, number / 10_000)
+    out.put_le32(groups[number % 10_000])
+  } else {
+    out.extend_number(number, 10)
+  }
+}
+
+inline fn put_first_group(edit out: List<u8>, number: Int) {
+  require 0 <= number < 10_000
+
+  zeros = Int(number < 1000) + Int(number < 100) + Int(number < 10)
+  end = out.size + 4 - zeros
+  out.put_le32(groups[number] >> (8 * zeros))
+  out.truncate(end)
+}
