@@ -66,6 +66,7 @@ pub fn Merge.next_piece(
   max_bytes: Size,
 ) -> Piece {
   var piece = Piece { report: Report(limits) }
+  piece.report.reserve(max_bytes + 4096)  // Growing it would copy it, and leave holes in the heap.
   while piece.report.text.size <= max_bytes {
     move = @next_move(code) else {
       @finish(job, edit piece)

@@ -20,6 +20,8 @@ pub type Report {
 
 pub fn Report.new(limits: Limits) -> Report { Report { limits } }
 
+pub fn Report.reserve(edit self, bytes: Size) { @text.reserve_exact(bytes) }
+
 pub fn Report.print(edit self) {
   Stdout.write(@text)
   @text.clear()
