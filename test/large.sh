@@ -76,3 +76,16 @@ awk 'BEGIN {
 }' > wide.asm
 compare wide.asm '' '\001'
 expect_line 'The bad run exited with 0 after 206,004 steps: 106,001 paired, 100,003 unique.'
+
+# An extra line of input parts the runs some 90,000 times. The report is the same on any number of
+# cores, and through a pipe.
+awk 'BEGIN {
+  for (i = 1; i <= 100000; i++) printf "%d%s", 10000 + i * i % 89989 * i % 89989, i % 20 ? " " : "\n"
+}' > good.txt
+sed 10p good.txt > bad.txt
+for run in good bad; do
+  "$PROGRAM" record "$(dirname "$0")/../examples/lines.asm" -i $run.txt -o $run.trace > /dev/null
+done
+STET_CORES=1 "$PROGRAM" diff good.trace bad.trace | cksum > out
+cat bad.trace | "$PROGRAM" diff good.trace /dev/stdin | cksum | diff - out
+expect_line '798943263 56637939'  # This is what the first version of the tool printed.
