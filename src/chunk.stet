@@ -1,7 +1,6 @@
 // A run is kept as a series of chunks, each of a few thousand steps. A chunk doesn't hold the
 // steps' values, but only what they took from outside the registers. Replaying it gives all the
 // rest, and needs nothing else but the checkpoint that the chunk before it ended with.
-import arrays
 import ./run { Stop }
 
 // `input` has the bytes that it read, after which the input was at its end. `loads` has a zigzag
@@ -22,5 +21,11 @@ pub type Tags = [Int; cache_lines]
 
 pub inline fn line_of(address: Int) -> u8 { u8.wrap(address) }
 
-// Each of these belongs to another line, so it matches no address.
-pub const empty_tags: Tags = arrays.filled_by(line => line + 1)
+pub const empty_tags = tags_that_match_nothing()
+
+// Each is an address that belongs to another line.
+fn tags_that_match_nothing() -> Tags {
+  var tags = [0; cache_lines]
+  for line, edit tag in tags { tag = line + 1 }
+  tags
+}

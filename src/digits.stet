@@ -1,9 +1,7 @@
 // Writes numbers in decimal, four digits at a time. A long report is largely made of them.
 
-import arrays
-
 // The digits of 0000 to 9999, with the first in the lowest byte.
-const groups: [u32; 10_000] = arrays.filled_by(n => n.zero_pad(4).bytes.load_le32(0))
+const groups: List<u32> = List.filled_by(10_000, n => n.zero_pad(4).bytes.load_le32(0))
 
 pub inline fn put_decimal(edit out: List<u8>, number: Int) {
   if 0 <= number < 10_000 {

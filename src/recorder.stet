@@ -1,5 +1,4 @@
 // Runs a program on the whole machine, and cuts the run into chunks.
-import hint
 import leb128
 import ./checkpoint
 import ./chunk { Chunk, Finish, Tags, empty_tags, line_of }
@@ -97,7 +96,6 @@ fn Recorder.run_chunk(
   least: Size,
   most: Size,
 ) -> Progress {
-  hint.no_inline()
   _ = place.mark()
   start = place.run(code, edit self, least)
   if start.halt is not :paused { return start }
@@ -116,7 +114,6 @@ Recorder is Core {
   inline fn load(edit self, address: Int) -> Int? {
     word = try @memory.get(address)
     if @tags[line_of(address)] != address {
-      hint.cold_path()
       @tags[line_of(address)] = address
       leb128.put_zigzag(edit @loads, word)
     }

@@ -1,5 +1,4 @@
 // Takes a recorded run's steps again, and checks that each chunk ends as it says that it does.
-import hint
 import leb128
 import ./checkpoint
 import ./chunk { Chunk, Tags, cache_lines, empty_tags, line_of }
@@ -249,7 +248,6 @@ fn Playback.start_chunk(edit self, next: Chunk) {
 fn Playback.has_used_all(self) -> Bool { @next_byte == @input.size and @next_load == @loads.size }
 
 fn Playback.run(edit self, code: Code, edit place: Place, limit: Size) -> Progress {
-  hint.no_inline()
   place.run(code, edit self, limit)
 }
 
@@ -269,7 +267,6 @@ Playback is Core {
 
   inline fn load(edit self, address: Int) -> Int? {
     if @tags[line_of(address)] != address {
-      hint.cold_path()
       word = leb128.from_zigzag(try leb128.read(@loads, edit @next_load))
       if not @store(address, word) { return none }
     }
