@@ -14,7 +14,10 @@ fn squares(jobs: [u8]) -> List<(u8, Int?)> {
   finished
 }
 
-test "each job is finished once and in order, however the cores take turns" (jobs: List<u8>) {
+// With thousands of jobs, the simulator takes even a bare `cores.fold_stream` for an endless wait.
+type Jobs = List<u8> where it.size <= 200
+
+test "each job is finished once and in order, however the cores take turns" (jobs: Jobs) {
   lucky = jobs.filter(job => job != 13)
   simulate(() => {
     finished = squares(lucky)
@@ -23,6 +26,11 @@ test "each job is finished once and in order, however the cores take turns" (job
       ((job, square)) => square is none or (job % 5 != 0 and square == Int(job) * job)
     )
   })
+}
+
+test "thousands of jobs" {
+  jobs = concat([[0], List.filled(3000, u8(1))])
+  expect squares(jobs).map(((job, _)) => job) == jobs
 }
 
 expect squares([1, 2, 3, 5, 6, 7]).map(((_, square)) => square) == [none, none, 9, none, none, 49]
