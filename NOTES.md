@@ -8,6 +8,10 @@
   `if a or b` is paired even if one run got there by `a` and the other by `b`.
 - **Where do traces come from?** The spec gives no machine and no format, so this program defines
   both, and records its own traces. It reads no other tool's.
+- **May a checkpoint be trusted on its checksum alone?** For now it isn't. `show` replays every step
+  before the ones that it lists, and `diff` replays even the chunks that both traces share. That's
+  nearly all of their time on similar runs. Without it, a trace with right checksums and impossible
+  steps could pass, which the tool has always refused.
 
 ## Rules that must always hold
 1. Two steps are paired only if they are the same instruction, in the same calls and loop passes.
@@ -19,6 +23,7 @@
 5. A trace that is damaged, cut short or from another program is refused. It never passes for a run
    that differs or one that matches.
 6. A longer run needs no more memory, unless its calls go deeper.
+7. The output is the same on any number of cores, and for a trace in either format.
 
 ## Other rules that a user would notice
 - A loop's pass starts at its head, which is where it's entered, and the loop is named by the label
@@ -40,5 +45,9 @@
   comments included.
 - `record` exits with 0 once the trace is saved, however the run ended. With no `-i`, the input is
   empty. With no `--max-steps`, an endless run goes on until it's interrupted or the disk is full.
-- `diff` prints as it reads. If it meets damage, it stops with 2 and prints no summary. `show --to`
-  doesn't look at the rest of the trace.
+- `record` reads its input as the run needs it, and reads the rest before it saves the trace.
+- `record` writes only the new format, which the first version of the tool says isn't a trace.
+- `diff` prints as it reads. If it meets damage, it stops with 2 and prints no summary. The report
+  then leaves out the damaged chunk, or up to some 100,000 steps if the checksums were right.
+- `show --to` doesn't look past the chunk that has that step.
+- If the output can't be written, as on a full disk, the tool stops with 101 once 64 MB is lost.

@@ -33,8 +33,8 @@ The inputs are `72 10 95` and `72 100 95`. Here is part of [the report](examples
 | `diff GOOD BAD` | Reports on two traces of one program | `--values N` shows the first N differing values (3). `--partings N` shows only the first N partings |
 | `show TRACE` | Lists each step's number, label, instruction and values, between tabs | `--from N`, `--to N` |
 
-`diff` and `show` print the innermost 16 parts of a label, or `--depth N`. `diff` exits with 0 if the
-runs are the same and 1 if they differ. Each command exits with 2 for a bad file or option.
+`diff` and `show` print the innermost 16 parts of a label, or `--depth N`. `diff` exits with 0 if
+the runs are the same and 1 if they differ. Each command exits with 2 for a bad file or option.
 
 ## How it works
 Each step is labeled with the calls, branches and loop passes that enclose it, which is called
@@ -42,9 +42,26 @@ execution indexing. The loops and branches are found from the control-flow graph
 an order on labels that every run follows. So aligning two runs is merging two sorted lists: equal
 labels are paired, and the rest are unique. A loop's pass count leaves the label when the loop ends.
 
-Each trace is read once, and may be a pipe. On one core, two traces of 55 million steps (126 MB
-each) took 0.8 s each to record, and 1.8 s to compare. Two of a billion steps took 37 s to compare,
-in the same 1 MB of memory. Calls that were a million deep took 50 MB.
+A trace doesn't store each step's values. It's cut into chunks of about 10,000 steps, and each has
+the input bytes and memory words that it took, and a checkpoint of the registers and the label at
+its end. Replaying a chunk gives all the rest, so `diff` and `show` share the chunks among the
+cores. Each trace is read once, and may be a pipe. `STET_CORES=1` keeps the tool to one core.
+
+`slow/time.sh ./tracealign` times runs of examples/lines.asm, which take 104 million steps and make
+traces of 7 MB. On a machine with four cores:
+
+| | Time | On one core | Memory |
+|-|-|-|-|
+| `record` | 0.19 s | 0.20 s | 3 MB |
+| `diff`, with one number changed | 0.05 s | 0.18 s | 4 MB |
+| `diff`, with an extra line, and a report of over 500 MB | 0.18 s | 0.63 s | 8 MB |
+| `show`, 50 steps near the end | 0.05 s | 0.17 s | 4 MB |
+
+Runs of a billion steps took about the same memory. Comparing calls a million deep took 52 MB.
+
+Traces from the first version of the tool, which stored every value, still open. If either trace is
+one, `diff` uses the *plain aligner*, which takes one step at a time and needs 2 to 4 s for those
+runs.
 
 ## The machine
 It has 16 registers, `r0` to `r15`, and 2^20 words of memory. They hold signed 64-bit numbers, start
@@ -63,23 +80,31 @@ function, which has to end with `ret`, `halt` or `jmp`. Below, `a` and `b` are r
 | `call NAME`, `ret`, `halt a`, `nop` | `halt` exits with a, and main's `ret` with 0 |
 
 Dividing by zero, an address outside memory or a call that's too deep stops the run. Its trace is
-still saved. src/frames.stet and src/trace.stet describe the file.
+still saved. src/frames.stet, src/trace.stet, src/chunk.stet and src/checkpoint.stet describe the
+file.
 
 ## What's proved, and what's tested
 Proved:
-- The aligner reads both runs to their ends, and counts every step. In each run, the paired steps
-  and the lengths of the unique stretches add up to that count, and both have as many paired steps.
-- When the aligner compares two labels, it finds them equal exactly when they are, although it skips
-  the parts that it has compared before.
+- The plain aligner reads both runs to their ends, and counts every step. In each run, the paired
+  steps and the lengths of the unique stretches add up to that count, and both have as many paired
+  steps.
+- When the plain aligner compares two labels, it finds them equal exactly when they are, although it
+  skips the parts that it has compared before.
 - The machine's arithmetic never crashes the tool, and has no answer only for a division by zero.
 
 Only tested:
+- The fast aligner, which compares any two new traces. Its whole report is compared with the plain
+  aligner's on generated programs, with chunks and jobs that are small enough to end anywhere.
 - That the labels are right, that just the steps with equal labels are paired, and which steps each
-  stretch names. These are compared with a slow, plain version on generated programs whose jumps go
-  anywhere.
-- That an extra loop pass never misaligns what follows. This is compared with an interpreter of
-  generated structured programs, with nested loops, breaks, early returns and recursion.
-- The assembler, the machine, the trace format and the report, including its differing values.
+  stretch names. The plain aligner is compared with a slow, obvious version on generated programs
+  whose jumps go anywhere.
+- That an extra loop pass never misaligns what follows. The plain aligner is compared with an
+  interpreter of generated structured programs, with nested loops, breaks, early returns and
+  recursion.
+- That a replay has the steps and values that the run had. It's compared with a plain machine.
+- The assembler, both trace formats and the report, including its differing values.
 
-Checked on every run: each frame of a trace has to match its checksum and its program's control flow
-before its steps are used. Memory use was only measured by hand.
+Checked on every run: each frame of a trace has to match its checksum before its steps are used.
+Each chunk that's read is replayed, and has to end at its checkpoint, or the trace is refused. In an
+old trace, each frame has to follow its program's control flow. Memory use was only measured by
+hand.
