@@ -142,3 +142,20 @@ test "runs that part while their calls are too deep to share out, and again afte
     Options {},
   )
 }
+
+test "what comes before a cut is still reported, but there's no summary" {
+  loaded = assemble("fn main\nagain:\nin r1\nbge r1, 0, again\nret")
+  (good, bad) = (List.filled(40, u8(1)), List.filled(40, u8(2)))
+  settings = Settings { chunk_steps: 9 }  // Each chunk has 10 steps.
+  save("good", loaded, chunks_of(loaded, good, settings))
+  save("bad", loaded, chunks_of(loaded, bad, settings)[..5])
+
+  options = Options { values: 1000 }
+  expect print_saved(options, Sizes { job_steps: each(0, 45, 1000) }) fails Refused {
+    file: "bad",
+    problem: :cut_short,
+  }
+
+  whole = plain_report.diff_text(loaded, record(loaded, good), record(loaded, bad), options)
+  expect Stdout.out.utf8() == whole.cut_text("Values differ at good step 51,").0
+}
