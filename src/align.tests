@@ -1,5 +1,6 @@
 import ./aligning { aligned }
 import ./assembler { assemble }
+import ./diffing
 import ./plain
 import ./tangles { Tangle, run_with }
 
@@ -49,12 +50,26 @@ test "just the steps with equal labels are paired, and all the others are listed
   }
 }
 
-// Lines are separated by " / ", and "if L" stands for two steps that go to L on a choice of 1.
+test "the report on new traces leaves just the steps with equal labels paired" (
+  tangle: Tangle,
+  good: List<Bool>,
+  bad: List<Bool>,
+) {
+  loaded = tangle.assembled()
+  good_indexes = plain.indexes(loaded, run_with(loaded, good, 150).steps)
+  bad_indexes = plain.indexes(loaded, run_with(loaded, bad, 150).steps)
+  expect diffing.pairs(loaded, good, bad, 150) == plain.pairs(good_indexes, bad_indexes)
+}
+
+// Lines are separated by " / ", and "if L" stands for two steps that go to L on a choice of 1. Both
+// aligners have to give the same pairs.
 fn pairs_of(body: Str, good: Str, bad: Str) -> List<(Int, Int)> {
   loaded = assemble("fn main\n" + body.replace(" / ", "\n").replace("if ", "in r1\nbgt r1, 0, "))
-  good_steps = run_with(loaded, good.bytes.map(c => c == '1')).steps
-  bad_steps = run_with(loaded, bad.bytes.map(c => c == '1')).steps
-  aligned(loaded, good_steps, bad_steps).pairs()
+  (good_choices, bad_choices) = (good.bytes.map(c => c == '1'), bad.bytes.map(c => c == '1'))
+  (good_run, bad_run) = (run_with(loaded, good_choices), run_with(loaded, bad_choices))
+  pairs = aligned(loaded, good_run.steps, bad_run.steps).pairs()
+  expect diffing.pairs(loaded, good_choices, bad_choices) == pairs
+  pairs
 }
 
 test "the runs rejoin after the two arms of a branch" {

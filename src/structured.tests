@@ -1,8 +1,9 @@
-// Checks the aligner against what a programmer means by a loop. Programs are generated in a small
+// Checks both aligners against what a programmer means by a loop. Programs are generated in a small
 // structured language, which has both a compiler and an interpreter here. The interpreter knows
 // each statement's calls and passes from the syntax, with no control-flow graph.
 import ./aligning { aligned }
 import ./assembler { assemble }
+import ./diffing
 import ./run { Step }
 import ./tangles { run_with }
 
@@ -103,7 +104,7 @@ fn marks_of(main: [Statement], helper: [Statement], choices: [Bool]) -> List<Tex
   interpreter.marks
 }
 
-// Returns the names of the marks that the aligner paired.
+// Returns the names of the marks that `diff` paired. The plain aligner has to pair the same steps.
 fn paired_marks(
   main: [Statement],
   helper: [Statement],
@@ -120,7 +121,9 @@ fn paired_marks(
   good_names = names_by_step(good_steps, is_mark, marks_of(main, helper, good))
   bad_names = names_by_step(bad_steps, is_mark, marks_of(main, helper, bad))
 
-  aligned(loaded, good_steps, bad_steps).pairs().filter_map(((g, b)) => {
+  pairs = diffing.pairs(loaded, good, bad)
+  expect pairs == aligned(loaded, good_steps, bad_steps).pairs()
+  pairs.filter_map(((g, b)) => {
     if good_names.has(g) { (good_names[g], bad_names[b]) } else { none }
   })
 }
