@@ -51,7 +51,7 @@ pub fn decode(code: Code, bytes: [u8], edit slots: Slots) -> Place? {
   }
 
   if step.pass > 0 or calls > max_call_depth or offset != bytes.size { return none }
-  Place { op: code.spans[step.address].start, around, calls }
+  Place(code, step.address, around, calls)
 }
 
 fn read_size(bytes: [u8], edit offset: Int) -> Size? {

@@ -19,15 +19,38 @@ pub trait Core {
 
 // Where a run is. `around` has the calls and passes that enclose its next step. `floor` is the
 // smallest size that `around` has had since the last `mark`.
-pub data Place { op: Size, around: List<Part> = [], calls: Size = 0, floor: Size = 0 }
+pub type Place {
+  pub readonly op: Size,
+  pub readonly around: List<Part>,
+  pub readonly calls: Size,
+  pub readonly floor: Size = 0,
+}
+  claim @floor <= @around.size
+
+// How many leading parts have been left alone since the last `mark`.
+pub spec fn Place.kept(self) -> Int { max(@floor - 1, 0) }
+
+// Whether that's true of all that has happened since it was at `earlier`.
+pub spec fn Place.has_kept(self, earlier: Place) -> Bool {
+  @floor <= earlier.floor and every i in 0..@kept() { @around.get(i) == earlier.around.get(i) }
+}
+
+// Whether their next steps are the same instruction, in the same calls and loop passes.
+pub spec fn Place.has_label_of(self, other: Place, code: Code) -> Bool {
+  @around == other.around and code.addresses.get(@op) == code.addresses.get(other.op)
+}
+
+pub fn Place.new(code: Code, address: Address, take around: List<Part>, calls: Size) -> Place {
+  Place { op: code.spans[address].start, around, calls }
+}
 
 pub fn Place.start(code: Code) -> Place {
-  var place = Place { op: code.spans[code.entry].start }
+  var around = List<Part>()
   if code.paths.innermost_loop(code.entry) is some(head) {
-    enter_several(edit place.around, code.paths, head)
+    enter_several(edit around, code.paths, head)
   }
 
-  place
+  Place(code, code.entry, around, calls: 0)
 }
 
 pub inline fn Place.address(self, code: Code) -> Address { code.addresses[@op] }
@@ -46,12 +69,18 @@ pub inline fn Place.mark(edit self) -> Size {
 
 // Moves to the same place as `leader`, whose first `kept` parts it already has.
 pub inline fn Place.follow(edit self, leader: Place, kept: Size) {
+  proved require kept <= leader.around.size
+    and every i in 0..kept { @around.get(i) == leader.around[i] }
+  claim @op == leader.op and @around == leader.around
+
   @around.truncate(kept)
   for part in leader.around[kept..] { @around.push(part) }
   (@op, @calls, @floor) = (leader.op, leader.calls, @around.size)
 }
 
 fn enter_several(edit around: List<Part>, paths: Flow, innermost: Address) {
+  claim (old around).is_prefix_of(around)
+
   open: Address? = if around.last() is some(part) and part.pass > 0 { part.address } else { none }
   first_new = around.size
   var entered: Address? = innermost
@@ -136,10 +165,14 @@ inline fn Place.execute<C: Core, P: Core>(
   limit: Size,
   watch: Watch,
 ) -> Progress {
+  claim result.steps <= limit
+  claim @has_kept(old self)
+
   ops = code.ops[..]
   var at: Size = @op, last: Size = @op, left: Size = limit, differing = 0, halt = Halt.faulted
   loop {
     invariant 0 <= differing <= limit - left
+    invariant @floor <= @around.size and @has_kept(old self)
 
     if left == 0 {
       halt = :paused
@@ -281,7 +314,11 @@ inline fn Place.execute<C: Core, P: Core>(
 
 // A run has no label in the middle of a move, so it never rests there.
 fn Place.finish_move(edit self, code: Code) {
+  claim @has_kept(old self)
+
   loop {
+    invariant @floor <= @around.size and @has_kept(old self)
+
     op = code.ops[@op]
     match op.kind {
       :leave => @around.truncate(@around.size - op.value)

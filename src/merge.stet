@@ -31,6 +31,12 @@ pub data Piece {
 
 // The first `shared` parts around the two runs were equal when their places were last marked.
 pub type Merge { good: Replay, bad: Replay, shared: Size = 0, pub readonly is_done: Bool = false }
+  claim every i in 0..min(@shared, min(@good.place.kept(), @bad.place.kept())) {
+    @good.place.around.get(i) == @bad.place.around.get(i)
+  }
+
+// Whether the runs' next steps are the same instruction, in the same calls and loop passes.
+spec fn Merge.is_together(self, code: Code) -> Bool { @good.place.has_label_of(@bad.place, code) }
 
 // Whose step comes first, and how far that run can go before it may have caught up.
 data Move { turn: Turn, watch: Watch = Watch.for_moves(0), limit: Size = 1 << 56 }
@@ -102,6 +108,10 @@ inline fn Merge.next_move(edit self, code: Code) -> Move? {
 }
 
 inline fn Merge.compare(edit self, code: Code) -> Move {
+  // It finds the labels equal exactly when they are, though it skips the parts that it has
+  // compared.
+  claim (result.turn is :both) == @is_together(code)
+
   var level = min(@shared, min(@good.place.mark(), @bad.place.mark()))
   (good_around, bad_around) = (@good.place.around[..], @bad.place.around[..])
   common = min(good_around.size, bad_around.size)
@@ -145,6 +155,8 @@ inline fn catch_up(
 
 // Reports the unique steps since the last pair, now that the runs are at equal labels.
 inline fn Merge.close_gap(edit self, code: Code, words: Phrases, edit piece: Piece) {
+  proved require @is_together(code)
+
   gap = replace(edit piece.closing, Gap {})
   step = Step { address: @good.place.address(code) }
   pair = Pair { good_number: @good.steps + 1, bad_number: @bad.steps + 1, good: step, bad: step }
@@ -169,6 +181,8 @@ inline fn Merge.close_gap(edit self, code: Code, words: Phrases, edit piece: Pie
 
 // Pairs at least one step.
 inline fn Merge.pair_up(edit self, code: Code, words: Phrases, job: Job, edit piece: Piece) {
+  proved require @is_together(code)
+
   if replay.are_twins(@good, job.good, @bad, job.bad) {
     piece.paired += replay.advance_twins(code, edit @good, job.good, edit @bad, job.bad)
     @shared = @good.place.around.size
@@ -184,17 +198,24 @@ inline fn Merge.pair_up(edit self, code: Code, words: Phrases, job: Job, edit pi
   }
 
   // This pair may be one that's shown, or the last before the runs part.
-  (good, bad) = (@good.peek(code, job.good), @bad.peek(code, job.bad))
-  pair = Pair { good_number: @good.steps + 1, bad_number: @bad.steps + 1, good, bad }
+  pair = @next_pair(code, job)
   piece.paired += 1
   piece.report.add(words, :paired(pair), @good.place.around)
   (good_goes_on, bad_goes_on) = (@good.steps_before_last() > 0, @bad.steps_before_last() > 0)
-  if good_goes_on != bad_goes_on or (good_goes_on and go_apart(code, good, bad)) {
+  if good_goes_on != bad_goes_on or (good_goes_on and go_apart(code, pair.good, pair.bad)) {
     piece.report.add(words, :parted(pair), @good.place.around)
   }
 
   @good.advance(code, job.good, 1)
   @bad.advance(code, job.bad, 1)
+}
+
+inline fn Merge.next_pair(self, code: Code, job: Job) -> Pair {
+  proved require @is_together(code)
+  claim if succeeds { result.good.address == result.bad.address }
+
+  (good, bad) = (@good.peek(code, job.good), @bad.peek(code, job.bad))
+  Pair { good_number: @good.steps + 1, bad_number: @bad.steps + 1, good, bad }
 }
 
 // Whether a pair is followed by two different instructions.

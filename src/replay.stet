@@ -119,6 +119,7 @@ inline fn Replay.account(edit self, code: Code, portion: Portion, progress: Prog
 
 pub fn Replay.advance(edit self, code: Code, portion: Portion, steps: Size) fails Refused {
   require 0 < steps <= @left
+  claim @place.has_kept(old @place)
 
   @account(code, portion, @core.run(code, edit @place, steps))
 }
@@ -131,6 +132,8 @@ pub fn Replay.advance_until(
   limit: Size,
   watch: Watch,
 ) -> Progress fails Refused {
+  claim @place.has_kept(old @place)
+
   progress = @place.run_until(code, edit @core, min(limit, @left), watch)
   @account(code, portion, progress)
   progress
@@ -148,6 +151,9 @@ pub fn advance_both(
   edit other: Replay,
   other_portion: Portion,
 ) -> Progress fails Refused {
+  proved require one.place.has_label_of(other.place, code)
+  claim if succeeds { one.place.has_label_of(other.place, code) }
+
   limit = min(one.steps_before_last(), other.steps_before_last())
   progress = one.place.run_both(code, edit one.core, edit other.core, limit)
   if progress.halt is :partner_faulted { fail other_portion.refusal() }
@@ -181,6 +187,9 @@ pub fn advance_twins(
   edit other: Replay,
   other_portion: Portion,
 ) -> Size fails Refused {
+  proved require one.place.has_label_of(other.place, code)
+  claim if succeeds { one.place.has_label_of(other.place, code) }
+
   steps = one.left
   one.advance(code, portion, steps)
   kept = one.place.mark()
