@@ -8,12 +8,20 @@ import ./label { Label }
 import ./positions { Positions, Turn }
 import ./program { Address }
 import ./run { Step }
+import ./tally { Tally }
 
 pub type Side = good | bad
 
 // Steps are numbered from 1 in each run.
 pub data Pair { good_number: Int, bad_number: Int, good: Step, bad: Step }
 pub data Stretch { first: Int, last: Int, first_address: Address, last_address: Address }
+
+pub inline fn Stretch.size(self) -> Int { @last - @first + 1 }
+
+// Whether it has a step, and begins just after the first `steps`.
+pub inline fn Stretch.follows(self, steps: Int) -> Bool {
+  steps < @first <= @last and @first - 1 == steps
+}
 
 pub inline fn Stretch.joined_to(self, earlier: Stretch?) -> Stretch {
   if earlier is some(open) {
@@ -60,30 +68,20 @@ fn Ledger.add_unique(edit self, address: Address) {
   }
 }
 
-// Counts steps that were aligned elsewhere: `paired` pairs, and the `listed` steps among them.
-pub fn Ledger.add_aligned(edit self, paired: Size, listed: Size) {
-  require @open is none
-
-  @steps += paired + listed
-  @paired += paired
-  @listed += listed
-}
-
-// Counts the unique steps that come next.
-pub fn Ledger.add_stretch(edit self, next: Stretch) {
-  require next.first == @steps + 1 and next.first <= next.last
-
-  @steps = next.last
-  @open = next.joined_to(@open)
-}
-
 fn Ledger.close(edit self) -> Stretch? {
   stretch = try @open.take()
   @listed += stretch.last - stretch.first + 1
   stretch
 }
 
-pub data Totals { good: Ledger = Ledger {}, bad: Ledger = Ledger {} }
+// `told` counts the events that have been given out.
+pub data Totals { good: Ledger = Ledger {}, bad: Ledger = Ledger {}, told: Tally = Tally() }
+
+spec fn Totals.agree(self) -> Bool {
+  @told.start == tally.Counts {}
+    and (@told.paired == @good.paired and @told.listed.good == @good.listed)
+    and (@told.paired == @bad.paired and @told.listed.bad == @bad.listed)
+}
 
 // `next_good` and `next_bad` give each run's steps, and then none. An event about a pair comes with
 // that pair's label.
@@ -106,11 +104,19 @@ pub fn align<E>(
       and result.bad.steps == result.bad.paired + result.bad.listed
   }
 
+  // Those pairs and stretches are the ones in its events, each of which a Tally admits.
+  claim if succeeds { result.agree() }
+
   var totals = Totals {}, at = Positions.new()
   var good = read_good(next_good), bad = read_bad(next_bad), turn = Turn.both
   loop {
     invariant last read_good returned latest_good and latest_good == good
     invariant last read_bad returned latest_bad and latest_bad == bad
+    invariant read_good.calls.size == totals.good.steps + 1
+    invariant read_bad.calls.size == totals.bad.steps + 1
+    invariant totals.agree() and totals.told.stage is :paired
+    invariant if turn is :bad and good is some(step) { at.good.is_of(step.address) }
+    invariant if turn is :good and bad is some(step) { at.bad.is_of(step.address) }
 
     // Whichever run has just had its turn is at a new step.
     if turn is not :bad and good is some(step) { at.move_good(paths, step.address) }
@@ -136,15 +142,19 @@ pub fn align<E>(
 
         if totals.are_apart() {
           totals.list_unique(on_event)
-          on_event(:rejoined(pair), at.good)
+          tell(edit totals.told, :rejoined(pair), at.good, on_event)
         }
 
         // From equal labels, the same next instruction always leads to equal labels. So until the
         // runs part, there's only one label to keep, and nothing to compare but addresses.
         loop {
+          invariant read_good.calls.size == totals.good.steps + 1
+          invariant read_bad.calls.size == totals.bad.steps + 1
+          invariant totals.agree() and not totals.are_apart() and totals.told.admits(:paired(pair))
+
           totals.good.add_paired()
           totals.bad.add_paired()
-          on_event(:paired(pair), at.good)
+          tell(edit totals.told, :paired(pair), at.good, on_event)
           good = read_good(next_good)
           bad = read_bad(next_bad)
           (some(good_next), some(bad_next)) = (good, bad) else break
@@ -155,7 +165,9 @@ pub fn align<E>(
         }
 
         at.bring_bad_to_good()
-        if good is not none or bad is not none { on_event(:parted(pair), at.good) }
+        if good is not none or bad is not none {
+          tell(edit totals.told, :parted(pair), at.good, on_event)
+        }
       }
       else => break  // Both runs have ended.
     }
@@ -165,11 +177,37 @@ pub fn align<E>(
   totals
 }
 
-pub fn Totals.are_apart(self) -> Bool { @good.open is not none or @bad.open is not none }
+fn Totals.are_apart(self) -> Bool { @good.open is not none or @bad.open is not none }
 
-pub fn Totals.list_unique<E>(edit self, on_event: fn(Event, Label) fails E) fails E {
-  if @good.close() is some(stretch) { on_event(:unique(:good, stretch), Label {}) }
-  if @bad.close() is some(stretch) { on_event(:unique(:bad, stretch), Label {}) }
+fn Totals.list_unique<E>(edit self, on_event: fn(Event, Label) fails E) fails E {
+  proved require @agree() and @told.stage is :paired
+  claim if succeeds {
+    @agree() and @told.admits_pairs() == not (old self).are_apart()
+  }
+
+  claim if succeeds {
+    not @are_apart() and @good.steps == old @good.steps and @bad.steps == old @bad.steps
+  }
+
+  claim if succeeds and not (old self).are_apart() { @told == old @told }
+
+  if @good.close() is some(stretch) {
+    tell(edit @told, :unique(:good, stretch), Label {}, on_event)
+  }
+
+  if @bad.close() is some(stretch) { tell(edit @told, :unique(:bad, stretch), Label {}, on_event) }
+}
+
+inline fn tell<E>(
+  edit told: Tally,
+  event: Event,
+  position: Label,
+  on_event: fn(Event, Label) fails E,
+) fails E {
+  proved require told.admits(event)
+
+  told.add(event)
+  on_event(event, position)
 }
 
 // A claim can't count the calls of a parameter, so they go through these.

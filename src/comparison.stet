@@ -1,14 +1,16 @@
 // Compares two traces of one program, for `diff`.
-import ./align { Totals }
+import ./align
 import ./flow { Flow }
 import ./jobs { Job, Planner }
-import ./merge { Gap, Merge, Piece }
+import ./merge { Merge }
 import ./ops { Code }
 import ./phrases { Phrases }
+import ./piece { Gap, Piece }
 import ./program { Program }
 import ./report { Limits, Report }
-import ./run { Ending }
+import ./run { Ending, Outcome }
 import ./spread
+import ./tally { Counts }
 import ./trace { Source, Steps }
 
 // About how many steps a job has, and how much of its report is held before it's printed.
@@ -63,7 +65,15 @@ fn attempt(code: Code, words: Phrases, job: Job, limits: Limits, sizes: Sizes) -
 }
 
 // Prints the pieces of an alignment in order, and the stretches that cross from one to the next.
-type Joiner { report: Report, totals: Totals = Totals {}, endings: (Ending, Ending)? = none }
+// `open` has the unique steps since the last pair, up to `steps`.
+type Joiner {
+  report: Report,
+  open: Gap = Gap {},
+  steps: Counts = Counts {},
+  endings: (Ending, Ending)? = none,
+}
+  claim @report.tally.start == Counts {} and @report.tally.stage is :paired
+  claim @open.spans(@report.tally.good_steps(), @report.tally.bad_steps(), @steps)
 
 fn Joiner.add_job(
   edit self,
@@ -73,7 +83,7 @@ fn Joiner.add_job(
   take attempted: Attempt?,
   sizes: Sizes,
 ) {
-  if take attempted is some(done) and not @report.would_show_more_of(done.piece.report) {
+  if take attempted is some(done) and not @report.would_show_more_of(done.piece.draft.report) {
     @add(words, done.piece)
     if done.rest is some(merge) { @complete(code, words, job, merge, sizes) }
   } else {
@@ -94,37 +104,38 @@ fn Joiner.complete(
   }
 }
 
+// Each job finds its own start by comparing labels. That it's where the last job ended depends on
+// their rising, which isn't proved, so it's checked here.
 fn Joiner.add(edit self, words: Phrases, piece: Piece) {
-  @add_gap(piece.opening)
-  if piece.first_pair is some((pair, position)) {
-    if @totals.are_apart() {
-      @list_unique(words)
+  require piece.before == @steps
+  claim @steps == piece.after and @endings == piece.endings
+
+  draft = piece.draft
+  var gap = draft.opening.joined_to(@open)
+  if draft.first_pair is some((pair, position)) {
+    if gap != Gap {} {
+      gap.add_to(edit @report, words)
       @report.add(words, :rejoined(pair), position.around())
     }
 
-    @report.print_with(piece.report)
-    @totals.good.add_aligned(piece.paired, piece.good_listed)
-    @totals.bad.add_aligned(piece.paired, piece.bad_listed)
+    @report.print_with(draft.report)
+    gap = Gap {}
   }
 
-  @add_gap(piece.closing)
-  @endings = piece.endings
-}
-
-fn Joiner.add_gap(edit self, gap: Gap) {
-  if gap.good is some(stretch) { @totals.good.add_stretch(stretch) }
-  if gap.bad is some(stretch) { @totals.bad.add_stretch(stretch) }
-}
-
-fn Joiner.list_unique(edit self, words: Phrases) {
-  @totals.list_unique((event, _) => @report.add(words, event, []))
+  (@open, @steps, @endings) = (draft.closing.joined_to(gap), piece.after, piece.endings)
 }
 
 fn Joiner.finish(take self, words: Phrases) -> Bool {
-  @list_unique(words)
   (good, bad) = @endings else panic("the last job reads both traces to their ends")
-  are_same = @report.finish(words.loaded, @totals, good, bad)
-  @report.print()
+  var report = take @report
+  @open.add_to(edit report, words)
+  are_same = report.finish(
+    words.loaded,
+    Outcome { steps: @steps.good, ending: good },
+    Outcome { steps: @steps.bad, ending: bad },
+  )
+
+  report.print()
   are_same
 }
 
@@ -141,6 +152,7 @@ fn print_by_steps(
     () => good.next(code),
     () => bad.next(code),
     (event, position) => {
+      if not report.tally.admits(event) { panic("align proves that of each event") }
       report.add(words, event, position.around())
       if not report.text.is_empty() { report.print() }
     },
@@ -148,7 +160,12 @@ fn print_by_steps(
 
   (some(good_ending), some(bad_ending)) =
     (good.ending, bad.ending) else panic("align reads both traces to their ends")
-  are_same = report.finish(words.loaded, totals, good_ending, bad_ending)
+  if report.tally != totals.told { panic("the report got each of align's events") }
+  are_same = report.finish(
+    words.loaded,
+    Outcome { steps: totals.good.steps, ending: good_ending },
+    Outcome { steps: totals.bad.steps, ending: bad_ending },
+  )
   report.print()
   are_same
 }

@@ -15,6 +15,7 @@ pub trait Core {
   store(edit self, address: Int, word: Int) -> Bool
   input(edit self) -> Int
   output(edit self, number: Int)
+  spec is_nobody(self) -> Bool { false }
 }
 
 // Where a run is. `around` has the calls and passes that enclose its next step. `floor` is the
@@ -165,7 +166,10 @@ inline fn Place.execute<C: Core, P: Core>(
   limit: Size,
   watch: Watch,
 ) -> Progress {
+  proved require partner.is_nobody() == (mode is not :paired)
   claim result.steps <= limit
+  claim if mode is not :watched and result.halt is :paused { result.steps == limit }
+  claim if mode is not :paired { result.halt is not :split | :partner_faulted }
   claim @has_kept(old self)
 
   ops = code.ops[..]
@@ -450,4 +454,5 @@ Nobody is Core {
   inline fn store(edit self, _address: Int, _word: Int) -> Bool { true }
   inline fn input(edit self) -> Int { 0 }
   inline fn output(edit self, _number: Int) {}
+  spec fn is_nobody(self) -> Bool { true }
 }

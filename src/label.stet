@@ -15,6 +15,8 @@ pub data Label { parts: List<Part> = [] }
 // The calls and passes, without the step's own instruction.
 pub fn Label.around(self) -> [Part] { @parts[..max(@parts.size - 1, 0)] }
 
+pub spec fn Label.is_of(self, address: Address) -> Bool { @parts.last() == Part { address } }
+
 // Makes this the label of the run's next step, and returns how many leading parts were left alone.
 // The work is in proportion to the parts that change, however deep the calls go.
 pub inline fn Label.move_to(edit self, paths: Flow, next: Address) -> Size {

@@ -5,29 +5,14 @@
 import ./align { Pair, Stretch }
 import ./engine { Watch }
 import ./jobs { Job }
-import ./label { Label }
 import ./ops { Code }
 import ./phrases { Phrases }
+import ./piece { Draft, Gap, Piece }
 import ./positions { Turn }
 import ./replay { Portion, Replay }
 import ./report { Limits, Report }
 import ./run { Ending, Step }
-
-// The unique steps between two pairs.
-pub data Gap { good: Stretch? = none, bad: Stretch? = none }
-
-// A part of the alignment. Its report goes from its first pair to its last. The gaps on either side
-// may go on in other pieces, so they're left out of that, and of the counts.
-pub data Piece {
-  opening: Gap = Gap {},
-  first_pair: (Pair, Label)? = none,
-  report: Report,
-  paired: Int = 0,
-  good_listed: Int = 0,
-  bad_listed: Int = 0,
-  closing: Gap = Gap {},
-  endings: (Ending, Ending)? = none,
-}
+import ./tally { Counts }
 
 // The first `shared` parts around the two runs were equal when their places were last marked.
 pub type Merge { good: Replay, bad: Replay, shared: Size = 0, pub readonly is_done: Bool = false }
@@ -71,26 +56,34 @@ pub fn Merge.next_piece(
   limits: Limits,
   max_bytes: Size,
 ) -> Piece {
-  var piece = Piece { report: Report(limits) }
-  piece.report.reserve(max_bytes + 4096)  // Growing it would copy it, and leave holes in the heap.
-  while piece.report.text.size <= max_bytes {
+  // The piece names just the steps that were taken.
+  claim if succeeds { result.before == old @counts() and result.after == @counts() }
+
+  before = @counts()
+  var draft = Draft { report: Report(limits) }, endings: (Ending, Ending)? = none
+  draft.report.reserve(max_bytes + 4096)  // Growing it would copy it, and leave holes in the heap.
+  while draft.report.text.size <= max_bytes {
+    invariant draft.covers(before, @counts())
+
     move = @next_move(code) else {
-      @finish(job, edit piece)
+      endings = @finish(job)
       break
     }
 
     match move.turn {
-      :good => catch_up(code, job.good, move, edit @good, edit piece.closing.good)
-      :bad => catch_up(code, job.bad, move, edit @bad, edit piece.closing.bad)
+      :good => catch_up(code, job.good, move, edit @good, edit draft.closing.good)
+      :bad => catch_up(code, job.bad, move, edit @bad, edit draft.closing.bad)
       :both => {
-        @close_gap(code, words, edit piece)
-        @pair_up(code, words, job, edit piece)
+        @close_gap(code, words, edit draft)
+        @pair_up(code, words, job, edit draft.report)
       }
     }
   }
 
-  piece
+  Piece(draft, before, @counts(), endings)
 }
+
+inline fn Merge.counts(self) -> Counts { Counts { good: @good.steps, bad: @bad.steps } }
 
 // Returns none if the next step isn't in this job.
 inline fn Merge.next_move(edit self, code: Code) -> Move? {
@@ -147,63 +140,67 @@ inline fn catch_up(
   edit behind: Replay,
   edit open: Stretch?,
 ) {
+  claim if succeeds {
+    open is some(stretch)
+      and stretch.first == (old open?.first else old behind.steps + 1)
+      and stretch.last == behind.steps
+      and behind.steps > old behind.steps
+  }
+
   (first, first_address) = (behind.steps + 1, behind.place.address(code))
   progress = behind.advance_until(code, portion, move.limit, move.watch)
+  if progress.steps == 0 { panic("a run that's behind can take a step") }
   last_address = code.addresses[progress.last]
   open = Stretch { first, last: behind.steps, first_address, last_address }.joined_to(open)
 }
 
 // Reports the unique steps since the last pair, now that the runs are at equal labels.
-inline fn Merge.close_gap(edit self, code: Code, words: Phrases, edit piece: Piece) {
+inline fn Merge.close_gap(edit self, code: Code, words: Phrases, edit draft: Draft) {
   proved require @is_together(code)
 
-  gap = replace(edit piece.closing, Gap {})
+  gap = replace(edit draft.closing, Gap {})
   step = Step { address: @good.place.address(code) }
   pair = Pair { good_number: @good.steps + 1, bad_number: @bad.steps + 1, good: step, bad: step }
-  if piece.first_pair is none {
-    piece.opening = gap
-    piece.first_pair = (pair, words.visible_label(@good.place.around, step.address))
-    return
+  if draft.first_pair is none {
+    draft.opening = gap
+    draft.first_pair = (pair, words.visible_label(@good.place.around, step.address))
+    draft.report.skip_to(@counts())
+  } else if gap != Gap {} {
+    gap.add_to(edit draft.report, words)
+    draft.report.add(words, :rejoined(pair), @good.place.around)
   }
-
-  if gap.good is some(stretch) {
-    piece.report.add(words, :unique(:good, stretch), [])
-    piece.good_listed += stretch.last - stretch.first + 1
-  }
-
-  if gap.bad is some(stretch) {
-    piece.report.add(words, :unique(:bad, stretch), [])
-    piece.bad_listed += stretch.last - stretch.first + 1
-  }
-
-  if gap != Gap {} { piece.report.add(words, :rejoined(pair), @good.place.around) }
 }
 
 // Pairs at least one step.
-inline fn Merge.pair_up(edit self, code: Code, words: Phrases, job: Job, edit piece: Piece) {
+inline fn Merge.pair_up(edit self, code: Code, words: Phrases, job: Job, edit report: Report) {
   proved require @is_together(code)
+  proved require report.tally.admits_pairs() and report.tally.has_reached(@counts())
+  claim if succeeds {
+    report.tally.stage is :paired and report.tally.has_reached(@counts())
+  }
+
+  claim report.tally.start == old report.tally.start
 
   if replay.are_twins(@good, job.good, @bad, job.bad) {
-    piece.paired += replay.advance_twins(code, edit @good, job.good, edit @bad, job.bad)
+    steps = replay.advance_twins(code, edit @good, job.good, edit @bad, job.bad)
+    report.count_pairs(steps, differing: 0)
     @shared = @good.place.around.size
     return
   }
 
-  if not piece.report.wants_values() {
+  if not report.wants_values() {
     progress = replay.advance_both(code, edit @good, job.good, edit @bad, job.bad)
     @shared = @good.place.around.size
-    piece.paired += progress.steps
-    piece.report.count_differing(progress.differing)
+    report.count_pairs(progress.steps, progress.differing)
     if progress.steps > 0 and progress.halt is not :split { return }
   }
 
   // This pair may be one that's shown, or the last before the runs part.
   pair = @next_pair(code, job)
-  piece.paired += 1
-  piece.report.add(words, :paired(pair), @good.place.around)
+  report.add(words, :paired(pair), @good.place.around)
   (good_goes_on, bad_goes_on) = (@good.steps_before_last() > 0, @bad.steps_before_last() > 0)
   if good_goes_on != bad_goes_on or (good_goes_on and go_apart(code, pair.good, pair.bad)) {
-    piece.report.add(words, :parted(pair), @good.place.around)
+    report.add(words, :parted(pair), @good.place.around)
   }
 
   @good.advance(code, job.good, 1)
@@ -227,12 +224,12 @@ inline fn go_apart(code: Code, good: Step, bad: Step) -> Bool {
 
 // A chunk is only checked when a replay reaches its end. One that isn't carried over to the next
 // job has been left unfinished only if its checkpoint's label was false.
-fn Merge.finish(edit self, job: Job, edit piece: Piece) {
+fn Merge.finish(edit self, job: Job) -> (Ending, Ending)? {
   if @good.chunks_done < job.good.chunks.size - Int(job.ends_with == :bad) {
     fail job.good.refusal()
   }
 
   if @bad.chunks_done < job.bad.chunks.size - Int(job.ends_with == :good) { fail job.bad.refusal() }
-  if (@good.ending, @bad.ending) is (some(good), some(bad)) { piece.endings = (good, bad) }
   @is_done = true
+  (try @good.ending, try @bad.ending)
 }

@@ -16,7 +16,7 @@ const heavy_checkpoint = 1 << 14
 pub data Portion {
   file: Text,
   start: List<u8>? = none,
-  steps_before: Int = 0,
+  steps_before: Size = 0,
   chunks: List<Chunk> = [],
 }
 
@@ -54,7 +54,7 @@ pub fn Portion.refusal(self) -> Refused { Refused { file: @file, problem: :damag
 // only 0 at the portion's end, where `ending` is set if the run has ended too.
 pub type Replay {
   pub place: Place,
-  pub readonly steps: Int,
+  pub readonly steps: Size,
   pub readonly left: Size = 0,
   pub readonly chunks_done: Size = 0,
   pub readonly ending: Ending? = none,
@@ -119,6 +119,7 @@ inline fn Replay.account(edit self, code: Code, portion: Portion, progress: Prog
 
 pub fn Replay.advance(edit self, code: Code, portion: Portion, steps: Size) fails Refused {
   require 0 < steps <= @left
+  claim if succeeds { @steps == old @steps + steps }
   claim @place.has_kept(old @place)
 
   @account(code, portion, @core.run(code, edit @place, steps))

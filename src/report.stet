@@ -1,24 +1,34 @@
 // Puts an alignment into words as it's found.
-import ./align { Event, Ledger, Pair, Side, Stretch, Totals }
+import ./align { Event, Pair, Side, Stretch }
 import ./digits { put_decimal }
 import ./label { Part }
 import ./phrases { Phrases }
 import ./program { Program }
-import ./run { Ending }
+import ./run { Outcome }
+import ./tally { Counts, Tally }
 import ./wording
 
 // How many pairs with differing values, and how many partings, are shown.
 pub data Limits { values: Size, partings: Size? }
 
-// `text` has what's yet to be printed.
+// `text` has what's yet to be printed. Every event has to be one that `tally` admits, and the
+// summary is made from that.
 pub type Report {
   limits: Limits,
   differing_pairs: Int = 0,
   partings: Int = 0,
+  pub readonly tally: Tally = Tally(),
   pub readonly text: List<u8> = [],
 }
 
 pub fn Report.new(limits: Limits) -> Report { Report { limits } }
+
+// Makes this a report on a later part of the alignment, which begins with a pair.
+pub fn Report.skip_to(edit self, start: Counts) {
+  proved require @tally == Tally()
+
+  @tally = Tally.at_pair(start)
+}
 
 pub fn Report.reserve(edit self, bytes: Size) { @text.reserve_exact(bytes) }
 
@@ -29,6 +39,9 @@ pub fn Report.print(edit self) {
 
 // `around` has the calls and passes that enclose the event's pair, if it has one.
 pub inline fn Report.add(edit self, phrases: Phrases, event: Event, around: [Part]) {
+  proved require @tally.admits(event)
+
+  @tally.add(event)
   match event {
     :paired(pair) => {
       if pair.good == pair.bad { return }
@@ -58,7 +71,13 @@ pub inline fn Report.add(edit self, phrases: Phrases, event: Event, around: [Par
 // counted.
 pub fn Report.wants_values(self) -> Bool { @differing_pairs < @limits.values }
 
-pub fn Report.count_differing(edit self, pairs: Size) { @differing_pairs += pairs }
+// Adds pairs that aren't shown.
+pub inline fn Report.count_pairs(edit self, pairs: Size, differing: Size) {
+  proved require @tally.admits_pairs()
+
+  @tally.add_pairs(pairs)
+  @differing_pairs += differing
+}
 
 // The limits for a separate report on what comes next.
 pub fn Report.limits_left(self) -> Limits {
@@ -79,7 +98,10 @@ pub fn Report.would_show_more_of(self, guessed: Report) -> Bool {
 
 // Prints a later report after this one's text, and takes over its counts.
 pub fn Report.print_with(edit self, later: Report) {
+  proved require @tally.leads_to(later.tally)
+
   @print()
+  @tally.append(later.tally)
   Stdout.write(later.text)
   @differing_pairs += later.differing_pairs
   @partings += later.partings
@@ -136,7 +158,7 @@ fn Report.put_stretch(edit self, phrases: Phrases, side: Side, stretch: Stretch)
   } else {
     @put_number("s ", stretch.first)
     @put_number(" to ", stretch.last)
-    length = stretch.last - stretch.first + 1
+    length = stretch.size()
     if length < 1000 { @put_number(" (", length) } else { @text.extend(" ({length.with_commas()}") }
     @text.extend(" steps)\n  from  ")
     phrases.put_instruction(edit @text, stretch.first_address)
@@ -148,16 +170,16 @@ fn Report.put_stretch(edit self, phrases: Phrases, side: Side, stretch: Stretch)
 }
 
 // Adds the summary, and returns whether the runs were the same in every way.
-pub fn Report.finish(
-  edit self,
-  loaded: Program,
-  totals: Totals,
-  good: Ending,
-  bad: Ending,
-) -> Bool {
-  @put_run(loaded, :good, totals.good, good)
-  @put_run(loaded, :bad, totals.bad, bad)
-  if totals.good.listed == 0 and totals.bad.listed == 0 and @differing_pairs == 0 and good == bad {
+pub fn Report.finish(edit self, loaded: Program, good: Outcome, bad: Outcome) -> Bool {
+  // Its pairs and stretches have named all of each run's steps.
+  proved require @tally.start == Counts {}
+  proved require @tally.good_steps() == good.steps and @tally.bad_steps() == bad.steps
+
+  claim result == (@tally.paired == good.steps and good == bad and @differing_pairs == 0)
+
+  @put_run(loaded, :good, good, @tally.listed.good)
+  @put_run(loaded, :bad, bad, @tally.listed.bad)
+  if @tally.listed == Counts {} and @differing_pairs == 0 and good.ending == bad.ending {
     @text.extend("The runs are the same.\n")
     return true
   }
@@ -168,9 +190,9 @@ pub fn Report.finish(
   false
 }
 
-fn Report.put_run(edit self, loaded: Program, side: Side, ledger: Ledger, ending: Ending) {
-  outcome = wording.ending_text(loaded, ledger.steps, ending)
-  counts = "{ledger.paired.with_commas()} paired, {ledger.listed.with_commas()} unique"
+fn Report.put_run(edit self, loaded: Program, side: Side, ran: Outcome, listed: Size) {
+  outcome = wording.ending_text(loaded, ran.steps, ran.ending)
+  counts = "{@tally.paired.with_commas()} paired, {listed.with_commas()} unique"
   @text.extend("The {side.name} run {outcome}: {counts}.\n")
 }
 
