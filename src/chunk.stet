@@ -7,6 +7,8 @@ import ./run { Stop }
 // varint for each load that missed the cache.
 pub data Chunk { steps: Size, input: List<u8>, loads: List<u8>, finish: Finish }
 
+pub spec fn Chunk.ends_run(self) -> Bool { @finish is not :checkpoint(_) }
+
 // A chunk that follows a checkpoint has at least one step.
 pub type Finish = checkpoint(List<u8>) | exit | stop(Stop)
 

@@ -25,6 +25,8 @@ pub fn print(
   depth: Size,
   sizes: Sizes = Sizes {},
 ) -> Bool {
+  proved require good.is_unread() and bad.is_unread()
+
   paths = Flow.of(loaded)
   code = Code.of(loaded, paths)
   words = Phrases(loaded, paths, depth)
@@ -56,12 +58,16 @@ fn print_by_jobs(
 }
 
 // A job's first piece, which is usually all of it.
-data Attempt { piece: Piece, rest: Box<Merge>? }
+data Attempt { piece: Piece, rest: Box<Unfinished>? }
+
+// It has its own copy of the job, since a proof can't follow the two from one core to another.
+type Unfinished { job: Job, merge: Merge }
+  claim @merge.is_in(@job)
 
 fn attempt(code: Code, words: Phrases, job: Job, limits: Limits, sizes: Sizes) -> Attempt {
   var merge = Merge(code, job)
   piece = merge.next_piece(code, words, job, limits, sizes.piece_bytes)
-  Attempt { piece, rest: if merge.is_done { none } else { Box.of(merge) } }
+  Attempt { piece, rest: if merge.is_done { none } else { Box.of(Unfinished { job, merge }) } }
 }
 
 // Prints the pieces of an alignment in order, and the stretches that cross from one to the next.
@@ -85,7 +91,7 @@ fn Joiner.add_job(
 ) {
   if take attempted is some(done) and not @report.would_show_more_of(done.piece.draft.report) {
     @add(words, done.piece)
-    if done.rest is some(merge) { @complete(code, words, job, merge, sizes) }
+    if done.rest is some(rest) { @complete(code, words, rest.job, rest.merge, sizes) }
   } else {
     @complete(code, words, job, Merge(code, job), sizes)
   }
@@ -99,6 +105,8 @@ fn Joiner.complete(
   take merge: Merge,
   sizes: Sizes,
 ) {
+  proved require merge.is_in(job)
+
   while not merge.is_done {
     @add(words, merge.next_piece(code, words, job, @report.limits_left(), sizes.piece_bytes))
   }

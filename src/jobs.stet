@@ -3,6 +3,7 @@
 // Both runs' labels rise, so a job is a range of labels. Each ends at a checkpoint of one run. The
 // other run is usually in the middle of a chunk there, which is then carried over to the next job.
 import ./checkpoint
+import ./chunk { Chunk }
 import ./flow { Flow }
 import ./frames { Refused }
 import ./positions { Turn }
@@ -10,7 +11,20 @@ import ./replay { Portion }
 import ./trace
 
 // `ends_with` says whose portion ends where the job does, and is none for the last job.
-pub data Job { good: Portion, bad: Portion, ends_with: Turn? }
+pub type Job {
+  pub readonly good: Portion,
+  pub readonly bad: Portion,
+  pub readonly ends_with: Turn?,
+}
+  claim @good.is_in_order() and @bad.is_in_order()
+
+// Whether a portion has the last of these chunks, and counts the steps of all the others.
+spec fn is_end_of(portion: Portion, chunks: [Chunk]) -> Bool {
+  earlier = chunks.size - portion.chunks.size
+  earlier >= 0
+    and portion.chunks == chunks[earlier..]
+    and portion.last_step() == chunks.sum(each_chunk => each_chunk.steps)
+}
 
 // `steps` is about how many new steps a job has, in its two runs together. `upcoming` is what the
 // next job begins with.
@@ -18,48 +32,78 @@ pub type Planner {
   good: trace.Reader,
   bad: trace.Reader,
   steps: Size,
-  upcoming: Job?,
+  upcoming: (Portion, Portion)?,
   damage: Refused? = none,
 }
+  claim if @damage is none and @upcoming is some((good, bad)) {
+    is_end_of(good, @good.given)
+      and is_end_of(bad, @bad.given)
+      and good.is_in_order()
+      and bad.is_in_order()
+  }
 
 pub fn Planner.new(take good: trace.Reader, take bad: trace.Reader, steps: Size) -> Planner {
-  upcoming = Job { good: good.start(), bad: bad.start(), ends_with: none }
+  proved require good.given.is_empty() and bad.given.is_empty()
+
+  upcoming = (good.start(), bad.start())
   Planner { good, bad, steps, upcoming }
 }
 
 pub fn Planner.next(edit self, paths: Flow) -> Job? {
+  // A job has every chunk that was read for it, and its steps have their right numbers.
+  claim if succeeds and result is some(job) {
+    is_end_of(job.good, @good.given)
+      and job.good.chunks.size >= @good.given.size - old @good.given.size
+      and is_end_of(job.bad, @bad.given)
+      and job.bad.chunks.size >= @bad.given.size - old @bad.given.size
+  }
+
+  // The jobs only stop after one that has the ends of both runs.
+  claim if succeeds and result is some(job) {
+    @is_finished() == (job.good.ends_run() and job.bad.ends_run())
+  }
+
+  claim if succeeds { (result is none) == (old self).is_finished() }
+  claim if (old self).is_finished() { @is_finished() }
+
   if @damage is some(damage) { fail damage }
-  var job = try @upcoming.take()
+  var (good, bad) = try @upcoming.take()
 
   // A job is at least as long as what it has to replay again, however deep the calls go.
-  carried = job.good.steps() + job.bad.steps()
+  carried = good.steps() + bad.steps()
   var added = 0
-  if job.good.chunks.is_empty() { added += add_chunk(edit job.good, edit @good) }
-  if job.bad.chunks.is_empty() { added += add_chunk(edit job.bad, edit @bad) }
+  if good.chunks.is_empty() { added += add_chunk(edit good, edit @good) }
+  if bad.chunks.is_empty() { added += add_chunk(edit bad, edit @bad) }
   loop {
-    job.ends_with = first_to_end(paths, job.good, job.bad)
-    turn = job.ends_with else return job
-    if added >= max(@steps, carried) or @damage is not none {
-      @upcoming = Job {
-        good: rest_of(job.good, is_finished: turn is not :bad),
-        bad: rest_of(job.bad, is_finished: turn is not :good),
-        ends_with: none,
-      }
+    invariant @upcoming is none and is_end_of(good, @good.given) and is_end_of(bad, @bad.given)
 
-      return job
+    turn = first_to_end(paths, good, bad) else return Job { good, bad, ends_with: none }
+    if added >= max(@steps, carried) or @damage is not none {
+      @upcoming =
+        (rest_of(good, is_finished: turn is not :bad), rest_of(bad, is_finished: turn is not :good))
+      return Job { good, bad, ends_with: turn }
     }
 
     // What comes before any damage is still compared.
     {
-      if turn is not :bad { added += add_chunk(edit job.good, edit @good) }
-      if turn is not :good { added += add_chunk(edit job.bad, edit @bad) }
+      if turn is not :bad { added += add_chunk(edit good, edit @good) }
+      if turn is not :good { added += add_chunk(edit bad, edit @bad) }
     } catch Refused(damage) {
       @damage = damage
     }
   }
 }
 
+spec fn Planner.is_finished(self) -> Bool { @upcoming is none and @damage is none }
+
 fn add_chunk(edit portion: Portion, edit reader: trace.Reader) -> Size {
+  proved require is_end_of(portion, reader.given)
+    and portion.is_in_order()
+    and not portion.ends_run()
+  claim is_end_of(portion, reader.given) and portion.is_in_order()
+  claim portion.chunks.size - old portion.chunks.size == Int(succeeds)
+  claim reader.given.size - old reader.given.size == Int(succeeds)
+
   next = reader.next()
   steps = next.steps
   portion.chunks.push(next)
@@ -77,6 +121,10 @@ fn first_to_end(paths: Flow, good: Portion, bad: Portion) -> Turn? {
 }
 
 fn rest_of(portion: Portion, is_finished: Bool) -> Portion {
+  proved require portion.chunks.size > 0
+  claim result.chunks == portion.chunks[portion.chunks.size - Int(not is_finished)..]
+  claim result.last_step() == portion.last_step()
+
   if not is_finished { return portion.from_chunk(portion.chunks.size - 1) }
   portion.from_chunk(portion.chunks.size)
 }

@@ -23,12 +23,16 @@ pub type Merge { good: Replay, bad: Replay, shared: Size = 0, pub readonly is_do
 // Whether the runs' next steps are the same instruction, in the same calls and loop passes.
 spec fn Merge.is_together(self, code: Code) -> Bool { @good.place.has_label_of(@bad.place, code) }
 
+pub spec fn Merge.is_in(self, job: Job) -> Bool { @good.is_in(job.good) and @bad.is_in(job.bad) }
+
 // Whose step comes first, and how far that run can go before it may have caught up.
 data Move { turn: Turn, watch: Watch = Watch.for_moves(0), limit: Size = 1 << 56 }
 
 // The job begins at the later of its two checkpoints, as earlier jobs have covered what's before
 // it.
 pub fn Merge.new(code: Code, job: Job) -> Merge {
+  claim if succeeds { result.is_in(job) }
+
   var merge = Merge { good: Replay(code, job.good), bad: Replay(code, job.bad) }
   var move = merge.compare(code)
   behind = move.turn
@@ -56,6 +60,17 @@ pub fn Merge.next_piece(
   limits: Limits,
   max_bytes: Size,
 ) -> Piece {
+  proved require @is_in(job)
+  claim if succeeds { @is_in(job) }
+
+  // It only has the runs' endings if it has come to the last step of each.
+  claim if succeeds and result.endings is not none {
+    job.good.ends_run()
+      and result.after.good == job.good.last_step()
+      and job.bad.ends_run()
+      and result.after.bad == job.bad.last_step()
+  }
+
   // The piece names just the steps that were taken.
   claim if succeeds { result.before == old @counts() and result.after == @counts() }
 
@@ -63,7 +78,7 @@ pub fn Merge.next_piece(
   var draft = Draft { report: Report(limits) }, endings: (Ending, Ending)? = none
   draft.report.reserve(max_bytes + 4096)  // Growing it would copy it, and leave holes in the heap.
   while draft.report.text.size <= max_bytes {
-    invariant draft.covers(before, @counts())
+    invariant @is_in(job) and draft.covers(before, @counts())
 
     move = @next_move(code) else {
       endings = @finish(job)
@@ -174,6 +189,8 @@ inline fn Merge.close_gap(edit self, code: Code, words: Phrases, edit draft: Dra
 // Pairs at least one step.
 inline fn Merge.pair_up(edit self, code: Code, words: Phrases, job: Job, edit report: Report) {
   proved require @is_together(code)
+  proved require @is_in(job)
+  claim if succeeds { @is_in(job) }
   proved require report.tally.admits_pairs() and report.tally.has_reached(@counts())
   claim if succeeds {
     report.tally.stage is :paired and report.tally.has_reached(@counts())

@@ -24,6 +24,22 @@ pub fn Portion.steps(self) -> Int { @chunks.sum(each_chunk => each_chunk.steps) 
 
 pub fn Portion.steps_after(self) -> Int { @steps_before + @steps() }
 
+pub spec fn Portion.steps_through(self, chunks: Int) -> Int {
+  require 0 <= chunks <= @chunks.size
+
+  @steps_before + @chunks[..chunks].sum(each_chunk => each_chunk.steps)
+}
+
+// The number of its last step.
+pub spec fn Portion.last_step(self) -> Int { @steps_through(@chunks.size) }
+
+pub spec fn Portion.ends_run(self) -> Bool { @chunks.last() is some(last) and last.ends_run() }
+
+// No chunk follows the end of the run.
+pub spec fn Portion.is_in_order(self) -> Bool {
+  every index in 0..@chunks.size - 1 { not @chunks[index].ends_run() }
+}
+
 // Whether it's so deep in calls that it shouldn't be in memory on several cores at once.
 pub fn Portion.is_heavy(self) -> Bool {
   (@start?.size else 0) > heavy_checkpoint
@@ -63,8 +79,26 @@ pub type Replay {
   scratch: List<u8> = [],
 }
 
+// Whether its counts are right for this portion. So it only ends after the portion's last step.
+pub spec fn Replay.is_in(self, portion: Portion) -> Bool {
+  if @chunks_done < portion.chunks.size {
+    @steps + @left == portion.steps_through(@chunks_done + 1) and @ending is none
+  } else {
+    @chunks_done == portion.chunks.size
+      and @steps == portion.last_step()
+      and @left == 0
+      and (@ending is not none) == portion.ends_run()
+  }
+}
+
+// Whether it has gone on from `earlier` in the same portion.
+spec fn Replay.is_still_in(self, portion: Portion, earlier: Replay) -> Bool {
+  if portion.is_in_order() and earlier.is_in(portion) { @is_in(portion) }
+}
+
 pub fn Replay.new(code: Code, portion: Portion) -> Replay fails Refused {
   require portion.chunks.size > 0
+  claim if succeeds and portion.is_in_order() { result.is_in(portion) }
 
   var core = Playback { slots: code.slots }
   place = if portion.start is some(start) {
@@ -119,7 +153,10 @@ inline fn Replay.account(edit self, code: Code, portion: Portion, progress: Prog
 
 pub fn Replay.advance(edit self, code: Code, portion: Portion, steps: Size) fails Refused {
   require 0 < steps <= @left
-  claim if succeeds { @steps == old @steps + steps }
+  claim if succeeds {
+    @steps == old @steps + steps and @is_still_in(portion, old self)
+  }
+
   claim @place.has_kept(old @place)
 
   @account(code, portion, @core.run(code, edit @place, steps))
@@ -133,6 +170,10 @@ pub fn Replay.advance_until(
   limit: Size,
   watch: Watch,
 ) -> Progress fails Refused {
+  claim if succeeds {
+    @steps == old @steps + result.steps and @is_still_in(portion, old self)
+  }
+
   claim @place.has_kept(old @place)
 
   progress = @place.run_until(code, edit @core, min(limit, @left), watch)
@@ -154,6 +195,9 @@ pub fn advance_both(
 ) -> Progress fails Refused {
   proved require one.place.has_label_of(other.place, code)
   claim if succeeds { one.place.has_label_of(other.place, code) }
+  claim if succeeds {
+    one.is_still_in(portion, old one) and other.is_still_in(other_portion, old other)
+  }
 
   limit = min(one.steps_before_last(), other.steps_before_last())
   progress = one.place.run_both(code, edit one.core, edit other.core, limit)
@@ -190,6 +234,10 @@ pub fn advance_twins(
 ) -> Size fails Refused {
   proved require one.place.has_label_of(other.place, code)
   claim if succeeds { one.place.has_label_of(other.place, code) }
+  proved require are_twins(one, portion, other, other_portion)
+  claim if succeeds and portion.is_in_order() and (old one).is_in(portion) {
+    one.is_in(portion) and other.is_still_in(other_portion, old other)
+  }
 
   steps = one.left
   one.advance(code, portion, steps)

@@ -70,7 +70,13 @@ fn read_bytes(payload: [u8], edit offset: Int) -> List<u8>? {
 
 pub type Source = old(old_trace.Reader) | new(Reader)
 
+pub spec fn Source.is_unread(self) -> Bool {
+  if self is :new(reader) { reader.given.is_empty() }
+}
+
 pub fn open(path: Path) -> (Program, Source) {
+  claim if succeeds { result.1.is_unread() }
+
   var input = frames.Reader.start(io.reader(path)), payload = List<u8>(), source = List<u8>()
   var kind = input.read(edit payload)
   while kind is :source {
@@ -93,7 +99,8 @@ pub type Reader {
   frames: frames.Reader,
   payload: List<u8>,
   first: Chunk? = none,
-  max_steps: Int = max_steps_after([]),  // For the next chunk.
+  max_steps: Int = max_steps_after([]),                         // For the next chunk.
+  pub readonly given: ProofOnly<List<Chunk>> = proof_only([]),  // All that `next` has returned.
 }
 
 fn Reader.new(take input: frames.Reader, kind: frames.Kind, take payload: List<u8>) -> Reader {
@@ -107,8 +114,11 @@ pub fn Reader.start(self) -> Portion { Portion { file: @frames.name() } }
 
 // Call it only until a chunk ends the run.
 pub fn Reader.next(edit self) -> Chunk {
-  if @first.take() is some(first) { return first }
-  @accept(@frames.read(edit @payload), is_first: false)
+  claim @given == if succeeds { old @given + [result] } else { old @given }
+
+  found = @first.take() else @accept(@frames.read(edit @payload), is_first: false)
+  @given = proof_only(@given + [found])
+  found
 }
 
 fn Reader.accept(edit self, kind: frames.Kind, is_first: Bool) -> Chunk {
