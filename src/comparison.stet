@@ -89,7 +89,7 @@ fn Joiner.add_job(
   take attempted: Attempt?,
   sizes: Sizes,
 ) {
-  if take attempted is some(done) and not @report.would_show_more_of(done.piece.draft.report) {
+  if take attempted is some(done) and @report.agrees_with(done.piece.draft.report) {
     @add(words, done.piece)
     if done.rest is some(rest) { @complete(code, words, rest.job, rest.merge, sizes) }
   } else {
@@ -116,6 +116,7 @@ fn Joiner.complete(
 // their rising, which isn't proved, so it's checked here.
 fn Joiner.add(edit self, words: Phrases, piece: Piece) {
   require piece.before == @steps
+  proved require @report.agrees_with(piece.draft.report)
   claim @steps == piece.after and @endings == piece.endings
 
   draft = piece.draft

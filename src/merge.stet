@@ -71,6 +71,8 @@ pub fn Merge.next_piece(
       and result.after.bad == job.bad.last_step()
   }
 
+  claim if succeeds { result.draft.report.limits == limits }
+
   // The piece names just the steps that were taken.
   claim if succeeds { result.before == old @counts() and result.after == @counts() }
 
@@ -78,7 +80,7 @@ pub fn Merge.next_piece(
   var draft = Draft { report: Report(limits) }, endings: (Ending, Ending)? = none
   draft.report.reserve(max_bytes + 4096)  // Growing it would copy it, and leave holes in the heap.
   while draft.report.text.size <= max_bytes {
-    invariant @is_in(job) and draft.covers(before, @counts())
+    invariant @is_in(job) and draft.covers(before, @counts()) and draft.report.limits == limits
 
     move = @next_move(code) else {
       endings = @finish(job)
@@ -196,7 +198,7 @@ inline fn Merge.pair_up(edit self, code: Code, words: Phrases, job: Job, edit re
     report.tally.stage is :paired and report.tally.has_reached(@counts())
   }
 
-  claim report.tally.start == old report.tally.start
+  claim report.tally.start == old report.tally.start and report.limits == old report.limits
 
   if replay.are_twins(@good, job.good, @bad, job.bad) {
     steps = replay.advance_twins(code, edit @good, job.good, edit @bad, job.bad)

@@ -14,9 +14,9 @@ pub data Limits { values: Size, partings: Size? }
 // `text` has what's yet to be printed. Every event has to be one that `tally` admits, and the
 // summary is made from that.
 pub type Report {
-  limits: Limits,
-  differing_pairs: Int = 0,
-  partings: Int = 0,
+  pub readonly limits: Limits,
+  pub readonly differing_pairs: Size = 0,
+  partings: Size = 0,
   pub readonly tally: Tally = Tally(),
   pub readonly text: List<u8> = [],
 }
@@ -40,6 +40,9 @@ pub fn Report.print(edit self) {
 // `around` has the calls and passes that enclose the event's pair, if it has one.
 pub inline fn Report.add(edit self, phrases: Phrases, event: Event, around: [Part]) {
   proved require @tally.admits(event)
+  claim @differing_pairs
+    == old @differing_pairs + Int(event is :paired(pair) and pair.good != pair.bad)
+  claim @partings == old @partings + Int(event is :parted(_))
 
   @tally.add(event)
   match event {
@@ -55,10 +58,7 @@ pub inline fn Report.add(edit self, phrases: Phrases, event: Event, around: [Par
       @partings += 1
       if @shows_parting() { @put_parting(phrases, pair, around) }
     }
-    :unique(side, stretch) => {
-      @partings = max(@partings, 1)  // If a run has no steps, they part before any pair.
-      if @shows_parting() { @put_stretch(phrases, side, stretch) }
-    }
+    :unique(side, stretch) => if @shows_parting() { @put_stretch(phrases, side, stretch) }
     :rejoined(pair) => if @shows_parting() {
       @text.extend("They rejoin at")
       @put_place(phrases, pair, around)
@@ -74,6 +74,7 @@ pub fn Report.wants_values(self) -> Bool { @differing_pairs < @limits.values }
 // Adds pairs that aren't shown.
 pub inline fn Report.count_pairs(edit self, pairs: Size, differing: Size) {
   proved require @tally.admits_pairs()
+  proved require differing == 0 or not @wants_values()  // So the first to differ are never hidden.
 
   @tally.add_pairs(pairs)
   @differing_pairs += differing
@@ -91,14 +92,28 @@ pub fn Report.limits_left(self) -> Limits {
 // unless that part turns out to have something that this report still has room to show.
 pub fn Limits.guess(self) -> Limits { Limits { values: 0, partings: @partings.map(_ => Size(0)) } }
 
-pub fn Report.would_show_more_of(self, guessed: Report) -> Bool {
-  (@wants_values() and guessed.differing_pairs > 0)
-    or (@limits.partings is some(limit) and @partings < limit and guessed.partings > 0)
+// Whether a later report shows as many values and partings as this one has room for.
+pub fn Report.agrees_with(self, later: Report) -> Bool {
+  room = @limits_left()
+  later.values_within(later.limits) == later.values_within(room)
+    and later.partings_within(later.limits) == later.partings_within(room)
+}
+
+// How many of its differing pairs, and of its partings, some limits would show.
+fn Report.values_within(self, limits: Limits) -> Int { min(@differing_pairs, limits.values) }
+
+fn Report.partings_within(self, limits: Limits) -> Int {
+  min(@partings, limits.partings else @partings)
 }
 
 // Prints a later report after this one's text, and takes over its counts.
 pub fn Report.print_with(edit self, later: Report) {
-  proved require @tally.leads_to(later.tally)
+  proved require @tally.leads_to(later.tally) and @agrees_with(later)
+
+  // Together they show just what one report would have.
+  claim @values_within(@limits) == old @values_within(@limits) + later.values_within(later.limits)
+  claim @partings_within(@limits)
+    == old @partings_within(@limits) + later.partings_within(later.limits)
 
   @print()
   @tally.append(later.tally)
@@ -107,7 +122,12 @@ pub fn Report.print_with(edit self, later: Report) {
   @partings += later.partings
 }
 
-fn Report.shows_parting(self) -> Bool { @partings <= (@limits.partings else @partings) }
+// If a run has no steps, they part before any pair, and there's no event for that.
+inline fn Report.times_parted(self) -> Size {
+  if @partings == 0 and @tally.listed != Counts {} { 1 } else { @partings }
+}
+
+fn Report.shows_parting(self) -> Bool { @times_parted() <= (@limits.partings else return true) }
 
 // This is several times quicker than making a Text.
 inline fn Report.put_number(edit self, before: Str, number: Int) {
@@ -184,7 +204,7 @@ pub fn Report.finish(edit self, loaded: Program, good: Outcome, bad: Outcome) ->
     return true
   }
 
-  partings = shown_text(@partings, "time", @limits.partings)
+  partings = shown_text(@times_parted(), "time", @limits.partings)
   pairs = shown_text(@differing_pairs, "pair", @limits.values)
   @text.extend("They part {partings}, and values differ in {pairs}.\n")
   false
