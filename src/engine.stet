@@ -38,11 +38,11 @@ pub spec fn Place.has_kept(self, earlier: Place) -> Bool {
 
 // Whether their next steps are the same instruction, in the same calls and loop passes.
 pub spec fn Place.has_label_of(self, other: Place, code: Code) -> Bool {
-  @around == other.around and code.addresses.get(@op) == code.addresses.get(other.op)
+  @around == other.around and code.layout.addresses.get(@op) == code.layout.addresses.get(other.op)
 }
 
 pub fn Place.new(code: Code, address: Address, take around: List<Part>, calls: Size) -> Place {
-  Place { op: code.spans[address].start, around, calls }
+  Place { op: code.layout.spans[address].start, around, calls }
 }
 
 pub fn Place.start(code: Code) -> Place {
@@ -54,7 +54,7 @@ pub fn Place.start(code: Code) -> Place {
   Place(code, code.entry, around, calls: 0)
 }
 
-pub inline fn Place.address(self, code: Code) -> Address { code.addresses[@op] }
+pub inline fn Place.address(self, code: Code) -> Address { code.layout.addresses[@op] }
 
 // A part of its next step's label, which ends with the step's own instruction.
 pub inline fn Place.part(self, code: Code, index: Size) -> Part {
@@ -109,7 +109,7 @@ pub inline fn Watch.for_moves(depth: Size) -> Watch { Watch { depth, rank: 1 << 
 
 // How the run ended, if it did.
 pub fn Place.ending<C: Core>(self, code: Code, core: C, halt: Halt) -> Ending? {
-  op = code.ops[@op]
+  op = code.layout.ops[@op]
   match halt {
     :paused | :split | :partner_faulted => none
     :exited => :exited(if op.kind is :halt { core.get(op.a) } else { 0 })
@@ -172,7 +172,7 @@ inline fn Place.execute<C: Core, P: Core>(
   claim if mode is not :paired { result.halt is not :split | :partner_faulted }
   claim @has_kept(old self)
 
-  ops = code.ops[..]
+  ops = code.layout.ops[..]
   var at: Size = @op, last: Size = @op, left: Size = limit, differing = 0, halt = Halt.faulted
   loop {
     invariant 0 <= differing <= limit - left
@@ -268,7 +268,7 @@ inline fn Place.execute<C: Core, P: Core>(
         }
 
         @calls -= 1
-        at = code.spans[caller.address].end
+        at = code.layout.spans[caller.address].end
         if @leave(1, mode, watch, edit halt) { break }
         continue
       }
@@ -277,7 +277,7 @@ inline fn Place.execute<C: Core, P: Core>(
         break
       }
       :constant => {
-        number = code.far_constants[op.value]
+        number = code.layout.far_constants[op.value]
         _ = put(mode, op, number, number, edit core, edit partner)
         at += 1
         continue
@@ -323,7 +323,7 @@ fn Place.finish_move(edit self, code: Code) {
   loop {
     invariant @floor <= @around.size and @has_kept(old self)
 
-    op = code.ops[@op]
+    op = code.layout.ops[@op]
     match op.kind {
       :leave => @around.truncate(@around.size - op.value)
       :next_pass => @around[@around.size - 1].pass += 1

@@ -40,7 +40,7 @@ fn expect_plain_run(loaded: Program, input: [u8], stride: Size) {
   expected = record(loaded, input, max_steps)
   paths = Flow.of(loaded)
   code = Code.of(loaded, paths)
-  var core = SimpleCore { slots: code.slots, unread: input }, place = Place.start(code)
+  var core = SimpleCore { slots: code.layout.slots, unread: input }, place = Place.start(code)
   var position = Label {}, steps = 0, halt = Halt.paused
   for index, step in expected.steps {
     _ = position.move_to(paths, step.address)

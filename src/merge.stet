@@ -167,7 +167,7 @@ inline fn catch_up(
   (first, first_address) = (behind.steps + 1, behind.place.address(code))
   progress = behind.advance_until(code, portion, move.limit, move.watch)
   if progress.steps == 0 { panic("a run that's behind can take a step") }
-  last_address = code.addresses[progress.last]
+  last_address = code.layout.addresses[progress.last]
   open = Stretch { first, last: behind.steps, first_address, last_address }.joined_to(open)
 }
 

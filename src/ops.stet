@@ -1,12 +1,13 @@
 // A program in the form that runs fastest. Each instruction becomes one op, whose operands are all
 // slots. What a jump does to the label is worked out here, once, and becomes extra ops on its way.
+import ./faithful
 import ./flow { Flow }
 import ./program { Address, Condition, Instruction, Operand, Operator, Program, register_count }
 
 // The slots hold the registers, then two spares, and then as many of the constants as fit.
 pub type Slots = [Int; 256]
-const first_spare = register_count
-const first_constant = first_spare + 2
+pub const first_spare = register_count
+pub const first_constant = first_spare + 2
 
 pub type Kind =
   | add
@@ -58,46 +59,58 @@ pub inline fn Op.is_move(self) -> Bool { @kind is :leave | :next_pass | :enter |
 // The positions of an instruction's first op, and of the op that follows its own.
 pub data Span { start: u32, end: u32 }
 
-pub type Code {
-  pub readonly paths: read Flow,
-  pub readonly ops: List<Op> = [],
-  // For each op, its instruction, or the one that it's moving from.
-  pub readonly addresses: List<u32> = [],
-  pub readonly spans: List<Span> = [],
-  pub readonly slots: Slots = [0; 256],  // As they are when a run starts.
-  pub readonly far_constants: List<Int> = [],
-  pub readonly entry: Address,
+pub data Layout {
+  ops: List<Op> = [],
+  addresses: List<u32> = [],  // For each op, its instruction, or the one that it's moving from.
+  spans: List<Span> = [],
+  slots: Slots = [0; 256],  // As they are when a run starts.
+  far_constants: List<Int> = [],
 }
 
+pub type Code {
+  pub readonly paths: read Flow,
+  pub readonly layout: Layout,
+  pub readonly entry: Address,
+}
+  claim faithful.is_faithful(@layout, @paths)
+
+// The translation isn't proved. It's checked, and the engine's proofs rest on that.
 pub fn Code.of(loaded: Program, paths: Flow) -> Code {
   from paths
 
-  var code = Code { paths, entry: loaded.entry }, slot_of = Map<Int, u8>()
+  layout = Layout.of(paths)
+  if not faithful.check(layout, paths) { panic("each instruction's ops do what it does") }
+  Code { paths, layout, entry: loaded.entry }
+}
+
+fn Layout.of(paths: Flow) -> Layout {
+  var layout = Layout {}, slot_of = Map<Int, u8>()
   depths = paths.loop_depths()
-  for address, instruction in loaded.code {
-    start = code.ops.size
-    code.push(code.translate(instruction, address, edit slot_of), address)
-    code.spans.push(Span { start: u32(start), end: u32(code.ops.size) })
+  for address, instruction in paths.code {
+    start = layout.ops.size
+    layout.push(layout.translate(instruction, address, edit slot_of), address)
+    layout.spans.push(Span { start: u32(start), end: u32(layout.ops.size) })
 
     // This keeps a place for the move's first op, until it's known where that leads.
     if falls_through(instruction) and not Move.of(paths, depths, address, address + 1).is_plain() {
-      code.push(Op { kind: :nop }, address)
+      layout.push(Op { kind: :nop }, address)
     }
   }
 
-  for address in paths.order { code.link(address, depths) }
-  code
+  for address in 0..paths.code.size { layout.link(paths, address, depths) }
+  for at, edit op in layout.ops { op.rank = u32(paths.nodes[layout.addresses[at]].rank) }
+  layout
 }
 
 fn falls_through(instruction: Instruction) -> Bool { instruction is not :jump(_) | :ret | :halt(_) }
 
-fn Code.push(edit self, op: Op, address: Address) {
-  @ops.push(Op { ..op, rank: u32(@paths.nodes[address].rank) })
+fn Layout.push(edit self, op: Op, address: Address) {
+  @ops.push(op)
   @addresses.push(u32(address))
 }
 
 // Returns an instruction's op, after pushing those that fetch its far constants.
-fn Code.translate(
+fn Layout.translate(
   edit self,
   instruction: Instruction,
   address: Address,
@@ -135,7 +148,7 @@ fn kind_for(operator: Operator) -> Kind {
   Kind.from_name(operator.name) else panic("each operator has an op of the same name")
 }
 
-fn Code.slot_for(
+fn Layout.slot_for(
   edit self,
   operand: Operand,
   spare: u8,
@@ -181,19 +194,19 @@ fn Move.of(paths: Flow, depths: [Size], source: Address, to: Address) -> Move {
 fn Move.is_plain(self) -> Bool { self == Move { to: @to } }
 
 // Points an instruction's ops at those that follow them.
-fn Code.link(edit self, address: Address, depths: [Size]) {
-  instruction = @paths.code[address]
+fn Layout.link(edit self, paths: Flow, address: Address, depths: [Size]) {
+  instruction = paths.code[address]
   own = Int(@spans[address].end) - 1
   if falls_through(instruction) {
-    move = Move.of(@paths, depths, address, address + 1)
-    if not move.is_plain() { @ops[own + 1] = @first_op(move, address) }
+    move = Move.of(paths, depths, address, address + 1)
+    if not move.is_plain() { @ops[own + 1] = @first_op(paths, move, address) }
   }
 
   if instruction is :call(to) {
-    next = @start_of(Move { to, enters: depths[to] }, address)
+    next = @start_of(paths, Move { to, enters: depths[to] }, address)
     @ops[own].next = next
   } else if instruction is :jump(to) | :branch(_, _, _, to) {
-    var move = Move.of(@paths, depths, address, to)
+    var move = Move.of(paths, depths, address, to)
 
     // Most loops end like this, so it takes no extra op.
     if move.is_next_pass and move.leaves == 0 {
@@ -201,26 +214,26 @@ fn Code.link(edit self, address: Address, depths: [Size]) {
       if instruction is :jump(_) { @ops[own].kind = :jump_back } else { @ops[own].target = 1 }
     }
 
-    next = @start_of(move, address)
+    next = @start_of(paths, move, address)
     @ops[own].next = next
   }
 }
 
 // Returns where to jump to make a move, after pushing any ops that it takes.
-fn Code.start_of(edit self, move: Move, source: Address) -> u32 {
+fn Layout.start_of(edit self, paths: Flow, move: Move, source: Address) -> u32 {
   if move.is_plain() { return @spans[move.to].start }
-  @push(@first_op(move, source), source)
+  @push(@first_op(paths, move, source), source)
   u32(@ops.size - 1)
 }
 
-fn Code.first_op(edit self, move: Move, source: Address) -> Op {
+fn Layout.first_op(edit self, paths: Flow, move: Move, source: Address) -> Op {
   if move.leaves > 0 {
-    next = @start_of(Move { ..move, leaves: 0 }, source)
+    next = @start_of(paths, Move { ..move, leaves: 0 }, source)
     return Op { kind: :leave, next, value: u32(move.leaves) }
   }
 
   next = @spans[move.to].start
   if move.is_next_pass { return Op { kind: :next_pass, next } }
-  head = @paths.innermost_loop(move.to) else panic("the move enters a loop")
+  head = paths.innermost_loop(move.to) else panic("the move enters a loop")
   Op { kind: if move.enters == 1 { :enter } else { :enter_several }, next, value: u32(head) }
 }

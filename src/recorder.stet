@@ -19,7 +19,7 @@ pub fn record<E>(
   print: fn([u8]) fails E,
   on_chunk: fn(Chunk) fails E,
 ) -> Outcome fails E {
-  var core = Recorder { slots: code.slots, memory: List.filled(memory_words, 0) }
+  var core = Recorder { slots: code.layout.slots, memory: List.filled(memory_words, 0) }
   var place = Place.start(code), steps = 0
 
   // A chunk is held back until it's known whether another step follows it.

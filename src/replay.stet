@@ -100,7 +100,7 @@ pub fn Replay.new(code: Code, portion: Portion) -> Replay fails Refused {
   require portion.chunks.size > 0
   claim if succeeds and portion.is_in_order() { result.is_in(portion) }
 
-  var core = Playback { slots: code.slots }
+  var core = Playback { slots: code.layout.slots }
   place = if portion.start is some(start) {
     checkpoint.decode(code, start, edit core.slots) else fail portion.refusal()
   } else {
