@@ -3,19 +3,24 @@
 import ./flow { Flow }
 import ./label { Part }
 import ./machine
+import ./midway { Midway, is_start, is_step }
+import ./model { Outside, State }
 import ./ops { Code, Kind, Op }
 import ./program { Address, Condition, Operator, max_call_depth }
 import ./run { Ending }
 
 // A machine's slots, and all that's outside them. A load or a store is refused for a bad address.
 pub trait Core {
+  spec all_slots(self) -> [Int]
+  spec outside(self) -> Outside
+  spec is_nobody(self) -> Bool { false }
+
   get(self, slot: u8) -> Int
   set(edit self, slot: u8, value: Int)
   load(edit self, address: Int) -> Int?
   store(edit self, address: Int, word: Int) -> Bool
   input(edit self) -> Int
   output(edit self, number: Int)
-  spec is_nobody(self) -> Bool { false }
 }
 
 // Where a run is. `around` has the calls and passes that enclose its next step. `floor` is the
@@ -41,7 +46,31 @@ pub spec fn Place.has_label_of(self, other: Place, code: Code) -> Bool {
   @around == other.around and code.layout.addresses.get(@op) == code.layout.addresses.get(other.op)
 }
 
+spec fn midway_at<C: Core>(at: Int, around: [Part], core: C) -> Midway {
+  Midway { at, around, slots: core.all_slots(), outside: core.outside() }
+}
+
+// The model's machine, for a core that's at this place.
+pub spec fn Place.state<C: Core>(self, code: Code, core: C) -> State {
+  midway_at(@op, @around, core).state(code)
+}
+
+pub spec fn Place.is_ready<C: Core>(self, code: Code, core: C) -> Bool {
+  midway.is_ready(code, @op, core.all_slots())
+}
+
+pub proof fn get_ready<C: Core>(code: Code, place: Place, core: C) {
+  require is_start(code, place.op) and midway.has_constants(code, core.all_slots())
+  claim place.is_ready(code, core)
+
+  midway.start_is_ready(code, midway_at(place.op, place.around, core))
+}
+
 pub fn Place.new(code: Code, address: Address, take around: List<Part>, calls: Size) -> Place {
+  claim is_start(code, result.op) and model.landing(code, result.op) == result.op
+  claim model.address_of(code, result.op) == address and result.around == around
+
+  proof if address < code.layout.spans.size { midway.span_starts(code, address) }
   Place { op: code.layout.spans[address].start, around, calls }
 }
 
@@ -80,14 +109,18 @@ pub inline fn Place.follow(edit self, leader: Place, kept: Size) {
 }
 
 fn enter_several(edit around: List<Part>, paths: Flow, innermost: Address) {
-  claim (old around).is_prefix_of(around)
+  claim around == old around + model.loops_entered(paths, model.open_loop(old around), innermost)
 
   open: Address? = if around.last() is some(part) and part.pass > 0 { part.address } else { none }
   first_new = around.size
   var entered: Address? = innermost
   while entered != open and entered is some(head) {
+    invariant first_new <= around.size and around[..first_new] == old around
+    invariant model.loops_entered(paths, open, entered) + around[first_new..].reversed()
+      == model.loops_entered(paths, open, innermost)
+
     around.push(Part { address: head, pass: 1 })
-    entered = paths.nodes[head].parent
+    entered = paths.outer_loop(head)
   }
 
   around[first_new..].reverse()
@@ -172,11 +205,29 @@ inline fn Place.execute<C: Core, P: Core>(
   claim if mode is not :paired { result.halt is not :split | :partner_faulted }
   claim @has_kept(old self)
 
+  // It takes the steps that the model does.
+  spec is_set = (old self).is_ready(code, old core)
+  spec start = (old self).state(code, old core)
+  claim if is_set and result.halt is :paused | :split | :exited {
+    @is_ready(code, core) and @state(code, core) == start.after(code, result.steps)
+  }
+
+  // It only faults where the model does, or at a call that's too deep.
+  claim if is_set and result.halt is :faulted {
+    at_fault = start.after(code, result.steps)
+    at_fault.step(code) is none
+      or (code.paths.code.get(at_fault.address) is some(:call(_)) and @calls == max_call_depth)
+  }
+
   ops = code.layout.ops[..]
   var at: Size = @op, last: Size = @op, left: Size = limit, differing = 0, halt = Halt.faulted
   loop {
     invariant 0 <= differing <= limit - left
     invariant @floor <= @around.size and @has_kept(old self)
+    invariant if is_set and at < ops.size {
+      midway_at(at, @around, core).is_ready(code)
+        and midway_at(at, @around, core).state(code) == start.after(code, limit - left)
+    }
 
     if left == 0 {
       halt = :paused
@@ -189,6 +240,8 @@ inline fn Place.execute<C: Core, P: Core>(
       break
     }
 
+    spec now = midway_at(at, @around, core)
+    proof if is_set { midway.op_is_right(code, now, op) }
     match op.kind {
       :add => differing += compute(mode, :add, op, edit core, edit partner, edit halt) else break
       :sub => differing += compute(mode, :sub, op, edit core, edit partner, edit halt) else break
@@ -312,22 +365,35 @@ inline fn Place.execute<C: Core, P: Core>(
   }
 
   @op = at
+  proof if is_set { midway.landing_is_right(code, midway_at(at, @around, core)) }
   if ops[at].is_move() { @finish_move(code) }
   Progress { steps: limit - left, halt, differing, last: if mode is :watched { last } else { 0 } }
 }
 
 // A run has no label in the middle of a move, so it never rests there.
 fn Place.finish_move(edit self, code: Code) {
-  claim @has_kept(old self)
+  spec end = model.landing(code, old @op)
+  spec lands =
+    model.past_move(code, end) == end and code.layout.ops.get(end) is some(op) and not op.is_move()
+  claim @has_kept(old self) and @calls == old @calls
+  claim if lands {
+    @op == end and @around == model.around_at_landing(code, old @op, old @around)
+  }
 
   loop {
     invariant @floor <= @around.size and @has_kept(old self)
+    invariant if lands {
+      model.landing(code, @op) == end
+        and model.around_at_landing(code, @op, @around)
+          == model.around_at_landing(code, old @op, old @around)
+    }
 
     op = code.layout.ops[@op]
     match op.kind {
       :leave => @around.truncate(@around.size - op.value)
       :next_pass => @around[@around.size - 1].pass += 1
-      :enter | :enter_several => enter_several(edit @around, code.paths, op.value)
+      :enter => @around.push(Part { address: op.value, pass: 1 })
+      :enter_several => enter_several(edit @around, code.paths, op.value)
       else => return
     }
 
@@ -448,11 +514,14 @@ inline fn decide<C: Core, P: Core>(
 type Nobody {}
 
 Nobody is Core {
+  spec fn all_slots(self) -> [Int] { [] }
+  spec fn outside(self) -> Outside { Outside { memory: :whole([]), unread: [] } }
+  spec fn is_nobody(self) -> Bool { true }
+
   inline fn get(self, _slot: u8) -> Int { 1 }
   inline fn set(edit self, _slot: u8, _value: Int) {}
   inline fn load(edit self, _address: Int) -> Int? { 0 }
   inline fn store(edit self, _address: Int, _word: Int) -> Bool { true }
   inline fn input(edit self) -> Int { 0 }
   inline fn output(edit self, _number: Int) {}
-  spec fn is_nobody(self) -> Bool { true }
 }

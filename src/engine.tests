@@ -15,6 +15,9 @@ type SimpleCore {
 }
 
 SimpleCore is Core {
+  spec fn all_slots(self) -> [Int] { @slots }
+  spec fn outside(self) -> Outside { Outside { memory: :whole([]), unread: @unread } }
+
   fn get(self, slot: u8) -> Int { @slots[slot] }
   fn set(edit self, slot: u8, value: Int) { @slots[slot] = value }
 

@@ -107,6 +107,17 @@ pub fn Flow.innermost_loop(self, address: Address) -> Address? {
   if @nodes[address].is_head { address } else { @nodes[address].parent }
 }
 
+pub spec fn Flow.rank(self, address: Int) -> Int { @nodes.get(address)?.rank else 0 }
+
+// The loop around the one at `head`. Its own head always comes earlier, so a climb has to end.
+pub fn Flow.outer_loop(self, head: Address) -> Address? {
+  claim if result is some(parent) { @rank(parent) < @rank(head) }
+
+  node = try @nodes.get(head)
+  parent = try node.parent
+  if (try @nodes.get(parent)).rank < node.rank { parent } else { none }
+}
+
 // For each address, how many loops it's in.
 pub fn Flow.loop_depths(self) -> List<Size> {
   var depths = List<Size>.filled(@code.size, 0)

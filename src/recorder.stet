@@ -4,6 +4,7 @@ import ./checkpoint
 import ./chunk { Chunk, Finish, Tags, empty_tags, line_of }
 import ./engine { Core, Place, Progress, Watch }
 import ./machine { memory_words }
+import ./model { Outside }
 import ./ops { Code, Slots }
 import ./run { Outcome }
 
@@ -24,7 +25,10 @@ pub fn record<E>(
 
   // A chunk is held back until it's known whether another step follows it.
   var held: Chunk? = none
+  proof engine.get_ready(code, place, core)
   loop {
+    invariant place.is_ready(code, core)
+
     var start = List<u8>()
     checkpoint.encode(code, place, core.slots, edit start)
     length = max(settings.chunk_steps, 2 * place.around.size)
@@ -72,6 +76,7 @@ type Recorder {
   loads: List<u8> = [],
   printed: List<u8> = [],
 }
+  claim @memory.size == memory_words and @next_byte <= @input.size
 
 // Fetches enough input for each of its steps to read a byte.
 fn Recorder.start_chunk<E>(edit self, length: Size, next_input: fn() -> List<u8>? fails E) fails E {
@@ -96,10 +101,17 @@ fn Recorder.run_chunk(
   least: Size,
   most: Size,
 ) -> Progress {
+  proved require place.is_ready(code, self)
+  claim if result.halt is :paused | :exited {
+    place.is_ready(code, self)
+      and place.state(code, self) == (old place).state(code, old self).after(code, result.steps)
+  }
+
   _ = place.mark()
   start = place.run(code, edit self, least)
   if start.halt is not :paused { return start }
   rest = place.run_until(code, edit self, most - least, Watch.for_moves(place.floor))
+  proof model.after_adds_up(code, (old place).state(code, old self), start.steps, rest.steps)
   Progress { ..rest, steps: start.steps + rest.steps }
 }
 
@@ -108,6 +120,12 @@ fn Recorder.chunk(self, steps: Size) -> Chunk {
 }
 
 Recorder is Core {
+  spec fn all_slots(self) -> [Int] { @slots }
+
+  spec fn outside(self) -> Outside {
+    Outside { memory: :whole(@memory), unread: @input[@next_byte..] }
+  }
+
   inline fn get(self, slot: u8) -> Int { @slots[slot] }
   inline fn set(edit self, slot: u8, value: Int) { @slots[slot] = value }
 

@@ -5,6 +5,7 @@ import ./chunk { Chunk, Tags, cache_lines, empty_tags, line_of }
 import ./engine { Core, Place, Progress, Watch }
 import ./frames { Refused }
 import ./machine { memory_words }
+import ./model { Outside }
 import ./ops { Code, Slots }
 import ./program { Operand, register_count }
 import ./run { Ending, Step }
@@ -293,6 +294,7 @@ type Playback {
   loads: List<u8> = [],
   next_load: Int = 0,
 }
+  claim @next_byte <= @input.size and 0 <= @next_load <= @loads.size
 
 fn Playback.start_chunk(edit self, next: Chunk) {
   @tags = empty_tags
@@ -320,10 +322,21 @@ fn Playback.peek_word(self, address: Int) -> Int? {
 }
 
 Playback is Core {
+  spec fn all_slots(self) -> [Int] { @slots }
+
+  spec fn outside(self) -> Outside {
+    Outside { memory: :cached(@tags, @words, @loads[@next_load..]), unread: @input[@next_byte..] }
+  }
+
   inline fn get(self, slot: u8) -> Int { @slots[slot] }
   inline fn set(edit self, slot: u8, value: Int) { @slots[slot] = value }
 
   inline fn load(edit self, address: Int) -> Int? {
+    claim result == old @outside().word(address) and @slots == old @slots
+    claim if result is not none { @outside() == old @outside().after_load(address) }
+
+    prove line_of(address) == address.floor_mod(cache_lines)
+    prove leb128.end(@loads[@next_load..], 0) >= 0
     if @tags[line_of(address)] != address {
       word = leb128.from_zigzag(try leb128.read(@loads, edit @next_load))
       if not @store(address, word) { return none }

@@ -1,0 +1,217 @@
+// What a step of the machine is, for claims about the engine. It's defined on instructions and
+// registers, and knows of no slots. Only its moves between loops are taken from the ops.
+import leb128
+import ./chunk
+import ./faithful
+import ./flow { Flow }
+import ./label { Part }
+import ./machine { memory_words }
+import ./ops { Code }
+import ./program { Address, Condition, Operand, Operator }
+
+// A machine before one of its steps, whose label is `around` and then `address`.
+pub spec data State { address: Address, around: List<Part>, registers: List<Int>, outside: Outside }
+
+pub spec data Outside { memory: Memory, unread: List<u8> }
+
+// A replay has a cache, and the words that its chunk's loads will miss there.
+pub spec type Memory =
+  | whole(List<Int>)
+  | cached(tags: List<Int>, words: List<Int>, misses: List<u8>)
+
+// The machine after some more steps. It stays as it is once it exits or faults.
+pub spec fn State.after(self, code: Code, steps: Int) -> State {
+  if steps <= 0 { self } else { @after(code, steps - 1).next(code) }
+}
+
+pub proof fn after_adds_up(code: Code, start: State, first: Int, second: Int) {
+  require first >= 0 and second >= 0
+  claim start.after(code, first).after(code, second) == start.after(code, first + second)
+}
+
+// What a report shows of a step. `run.value_count` says what they are.
+pub spec data Values { first: Int = 0, second: Int = 0 }
+
+// Its next step's values, or none if that faults.
+pub spec fn State.step(self, code: Code) -> Values? {
+  opaque
+
+  instruction = try code.paths.code.get(@address)
+  match instruction {
+    :nop | :jump(_) | :call(_) | :ret => Values {}
+    :set(_, a) | :output(a) | :halt(a) => Values { first: @value(a) }
+    :store(a, _) if not 0 <= @value(a) < memory_words => none
+    :store(a, b) | :branch(_, a, b, _) => Values { first: @value(a), second: @value(b) }
+    :compute(operator, _, a, b) => Values { first: try compute(operator, @value(a), @value(b)) }
+    :load(_, a) => Values { first: @value(a), second: try @outside.word(@value(a)) }
+    :input(_) => Values { first: @outside.byte() }
+  }
+}
+
+// A proof's numbers have no limit, but these are only ever given the machine's.
+spec fn is_word(n: Int) -> Bool { Int.min_value() <= n <= Int.max_value() }
+
+pub spec fn compute(operator: Operator, a: Int, b: Int) -> Int? {
+  if is_word(a) and is_word(b) { machine.compute(operator, a, b) } else { none }
+}
+
+pub spec fn holds(condition: Condition, a: Int, b: Int) -> Bool {
+  is_word(a) and is_word(b) and condition.holds(a, b)
+}
+
+pub spec fn State.value(self, operand: Operand) -> Int {
+  match operand {
+    :register(register) => @registers.get(register) else 0
+    :number(number) => number
+  }
+}
+
+pub spec fn State.next(self, code: Code) -> State {
+  opaque
+
+  step = @step(code) else return self
+  instruction = code.paths.code.get(@address) else return self
+  match instruction {
+    :set(target, _) | :compute(_, target, _, _) => @with_register(target, step.first).go_on(code)
+    :load(target, _) => State {
+      ..@with_register(target, step.second),
+      outside: @outside.after_load(step.first),
+    }.go_on(code)
+    :store(_, _) =>
+      State { ..self, outside: @outside.after_store(step.first, step.second) }.go_on(code)
+    :input(target) =>
+      State { ..@with_register(target, step.first), outside: @outside.after_input() }.go_on(code)
+    :output(_) | :nop => @go_on(code)
+    :jump(_) => @jump(code)
+    :branch(condition, _, _, _) => if holds(condition, step.first, step.second) {
+      @jump(code)
+    } else {
+      @go_on(code)
+    }
+    :call(_) => State { ..self, around: @around + [Part { address: @address }] }.jump(code)
+    :ret => if @around.last() is some(caller) {
+      State { ..self, address: caller.address, around: @around[..@around.size - 1] }.go_on(code)
+    } else {
+      self
+    }
+    :halt(_) => self
+  }
+}
+
+pub spec fn State.with_register(self, target: u8, value: Int) -> State {
+  State { ..self, registers: replaced(@registers, target, value) }
+}
+
+pub spec fn replaced(words: [Int], index: Int, word: Int) -> [Int] {
+  if 0 <= index < words.size { words.with_item_at(index, word) } else { words }
+}
+
+// Goes to the instruction after this one.
+pub spec fn State.go_on(self, code: Code) -> State {
+  span = code.layout.spans.get(@address) else return self
+  @moved_from(code, span.end)
+}
+
+// Goes to this instruction's target.
+pub spec fn State.jump(self, code: Code) -> State {
+  span = code.layout.spans.get(@address) else return self
+  op = code.layout.ops.get(span.end - 1) else return self
+  is_next_pass =
+    op.kind is :jump_back or (faithful.condition_of(op.kind) is not none and op.target == 1)
+  State { ..self, around: if is_next_pass { next_pass(@around) } else { @around } }.moved_from(
+    code, op.next,
+  )
+}
+
+// Follows the ops that lead from `at` to an instruction.
+pub spec fn State.moved_from(self, code: Code, at: Int) -> State {
+  State {
+    ..self,
+    address: address_of(code, landing(code, at)),
+    around: around_at_landing(code, at, @around),
+  }
+}
+
+pub spec fn address_of(code: Code, at: Int) -> Address { code.layout.addresses.get(at) else 0 }
+
+// The first op from `at` on that isn't a move. No more than two moves come in a row.
+pub spec fn landing(code: Code, at: Int) -> Int { past_move(code, past_move(code, at)) }
+
+pub spec fn around_at_landing(code: Code, at: Int, around: [Part]) -> [Part] {
+  after_move(code, past_move(code, at), after_move(code, at, around))
+}
+
+pub spec fn past_move(code: Code, at: Int) -> Int {
+  if code.layout.ops.get(at) is some(op) and op.is_move() { op.next } else { at }
+}
+
+pub spec fn after_move(code: Code, at: Int, around: [Part]) -> [Part] {
+  op = code.layout.ops.get(at) else return around
+  match op.kind {
+    :leave => around[..max(around.size - op.value, 0)]
+    :next_pass => next_pass(around)
+    :enter => around + [Part { address: op.value, pass: 1 }]
+    :enter_several => around + loops_entered(code.paths, open_loop(around), Size(op.value))
+    else => around
+  }
+}
+
+pub spec fn next_pass(around: [Part]) -> [Part] {
+  last = around.last() else return around
+  if last.pass == Int.max_value() { return around }
+  around.with_item_at(around.size - 1, Part { ..last, pass: last.pass + 1 })
+}
+
+pub spec fn open_loop(around: [Part]) -> Address? {
+  if around.last() is some(part) and part.pass > 0 { part.address } else { none }
+}
+
+// The first passes of the loop at `innermost`, and of those around it that are inside `open`.
+pub spec fn loops_entered(paths: Flow, open: Address?, innermost: Address?) -> [Part] {
+  decreases if innermost is some(head) { paths.rank(head) + 1 } else { 0 }
+
+  head = innermost else return []
+  if open == head { return [] }
+  loops_entered(paths, open, paths.outer_loop(head)) + [Part { address: head, pass: 1 }]
+}
+
+// What a load would give, or none if it would fault.
+pub spec fn Outside.word(self, address: Int) -> Int? {
+  match @memory {
+    :whole(words) => words.get(address)
+    :cached(tags, words, misses) => {
+      if tags.get(line(address)) == address { return words.get(line(address)) }
+      if not 0 <= address < memory_words or leb128.end(misses, 0) == 0 { return none }
+      leb128.from_zigzag(leb128.first(misses))
+    }
+  }
+}
+
+pub spec fn Outside.after_load(self, address: Int) -> Outside {
+  :cached(tags, words, misses) = @memory else return self
+  if tags.get(line(address)) == address { return self }
+  rest = Outside { ..self, memory: :cached(tags, words, misses[leb128.end(misses, 0)..]) }
+  word = @word(address) else return self
+  rest.after_store(address, word)
+}
+
+pub spec fn Outside.after_store(self, address: Int, word: Int) -> Outside {
+  memory: Memory = match @memory {
+    :whole(words) => :whole(replaced(words, address, word))
+    :cached(tags, words, misses) => {
+      :cached(replaced(tags, line(address), address), replaced(words, line(address), word), misses)
+    }
+  }
+
+  Outside { ..self, memory }
+}
+
+spec fn line(address: Int) -> Int { address.floor_mod(chunk.cache_lines) }
+
+pub spec fn Outside.byte(self) -> Int {
+  if @unread.first() is some(byte) { Int(byte) } else { -1 }
+}
+
+pub spec fn Outside.after_input(self) -> Outside {
+  Outside { ..self, unread: @unread[min(1, @unread.size)..] }
+}
