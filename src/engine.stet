@@ -56,11 +56,12 @@ pub spec fn Place.state<C: Core>(self, code: Code, core: C) -> State {
 }
 
 pub spec fn Place.is_ready<C: Core>(self, code: Code, core: C) -> Bool {
-  midway.is_ready(code, @op, core.all_slots())
+  midway.is_ready(code, @op, core.all_slots()) and model.landing(code, @op) == @op
 }
 
 pub proof fn get_ready<C: Core>(code: Code, place: Place, core: C) {
-  require is_start(code, place.op) and midway.has_constants(code, core.all_slots())
+  require is_start(code, place.op) and model.landing(code, place.op) == place.op
+  require midway.has_constants(code, core.all_slots())
   claim place.is_ready(code, core)
 
   midway.start_is_ready(code, midway_at(place.op, place.around, core))
@@ -212,6 +213,21 @@ inline fn Place.execute<C: Core, P: Core>(
     @is_ready(code, core) and @state(code, core) == start.after(code, result.steps)
   }
 
+  // So does its partner, with the same labels, and it counts just the steps whose values differ.
+  spec is_pair_set = is_set and mode is :paired and (old self).is_ready(code, old partner)
+  spec partner_start = (old self).state(code, old partner)
+  claim if is_pair_set and result.halt is :paused | :split {
+    @is_ready(code, partner)
+      and @state(code, partner) == partner_start.after(code, result.steps)
+      and start.keeps_with(partner_start, code, result.steps)
+      and result.differing == start.differences(partner_start, code, result.steps)
+  }
+
+  // It pauses between two instructions, and splits before its limit.
+  spec starts_well = is_set and (is_start(code, old @op) or (limit > 0 and mode is not :watched))
+  claim if starts_well and result.halt is :paused { is_start(code, @op) }
+  claim if result.halt is :split { result.steps < limit }
+
   // It only faults where the model does, or at a call that's too deep.
   claim if is_set and result.halt is :faulted {
     at_fault = start.after(code, result.steps)
@@ -222,11 +238,26 @@ inline fn Place.execute<C: Core, P: Core>(
   ops = code.layout.ops[..]
   var at: Size = @op, last: Size = @op, left: Size = limit, differing = 0, halt = Halt.faulted
   loop {
-    invariant 0 <= differing <= limit - left
+    invariant 0 <= differing <= limit - left and halt is :faulted
     invariant @floor <= @around.size and @has_kept(old self)
     invariant if is_set and at < ops.size {
       midway_at(at, @around, core).is_ready(code)
         and midway_at(at, @around, core).state(code) == start.after(code, limit - left)
+    }
+
+    invariant if is_pair_set and at < ops.size {
+      midway_at(at, @around, partner).is_ready(code)
+        and midway_at(at, @around, partner).state(code) == partner_start.after(code, limit - left)
+    }
+
+    invariant if is_pair_set { start.keeps_with(partner_start, code, limit - left) }
+    invariant if is_pair_set {
+      differing == start.differences(partner_start, code, limit - left)
+    }
+
+    invariant if starts_well and at < ops.size and not is_start(code, at) {
+      left > 0
+        and not (mode is :watched and @around.size <= watch.depth and ops[at].rank >= watch.rank)
     }
 
     if left == 0 {
@@ -242,6 +273,11 @@ inline fn Place.execute<C: Core, P: Core>(
 
     spec now = midway_at(at, @around, core)
     proof if is_set { midway.op_is_right(code, now, op) }
+    proof if is_pair_set {
+      midway.op_is_right(code, midway_at(at, @around, partner), op)
+      midway.values_are_right(code, now, midway_at(at, @around, partner), op)
+    }
+
     match op.kind {
       :add => differing += compute(mode, :add, op, edit core, edit partner, edit halt) else break
       :sub => differing += compute(mode, :sub, op, edit core, edit partner, edit halt) else break
@@ -364,8 +400,13 @@ inline fn Place.execute<C: Core, P: Core>(
     (last, at, left) = (at, at + 1, left - 1)
   }
 
+  prove if starts_well and halt is :paused and at < ops.size { is_start(code, at) }
   @op = at
   proof if is_set { midway.landing_is_right(code, midway_at(at, @around, core)) }
+  proof if is_pair_set {
+    midway.landing_is_right(code, midway_at(at, @around, partner))
+  }
+
   if ops[at].is_move() { @finish_move(code) }
   Progress { steps: limit - left, halt, differing, last: if mode is :watched { last } else { 0 } }
 }
@@ -424,6 +465,13 @@ inline fn count(mode: Mode, differs: Bool) -> Size {
   if mode is :paired { Int(differs) } else { 0 }
 }
 
+// This takes no branch.
+inline fn either_differs(a: Int, other_a: Int, b: Int, other_b: Int) -> Bool {
+  claim result == (a != other_a or b != other_b)
+
+  ((a ^ other_a) | (b ^ other_b)) != 0
+}
+
 inline fn put<C: Core, P: Core>(
   mode: Mode,
   op: Op,
@@ -463,7 +511,7 @@ inline fn load<C: Core, P: Core>(
   word = try core.load(address)
   other = partner.load(other_address) else return partner_fault(edit halt)
   _ = put(mode, op, word, other, edit core, edit partner)
-  count(mode, ((address ^ other_address) | (word ^ other)) != 0)
+  count(mode, either_differs(address, other_address, word, other))
 }
 
 inline fn store<C: Core, P: Core>(
@@ -477,7 +525,7 @@ inline fn store<C: Core, P: Core>(
   (word, other) = (core.get(op.b), partner.get(op.b))
   if not core.store(address, word) { return none }
   if not partner.store(other_address, other) { return partner_fault(edit halt) }
-  count(mode, ((address ^ other_address) | (word ^ other)) != 0)
+  count(mode, either_differs(address, other_address, word, other))
 }
 
 inline fn partner_fault(edit halt: Halt) -> Size? {
@@ -498,11 +546,11 @@ inline fn decide<C: Core, P: Core>(
   (a, b, other_a, other_b) = (core.get(op.a), core.get(op.b), partner.get(op.a), partner.get(op.b))
   if condition.holds(a, b) {
     if mode is not :paired or condition.holds(other_a, other_b) {
-      differing += count(mode, ((a ^ other_a) | (b ^ other_b)) != 0)
+      differing += count(mode, either_differs(a, other_a, b, other_b))
       return true
     }
   } else if mode is not :paired or not condition.holds(other_a, other_b) {
-    differing += count(mode, ((a ^ other_a) | (b ^ other_b)) != 0)
+    differing += count(mode, either_differs(a, other_a, b, other_b))
     return false
   }
 

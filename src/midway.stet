@@ -91,6 +91,22 @@ pub spec fn Midway.after(self, code: Code, op: Op) -> Midway? {
   }
 }
 
+// The values that `Place.execute` compares with its partner's. A branch's may be in either order.
+pub spec fn Midway.values(self, op: Op) -> (Int?, Int?) {
+  (a, b) = (@slot(op.a), @slot(op.b))
+  if faithful.operator_of(op.kind) is some(operator) {
+    return (model.compute(operator, a, b), none)
+  }
+
+  match op.kind {
+    :load => (a, @outside.word(a))
+    :store | :beq | :bne | :blt | :ble => (a, b)
+    :set | :output | :halt => (a, none)
+    :input => (@outside.byte(), none)
+    else => (none, none)
+  }
+}
+
 pub spec fn Midway.put(self, op: Op, value: Int) -> Midway {
   Midway { ..self, slots: model.replaced(@slots, op.target, value) }
 }
@@ -114,6 +130,36 @@ proof fn slot_has_operand(code: Code, now: Midway, slot: u8, operand: Operand) {
   unfold is_ready(code, now.at, now.slots)
 }
 
+proof fn slots_have_operands(code: Code, now: Midway, op: Op, instruction: Instruction) {
+  require now.is_ready(code) and code.layout.ops.get(now.at) == op and is_step(op)
+  require code.paths.code.get(address_of(code, now.at)) == instruction
+
+  spec state = now.state(code)
+  claim match instruction {
+    :set(_, a) | :load(_, a) | :output(a) | :halt(a) => state.value(a) == now.slot(op.a)
+    :branch(:bgt | :bge, a, b, _) =>
+      state.value(a) == now.slot(op.b) and state.value(b) == now.slot(op.a)
+    :compute(_, _, a, b) | :store(a, b) | :branch(_, a, b, _) =>
+      state.value(a) == now.slot(op.a) and state.value(b) == now.slot(op.b)
+    else => true
+  }
+
+  is_faithful_here(code, now)
+  if instruction is :set(_, a) | :load(_, a) | :output(a) | :halt(a) {
+    slot_has_operand(code, now, op.a, a)
+  }
+
+  if instruction is :branch(:bgt | :bge, a, b, _) {
+    slot_has_operand(code, now, op.a, b)
+    slot_has_operand(code, now, op.b, a)
+  } else {
+    if instruction is :compute(_, _, a, b) | :store(a, b) | :branch(_, a, b, _) {
+      slot_has_operand(code, now, op.a, a)
+      slot_has_operand(code, now, op.b, b)
+    }
+  }
+}
+
 // An op that isn't a step leaves the model's machine as it is.
 proof fn other_op_is_right(code: Code, now: Midway, op: Op) {
   require now.is_ready(code) and code.layout.ops.get(now.at) == op and not is_step(op)
@@ -123,6 +169,42 @@ proof fn other_op_is_right(code: Code, now: Midway, op: Op) {
   claim if op.is_move() { is_start(code, op.next) }
 
   is_faithful_here(code, now)
+}
+
+// The model's values are the op's.
+proof fn step_has_values(code: Code, now: Midway, op: Op, instruction: Instruction) {
+  require now.is_ready(code) and code.layout.ops.get(now.at) == op and is_step(op)
+  require code.paths.code.get(address_of(code, now.at)) == instruction
+
+  (a, b) = (now.values(op).0, now.values(op).1)
+  claim if now.state(code).step(code) is some(step) {
+    if instruction is :branch(:bgt | :bge, _, _, _) {
+      step == Values { first: b else 0, second: a else 0 }
+    } else {
+      step == Values { first: a else 0, second: b else 0 }
+    }
+  }
+
+  is_faithful_here(code, now)
+  unfold now.state(code).step(code)
+  slots_have_operands(code, now, op, instruction)
+}
+
+pub proof fn values_are_right(code: Code, now: Midway, partner: Midway, op: Op) {
+  require now.is_ready(code) and partner.is_ready(code) and code.layout.ops.get(now.at) == op
+  require partner.at == now.at and partner.around == now.around
+  claim if is_step(op) and now.after(code, op) is not none and partner.after(code, op) is not none {
+    (now.state(code).step(code) == partner.state(code).step(code))
+      == (now.values(op) == partner.values(op))
+  }
+
+  is_faithful_here(code, now)
+  if is_step(op) and code.paths.code.get(address_of(code, now.at)) is some(instruction) {
+    step_is_right(code, now, op)
+    step_is_right(code, partner, op)
+    step_has_values(code, now, op, instruction)
+    step_has_values(code, partner, op, instruction)
+  }
 }
 
 proof fn step_is_right(code: Code, now: Midway, op: Op) {
@@ -137,19 +219,7 @@ proof fn step_is_right(code: Code, now: Midway, op: Op) {
   unfold now.state(code).step(code)
   unfold now.state(code).next(code)
   if code.paths.code.get(address_of(code, now.at)) is some(instruction) {
-    if instruction is :set(_, a) | :load(_, a) | :output(a) | :halt(a) {
-      slot_has_operand(code, now, op.a, a)
-    }
-
-    if instruction is :branch(:bgt | :bge, a, b, _) {
-      slot_has_operand(code, now, op.a, b)
-      slot_has_operand(code, now, op.b, a)
-    } else {
-      if instruction is :compute(_, _, a, b) | :store(a, b) | :branch(_, a, b, _) {
-        slot_has_operand(code, now, op.a, a)
-        slot_has_operand(code, now, op.b, b)
-      }
-    }
+    slots_have_operands(code, now, op, instruction)
   }
 }
 
@@ -219,6 +289,16 @@ pub proof fn op_is_right(code: Code, now: Midway, op: Op) {
     now.state(code).address == address_of(code, now.at) and now.state(code).around == now.around
   }
 
+  claim if now.after(code, op) is some(next) and next.at < code.layout.ops.size {
+    is_start(code, next.at)
+      or op.kind is :halt | :constant
+      or (op.kind is :ret and now.around.is_empty())
+  }
+
+  claim if op.kind is :constant {
+    code.layout.ops.get(now.at + 1) is some(next) and not next.is_move() and next.rank == op.rank
+  }
+
   claim if op.kind is :call {
     code.paths.code.get(now.state(code).address) is some(:call(_))
   }
@@ -243,6 +323,7 @@ pub proof fn landing_is_right(code: Code, now: Midway) {
       and not op.is_move()
       and landed.is_ready(code)
       and landed.state(code) == now.state(code)
+      and is_start(code, at) == is_start(code, now.at)
   }
 
   if now.is_ready(code) { is_faithful_here(code, now) }

@@ -29,6 +29,24 @@ pub proof fn after_adds_up(code: Code, start: State, first: Int, second: Int) {
   claim start.after(code, first).after(code, second) == start.after(code, first + second)
 }
 
+// Whether two machines have the same label at each of their next steps.
+pub spec fn State.keeps_with(self, other: State, code: Code, steps: Int) -> Bool {
+  if steps <= 0 { return true }
+  (one, two) = (@after(code, steps - 1), other.after(code, steps - 1))
+  @keeps_with(other, code, steps - 1) and one.address == two.address and one.around == two.around
+}
+
+// How many of those steps have different values.
+pub spec fn State.differences(self, other: State, code: Code, steps: Int) -> Int {
+  if steps <= 0 { return 0 }
+  (one, two) = (@after(code, steps - 1), other.after(code, steps - 1))
+  @differences(other, code, steps - 1) + Int(one.step(code) != two.step(code))
+}
+
+pub proof fn twins_never_differ(code: Code, start: State, steps: Int) {
+  claim start.keeps_with(start, code, steps) and start.differences(start, code, steps) == 0
+}
+
 // What a report shows of a step. `run.value_count` says what they are.
 pub spec data Values { first: Int = 0, second: Int = 0 }
 
