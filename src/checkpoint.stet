@@ -25,6 +25,9 @@ fn put_part(edit out: List<u8>, part: Part) {
 // Sets the registers, and returns the place. Returns none unless the label fits the program's loops
 // and calls. Whether the run really got there is only known by replaying the steps before it.
 pub fn decode(code: Code, bytes: [u8], edit slots: Slots) -> Place? {
+  claim slots[register_count..] == (old slots)[register_count..]
+  claim if result is some(place) { place.is_at_start(code) }
+
   var offset = 0, around = List<Part>(), calls = 0, open: Address? = none
   for _ in 0..(try read_size(bytes, edit offset)) {
     if around.last() is some(outer) and outer.pass == 0 {

@@ -91,7 +91,10 @@ fn Joiner.add_job(
 ) {
   if take attempted is some(done) and @report.agrees_with(done.piece.draft.report) {
     @add(words, done.piece)
-    if done.rest is some(rest) { @complete(code, words, rest.job, rest.merge, sizes) }
+    if done.rest is some(rest) {
+      rest.merge.expect_code(code, rest.job)
+      @complete(code, words, rest.job, rest.merge, sizes)
+    }
   } else {
     @complete(code, words, job, Merge(code, job), sizes)
   }
@@ -105,7 +108,7 @@ fn Joiner.complete(
   take merge: Merge,
   sizes: Sizes,
 ) {
-  proved require merge.is_in(job)
+  proved require merge.is_ready(code, job)
 
   while not merge.is_done {
     @add(words, merge.next_piece(code, words, job, @report.limits_left(), sizes.piece_bytes))

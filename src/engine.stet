@@ -6,7 +6,7 @@ import ./machine
 import ./midway { Midway, is_start, is_step }
 import ./model { Outside, State }
 import ./ops { Code, Kind, Op }
-import ./program { Address, Condition, Operator, max_call_depth }
+import ./program { Address, Condition, Operator, max_call_depth, register_count }
 import ./run { Ending }
 
 // A machine's slots, and all that's outside them. A load or a store is refused for a bad address.
@@ -59,16 +59,33 @@ pub spec fn Place.is_ready<C: Core>(self, code: Code, core: C) -> Bool {
   midway.is_ready(code, @op, core.all_slots()) and model.landing(code, @op) == @op
 }
 
+// Whether it's at the first op of an instruction.
+pub spec fn Place.is_at_start(self, code: Code) -> Bool {
+  is_start(code, @op) and model.landing(code, @op) == @op
+}
+
 pub proof fn get_ready<C: Core>(code: Code, place: Place, core: C) {
-  require is_start(code, place.op) and model.landing(code, place.op) == place.op
-  require midway.has_constants(code, core.all_slots())
+  require place.is_at_start(code) and midway.has_constants(code, core.all_slots())
   claim place.is_ready(code, core)
 
   midway.start_is_ready(code, midway_at(place.op, place.around, core))
 }
 
+// The model's label is the place's.
+pub proof fn state_is_here<C: Core>(code: Code, place: Place, core: C) {
+  require place.is_ready(code, core)
+  claim place.state(code, core) == State {
+    address: model.address_of(code, place.op),
+    around: place.around,
+    registers: core.all_slots()[..min(register_count, core.all_slots().size)],
+    outside: core.outside(),
+  }
+
+  midway.landing_is_right(code, midway_at(place.op, place.around, core))
+}
+
 pub fn Place.new(code: Code, address: Address, take around: List<Part>, calls: Size) -> Place {
-  claim is_start(code, result.op) and model.landing(code, result.op) == result.op
+  claim result.is_at_start(code)
   claim model.address_of(code, result.op) == address and result.around == around
 
   proof if address < code.layout.spans.size { midway.span_starts(code, address) }

@@ -5,6 +5,7 @@
 import ./align { Pair, Stretch }
 import ./engine { Watch }
 import ./jobs { Job }
+import ./model
 import ./ops { Code }
 import ./phrases { Phrases }
 import ./piece { Draft, Gap, Piece }
@@ -25,18 +26,36 @@ spec fn Merge.is_together(self, code: Code) -> Bool { @good.place.has_label_of(@
 
 pub spec fn Merge.is_in(self, job: Job) -> Bool { @good.is_in(job.good) and @bad.is_in(job.bad) }
 
+pub spec fn Merge.is_ready(self, code: Code, job: Job) -> Bool {
+  @good.is_ready(code, job.good)
+    and @good.is_at_rest(code)
+    and @bad.is_ready(code, job.bad)
+    and @bad.is_at_rest(code)
+}
+
+// A merge that comes from another core was made for the same code, but a proof can't follow that.
+pub fn Merge.expect_code(self, code: Code, job: Job) {
+  proved require @is_in(job)
+  claim @is_ready(code, job)
+
+  @good.expect_code(code, job.good)
+  @bad.expect_code(code, job.bad)
+}
+
 // Whose step comes first, and how far that run can go before it may have caught up.
 data Move { turn: Turn, watch: Watch = Watch.for_moves(0), limit: Size = 1 << 56 }
 
 // The job begins at the later of its two checkpoints, as earlier jobs have covered what's before
 // it.
 pub fn Merge.new(code: Code, job: Job) -> Merge {
-  claim if succeeds { result.is_in(job) }
+  claim if succeeds { result.is_ready(code, job) }
 
   var merge = Merge { good: Replay(code, job.good), bad: Replay(code, job.bad) }
   var move = merge.compare(code)
   behind = move.turn
   while move.turn == behind {
+    invariant merge.is_ready(code, job)
+
     if behind is :good and merge.good.left > 0 {
       _ = merge.good.advance_until(code, job.good, move.limit, move.watch)
     } else if behind is :bad and merge.bad.left > 0 {
@@ -60,8 +79,8 @@ pub fn Merge.next_piece(
   limits: Limits,
   max_bytes: Size,
 ) -> Piece {
-  proved require @is_in(job)
-  claim if succeeds { @is_in(job) }
+  proved require @is_ready(code, job)
+  claim if succeeds { @is_ready(code, job) }
 
   // It only has the runs' endings if it has come to the last step of each.
   claim if succeeds and result.endings is not none {
@@ -80,7 +99,9 @@ pub fn Merge.next_piece(
   var draft = Draft { report: Report(limits) }, endings: (Ending, Ending)? = none
   draft.report.reserve(max_bytes + 4096)  // Growing it would copy it, and leave holes in the heap.
   while draft.report.text.size <= max_bytes {
-    invariant @is_in(job) and draft.covers(before, @counts()) and draft.report.limits == limits
+    invariant @is_ready(code, job)
+      and draft.covers(before, @counts())
+      and draft.report.limits == limits
 
     move = @next_move(code) else {
       endings = @finish(job)
@@ -157,6 +178,11 @@ inline fn catch_up(
   edit behind: Replay,
   edit open: Stretch?,
 ) {
+  proved require behind.left > 0 and behind.is_ready(code, portion) and behind.is_at_rest(code)
+  claim if succeeds {
+    behind.follows(old behind, code, portion) and behind.is_at_rest(code)
+  }
+
   claim if succeeds {
     open is some(stretch)
       and stretch.first == (old open?.first else old behind.steps + 1)
@@ -190,10 +216,26 @@ inline fn Merge.close_gap(edit self, code: Code, words: Phrases, edit draft: Dra
 
 // Pairs at least one step.
 inline fn Merge.pair_up(edit self, code: Code, words: Phrases, job: Job, edit report: Report) {
-  proved require @is_together(code)
-  proved require @is_in(job)
-  claim if succeeds { @is_in(job) }
+  proved require replay.can_pair(code, @good, job.good, @bad, job.bad)
   proved require report.tally.admits_pairs() and report.tally.has_reached(@counts())
+
+  // Every step that it pairs has equal labels, and just those whose values differ are counted.
+  spec good = (old @good).state(code)
+  spec bad = (old @bad).state(code)
+  claim if succeeds {
+    steps = report.tally.paired - old report.tally.paired
+    @good.steps == old @good.steps + steps
+      and @bad.steps == old @bad.steps + steps
+      and good.keeps_with(bad, code, steps)
+      and report.differing_pairs == old report.differing_pairs + good.differences(bad, code, steps)
+  }
+
+  claim if succeeds {
+    @good.follows(old @good, code, job.good)
+      and @bad.follows(old @bad, code, job.bad)
+      and @is_ready(code, job)
+  }
+
   claim if succeeds {
     report.tally.stage is :paired and report.tally.has_reached(@counts())
   }
@@ -201,7 +243,9 @@ inline fn Merge.pair_up(edit self, code: Code, words: Phrases, job: Job, edit re
   claim report.tally.start == old report.tally.start and report.limits == old report.limits
 
   if replay.are_twins(@good, job.good, @bad, job.bad) {
+    proof replay.twins_are_alike(code, @good, job.good, @bad, job.bad)
     steps = replay.advance_twins(code, edit @good, job.good, edit @bad, job.bad)
+    proof model.twins_never_differ(code, good, steps)
     report.count_pairs(steps, differing: 0)
     @shared = @good.place.around.size
     return
@@ -215,6 +259,8 @@ inline fn Merge.pair_up(edit self, code: Code, words: Phrases, job: Job, edit re
   }
 
   // This pair may be one that's shown, or the last before the runs part.
+  proof replay.label_is_right(code, @good, job.good)
+  proof replay.label_is_right(code, @bad, job.bad)
   pair = @next_pair(code, job)
   report.add(words, :paired(pair), @good.place.around)
   (good_goes_on, bad_goes_on) = (@good.steps_before_last() > 0, @bad.steps_before_last() > 0)
@@ -228,6 +274,14 @@ inline fn Merge.pair_up(edit self, code: Code, words: Phrases, job: Job, edit re
 
 inline fn Merge.next_pair(self, code: Code, job: Job) -> Pair {
   proved require @is_together(code)
+  proved require @good.left > 0 and @good.is_ready(code, job.good)
+  proved require @bad.left > 0 and @bad.is_ready(code, job.bad)
+
+  // It has the steps that the model takes.
+  claim if succeeds {
+    @good.state(code).gives(code, result.good) and @bad.state(code).gives(code, result.bad)
+  }
+
   claim if succeeds { result.good.address == result.bad.address }
 
   (good, bad) = (@good.peek(code, job.good), @bad.peek(code, job.bad))

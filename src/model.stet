@@ -8,6 +8,7 @@ import ./label { Part }
 import ./machine { memory_words }
 import ./ops { Code }
 import ./program { Address, Condition, Operand, Operator }
+import ./run { Step }
 
 // A machine before one of its steps, whose label is `around` and then `address`.
 pub spec data State { address: Address, around: List<Part>, registers: List<Int>, outside: Outside }
@@ -64,6 +65,10 @@ pub spec fn State.step(self, code: Code) -> Values? {
     :load(_, a) => Values { first: @value(a), second: try @outside.word(@value(a)) }
     :input(_) => Values { first: @outside.byte() }
   }
+}
+
+pub spec fn State.gives(self, code: Code, step: Step) -> Bool {
+  step.address == @address and @step(code) == Values { first: step.first, second: step.second }
 }
 
 // A proof's numbers have no limit, but these are only ever given the machine's.

@@ -5,12 +5,14 @@ import ./chunk { Chunk, Tags, cache_lines, empty_tags, line_of }
 import ./engine { Core, Place, Progress, Watch }
 import ./frames { Refused }
 import ./machine { memory_words }
-import ./model { Outside }
-import ./ops { Code, Slots }
+import ./midway
+import ./model { Outside, State }
+import ./ops { Code, Slots, first_constant }
 import ./program { Operand, register_count }
 import ./run { Ending, Step }
 
 const heavy_checkpoint = 1 << 14
+const empty_words = [0; cache_lines]
 
 // Some chunks in a row, from the trace in `file`. They follow the checkpoint `start`, or begin the
 // run if that's none.
@@ -83,13 +85,55 @@ pub type Replay {
 // Whether its counts are right for this portion. So it only ends after the portion's last step.
 pub spec fn Replay.is_in(self, portion: Portion) -> Bool {
   if @chunks_done < portion.chunks.size {
-    @steps + @left == portion.steps_through(@chunks_done + 1) and @ending is none
+    current = portion.chunks[@chunks_done]
+    @steps + @left == portion.steps_through(@chunks_done + 1)
+      and @ending is none
+      and @left <= current.steps
+      and if @left == current.steps { @core.outside() == outside_at_start(current) }
   } else {
     @chunks_done == portion.chunks.size
       and @steps == portion.last_step()
       and @left == 0
       and (@ending is not none) == portion.ends_run()
   }
+}
+
+spec fn outside_at_start(next: Chunk) -> Outside {
+  Outside { memory: :cached(empty_tags, empty_words, next.loads), unread: next.input }
+}
+
+// The model's machine, before its next step.
+pub spec fn Replay.state(self, code: Code) -> State { @place.state(code, @core) }
+
+pub proof fn label_is_right(code: Code, playing: Replay, portion: Portion) {
+  require playing.left > 0 and playing.is_ready(code, portion)
+  claim playing.state(code).address == model.address_of(code, playing.place.op)
+  claim playing.state(code).around == playing.place.around
+
+  engine.state_is_here(code, playing.place, playing.core)
+}
+
+pub spec fn Replay.is_ready(self, code: Code, portion: Portion) -> Bool {
+  portion.is_in_order() and @is_in(portion) and (@left == 0 or @place.is_ready(code, @core))
+}
+
+// Whether it's between two instructions, as it is except just after a split.
+pub spec fn Replay.is_at_rest(self, code: Code) -> Bool { @left == 0 or @place.is_at_start(code) }
+
+// Whether it has taken the model's steps since it was `earlier`, in one chunk. If they finished
+// that, the next chunk brings its own input and words.
+pub spec fn Replay.follows(self, earlier: Replay, code: Code, portion: Portion) -> Bool {
+  taken = @steps - earlier.steps
+  state = earlier.state(code).after(code, taken)
+  @is_ready(code, portion)
+    and 0 <= taken <= earlier.left
+    and if taken < earlier.left {
+      @left == earlier.left - taken and @state(code) == state
+    } else {
+      @left == 0
+        or (portion.chunks.get(earlier.chunks_done + 1) is some(next)
+          and @state(code) == State { ..state, outside: outside_at_start(next) })
+    }
 }
 
 // Whether it has gone on from `earlier` in the same portion.
@@ -99,7 +143,9 @@ spec fn Replay.is_still_in(self, portion: Portion, earlier: Replay) -> Bool {
 
 pub fn Replay.new(code: Code, portion: Portion) -> Replay fails Refused {
   require portion.chunks.size > 0
-  claim if succeeds and portion.is_in_order() { result.is_in(portion) }
+  claim if succeeds and portion.is_in_order() {
+    result.is_ready(code, portion) and result.is_at_rest(code)
+  }
 
   var core = Playback { slots: code.layout.slots }
   place = if portion.start is some(start) {
@@ -108,10 +154,27 @@ pub fn Replay.new(code: Code, portion: Portion) -> Replay fails Refused {
     Place.start(code)
   }
 
+  proof engine.get_ready(code, place, core)
   var replay = Replay { place, steps: portion.steps_before, core }
   replay.start_chunk(portion.chunks[0])
   if replay.left == 0 { replay.finish_chunk(code, portion, none) }
   replay
+}
+
+// Panics unless it's at rest in this code, with its constants.
+pub fn Replay.expect_code(self, code: Code, _portion: Portion) {
+  proved require _portion.is_in_order() and @is_in(_portion)
+  claim @is_ready(code, _portion) and @is_at_rest(code)
+
+  if @left == 0 { return }
+  address = @place.address(code)
+  has_constants = @core.slots[first_constant..] == code.layout.slots[first_constant..]
+  if @place.op != code.layout.spans[address].start or not has_constants {
+    panic("it was made for this code")
+  }
+
+  proof midway.span_starts(code, address)
+  proof engine.get_ready(code, @place, @core)
 }
 
 fn Replay.start_chunk(edit self, next: Chunk) {
@@ -158,6 +221,12 @@ pub fn Replay.advance(edit self, code: Code, portion: Portion, steps: Size) fail
     @steps == old @steps + steps and @is_still_in(portion, old self)
   }
 
+  claim if succeeds and (old self).is_ready(code, portion) {
+    @follows(old self, code, portion)
+      and @is_at_rest(code)
+      and (@ending is not none or @place.is_at_start(code))
+  }
+
   claim @place.has_kept(old @place)
 
   @account(code, portion, @core.run(code, edit @place, steps))
@@ -175,6 +244,13 @@ pub fn Replay.advance_until(
     @steps == old @steps + result.steps and @is_still_in(portion, old self)
   }
 
+  claim if succeeds
+      and old @left > 0
+      and (old self).is_ready(code, portion)
+      and (old self).is_at_rest(code) {
+    @follows(old self, code, portion) and @is_at_rest(code)
+  }
+
   claim @place.has_kept(old @place)
 
   progress = @place.run_until(code, edit @core, min(limit, @left), watch)
@@ -185,6 +261,25 @@ pub fn Replay.advance_until(
 // How many steps it can take in this chunk, and still have a step to come.
 pub fn Replay.steps_before_last(self) -> Int { @left - Int(@is_in_last_chunk) }
 
+// Whether two replays each have a step to take, with the same label.
+pub spec fn can_pair(
+  code: Code,
+  one: Replay,
+  portion: Portion,
+  other: Replay,
+  other_portion: Portion,
+) -> Bool {
+  one.place.has_label_of(other.place, code)
+    and (one.left > 0 and one.is_ready(code, portion) and one.is_at_rest(code))
+    and (other.left > 0 and other.is_ready(code, other_portion) and other.is_at_rest(code))
+}
+
+proof fn meet(code: Code, one: Replay, other: Replay) {
+  require one.place.is_at_start(code) and other.place.is_at_start(code)
+  require one.place.has_label_of(other.place, code)
+  claim one.place.op == other.place.op
+}
+
 // Advances two replays that have the same label, as far as they stay together in their chunks. It
 // stops before either run's last step.
 pub fn advance_both(
@@ -194,15 +289,32 @@ pub fn advance_both(
   edit other: Replay,
   other_portion: Portion,
 ) -> Progress fails Refused {
-  proved require one.place.has_label_of(other.place, code)
+  proved require can_pair(code, one, portion, other, other_portion)
   claim if succeeds { one.place.has_label_of(other.place, code) }
   claim if succeeds {
-    one.is_still_in(portion, old one) and other.is_still_in(other_portion, old other)
+    one.follows(old one, code, portion)
+      and one.steps == old one.steps + result.steps
+      and other.follows(old other, code, other_portion)
+      and other.steps == old other.steps + result.steps
   }
 
+  claim if succeeds {
+    (old one).state(code).keeps_with((old other).state(code), code, result.steps)
+      and result.differing
+        == (old one).state(code).differences((old other).state(code), code, result.steps)
+  }
+
+  claim if succeeds and result.halt is not :split {
+    one.is_at_rest(code) and other.is_at_rest(code)
+  }
+
+  claim if succeeds and result.halt is :split { result.steps < min(old one.left, old other.left) }
+
+  proof meet(code, one, other)
   limit = min(one.steps_before_last(), other.steps_before_last())
   progress = one.place.run_both(code, edit one.core, edit other.core, limit)
   if progress.halt is :partner_faulted { fail other_portion.refusal() }
+  if progress.halt is :exited { fail portion.refusal() }  // Only a last step may exit.
   kept = one.place.mark()
   other.place.follow(one.place, kept)
   one.account(code, portion, progress)
@@ -224,6 +336,20 @@ pub inline fn are_twins(
     and one.core.slots[..register_count] == other.core.slots[..register_count]
 }
 
+pub proof fn twins_are_alike(
+  code: Code,
+  one: Replay,
+  portion: Portion,
+  other: Replay,
+  other_portion: Portion,
+) {
+  require can_pair(code, one, portion, other, other_portion)
+    and are_twins(one, portion, other, other_portion)
+  claim one.state(code) == other.state(code)
+
+  meet(code, one, other)
+}
+
 // Twins would take the same steps and pass the same checks, so one replay does for both. Returns
 // the number of steps.
 pub fn advance_twins(
@@ -233,15 +359,23 @@ pub fn advance_twins(
   edit other: Replay,
   other_portion: Portion,
 ) -> Size fails Refused {
-  proved require one.place.has_label_of(other.place, code)
   claim if succeeds { one.place.has_label_of(other.place, code) }
   proved require are_twins(one, portion, other, other_portion)
-  claim if succeeds and portion.is_in_order() and (old one).is_in(portion) {
-    one.is_in(portion) and other.is_still_in(other_portion, old other)
+  proved require can_pair(code, one, portion, other, other_portion)
+  claim if succeeds {
+    one.follows(old one, code, portion)
+      and one.steps == old one.steps + result
+      and one.is_at_rest(code)
+      and other.follows(old other, code, other_portion)
+      and other.steps == old other.steps + result
+      and other.is_at_rest(code)
   }
 
+  proof meet(code, one, other)
+  proof twins_are_alike(code, one, portion, other, other_portion)
   steps = one.left
   one.advance(code, portion, steps)
+  prove if other.chunks_done + 1 < other_portion.chunks.size { one.ending is none }
   kept = one.place.mark()
   other.place.follow(one.place, kept)
   other.core.slots[..register_count].copy_from(one.core.slots[..register_count])
@@ -260,11 +394,17 @@ pub fn check(code: Code, portion: Portion) -> Ending? fails Refused {
 // Returns the next step, without taking it.
 pub fn Replay.peek(self, code: Code, portion: Portion) -> Step fails Refused {
   require @left > 0
+  claim if @place.is_ready(code, @core) {
+    if succeeds { @state(code).gives(code, result) } else { @state(code).step(code) is none }
+  }
 
+  proof if @place.is_ready(code, @core) { engine.state_is_here(code, @place, @core) }
+  proof unfold @state(code).step(code)
   address = @place.address(code)
   (first, second) = match code.paths.code[address] {
     :nop | :jump(_) | :call(_) | :ret => (0, 0)
     :set(_, value) | :output(value) | :halt(value) => (@value_of(value), 0)
+    :store(place, _) if not 0 <= @value_of(place) < memory_words => fail portion.refusal()
     :store(a, b) | :branch(_, a, b, _) => (@value_of(a), @value_of(b))
     :compute(operator, _, a, b) => {
       (machine.compute(operator, @value_of(a), @value_of(b)) else fail portion.refusal(), 0)
@@ -288,7 +428,7 @@ inline fn Replay.value_of(self, operand: Operand) -> Int {
 type Playback {
   slots: Slots,
   tags: Tags = empty_tags,
-  words: [Int; cache_lines] = [0; cache_lines],
+  words: [Int; cache_lines] = empty_words,
   input: List<u8> = [],
   next_byte: Size = 0,
   loads: List<u8> = [],
@@ -297,7 +437,9 @@ type Playback {
   claim @next_byte <= @input.size and 0 <= @next_load <= @loads.size
 
 fn Playback.start_chunk(edit self, next: Chunk) {
-  @tags = empty_tags
+  claim @outside() == outside_at_start(next) and @slots == old @slots
+
+  (@tags, @words) = (empty_tags, empty_words)
   @input.clear()
   @input.extend(next.input)
   @loads.clear()
@@ -316,7 +458,11 @@ fn Playback.peek_byte(self) -> Int {
 }
 
 fn Playback.peek_word(self, address: Int) -> Int? {
+  claim result == @outside().word(address)
+
+  prove line_of(address) == address.floor_mod(cache_lines)
   if @tags[line_of(address)] == address { return @words[line_of(address)] }
+  if not 0 <= address < memory_words { return none }
   var offset = @next_load
   leb128.from_zigzag(try leb128.read(@loads, edit offset))
 }
