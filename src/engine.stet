@@ -41,6 +41,10 @@ pub spec fn Place.has_kept(self, earlier: Place) -> Bool {
   @floor <= earlier.floor and every i in 0..@kept() { @around.get(i) == earlier.around.get(i) }
 }
 
+pub spec fn Place.label(self, code: Code) -> [Part] {
+  @around + [Part { address: model.address_of(code, @op) }]
+}
+
 // Whether their next steps are the same instruction, in the same calls and loop passes.
 pub spec fn Place.has_label_of(self, other: Place, code: Code) -> Bool {
   @around == other.around and code.layout.addresses.get(@op) == code.layout.addresses.get(other.op)
@@ -158,6 +162,19 @@ pub data Watch { depth: Size, rank: Size }
 
 pub inline fn Watch.for_moves(depth: Size) -> Watch { Watch { depth, rank: 1 << 56 } }
 
+// Whether a run that set out inside `start` may take a step with this label, and not pause first.
+pub spec fn Watch.lets_pass(self, start: [Part], label: [Part], paths: Flow) -> Bool {
+  @depth < label.size and @is_within(start, label, paths)
+}
+
+spec fn Watch.is_within(self, start: [Part], parts: [Part], paths: Flow) -> Bool {
+  @depth <= min(start.size, parts.size)
+    and (every i in 0..@depth { parts[i] == start[i] })
+    and if parts.get(@depth) is some(part) {
+      paths.rank(part.address) < @rank or start.get(@depth)?.address == part.address
+    }
+}
+
 // How the run ended, if it did.
 pub fn Place.ending<C: Core>(self, code: Code, core: C, halt: Halt) -> Ending? {
   op = code.layout.ops[@op]
@@ -245,6 +262,18 @@ inline fn Place.execute<C: Core, P: Core>(
   claim if starts_well and result.halt is :paused { is_start(code, @op) }
   claim if result.halt is :split { result.steps < limit }
 
+  // A watched run takes no step that its watch wouldn't let pass.
+  spec is_watched = is_set and mode is :watched and watch.depth <= old @around.size
+  claim if is_watched {
+    every step in 0..result.steps {
+      watch.lets_pass(old @around, start.after(code, step).label(), code.paths)
+    }
+  }
+
+  claim if is_set and mode is :watched and result.steps > 0 {
+    model.address_of(code, result.last) == start.after(code, result.steps - 1).address
+  }
+
   // It only faults where the model does, or at a call that's too deep.
   claim if is_set and result.halt is :faulted {
     at_fault = start.after(code, result.steps)
@@ -277,6 +306,17 @@ inline fn Place.execute<C: Core, P: Core>(
         and not (mode is :watched and @around.size <= watch.depth and ops[at].rank >= watch.rank)
     }
 
+    invariant if is_watched { watch.is_within(old @around, @around, code.paths) }
+    invariant if is_watched {
+      every step in 0..limit - left {
+        watch.lets_pass(old @around, start.after(code, step).label(), code.paths)
+      }
+    }
+
+    invariant if is_set and left < limit {
+      model.address_of(code, last) == start.after(code, limit - left - 1).address
+    }
+
     if left == 0 {
       halt = :paused
       break
@@ -293,6 +333,10 @@ inline fn Place.execute<C: Core, P: Core>(
     proof if is_pair_set {
       midway.op_is_right(code, midway_at(at, @around, partner), op)
       midway.values_are_right(code, now, midway_at(at, @around, partner), op)
+    }
+
+    prove if is_watched and is_step(op) {
+      watch.lets_pass(old @around, start.after(code, limit - left).label(), code.paths)
     }
 
     match op.kind {

@@ -80,3 +80,21 @@ pub fn Part.is_before(self, other: Part, paths: Flow) -> Bool {
   if @address == other.address { return @pass < other.pass }
   paths.nodes[@address].rank < paths.nodes[other.address].rank
 }
+
+// Whether the first label isn't the second, and doesn't come after it. Code that can run has no
+// ties in rank, so for a run's labels this means that it's before it.
+pub spec fn is_behind(one: [Part], other: [Part], paths: Flow) -> Bool {
+  any level in 0..other.size { is_behind_at(one, other, level, paths) }
+}
+
+pub spec fn is_behind_at(one: [Part], other: [Part], level: Int, paths: Flow) -> Bool {
+  0 <= level <= one.size
+    and level < other.size
+    and one[..level] == other[..level]
+    and (level == one.size or one[level].is_behind(other[level], paths))
+}
+
+pub spec fn Part.is_behind(self, other: Part, paths: Flow) -> Bool {
+  if @address == other.address { return @pass < other.pass }
+  paths.rank(@address) <= paths.rank(other.address)
+}

@@ -3,8 +3,9 @@
 // While the runs are together, the engine runs both at once. While they're apart, it runs the one
 // that's behind until it may have caught up, and only then are the labels compared.
 import ./align { Pair, Stretch }
-import ./engine { Watch }
+import ./engine { Place, Watch }
 import ./jobs { Job }
+import ./label { Part, is_behind }
 import ./model
 import ./ops { Code }
 import ./phrases { Phrases }
@@ -44,6 +45,21 @@ pub fn Merge.expect_code(self, code: Code, job: Job) {
 
 // Whose step comes first, and how far that run can go before it may have caught up.
 data Move { turn: Turn, watch: Watch = Watch.for_moves(0), limit: Size = 1 << 56 }
+
+// Whether every step that it lets one run take is behind the other's next step.
+spec fn Move.keeps_behind(self, behind: Place, ahead: Place, code: Code) -> Bool {
+  if @limit == 1 {
+    return is_behind(behind.label(code), ahead.label(code), code.paths)
+  }
+
+  @watch.depth <= behind.around.size and every parts: Parts {
+    if @watch.lets_pass(behind.around, parts.all, code.paths) {
+      is_behind(parts.all, ahead.label(code), code.paths)
+    }
+  }
+}
+
+spec data Parts { all: List<Part> }
 
 // The job begins at the later of its two checkpoints, as earlier jobs have covered what's before
 // it.
@@ -109,8 +125,8 @@ pub fn Merge.next_piece(
     }
 
     match move.turn {
-      :good => catch_up(code, job.good, move, edit @good, edit draft.closing.good)
-      :bad => catch_up(code, job.bad, move, edit @bad, edit draft.closing.bad)
+      :good => catch_up(code, job.good, move, edit @good, @bad, edit draft.closing.good)
+      :bad => catch_up(code, job.bad, move, edit @bad, @good, edit draft.closing.bad)
       :both => {
         @close_gap(code, words, edit draft)
         @pair_up(code, words, job, edit draft.report)
@@ -142,6 +158,8 @@ inline fn Merge.compare(edit self, code: Code) -> Move {
   // It finds the labels equal exactly when they are, though it skips the parts that it has
   // compared.
   claim (result.turn is :both) == @is_together(code)
+  claim if result.turn is :good { result.keeps_behind(@good.place, @bad.place, code) }
+  claim if result.turn is :bad { result.keeps_behind(@bad.place, @good.place, code) }
 
   var level = min(@shared, min(@good.place.mark(), @bad.place.mark()))
   (good_around, bad_around) = (@good.place.around[..], @bad.place.around[..])
@@ -150,8 +168,16 @@ inline fn Merge.compare(edit self, code: Code) -> Move {
   @shared = level
 
   (good, bad) = (@good.place.part(code, level), @bad.place.part(code, level))
+  spec good_label = @good.place.label(code)
+  spec bad_label = @bad.place.label(code)
+  prove good_label[..level] == bad_label[..level]
+    and good_label[level] == good
+    and bad_label[level] == bad
   if good == bad {
     if good_around.size == bad_around.size { return Move { turn: :both } }
+
+    prove label.is_behind_at(good_label, bad_label, level + 1, code.paths)
+      or label.is_behind_at(bad_label, good_label, level + 1, code.paths)
 
     // One run is at a call that the other is inside.
     turn: Turn = if good_around.size < bad_around.size { :good } else { :bad }
@@ -168,7 +194,27 @@ inline fn Merge.compare(edit self, code: Code) -> Move {
     Watch { depth: level, rank: code.paths.nodes[ahead.address].rank }
   }
 
-  Move { turn: if is_good_behind { :good } else { :bad }, watch }
+  move = Move { turn: if is_good_behind { :good } else { :bad }, watch }
+  spec ahead_label = if is_good_behind { bad_label } else { good_label }
+  spec start = if is_good_behind { good_around } else { bad_around }
+  prove every parts: Parts {
+    if watch.lets_pass(start, parts.all, code.paths) {
+      label.is_behind_at(parts.all, ahead_label, level, code.paths)
+    }
+  }
+
+  // A loop's head is in its own loop, so this can't happen to labels that fit the program.
+  if watch.depth > (if is_good_behind { good_around.size } else { bad_around.size }) {
+    prove label.is_behind_at(
+      if is_good_behind { good_label } else { bad_label },
+      ahead_label,
+      level,
+      code.paths,
+    )
+    return Move { ..move, limit: 1 }
+  }
+
+  move
 }
 
 inline fn catch_up(
@@ -176,6 +222,7 @@ inline fn catch_up(
   portion: Portion,
   move: Move,
   edit behind: Replay,
+  _ahead: Replay,
   edit open: Stretch?,
 ) {
   proved require behind.left > 0 and behind.is_ready(code, portion) and behind.is_at_rest(code)
@@ -183,16 +230,34 @@ inline fn catch_up(
     behind.follows(old behind, code, portion) and behind.is_at_rest(code)
   }
 
+  proved require _ahead.ending is not none or move.keeps_behind(behind.place, _ahead.place, code)
+
+  // A step is only unique if the other run has ended, or is already past its label.
+  spec start = (old behind).state(code)
+  claim if succeeds and _ahead.ending is none {
+    every step in 0..behind.steps - old behind.steps {
+      is_behind(start.after(code, step).label(), _ahead.place.label(code), code.paths)
+    }
+  }
+
+  // The stretch has just those steps, and the instructions at its two ends.
   claim if succeeds {
     open is some(stretch)
+      and stretch.first_address == (old open?.first_address else start.address)
+      and stretch.last_address == start.after(code, behind.steps - old behind.steps - 1).address
       and stretch.first == (old open?.first else old behind.steps + 1)
       and stretch.last == behind.steps
       and behind.steps > old behind.steps
   }
 
+  proof replay.label_is_right(code, behind, portion)
   (first, first_address) = (behind.steps + 1, behind.place.address(code))
   progress = behind.advance_until(code, portion, move.limit, move.watch)
   if progress.steps == 0 { panic("a run that's behind can take a step") }
+  prove every step in 0..progress.steps {
+    Parts { all: start.after(code, step).label() }.all == start.after(code, step).label()
+  }
+
   last_address = code.layout.addresses[progress.last]
   open = Stretch { first, last: behind.steps, first_address, last_address }.joined_to(open)
 }

@@ -299,6 +299,8 @@ pub proof fn op_is_right(code: Code, now: Midway, op: Op) {
     code.layout.ops.get(now.at + 1) is some(next) and not next.is_move() and next.rank == op.rank
   }
 
+  claim if not op.is_move() { op.rank == code.paths.rank(address_of(code, now.at)) }
+  claim if op.kind is :call { op.value == address_of(code, now.at) }
   claim if op.kind is :call {
     code.paths.code.get(now.state(code).address) is some(:call(_))
   }

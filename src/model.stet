@@ -20,6 +20,8 @@ pub spec type Memory =
   | whole(List<Int>)
   | cached(tags: List<Int>, words: List<Int>, misses: List<u8>)
 
+pub spec fn State.label(self) -> [Part] { @around + [Part { address: @address }] }
+
 // The machine after some more steps. It stays as it is once it exits or faults.
 pub spec fn State.after(self, code: Code, steps: Int) -> State {
   if steps <= 0 { self } else { @after(code, steps - 1).next(code) }

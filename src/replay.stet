@@ -251,6 +251,19 @@ pub fn Replay.advance_until(
     @follows(old self, code, portion) and @is_at_rest(code)
   }
 
+  spec start = (old self).state(code)
+  spec is_set = old @left > 0 and (old self).is_ready(code, portion)
+  claim if succeeds and is_set and watch.depth <= old @place.around.size {
+    every step in 0..result.steps {
+      watch.lets_pass(old @place.around, start.after(code, step).label(), code.paths)
+    }
+  }
+
+  claim if succeeds and is_set and result.steps > 0 {
+    model.address_of(code, result.last) == start.after(code, result.steps - 1).address
+  }
+
+  claim if succeeds { result.steps <= limit }
   claim @place.has_kept(old @place)
 
   progress = @place.run_until(code, edit @core, min(limit, @left), watch)
