@@ -164,6 +164,11 @@ fn print_by_steps(
     () => good.next(code),
     () => bad.next(code),
     (event, position) => {
+      // Most pairs only need counting.
+      if event is :paired(pair) and pair.good == pair.bad and report.tally.admits_pairs() {
+        return report.count_pairs(1, differing: 0)
+      }
+
       if not report.tally.admits(event) { panic("align proves that of each event") }
       report.add(words, event, position.around())
       if not report.text.is_empty() { report.print() }
