@@ -44,6 +44,11 @@ pub inline fn Report.add(edit self, phrases: Phrases, event: Event, around: [Par
     == old @differing_pairs + Int(event is :paired(pair) and pair.good != pair.bad)
   claim @partings == old @partings + Int(event is :parted(_))
 
+  // A pair is shown just if its values differ, and it's one of the first that do.
+  claim if event is :paired(pair) {
+    Report.put_values.calls.size == Int(pair.good != pair.bad and (old self).wants_values())
+  }
+
   @tally.add(event)
   match event {
     :paired(pair) => {
