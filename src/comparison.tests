@@ -1,3 +1,4 @@
+import io
 import sim
 import system { FakeDisk, FakeStdout }
 import ./assembler { assemble }
@@ -29,14 +30,23 @@ fn print_saved(options: Options, sizes: Sizes) -> Bool {
   print(loaded, good, bad, limits, options.depth, sizes)
 }
 
+fn compare_by_steps(options: Options) -> Bool {
+  (loaded, good) = trace.open("good")
+  (_, bad) = trace.open("bad")
+  paths = Flow.of(loaded)
+  (code, words) = (Code.of(loaded, paths), Phrases(loaded, paths, options.depth))
+  limits = Limits { values: options.values, partings: options.partings }
+  print_by_steps(code, words, Steps.of(good), Steps.of(bad), Report(limits))
+}
+
 fn any_settings() -> Settings {
   Settings { max_steps: sim.one_of([200, 200, Sim.below(200)]), chunk_steps: 1 + Sim.below(30) }
 }
 
 fn any_options() -> Options {
   Options {
-    values: sim.one_of([0, 0, 1, 3, 1000]),
-    partings: if Sim.below(2) == 0 { none } else { Sim.below(4) },
+    values: sim.one_of([0, 0, 1, 3, Sim.below(60), 1000]),
+    partings: if Sim.below(2) == 0 { none } else { Sim.below(sim.one_of([4, 15])) },
     depth: sim.one_of([16, 16, Sim.below(5)]),
   }
 }
@@ -99,6 +109,38 @@ test "a trace with a false checkpoint is refused, wherever that puts the ends of
 
   expect compare_saved(any_options()) fails Refused { file: forged, problem: :damaged }
   expect not Stdout.out.contains(" paired, ")
+}
+
+// Its checksums are right, so it may happen to be the trace of another run.
+fn forged(take chunks: List<Chunk>) -> List<Chunk> {
+  (index, other) = (Sim.below(chunks.size), Sim.below(chunks.size))
+  match Sim.below(6) {
+    0 => _ = chunks.remove(index)
+    1 => chunks.insert(index, copy chunks[other])
+    2 => chunks.swap(index, other)
+    3 => chunks[index].steps = Sim.below(chunks[index].steps + 3)
+    4 => chunks[index].input = changed(chunks[index].input)
+    else => chunks[index].loads = changed(chunks[index].loads)
+  }
+
+  chunks
+}
+
+// Returns the report, or none if a trace is refused.
+fn report_from(compare: fn() -> Bool fails io.Error | Refused) -> List<u8>? {
+  before = Stdout.out.size
+  _ = compare() catch Refused(_) { return none }
+  Stdout.out[before..]
+}
+
+test "a trace with forged chunks is refused or compared just as it is a step at a time" (_: u8) {
+  (loaded, input, options) = (any_program(), any_input(), any_options())
+  settings = any_settings()
+  for (honest, forgery) in [("good", "bad"), ("bad", "good")] {
+    save(honest, loaded, chunks_of(loaded, input, sim.one_of([settings, any_settings()])))
+    save(forgery, loaded, forged(chunks_of(loaded, changed(input), settings)))
+    expect report_from(() => compare_saved(options)) == report_from(() => compare_by_steps(options))
+  }
 }
 
 test "equal chunks aren't twins if their registers differ, even if the difference is then lost" {
