@@ -114,6 +114,8 @@ pub fn align<E>(
     invariant last read_bad returned latest_bad and latest_bad == bad
     invariant read_good.calls.size == totals.good.steps + 1
     invariant read_bad.calls.size == totals.bad.steps + 1
+
+    // The events so far have named every step but those in the open stretches.
     invariant totals.agree() and totals.told.stage is :paired
     invariant if turn is :bad and good is some(step) { at.good.is_of(step.address) }
     invariant if turn is :good and bad is some(step) { at.bad.is_of(step.address) }

@@ -92,7 +92,6 @@ pub fn Place.new(code: Code, address: Address, take around: List<Part>, calls: S
   claim result.is_at_start(code)
   claim model.address_of(code, result.op) == address and result.around == around
 
-  proof if address < code.layout.spans.size { midway.span_starts(code, address) }
   Place { op: code.layout.spans[address].start, around, calls }
 }
 
@@ -137,7 +136,6 @@ fn enter_several(edit around: List<Part>, paths: Flow, innermost: Address) {
   first_new = around.size
   var entered: Address? = innermost
   while entered != open and entered is some(head) {
-    invariant first_new <= around.size and around[..first_new] == old around
     invariant model.loops_entered(paths, open, entered) + around[first_new..].reversed()
       == model.loops_entered(paths, open, innermost)
 
@@ -483,7 +481,6 @@ fn Place.finish_move(edit self, code: Code) {
   }
 
   loop {
-    invariant @floor <= @around.size and @has_kept(old self)
     invariant if lands {
       model.landing(code, @op) == end
         and model.around_at_landing(code, @op, @around)

@@ -75,6 +75,7 @@ pub fn Planner.next(edit self, paths: Flow) -> Job? {
   if good.chunks.is_empty() { added += add_chunk(edit good, edit @good) }
   if bad.chunks.is_empty() { added += add_chunk(edit bad, edit @bad) }
   loop {
+    // Each portion ends with the last chunk that was read.
     invariant @upcoming is none and is_end_of(good, @good.given) and is_end_of(bad, @bad.given)
 
     turn = first_to_end(paths, good, bad) else return Job { good, bad, ends_with: none }

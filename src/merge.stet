@@ -27,6 +27,7 @@ spec fn Merge.is_together(self, code: Code) -> Bool { @good.place.has_label_of(@
 
 pub spec fn Merge.is_in(self, job: Job) -> Bool { @good.is_in(job.good) and @bad.is_in(job.bad) }
 
+// Whether both replays meet the conditions of the engine's claims.
 pub spec fn Merge.is_ready(self, code: Code, job: Job) -> Bool {
   @good.is_ready(code, job.good)
     and @good.is_at_rest(code)
@@ -70,8 +71,6 @@ pub fn Merge.new(code: Code, job: Job) -> Merge {
   var move = merge.compare(code)
   behind = move.turn
   while move.turn == behind {
-    invariant merge.is_ready(code, job)
-
     if behind is :good and merge.good.left > 0 {
       _ = merge.good.advance_until(code, job.good, move.limit, move.watch)
     } else if behind is :bad and merge.bad.left > 0 {
@@ -195,28 +194,16 @@ inline fn Merge.compare(edit self, code: Code) -> Move {
   }
 
   move = Move { turn: if is_good_behind { :good } else { :bad }, watch }
-  spec ahead_label = if is_good_behind { bad_label } else { good_label }
-  spec start = if is_good_behind { good_around } else { bad_around }
-  prove every parts: Parts {
-    if watch.lets_pass(start, parts.all, code.paths) {
-      label.is_behind_at(parts.all, ahead_label, level, code.paths)
-    }
-  }
 
   // A loop's head is in its own loop, so this can't happen to labels that fit the program.
   if watch.depth > (if is_good_behind { good_around.size } else { bad_around.size }) {
-    prove label.is_behind_at(
-      if is_good_behind { good_label } else { bad_label },
-      ahead_label,
-      level,
-      code.paths,
-    )
     return Move { ..move, limit: 1 }
   }
 
   move
 }
 
+// Adds at least one step to the `open` stretch. Only the claims read `_ahead`.
 inline fn catch_up(
   code: Code,
   portion: Portion,
@@ -226,11 +213,10 @@ inline fn catch_up(
   edit open: Stretch?,
 ) {
   proved require behind.left > 0 and behind.is_ready(code, portion) and behind.is_at_rest(code)
+  proved require _ahead.ending is not none or move.keeps_behind(behind.place, _ahead.place, code)
   claim if succeeds {
     behind.follows(old behind, code, portion) and behind.is_at_rest(code)
   }
-
-  proved require _ahead.ending is not none or move.keeps_behind(behind.place, _ahead.place, code)
 
   // A step is only unique if the other run has ended, or is already past its label.
   spec start = (old behind).state(code)
@@ -254,9 +240,6 @@ inline fn catch_up(
   (first, first_address) = (behind.steps + 1, behind.place.address(code))
   progress = behind.advance_until(code, portion, move.limit, move.watch)
   if progress.steps == 0 { panic("a run that's behind can take a step") }
-  prove every step in 0..progress.steps {
-    Parts { all: start.after(code, step).label() }.all == start.after(code, step).label()
-  }
 
   last_address = code.layout.addresses[progress.last]
   open = Stretch { first, last: behind.steps, first_address, last_address }.joined_to(open)

@@ -114,20 +114,6 @@ pub spec fn Midway.put(self, op: Op, value: Int) -> Midway {
 proof fn is_faithful_here(code: Code, now: Midway) {
   require now.is_ready(code)
   claim faithful.is_faithful_at(code.layout, code.paths, address_of(code, landing(code, now.at)))
-
-  unfold faithful.is_faithful(code.layout, code.paths)
-  unfold is_ready(code, now.at, now.slots)
-}
-
-proof fn slot_has_operand(code: Code, now: Midway, slot: u8, operand: Operand) {
-  require now.is_ready(code) and code.layout.ops.get(now.at) is some(op) and is_step(op)
-  require code.layout.spans.get(address_of(code, now.at)) is some(span)
-    and faithful.holds(code.layout, span, slot, operand)
-  claim now.state(code).value(operand) == now.slot(slot)
-
-  is_faithful_here(code, now)
-  unfold now.state(code)
-  unfold is_ready(code, now.at, now.slots)
 }
 
 proof fn slots_have_operands(code: Code, now: Midway, op: Op, instruction: Instruction) {
@@ -142,21 +128,6 @@ proof fn slots_have_operands(code: Code, now: Midway, op: Op, instruction: Instr
     :compute(_, _, a, b) | :store(a, b) | :branch(_, a, b, _) =>
       state.value(a) == now.slot(op.a) and state.value(b) == now.slot(op.b)
     else => true
-  }
-
-  is_faithful_here(code, now)
-  if instruction is :set(_, a) | :load(_, a) | :output(a) | :halt(a) {
-    slot_has_operand(code, now, op.a, a)
-  }
-
-  if instruction is :branch(:bgt | :bge, a, b, _) {
-    slot_has_operand(code, now, op.a, b)
-    slot_has_operand(code, now, op.b, a)
-  } else {
-    if instruction is :compute(_, _, a, b) | :store(a, b) | :branch(_, a, b, _) {
-      slot_has_operand(code, now, op.a, a)
-      slot_has_operand(code, now, op.b, b)
-    }
   }
 }
 
@@ -185,8 +156,6 @@ proof fn step_has_values(code: Code, now: Midway, op: Op, instruction: Instructi
     }
   }
 
-  is_faithful_here(code, now)
-  unfold now.state(code).step(code)
   slots_have_operands(code, now, op, instruction)
 }
 
@@ -227,7 +196,6 @@ pub proof fn start_is_ready(code: Code, now: Midway) {
   require is_start(code, now.at) and has_constants(code, now.slots)
   claim now.is_ready(code)
 
-  unfold faithful.is_faithful(code.layout, code.paths)
   prove faithful.is_faithful_at(code.layout, code.paths, address_of(code, landing(code, now.at)))
 }
 
@@ -236,9 +204,6 @@ pub proof fn span_starts(code: Code, address: Size) {
 
   spec at = code.layout.spans[address].start
   claim is_start(code, at) and landing(code, at) == at and address_of(code, at) == address
-
-  unfold faithful.is_faithful(code.layout, code.paths)
-  prove faithful.is_faithful_at(code.layout, code.paths, address)
 }
 
 proof fn arrival_is_start(code: Code, at: u32) {
@@ -255,16 +220,11 @@ proof fn step_gets_ready(code: Code, now: Midway, op: Op) {
   }
 
   is_faithful_here(code, now)
-  unfold faithful.is_faithful(code.layout, code.paths)
   unfold is_ready(code, now.at, now.slots)
   arrival_is_start(code, op.next)
-  if code.layout.spans.get(address_of(code, now.at)) is some(span) {
-    arrival_is_start(code, span.end)
-  }
 
   if now.around.last() is some(caller) and code.layout.spans.get(caller.address) is some(span) {
     prove faithful.is_faithful_at(code.layout, code.paths, caller.address)
-    arrival_is_start(code, span.end)
   }
 
   if now.after(code, op) is some(next) and next.at < code.layout.ops.size {
@@ -353,17 +313,8 @@ pub proof fn model_goes_where_the_program_says(
     else => next == now.address + 1
   }
 
-  unfold now.next(code)
-  unfold faithful.is_faithful(code.layout, code.paths)
-  prove faithful.is_faithful_at(code.layout, code.paths, now.address)
   if code.layout.spans.get(now.address) is some(span)
       and code.layout.ops.get(span.end - 1) is some(op) {
-    arrival_is_start(code, span.end)
-    arrival_is_start(code, op.next)
-  }
-
-  if now.around.last() is some(caller) and code.layout.spans.get(caller.address) is some(span) {
-    prove faithful.is_faithful_at(code.layout, code.paths, caller.address)
     arrival_is_start(code, span.end)
   }
 }

@@ -27,6 +27,7 @@ pub fn record<E>(
   var held: Chunk? = none
   proof engine.get_ready(code, place, core)
   loop {
+    // So the engine's claims hold for every chunk.
     invariant place.is_ready(code, core)
 
     var start = List<u8>()

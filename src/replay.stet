@@ -172,9 +172,6 @@ pub fn Replay.expect_code(self, code: Code, _portion: Portion) {
   if @place.op != code.layout.spans[address].start or not has_constants {
     panic("it was made for this code")
   }
-
-  proof midway.span_starts(code, address)
-  proof engine.get_ready(code, @place, @core)
 }
 
 fn Replay.start_chunk(edit self, next: Chunk) {
@@ -359,8 +356,6 @@ pub proof fn twins_are_alike(
   require can_pair(code, one, portion, other, other_portion)
     and are_twins(one, portion, other, other_portion)
   claim one.state(code) == other.state(code)
-
-  meet(code, one, other)
 }
 
 // Twins would take the same steps and pass the same checks, so one replay does for both. Returns
@@ -372,9 +367,9 @@ pub fn advance_twins(
   edit other: Replay,
   other_portion: Portion,
 ) -> Size fails Refused {
-  claim if succeeds { one.place.has_label_of(other.place, code) }
-  proved require are_twins(one, portion, other, other_portion)
   proved require can_pair(code, one, portion, other, other_portion)
+  proved require are_twins(one, portion, other, other_portion)
+  claim if succeeds { one.place.has_label_of(other.place, code) }
   claim if succeeds {
     one.follows(old one, code, portion)
       and one.steps == old one.steps + result
@@ -411,8 +406,6 @@ pub fn Replay.peek(self, code: Code, portion: Portion) -> Step fails Refused {
     if succeeds { @state(code).gives(code, result) } else { @state(code).step(code) is none }
   }
 
-  proof if @place.is_ready(code, @core) { engine.state_is_here(code, @place, @core) }
-  proof unfold @state(code).step(code)
   address = @place.address(code)
   (first, second) = match code.paths.code[address] {
     :nop | :jump(_) | :call(_) | :ret => (0, 0)
@@ -495,7 +488,6 @@ Playback is Core {
     claim if result is not none { @outside() == old @outside().after_load(address) }
 
     prove line_of(address) == address.floor_mod(cache_lines)
-    prove leb128.end(@loads[@next_load..], 0) >= 0
     if @tags[line_of(address)] != address {
       word = leb128.from_zigzag(try leb128.read(@loads, edit @next_load))
       if not @store(address, word) { return none }
