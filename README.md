@@ -84,27 +84,68 @@ still saved. src/frames.stet, src/trace.stet, src/chunk.stet and src/checkpoint.
 file.
 
 ## What's proved, and what's tested
-Proved:
-- The plain aligner reads both runs to their ends, and counts every step. In each run, the paired
-  steps and the lengths of the unique stretches add up to that count, and both have as many paired
-  steps.
-- When the plain aligner compares two labels, it finds them equal exactly when they are, although it
-  skips the parts that it has compared before.
-- The machine's arithmetic never crashes the tool, and has no answer only for a division by zero.
+`diff` compares two new traces with the *fast aligner*, in jobs. The proofs are about a comparison
+that isn't refused and doesn't crash, and they stop at the pairs, stretches and counts that the
+report is given. Putting those into words is only tested.
 
-Only tested:
-- The fast aligner, which compares any two new traces. Its whole report is compared with the plain
-  aligner's on generated programs, with chunks and jobs that are small enough to end anywhere.
-- That the labels are right, that just the steps with equal labels are paired, and which steps each
-  stretch names. The plain aligner is compared with a slow, obvious version on generated programs
-  whose jumps go anywhere.
-- That an extra loop pass never misaligns what follows. The plain aligner is compared with an
+### Proved
+Of both aligners:
+- The pairs and stretches name every step of each run once, in order, and the summary counts just
+  those. A stretch is never empty or cut in two, and a rejoining names the pair that follows it.
+- The two steps of a pair are the same instruction.
+- Two labels are found equal exactly when they are, although the parts that were compared before
+  are skipped.
+- There's no summary until both runs have been read to their ends.
+
+Of the fast aligner, within each job:
+- Every pair has equal labels, including those that are counted thousands at a time.
+- A step is only unique if the other run has ended, or is already past its label. So if labels rise,
+  which is only tested, no two steps with equal labels are left unpaired.
+- A pair that's shown has the values that the model, below, gives those steps. The count of pairs
+  whose values differ is exact, even in equal chunks that are replayed only once.
+- A pair whose values differ is never passed over while there's room to show one. When jobs are
+  joined, they show as many values and partings as one report would.
+
+Of the engine, which records and replays:
+- After any number of steps, it has the registers, memory, unread input and next instruction of a
+  model of the machine, in src/model.stet. It faults only where the model does, or at a call that's
+  too deep. That this applies is proved for `record` and the fast aligner, and not for `show` or for
+  a new trace that's compared with an old one.
+- The model goes to the instruction that the program names. But it shares its arithmetic and its
+  comparisons with the engine, takes the loops in a label from the engine's tables, and returns to
+  the call that's in its label. Those are only tested.
+- The arithmetic never crashes the tool, and has no answer only for a division by zero.
+
+### Checked on every run
+The proofs rest on these. If one failed, the tool would stop with 101 and print no summary.
+- The program's translation for the engine has the same operations, operands and jumps as its text
+  was assembled to.
+- Each part of the alignment starts at the steps where the last one ended, and the last reaches the
+  ends of both runs. The prover can't follow jobs from one core to another.
+- The report on an old trace gets the events that the plain aligner gave.
+
+A trace is refused unless each frame matches its checksum before its steps are used, and each chunk
+that's read replays to its checkpoint. In an old trace, each frame has to follow its program's
+control flow. The words that a chunk loads, and the reason that a run stopped, are taken on their
+checksums.
+
+### Only tested
+- That the labels are right, and rise. What both aligners pair is compared with a slow, obvious
+  version, on generated programs whose jumps go anywhere.
+- That an extra loop pass never misaligns what follows. Both aligners are compared with an
   interpreter of generated structured programs, with nested loops, breaks, early returns and
   recursion.
-- That a replay has the steps and values that the run had. It's compared with a plain machine.
-- The assembler, both trace formats and the report, including its differing values.
+- That a trace holds what its run read and loaded, and that a job resumes rightly from a checkpoint.
+  Replays are compared with a plain machine.
+- Where the fast aligner says that the runs part, the instructions at the ends of a stretch that
+  crosses jobs, and that it pairs and lists the same steps as the plain one. Its whole report is
+  compared with the plain aligner's on generated programs, with chunks and jobs that are small enough
+  to end anywhere, and on traces with forged chunks.
+- That the output is the same on 1, 2, 3 and 8 real cores and in both formats, with limits that run
+  out in the middle of a long comparison (test/cores.sh).
+- That memory doesn't grow with a run, its input or its report, or when one run is far longer than
+  the other (test/memory.sh). It compares the peak at two sizes, so it would miss a leak of less than
+  2 MB in 64 million steps.
+- The assembler, both trace formats, `show`, and the wording of the report.
 
-Checked on every run: each frame of a trace has to match its checksum before its steps are used.
-Each chunk that's read is replayed, and has to end at its checkpoint, or the trace is refused. In an
-old trace, each frame has to follow its program's control flow. Memory use was only measured by
-hand.
+The scripts need Python 3, and test/memory.sh is skipped without GNU time.
