@@ -310,6 +310,7 @@ inline fn Merge.pair_up(edit self, code: Code, words: Phrases, job: Job, edit re
   proof replay.label_is_right(code, @good, job.good)
   proof replay.label_is_right(code, @bad, job.bad)
   pair = @next_pair(code, job)
+  prove report.tally.admits(:paired(pair))  // The proof is much quicker with this.
   report.add(words, :paired(pair), @good.place.around)
   (good_goes_on, bad_goes_on) = (@good.steps_before_last() > 0, @bad.steps_before_last() > 0)
   if good_goes_on != bad_goes_on or (good_goes_on and go_apart(code, pair.good, pair.bad)) {
@@ -331,6 +332,9 @@ inline fn Merge.next_pair(self, code: Code, job: Job) -> Pair {
   }
 
   claim if succeeds { result.good.address == result.bad.address }
+  claim if succeeds {
+    result.good_number == @good.steps + 1 and result.bad_number == @bad.steps + 1
+  }
 
   (good, bad) = (@good.peek(code, job.good), @bad.peek(code, job.bad))
   Pair { good_number: @good.steps + 1, bad_number: @bad.steps + 1, good, bad }

@@ -115,6 +115,9 @@ fn Report.partings_within(self, limits: Limits) -> Int {
 pub fn Report.print_with(edit self, later: Report) {
   proved require @tally.leads_to(later.tally) and @agrees_with(later)
 
+  claim @differing_pairs == old @differing_pairs + later.differing_pairs
+  claim @partings == old @partings + later.partings
+
   // Together they show just what one report would have.
   claim @values_within(@limits) == old @values_within(@limits) + later.values_within(later.limits)
   claim @partings_within(@limits)
