@@ -92,6 +92,7 @@ report is given. Putting those into words is only tested.
 Of both aligners:
 - The pairs and stretches name every step of each run once, in order, and the summary counts just
   those. A stretch is never empty or cut in two, and a rejoining names the pair that follows it.
+  From one job to the next, this is checked on every run. `Tally.admits` states the rule exactly.
 - The two steps of a pair are the same instruction.
 - Two labels are found equal exactly when they are, although the parts that were compared before
   are skipped.
@@ -122,6 +123,7 @@ The proofs rest on these. If one failed, the tool would stop with 101 and print 
   was assembled to.
 - Each part of the alignment starts at the steps where the last one ended, and the last reaches the
   ends of both runs. The prover can't follow jobs from one core to another.
+- A run that's behind the other takes at least one step.
 - The report on an old trace gets the events that the plain aligner gave.
 
 A trace is refused unless each frame matches its checksum before its steps are used, and each chunk
@@ -135,17 +137,18 @@ checksums.
 - That an extra loop pass never misaligns what follows. Both aligners are compared with an
   interpreter of generated structured programs, with nested loops, breaks, early returns and
   recursion.
-- That a trace holds what its run read and loaded, and that a job resumes rightly from a checkpoint.
-  Replays are compared with a plain machine.
+- That a run starts from the right state and gets all of its input, that its trace holds what it
+  read and loaded, and that a job resumes rightly from a checkpoint. Replays are compared with a
+  plain machine.
 - Where the fast aligner says that the runs part, the instructions at the ends of a stretch that
   crosses jobs, and that it pairs and lists the same steps as the plain one. Its whole report is
-  compared with the plain aligner's on generated programs, with chunks and jobs that are small enough
-  to end anywhere, and on traces with forged chunks.
+  compared with the plain aligner's on generated programs, with chunks and jobs that are small
+  enough to end anywhere, and on traces with forged chunks.
 - That the output is the same on 1, 2, 3 and 8 real cores and in both formats, with limits that run
   out in the middle of a long comparison (test/cores.sh).
 - That memory doesn't grow with a run, its input or its report, or when one run is far longer than
-  the other (test/memory.sh). It compares the peak at two sizes, so it would miss a leak of less than
-  2 MB in 64 million steps.
+  the other (test/memory.sh). It compares the peak at two sizes, so it would miss a leak of less
+  than 2 MB in 64 million steps.
 - The assembler, both trace formats, `show`, and the wording of the report.
 
 The scripts need Python 3, and test/memory.sh is skipped without GNU time.
