@@ -66,7 +66,7 @@ fn record(source: Path, options: Record) -> u8 {
 
   var input: io.Reader? = none
   if options.input is some(named) {
-    if named.path() is some(path) { refuse_to_overwrite(path, out) }
+    refuse_to_overwrite(named.path() else "/dev/stdin", out)
     var reader = io.reader_or_stdin(named.path())
     _ = reader.fill(1)  // Nothing is started if it can't be read.
     input = reader
@@ -102,8 +102,9 @@ fn next_piece(edit input: io.Reader?) -> List<u8>? {
   piece
 }
 
+// A device such as /dev/null has nothing to lose.
 fn refuse_to_overwrite(input: Path, out: Path) {
-  if io.is_same_file(input, out) {
+  if io.is_same_file(input, out) and io.stat(out)?.kind == :file {
     fail Refusal { message: "the trace would overwrite {input}" }
   }
 }

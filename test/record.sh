@@ -33,3 +33,5 @@ for reads in by_name by_link by_device by_dash by_dash_read_write by_dash_after_
   $reads other > out 2> errors
   "$PROGRAM" show other > out 2> errors
 done
+
+"$PROGRAM" record scores.asm -i - -o /dev/null < /dev/null > out 2> errors
