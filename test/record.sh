@@ -35,3 +35,6 @@ for reads in by_name by_link by_device by_dash by_dash_read_write by_dash_after_
 done
 
 "$PROGRAM" record scores.asm -i - -o /dev/null < /dev/null > out 2> errors
+
+# --max-steps stops a run whose input never ends.
+yes 12 | timeout 20 "$PROGRAM" record scores.asm -i - -o endless --max-steps 1000
