@@ -36,5 +36,20 @@ done
 
 "$PROGRAM" record scores.asm -i - -o /dev/null < /dev/null > out 2> errors
 
-# --max-steps stops a run whose input never ends.
-yes 12 | timeout 20 "$PROGRAM" record scores.asm -i - -o endless --max-steps 1000
+# However a run ends, its trace is saved then, though the input goes on. It's the trace that an
+# input with an end would give. Each of these programs reads 100,000 bytes first.
+from_pipe() { cat /dev/zero | timeout 20 "$PROGRAM" record "$@" -i -; }
+from_named_pipe() { cat /dev/zero | timeout 20 "$PROGRAM" record "$@" -i /dev/stdin; }
+from_device() { timeout 20 "$PROGRAM" record "$@" -i /dev/zero; }
+
+head -c 3000000 /dev/zero > zeros
+for last in 'ret' 'halt 1' 'div r1, 1, 0' 'load r1, -1' 'call main' 'jmp again'; do
+  printf 'fn main\nagain:\nin r1\nadd r2, r2, 1\nblt r2, 100000, again\n%s\nret\n' "$last" > p.asm
+  case $last in jmp*) limit='--max-steps 500000' ;; *) limit= ;; esac
+  "$PROGRAM" record p.asm -i zeros -o expected $limit 2> errors
+  for endless in from_pipe from_named_pipe from_device; do
+    rm -f found
+    $endless p.asm -o found $limit 2> errors && cmp expected found ||
+      { echo "$endless, a run that ends with '$last' exited with $?"; exit 1; }
+  done
+done
