@@ -45,7 +45,9 @@
   comments included.
 - `record` exits with 0 once the trace is saved, however the run ended. With no `-i`, the input is
   empty. With no `--max-steps`, an endless run goes on until it's interrupted or the disk is full.
-- `record` reads its input as the run needs it, and reads the rest before it saves the trace.
+- `record` reads at least 16 KB ahead of the run, or up to the step limit, so input that's typed or
+  slow holds the run up until it ends. Once the run is over it reads no more, so a command that's
+  still piping input in is cut off, as it is by `head`.
 - `record` writes only the new format, which the first version of the tool says isn't a trace.
 - `diff` prints as it reads. If it meets damage, it stops with 2 and prints no summary. The report
   then leaves out the damaged chunk, or up to some 100,000 steps if the checksums were right.

@@ -85,8 +85,6 @@ fn record(source: Path, options: Record) -> u8 {
       chunk => writer.write(chunk, add),
     )
 
-    // A command that pipes the input in would be killed if it couldn't write it all.
-    while next_piece(edit input) is not none {}
     outcome = wording.ending_text(loaded, ran.steps, ran.ending)
   })
 
@@ -94,12 +92,9 @@ fn record(source: Path, options: Record) -> u8 {
   0
 }
 
-// Drops the reader at its end, since a terminal would wait for more.
 fn next_piece(edit input: io.Reader?) -> List<u8>? {
   edit reader = try input
-  piece = reader.next()
-  if piece is none { input = none }
-  piece
+  reader.next()
 }
 
 // A device such as /dev/null has nothing to lose.
