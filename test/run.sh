@@ -18,3 +18,8 @@ code=0
 cat bad.trace | "$PROGRAM" diff good.trace /dev/stdin > out || code=$?
 [ "$code" = 1 ]
 diff report.txt out
+
+# A report that couldn't be written doesn't pass for one that says that the runs differ.
+code=0
+"$PROGRAM" diff good.trace bad.trace > /dev/full || code=$?
+[ "$code" = 101 ]
