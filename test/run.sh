@@ -19,7 +19,20 @@ cat bad.trace | "$PROGRAM" diff good.trace /dev/stdin > out || code=$?
 [ "$code" = 1 ]
 diff report.txt out
 
-# A report that couldn't be written doesn't pass for one that says that the runs differ.
-code=0
-"$PROGRAM" diff good.trace bad.trace > /dev/full || code=$?
-[ "$code" = 101 ]
+# Whatever a command found, it exits with 101 if its output is lost. That goes for a little output
+# or a lot, and a reader that's only slow loses nothing.
+seq 3000 > long.txt
+sed 1d long.txt > later.txt
+"$PROGRAM" record lines.asm -i long.txt -o long.trace > out
+"$PROGRAM" record lines.asm -i later.txt -o later.trace > out
+for command in "record scores.asm -i good.txt -o again.trace" "show good.trace" "show long.trace" \
+  "diff good.trace good.trace" "diff good.trace bad.trace" "diff long.trace later.trace"; do
+  code=0
+  "$PROGRAM" $command > /dev/full 2> errors || code=$?
+  [ "$code" = 101 ] || { echo "$command lost its output, and exited with $code"; exit 1; }
+
+  code=0
+  "$PROGRAM" $command > out 2> errors || code=$?
+  echo "$code" >> out
+  { code=0; "$PROGRAM" $command 2> errors || code=$?; echo "$code"; } | { sleep 0.3; cmp out -; }
+done
