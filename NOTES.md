@@ -43,8 +43,9 @@
 - Runs with the same steps and values still differ if they ended in different ways.
 - A trace holds its program's text. Two traces are of the same program only if that's identical,
   comments included.
-- `record` exits with 0 once the trace is saved, however the run ended. With no `-i`, the input is
-  empty. With no `--max-steps`, an endless run goes on until it's interrupted or the disk is full.
+- `record` exits with 0 however the run ended. With no `-i`, the input is empty. With no
+  `--max-steps`, an endless run goes on until it's interrupted or the disk is full.
+- `record` refuses to save the trace over the program or the input.
 - `record` reads at least 16 KB ahead of the run, or up to the step limit, so input that's typed or
   slow holds the run up until it ends. Once the run is over it reads no more, so a command that's
   still piping input in is cut off, as it is by `head`.
@@ -52,4 +53,5 @@
 - `diff` prints as it reads. If it meets damage, it stops with 2 and prints no summary. The report
   then leaves out the damaged chunk, or up to some 100,000 steps if the checksums were right.
 - `show --to` doesn't look past the chunk that has that step.
-- If the output can't be written, as on a full disk, the tool stops with 101 once 64 MB is lost.
+- If the output can't be written, as on a full disk, the tool exits with 101. It stops early once
+  64 MB is lost.

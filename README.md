@@ -34,7 +34,8 @@ The inputs are `72 10 95` and `72 100 95`. Here is part of [the report](examples
 | `show TRACE` | Lists each step's number, label, instruction and values, between tabs | `--from N`, `--to N` |
 
 `diff` and `show` print the innermost 16 parts of a label, or `--depth N`. `diff` exits with 0 if
-the runs are the same and 1 if they differ. Each command exits with 2 for a bad file or option.
+the runs are the same and 1 if they differ. Each command exits with 2 for a bad file or option, and
+with 101 if its output couldn't be written.
 
 ## How it works
 Each step is labeled with the calls, branches and loop passes that enclose it, which is called

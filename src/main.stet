@@ -15,6 +15,7 @@ import ./wording
 const name = "tracealign"
 const runs_differ: u8 = 1
 const trouble: u8 = 2
+const lost_output: u8 = 101  // The runtime gives this in place of 0, but not in place of 1.
 const default_depth = 16
 
 // Lines up a good run with a bad one, and shows where they part and rejoin.
@@ -135,12 +136,14 @@ fn run(command: Command) -> u8 {
 
 fn main() -> u8 {
   options = cli.read<Options>(name) catch e { return cli.report(e) }
-  run(options.command) catch e {
+  exit_code = run(options.command) catch e {
     message = match e {
       io.Error(error) => "{error.unquoted()}"
       else => "{e}"
     }
 
-    io.report(trouble, "tracealign: {system.unquoted_line(message)}")
+    return io.report(trouble, "tracealign: {system.unquoted_line(message)}")
   }
+
+  if Stdout.flush() is :failed(_) { lost_output } else { exit_code }
 }
