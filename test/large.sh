@@ -2,12 +2,13 @@
 # Runs long traces, deep recursion and large programs through each command.
 set -eu
 
-# Records the program $1 on the inputs $2 and $3, and leaves the report in the file out.
+# Records the program $1 on the inputs $2 and $3, and leaves the report in the file out. None of
+# these comparisons should take more than a few seconds.
 compare() {
   printf "$2" | "$PROGRAM" record "$1" -i - -o good.trace
   printf "$3" | "$PROGRAM" record "$1" -i - -o bad.trace
   code=0
-  "$PROGRAM" diff good.trace bad.trace > out || code=$?
+  timeout 30 "$PROGRAM" diff good.trace bad.trace > out || code=$?
   [ "$code" = 1 ] || { echo "$1: diff exited with $code"; exit 1; }
 }
 
@@ -89,3 +90,23 @@ done
 STET_CORES=1 "$PROGRAM" diff good.trace bad.trace | cksum > out
 cat bad.trace | "$PROGRAM" diff good.trace /dev/stdin | cksum | diff - out
 expect_line '798943263 56637939'  # This is what the first version of the tool printed.
+
+# The bad run overflows the stack just after a checkpoint, and the good one goes on for a long time.
+cat > overflow.asm <<'END'
+fn main
+  in r9
+  beq r9, 0, work
+  call down
+work:
+  add r1, r1, 1
+  blt r1, 300000000, work
+  ret
+fn down
+  nop
+  nop
+  nop
+  call down
+  ret
+END
+compare overflow.asm '\000' '\001'
+expect_line 'The good run exited with 0 after 600,000,003 steps: 2 paired, 600,000,001 unique.'
