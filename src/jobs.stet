@@ -10,6 +10,9 @@ import ./positions { Turn }
 import ./replay { Portion }
 import ./trace
 
+// Resuming from a checkpoint takes about as long as this many steps, for each of its bytes.
+const steps_per_byte = 8
+
 // `ends_with` says whose portion ends where the job does, and is none for the last job.
 pub type Job {
   pub readonly good: Portion,
@@ -70,7 +73,7 @@ pub fn Planner.next(edit self, paths: Flow) -> Job? {
   var (good, bad) = try @upcoming.take()
 
   // A job is at least as long as what it has to replay again, however deep the calls go.
-  carried = good.steps() + bad.steps()
+  carried = cost_to_replay(good) + cost_to_replay(bad)
   var added = 0
   if good.chunks.is_empty() { added += add_chunk(edit good, edit @good) }
   if bad.chunks.is_empty() { added += add_chunk(edit bad, edit @bad) }
@@ -96,6 +99,14 @@ pub fn Planner.next(edit self, paths: Flow) -> Job? {
 }
 
 spec fn Planner.is_finished(self) -> Bool { @upcoming is none and @damage is none }
+
+// In steps. A run's last chunk is carried into every later job, and it may have very few steps,
+// however large a checkpoint it starts from.
+fn cost_to_replay(portion: Portion) -> Int {
+  is_last_chunk = not portion.chunks.is_empty() and portion.end_point() is none
+  if not is_last_chunk or not portion.is_heavy() { return portion.steps() }
+  portion.steps() + steps_per_byte * (portion.start?.size else 0)
+}
 
 fn add_chunk(edit portion: Portion, edit reader: trace.Reader) -> Size {
   proved require is_end_of(portion, reader.given)
