@@ -110,3 +110,13 @@ fn down
 END
 compare overflow.asm '\000' '\001'
 expect_line 'The good run exited with 0 after 600,000,003 steps: 2 paired, 600,000,001 unique.'
+
+# One loop has 100,000 checks, and each leaves it for a handler of its own.
+awk 'BEGIN {
+  print "fn main\nagain:"
+  for (i = 0; i < 100000; i++) print "beq r0, 1, handler" i
+  print "in r1\nbgt r1, 0, again\nret"
+  for (i = 0; i < 100000; i++) print "handler" i ":\nhalt 1"
+}' > exits.asm
+compare exits.asm '' '\001'
+expect_line 'The bad run exited with 0 after 200,005 steps: 100,003 paired, 100,002 unique.'
