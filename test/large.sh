@@ -111,12 +111,26 @@ END
 compare overflow.asm '\000' '\001'
 expect_line 'The good run exited with 0 after 600,000,003 steps: 2 paired, 600,000,001 unique.'
 
-# One loop has 100,000 checks, and each leaves it for a handler of its own.
-awk 'BEGIN {
-  print "fn main\nagain:"
-  for (i = 0; i < 100000; i++) print "beq r0, 1, handler" i
-  print "in r1\nbgt r1, 0, again\nret"
-  for (i = 0; i < 100000; i++) print "handler" i ":\nhalt 1"
-}' > exits.asm
-compare exits.asm '' '\001'
-expect_line 'The bad run exited with 0 after 200,005 steps: 100,003 paired, 100,002 unique.'
+# No shape makes a program slow to open. This one has 100,000 copies of the code $1 before a loop,
+# of $2 inside it and of $3 after it, with the copy's number for each #, and a new line for each |.
+copies() { seq 100000 | sed "s/.*/$(printf %s "$1" | tr '#' '&')/"; }
+try_shape() {
+  printf 'trying %s\n' "$*"
+  {
+    echo 'fn main'
+    copies "$1"
+    echo 'again:'
+    copies "$2"
+    printf 'in r1\nbgt r1, 0, again\ndone:\nret\n'
+    copies "$3"
+  } | tr '|' '\n' > shape.asm
+  compare shape.asm '' '\001'
+  grep -q '^They part 1 time,' out
+}
+
+try_shape '' 'beq r0, 1, out#' 'out#:|halt 1'                       # Many ways out.
+try_shape '' 'beq r0, 1, done' ''                                   # They lead to one place.
+try_shape '' 'beq r0, 1, aside#' 'aside#:|jmp again'                # Many ways back.
+try_shape 'beq r0, 1, in#' 'in#:|beq r0, 1, done' ''                # Many ways in.
+try_shape '' 'in#:|beq r0, 1, out#' 'out#:|beq r0, 1, in#|halt 1'   # Many inner loops, and exits.
+try_shape '' 'call f#' 'fn f#|f:|beq r0, 1, f|ret'                  # Many functions.
