@@ -39,21 +39,25 @@ fn dominators_with_arms(loaded: Program) -> Dominators {
   Graph.of_lists(targets).dominators(3 * size)
 }
 
-// Climbs the dominator tree, whose instructions have lower ranks and so are already done.
+// Looks up the dominator tree, whose instructions have lower ranks and so are already done.
 fn Arms.find(self, address: Address, paths: Flow, dominators: Dominators) -> Arm? {
   size = paths.code.size
   parent = paths.nodes[address].parent
-  var node = address
-  loop {
-    node = try dominators.immediate_dominator(node)
-    if node == parent or node == 3 * size { return none }
-    if node < size {
-      if paths.nodes[node].parent == parent { return @innermost[node] }
-    } else {
-      arm = Arm { branch: (node - size) / 2, is_taken: (node - size) % 2 == 1 }
-      if paths.innermost_loop(arm.branch) == parent { return arm }
-    }
+  var node = try dominators.immediate_dominator(address)
+  if node == 3 * size { return none }
+  if node >= size {
+    arm = Arm { branch: (node - size) / 2, is_taken: (node - size) % 2 == 1 }
+    if paths.innermost_loop(arm.branch) == parent { return arm }
+    node = arm.branch
   }
+
+  // The arms in an inner loop don't count, and those around it are the same as its head's.
+  while node != parent {
+    if paths.nodes[node].parent == parent { return @innermost[node] }
+    node = try paths.nodes[node].parent
+  }
+
+  none
 }
 
 // The innermost arm around the loop whose head is at `head`, within that loop's parent.
