@@ -272,6 +272,11 @@ inline fn Place.execute<C: Core, P: Core>(
     model.address_of(code, result.last) == start.after(code, result.steps - 1).address
   }
 
+  // It only exits where the model does.
+  claim if is_set and result.halt is :exited {
+    result.steps > 0 and start.after(code, result.steps - 1).exits(code)
+  }
+
   // It only faults where the model does, or at a call that's too deep.
   claim if is_set and result.halt is :faulted {
     at_fault = start.after(code, result.steps)

@@ -265,6 +265,10 @@ pub proof fn op_is_right(code: Code, now: Midway, op: Op) {
     code.paths.code.get(now.state(code).address) is some(:call(_))
   }
 
+  claim if op.kind is :halt or (op.kind is :ret and now.around.is_empty()) {
+    now.state(code).exits(code)
+  }
+
   is_faithful_here(code, now)
   if is_step(op) {
     step_is_right(code, now, op)

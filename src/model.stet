@@ -69,6 +69,12 @@ pub spec fn State.step(self, code: Code) -> Values? {
   }
 }
 
+// Whether its next step is a `halt`, or a `ret` that's in no call.
+pub spec fn State.exits(self, code: Code) -> Bool {
+  instruction = code.paths.code.get(@address) else return false
+  instruction is :halt(_) or (instruction is :ret and @around.is_empty())
+}
+
 pub spec fn State.gives(self, code: Code, step: Step) -> Bool {
   step.address == @address and @step(code) == Values { first: step.first, second: step.second }
 }
