@@ -278,6 +278,14 @@ inline fn Merge.pair_up(edit self, code: Code, words: Phrases, job: Job, edit re
       and report.differing_pairs == old report.differing_pairs + good.differences(bad, code, steps)
   }
 
+  // A pair that the report is given has each run's own values.
+  claim before Report.add(_, _, event, _) {
+    if event is :paired(pair) | :parted(pair) {
+      good.after(code, pair.good_number - 1 - old @good.steps).gives(code, pair.good)
+        and bad.after(code, pair.bad_number - 1 - old @bad.steps).gives(code, pair.bad)
+    }
+  }
+
   claim if succeeds {
     @good.follows(old @good, code, job.good)
       and @bad.follows(old @bad, code, job.bad)
