@@ -80,6 +80,11 @@ function, which has to end with `ret`, `halt` or `jmp`. Below, `a` and `b` are r
 | `jmp LABEL`, `beq a, b, LABEL`, and `bne blt ble bgt bge` | Jump, or jump if the comparison holds |
 | `call NAME`, `ret`, `halt a`, `nop` | `halt` exits with a, and main's `ret` with 0 |
 
+Two nested loops that start at the same instruction count as one, so an extra pass of the inner loop
+misaligns the rest of the outer one. That also happens if a jump from outside enters both at the
+inner loop's label. To keep them apart, put a second label above that one, and use it for every jump
+but the inner loop's own.
+
 Dividing by zero, an address outside memory or a call that's too deep stops the run. Its trace is
 still saved. src/frames.stet, src/trace.stet, src/chunk.stet and src/checkpoint.stet describe the
 file.
@@ -87,13 +92,15 @@ file.
 ## What's proved, and what's tested
 `diff` compares two new traces with the *fast aligner*, in jobs. The proofs are about a comparison
 that isn't refused and doesn't crash, and they stop at the pairs, stretches and counts that the
-report is given. Putting those into words is only tested.
+report is given. That a sound trace is accepted, and putting the results into words, are only
+tested.
 
 ### Proved
 Of both aligners:
-- The pairs and stretches name every step of each run once, in order, and the summary counts just
-  those. A stretch is never empty or cut in two, and a rejoining names the pair that follows it.
-  From one job to the next, this is checked on every run. `Tally.admits` states the rule exactly.
+- The pairs and stretches name every step of each run once, in order, and the summary's counts of
+  paired and unique steps are of just those. A stretch is never empty or cut in two, and a rejoining
+  names the pair that follows it. From one job to the next, this is checked on every run.
+  `Tally.admits` states the rule exactly.
 - The two steps of a pair are the same instruction.
 - Two labels are found equal exactly when they are, although the parts that were compared before
   are skipped.
@@ -106,13 +113,14 @@ Of the fast aligner, within each job:
 - A pair that's shown has the values that the model, below, gives those steps. The count of pairs
   whose values differ is exact, even in equal chunks that are replayed only once.
 - A pair whose values differ is never passed over while there's room to show one. When jobs are
-  joined, they show as many values and partings as one report would.
+  joined, they have as much room for values and partings as one report would.
 
 Of the engine, which records and replays:
 - After any number of steps, it has the registers, memory, unread input and next instruction of a
-  model of the machine, in src/model.stet. It faults only where the model does, or at a call that's
-  too deep. That this applies is proved for `record` and the fast aligner, and not for `show` or for
-  a new trace that's compared with an old one.
+  model of the machine, in src/model.stet. It exits only where the model does. It faults only where
+  the model does, or when its own count of open calls is at the limit. That this applies is proved
+  for `record` and the fast aligner, and not for `show` or for a new trace that's compared with an
+  old one.
 - The model goes to the instruction that the program names. But it shares its arithmetic and its
   comparisons with the engine, takes the loops in a label from the engine's tables, and returns to
   the call that's in its label. Those are only tested.
@@ -129,8 +137,8 @@ The proofs rest on these. If one failed, the tool would stop with 101 and print 
 
 A trace is refused unless each frame matches its checksum before its steps are used, and each chunk
 that's read replays to its checkpoint. In an old trace, each frame has to follow its program's
-control flow. The words that a chunk loads, and the reason that a run stopped, are taken on their
-checksums.
+control flow. The words that a chunk loads, the values in an old trace and the reason that a run
+stopped are taken on their checksums, which catch damage but not forgery.
 
 ### Only tested
 - That the labels are right, and rise. What both aligners pair is compared with a slow, obvious
@@ -141,15 +149,21 @@ checksums.
 - That a run starts from the right state and gets all of its input, that its trace holds what it
   read and loaded, and that a job resumes rightly from a checkpoint. Replays are compared with a
   plain machine.
-- Where the fast aligner says that the runs part, the instructions at the ends of a stretch that
-  crosses jobs, and that it pairs and lists the same steps as the plain one. Its whole report is
-  compared with the plain aligner's on generated programs, with chunks and jobs that are small
-  enough to end anywhere, and on traces with forged chunks.
+- What a program prints, its exit status, the reason that's given for a fault, and the count of open
+  calls.
+- Where and how often either aligner says that the runs part, and which partings `--partings` shows.
+- The instructions at the ends of a stretch that crosses jobs, and that the fast aligner pairs and
+  lists the same steps as the plain one. Its whole report is compared with the plain aligner's on
+  generated programs, with chunks and jobs that are small enough to end anywhere, and on traces with
+  forged chunks.
 - That the output is the same on 1, 2, 3 and 8 real cores and in both formats, with limits that run
   out in the middle of a long comparison (test/cores.sh).
 - That memory doesn't grow with a run, its input or its report, or when one run is far longer than
   the other (test/memory.sh). It compares the peak at two sizes, so it would miss a leak of less
   than 2 MB in 64 million steps.
-- The assembler, both trace formats, `show`, and the wording of the report.
+- That neither a deep run beside a long one nor a large program makes `diff` slow (test/large.sh).
+- That `record` never replaces a file that it reads, and ends though its input doesn't
+  (test/record.sh).
+- The exit codes, the assembler, both trace formats, `show`, and the wording of the report.
 
 The scripts need Python 3, and test/memory.sh is skipped without GNU time.
