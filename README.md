@@ -37,6 +37,10 @@ The inputs are `72 10 95` and `72 100 95`. Here is part of [the report](examples
 the runs are the same and 1 if they differ. Each command exits with 2 for a bad file or option, and
 with 101 if its output couldn't be written.
 
+If Ctrl-C or a closed output pipe stops `record`, it saves no trace. It leaves a hidden
+`.NAME.*.saving~` file, until the next `record` to that name. To keep the start of a run, use
+`--max-steps`.
+
 ## How it works
 Each step is labeled with the calls, branches and loop passes that enclose it, which is called
 execution indexing. The loops and branches are found from the control-flow graph, which also gives
@@ -84,6 +88,10 @@ Two nested loops that start at the same instruction count as one, so an extra pa
 misaligns the rest of the outer one. That also happens if a jump from outside enters both at the
 inner loop's label. To keep them apart, put a second label above that one, and use it for every jump
 but the inner loop's own.
+
+The lines just before a `break` aren't in their loop, since control flow can't tell them from the
+lines after it. So they're paired even if the two runs broke out in different passes, and their
+label doesn't say which pass that was.
 
 Dividing by zero, an address outside memory or a call that's too deep stops the run. Its trace is
 still saved. src/frames.stet, src/trace.stet, src/chunk.stet and src/checkpoint.stet describe the
