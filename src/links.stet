@@ -1,0 +1,156 @@
+// Keeps the chains of causes that `why` may yet have to print.
+//
+// Each pair whose values differ is added as a link, and something holds it for as long as a later
+// step could lead back to it. From time to time, the links that no report could show are dropped.
+// What's left of a chain is then its last link, and the first link at each instruction.
+import ./align { Pair }
+import ./program { Address, Register, register_count }
+
+// A pair of steps, and its number in its chain.
+pub data Link { number: Size, address: Address, good_number: Int, bad_number: Int }
+
+// A link's position in `Links`. It's only good until the next `tidy`.
+pub type Id = Size
+
+// What a step reads or writes.
+pub type Cell = register(Register) | word(Int)
+
+// The links that may turn out to be the last. causes.stet says what each is.
+pub type Role = parting | first_output | asked_for
+
+pub type Holder = cell(Cell) | role(Role)
+
+const role_count = Role.all.size
+
+// `earlier` is its cause, or once that's dropped, the nearest link before it that's shown.
+data Node { link: Link, earlier: Id? }
+
+// `held` has the registers' links, and then the roles'. At least `spare` links are added between
+// two prunings.
+pub type Links {
+  instructions: Size,
+  spare: Size,
+  prune_at: Size,
+  nodes: List<Node> = [],
+  held: List<Id?> = List.filled(register_count + role_count, none),
+  words: Map<Int, Id> = Map(),
+}
+
+pub fn Links.new(instructions: Size, spare: Size) -> Links {
+  Links { instructions, spare, prune_at: spare }
+}
+
+pub inline fn Links.add(edit self, pair: Pair, cause: Id?) -> Id {
+  link = Link {
+    number: if cause is some(id) { @nodes[id].link.number + 1 } else { 1 },
+    address: pair.good.address,
+    good_number: pair.good_number,
+    bad_number: pair.bad_number,
+  }
+
+  @nodes.push(Node { link, earlier: cause })
+  @nodes.size - 1
+}
+
+pub inline fn Links.get(self, holder: Holder) -> Id? {
+  match holder {
+    :cell(:register(register)) => @held[register]
+    :cell(:word(address)) => @words.get(address)
+    :role(role) => @held[register_count + Int(role)]
+  }
+}
+
+pub inline fn Links.set(edit self, holder: Holder, link: Id?) {
+  match holder {
+    :cell(:register(register)) => @held[register] = link
+    :cell(:word(address)) => if link is some(id) {
+      @words[address] = id
+    } else {
+      @words.swap_remove(address)
+    }
+    :role(role) => @held[register_count + Int(role)] = link
+  }
+}
+
+// Pruning takes time in proportion to what's kept, so it waits for half as many new links.
+pub inline fn Links.tidy(edit self) {
+  if @nodes.size < @prune_at { return }
+  var is_held = List.filled(@nodes.size, false)
+  for link in @held {
+    if link is some(id) { is_held[id] = true }
+  }
+
+  for _, id in @words { is_held[id] = true }
+
+  (kept, moved_to) = pruned(@nodes, is_held, @instructions)
+  @nodes.clear()
+  @nodes.extend(kept)
+  for edit link in @held { link = link.map(id => moved_to[id]) }
+  for _, edit id in @words { id = moved_to[id] }
+  @prune_at = @nodes.size + max(@spare, (@nodes.size + @words.size) / 2)
+}
+
+// The links that are shown of the chain that ends with `last`, from first to last.
+pub fn Links.chain(self, last: Id) -> List<Link> {
+  is_held = List.filled_by(@nodes.size, id => id == last)
+  pruned(@nodes, is_held, @instructions).0.map(node => node.link)
+}
+
+// Returns the links that are held or are shown before one that is, and each held link's new id.
+//
+// Chains share their beginnings, so they form trees. A depth-first walk knows at each link which
+// instructions its chain has had, in a time that doesn't depend on the program's size.
+fn pruned(nodes: [Node], is_held: [Bool], instructions: Size) -> (List<Node>, List<Id>) {
+  forest = Forest.of(nodes, is_held)
+  var kept = List<Node>(), moved_to = List<Id>.filled(nodes.size, 0)
+  var is_in_chain = List.filled(instructions, false)
+
+  // `shown` is the new id of the last link that's shown of the chain so far.
+  var pending = List<(Id, Id?)>(), shown: Id? = none, next = forest.first_root
+  loop {
+    id = next else {
+      (sibling, shared) = pending.pop() else break
+      while shown != shared and shown is some(left) {
+        is_in_chain[kept[left].link.address] = false
+        shown = kept[left].earlier
+      }
+
+      next = sibling
+      continue
+    }
+
+    if forest.next_sibling[id] is some(sibling) { pending.push((sibling, shown)) }
+    link = nodes[id].link
+    is_first = not replace(edit is_in_chain[link.address], true)
+    if is_first or is_held[id] {
+      moved_to[id] = kept.size
+      kept.push(Node { link, earlier: shown })
+    }
+
+    if is_first { shown = moved_to[id] }
+    next = forest.first_child[id]
+  }
+
+  (kept, moved_to)
+}
+
+// The links that lead to a held one. A link's children are those that it comes just before.
+data Forest { first_root: Id? = none, first_child: List<Id?>, next_sibling: List<Id?> }
+
+fn Forest.of(nodes: [Node], is_held: [Bool]) -> Forest {
+  var forest = Forest {
+    first_child: List.filled(nodes.size, none),
+    next_sibling: List.filled(nodes.size, none),
+  }
+
+  for id, node in reverse nodes {
+    if not is_held[id] and forest.first_child[id] is none { continue }
+    forest.next_sibling[id] = if node.earlier is some(parent) {
+      replace(edit forest.first_child[parent], id)
+    } else {
+      replace(edit forest.first_root, id)
+    }
+  }
+
+  forest
+}
