@@ -36,8 +36,13 @@ fn Pair.followed_by(self, good: Step, bad: Step) -> Pair {
 }
 
 // Events come in the order of the runs. `rejoined` comes just before its pair's `paired`, and
-// `parted` just after.
-pub type Event = paired(Pair) | parted(Pair) | unique(Side, Stretch) | rejoined(Pair)
+// `parted` just after. A stretch has no values, so `alone` gives each of its steps ahead of it.
+pub type Event =
+  | paired(Pair)
+  | parted(Pair)
+  | alone(Side, Step)
+  | unique(Side, Stretch)
+  | rejoined(Pair)
 
 // Accounts for each step of one run. `open` has the unique steps since the last pair.
 pub type Ledger {
@@ -128,10 +133,12 @@ pub fn align<E>(
     match (turn, good, bad) {
       (:good, some(step), _) => {
         totals.good.add_unique(step.address)
+        tell(edit totals.told, :alone(:good, step), at.good, on_event)
         good = read_good(next_good)
       }
       (:bad, _, some(step)) => {
         totals.bad.add_unique(step.address)
+        tell(edit totals.told, :alone(:bad, step), at.bad, on_event)
         bad = read_bad(next_bad)
       }
       (:both, some(good_step), some(bad_step)) => {

@@ -44,10 +44,26 @@ test "just the steps with equal labels are paired, and all the others are listed
   pairs = plain.pairs(plain.indexes(loaded, good), plain.indexes(loaded, bad))
 
   alignment = aligned(loaded, good, bad)
-  expect alignment.events == events_for(pairs, good, bad)
+  expect alignment.events.filter(event => event is not :alone(_, _)) == events_for(pairs, good, bad)
   for (ledger, steps) in [(alignment.totals.good, good.size), (alignment.totals.bad, bad.size)] {
     expect (ledger.steps, ledger.paired, ledger.listed) == (steps, pairs.size, steps - pairs.size)
   }
+}
+
+test "each run's steps are all given out in order, in pairs or alone" (
+  tangle: Tangle,
+  good_choices: List<Bool>,
+  bad_choices: List<Bool>,
+) {
+  loaded = tangle.assembled()
+  (good, bad) = (run_with(loaded, good_choices).steps, run_with(loaded, bad_choices).steps)
+  var good_given = List<Step>(), bad_given = List<Step>()
+  for event in aligned(loaded, good, bad).events {
+    if event is :paired(Pair { good: step, .. }) | :alone(:good, step) { good_given.push(step) }
+    if event is :paired(Pair { bad: step, .. }) | :alone(:bad, step) { bad_given.push(step) }
+  }
+
+  expect (good_given, bad_given) == (good, bad)
 }
 
 test "the report on new traces leaves just the steps with equal labels paired" (

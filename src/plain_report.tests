@@ -63,6 +63,7 @@ fn Report.add(edit self, event: Event, position: Label) {
       @partings += 1
       if @shows_parting() { @print_parting(pair, position) }
     }
+    :alone(_, _) => {}
     :unique(side, stretch) => {
       @partings = max(@partings, 1)  // If a run has no steps, they part before any pair.
       if @shows_parting() { @print_stretch(side, stretch) }

@@ -63,6 +63,7 @@ pub inline fn Report.add(edit self, phrases: Phrases, event: Event, around: [Par
       @partings += 1
       if @shows_parting() { @put_parting(phrases, pair, around) }
     }
+    :alone(_, _) => {}
     :unique(side, stretch) => if @shows_parting() { @put_stretch(phrases, side, stretch) }
     :rejoined(pair) => if @shows_parting() {
       @text.extend("They rejoin at")

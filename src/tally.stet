@@ -35,6 +35,7 @@ pub inline fn Tally.admits(self, event: Event) -> Bool {
   match event {
     :paired(pair) => @admits_pairs() and @is_pair(pair, 1)
     :parted(pair) => @stage is :paired and @is_pair(pair, 0)
+    :alone(_, _) => @stage is :paired
     :unique(:good, stretch) => @stage is :paired and stretch.follows(@good_steps())
     :unique(:bad, stretch) => @stage is :paired | :listed_good and stretch.follows(@bad_steps())
     :rejoined(pair) => not @admits_pairs() and @is_pair(pair, 1)
@@ -58,14 +59,14 @@ pub inline fn Tally.add(edit self, event: Event) {
     :paired(pair) => (pair.good_number, pair.bad_number)
     :unique(:good, stretch) => (stretch.last, old @bad_steps())
     :unique(:bad, stretch) => (old @good_steps(), stretch.last)
-    :parted(_) | :rejoined(_) => (old @good_steps(), old @bad_steps())
+    :parted(_) | :alone(_, _) | :rejoined(_) => (old @good_steps(), old @bad_steps())
   }
 
   claim @paired == old @paired + Int(event is :paired(_))
 
   match event {
     :paired(_) => @add_pairs(1)
-    :parted(_) => {}
+    :parted(_) | :alone(_, _) => {}
     :unique(:good, stretch) =>
       (@listed.good, @stage) = (@listed.good + stretch.size(), :listed_good)
     :unique(:bad, stretch) => (@listed.bad, @stage) = (@listed.bad + stretch.size(), :listed_bad)
