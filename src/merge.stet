@@ -349,7 +349,7 @@ inline fn Merge.next_pair(self, code: Code, job: Job) -> Pair {
 }
 
 // Whether a pair is followed by two different instructions.
-inline fn go_apart(code: Code, good: Step, bad: Step) -> Bool {
+pub inline fn go_apart(code: Code, good: Step, bad: Step) -> Bool {
   :branch(condition, _, _, target) = code.paths.code[good.address] else return false
   target != good.address + 1
     and condition.holds(good.first, good.second) != condition.holds(bad.first, bad.second)

@@ -61,3 +61,25 @@ fn any_address() -> Text {
   if Sim.below(4) == 0 { return "r{Sim.below(3)}" }
   "{sim.one_of([0, 1, 2, 256, 257, 512, (1 << 20) - 1])}"
 }
+
+// A loop whose values go from the input through a few registers and words. Its runs seldom end
+// early, so their differences have long chains of causes.
+pub fn any_calculation() -> Program {
+  size = 2 + Sim.below(12)
+  lines = List.filled_by(size, i => "p{i}:\n{any_calculation_step(i + 1 + Sim.below(size - i))}\n")
+  last = sim.one_of(["ret", "out r1\nret", "halt r1", "beq r1, r2, p0\nhalt 1"])
+  assemble("fn main\n{lines.join("")}p{size}:\nin r0\nbge r0, 0, p0\n{last}\n")
+}
+
+fn any_calculation_step(ahead: Int) -> Text {
+  (target, a, b) = ("r{1 + Sim.below(2)}", "r{Sim.below(3)}", "r{Sim.below(3)}")
+  match Sim.below(12) {
+    0..=3 => "{sim.one_of(["add", "add", "sub", "bxor", "band"])} {target}, {a}, {b}"
+    4 => "set {target}, {sim.one_of([a, "1"])}"
+    5 => "band r3, {a}, 3\nload {target}, r3"
+    6 => "band r3, {a}, 3\nstore r3, {b}"
+    7 => sim.one_of(["load {target}, 1", "store 1, {a}", "in {target}"])
+    8 => sim.one_of(["out {a}", "sub r3, {a}, 3\nrem {target}, {b}, r3", "store {a}, {b}"])
+    else => "{sim.one_of(Condition.all).name} {a}, {sim.one_of([b, "1"])}, p{ahead}"
+  }
+}
