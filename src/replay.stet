@@ -271,6 +271,9 @@ pub fn Replay.advance_until(
 // How many steps it can take in this chunk, and still have a step to come.
 pub fn Replay.steps_before_last(self) -> Int { @left - Int(@is_in_last_chunk) }
 
+// How many bytes of input it has read in this chunk.
+pub fn Replay.bytes_read(self) -> Size { @core.next_byte }
+
 // Whether two replays each have a step to take, with the same label.
 pub spec fn can_pair(
   code: Code,

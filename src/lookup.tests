@@ -1,0 +1,35 @@
+import sim
+import system { FakeDisk }
+import ./chunking { chunks_of, file_of }
+import ./flow { Flow }
+import ./old_writer
+import ./recorder { Settings }
+import ./recording { record }
+import ./samples { any_input, any_program }
+
+with Fs, Disk, FileInfo, FileControl = FakeDisk.new()
+
+test "it finds the steps that were asked for, in either format, as far as the run goes" (_: u8) {
+  (loaded, input, max_steps) = (any_program(), any_input(), Sim.below(200))
+  ran = record(loaded, input, max_steps)
+  settings = Settings { max_steps, chunk_steps: 1 + Sim.below(30) }
+  Fs.files["new"] = file_of(loaded, chunks_of(loaded, input, settings))
+  Fs.files["old"] = old_writer.written(loaded, ran)
+
+  paths = Flow.of(loaded)
+  (code, words) = (Code.of(loaded, paths), Phrases(loaded, paths, sim.one_of([0, 1, 16])))
+  rarity = sim.one_of([1, 3, 40])
+  numbers = List.filled_by(210, index => index + 1).filter(_ => Sim.below(rarity) == 0)
+
+  var expected = List<Found>(), position = Label {}
+  for index, step in ran.steps {
+    _ = position.move_to(paths, step.address)
+    if not numbers.has(index + 1) { continue }
+    reads = ran.steps[..index].count(earlier => loaded.code[earlier.address] is :input(_))
+    label = words.visible_label(position.around(), step.address)
+    expected.push(Found { step, label, bytes_read: min(reads, input.size) })
+  }
+
+  expect find(code, words, trace.open("new").1, numbers) == expected
+  expect find(code, words, trace.open("old").1, numbers) == expected
+}
