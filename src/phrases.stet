@@ -1,4 +1,5 @@
 // Writes labels, instructions and values quickly, from text that's prepared once for each address.
+import ./align { Pair }
 import ./digits { put_decimal }
 import ./flow { Flow }
 import ./label { Label, Part }
@@ -153,6 +154,31 @@ pub fn Phrases.put_values(self, edit out: List<u8>, step: Step) {
     }
     :nop | :jump(_) | :call(_) | :ret => {}
   }
+}
+
+// Appends a pair's step numbers, which end a heading, and then its label and its instruction.
+pub fn Phrases.put_place(self, edit out: List<u8>, pair: Pair, around: [Part]) {
+  out.extend(" good step ")
+  put_decimal(edit out, pair.good_number)
+  out.extend(", bad step ")
+  put_decimal(edit out, pair.bad_number)
+  out.extend("\n  in    ")
+  @put_context(edit out, around, pair.good.address)
+  out.extend("\n  at    ")
+  @put_instruction(edit out, pair.good.address)
+}
+
+// Appends its place, its values if they differ, and a blank line.
+pub fn Phrases.put_pair(self, edit out: List<u8>, pair: Pair, around: [Part]) {
+  @put_place(edit out, pair, around)
+  if pair.good != pair.bad {
+    out.extend("\n  good  ")
+    @put_values(edit out, pair.good)
+    out.extend("\n  bad   ")
+    @put_values(edit out, pair.bad)
+  }
+
+  out.extend("\n\n")
 }
 
 // Appends one of `show`'s lines.

@@ -67,7 +67,7 @@ pub inline fn Report.add(edit self, phrases: Phrases, event: Event, around: [Par
     :unique(side, stretch) => if @shows_parting() { @put_stretch(phrases, side, stretch) }
     :rejoined(pair) => if @shows_parting() {
       @text.extend("They rejoin at")
-      @put_place(phrases, pair, around)
+      phrases.put_place(edit @text, pair, around)
       @text.extend("\n\n")
     }
   }
@@ -144,25 +144,8 @@ inline fn Report.put_number(edit self, before: Str, number: Int) {
   put_decimal(edit @text, number)
 }
 
-fn Report.put_place(edit self, phrases: Phrases, pair: Pair, around: [Part]) {
-  @put_number(" good step ", pair.good_number)
-  @put_number(", bad step ", pair.bad_number)
-  @text.extend("\n  in    ")
-  phrases.put_context(edit @text, around, pair.good.address)
-  @text.extend("\n  at    ")
-  phrases.put_instruction(edit @text, pair.good.address)
-}
-
 fn Report.put_values(edit self, phrases: Phrases, pair: Pair, around: [Part]) {
-  @put_place(phrases, pair, around)
-  if pair.good != pair.bad {
-    @text.extend("\n  good  ")
-    phrases.put_values(edit @text, pair.good)
-    @text.extend("\n  bad   ")
-    phrases.put_values(edit @text, pair.bad)
-  }
-
-  @text.extend("\n\n")
+  phrases.put_pair(edit @text, pair, around)
 }
 
 fn Report.put_parting(edit self, phrases: Phrases, pair: Pair, around: [Part]) {
@@ -213,8 +196,8 @@ pub fn Report.finish(edit self, loaded: Program, good: Outcome, bad: Outcome) ->
     return true
   }
 
-  partings = shown_text(@times_parted(), "time", @limits.partings)
-  pairs = shown_text(@differing_pairs, "pair", @limits.values)
+  partings = wording.shown_text(@times_parted(), "time", @limits.partings)
+  pairs = wording.shown_text(@differing_pairs, "pair", @limits.values)
   @text.extend("They part {partings}, and values differ in {pairs}.\n")
   false
 }
@@ -223,13 +206,4 @@ fn Report.put_run(edit self, loaded: Program, side: Side, ran: Outcome, listed: 
   outcome = wording.ending_text(loaded, ran.steps, ran.ending)
   counts = "{@tally.paired.with_commas()} paired, {listed.with_commas()} unique"
   @text.extend("The {side.name} run {outcome}: {counts}.\n")
-}
-
-fn shown_text(count: Int, noun: Str, limit: Size?) -> Text {
-  counted = count.with_noun(noun)
-  if limit is some(shown) and shown < count {
-    "{counted} ({shown.with_commas()} shown)"
-  } else {
-    counted
-  }
 }

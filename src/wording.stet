@@ -28,6 +28,15 @@ pub fn taken_text(is_taken: Bool) -> Str {
   if is_taken { "taken" } else { "not taken" }
 }
 
+pub fn shown_text(count: Int, noun: Str, limit: Size?) -> Text {
+  counted = count.with_noun(noun)
+  if limit is some(shown) and shown < count {
+    "{counted} ({shown.with_commas()} shown)"
+  } else {
+    counted
+  }
+}
+
 // Names what encloses a step. Only the innermost `depth` names are shown, so that a report on a
 // deep recursion doesn't grow with the square of its depth.
 pub type Namer { loaded: read Program, paths: read Flow, arms: Arms, depth: Size }
