@@ -4,9 +4,11 @@ import io
 import system
 import ./assembler
 import ./comparison
+import ./explanation { Opened, Question, Unexplained }
 import ./flow { Flow }
 import ./listing
 import ./ops { Code }
+import ./program { Program }
 import ./recorder
 import ./report { Limits }
 import ./trace
@@ -14,6 +16,7 @@ import ./wording
 
 const name = "tracealign"
 const runs_differ: u8 = 1
+const nothing_to_explain: u8 = 1
 const trouble: u8 = 2
 const lost_output: u8 = 101  // The runtime gives this in place of 0, but not in place of 1.
 const default_depth = 16
@@ -25,6 +28,7 @@ type Command =
   | record(program: cli.File, Record)          // run a program, and save its trace
   | show(trace: cli.File, Show)                // list a run's steps with their labels
   | diff(good: cli.File, bad: cli.File, Diff)  // line up two traces of one program
+  | why(good: cli.File, bad: cli.File, Why)    // lead from the input to what went wrong
 
 type Count = Int where 0 <= it <= 1 << 56, "has to be from 0 to 2^56"
 
@@ -46,10 +50,16 @@ data Diff {
   depth: Count = default_depth,  // show only the innermost N parts of a label
 }
 
+data Why {
+  step: Count?,                  // explain step N of the bad run
+  depth: Count = default_depth,  // show only the innermost N parts of a label
+}
+
 Options is cli.Cli { command as "COMMAND" }
 Record is cli.Cli { input as "-i --input", out as "-o --out" }
 Show is cli.Cli { first as "--from", last as "--to" }
 Diff is cli.Cli
+Why is cli.Cli
 
 // A failure whose message is ready to print.
 data Refusal { message: Text }
@@ -118,12 +128,56 @@ fn show(path: Path, options: Show) -> u8 {
 fn diff(good_path: Path, bad_path: Path, options: Diff) -> u8 {
   (loaded, good) = trace.open(good_path)
   (other, bad) = trace.open(bad_path)
-  if loaded.source != other.source {
-    fail Refusal { message: "{good_path} and {bad_path} are traces of different programs" }
-  }
+  expect_one_program(good_path, loaded, bad_path, other)
 
   limits = Limits { values: options.values, partings: options.partings }
   if comparison.print(loaded, good, bad, limits, options.depth) { 0 } else { runs_differ }
+}
+
+fn why(good_path: Path, bad_path: Path, options: Why) -> u8 {
+  (good_file, bad_file) = (open_to_read_twice(good_path), open_to_read_twice(bad_path))
+  found = good_file.fail_if_changed(() => bad_file.fail_if_changed(() => {
+    (loaded, good) = trace.read(good_file.reader())
+    (other, bad) = trace.read(bad_file.reader())
+    expect_one_program(good_path, loaded, bad_path, other)
+    explanation.report(
+      loaded,
+      Opened { source: good, file: good_file },
+      Opened { source: bad, file: bad_file },
+      Question { step: options.step, depth: options.depth },
+    )
+  })) catch Unexplained(reason) {
+    fail Refusal {
+      message: match reason {
+        :no_such_step(steps) => "--step isn't in the bad run, which has {steps.with_noun("step")}"
+        :forged =>
+          "{good_path} or {bad_path} is damaged: they differ in a way that no input explains"
+      },
+    }
+  }
+
+  text = found else {
+    Stdout.write("Nothing to explain.\n")
+    return nothing_to_explain
+  }
+
+  Stdout.write(text)
+  0
+}
+
+fn open_to_read_twice(path: Path) -> io.File {
+  file = io.open(path)
+  if file.stat().kind != :file {
+    fail Refusal { message: "{path} has to be a regular file, since `why` reads it twice" }
+  }
+
+  file
+}
+
+fn expect_one_program(good_path: Path, good: Program, bad_path: Path, bad: Program) {
+  if good.source != bad.source {
+    fail Refusal { message: "{good_path} and {bad_path} are traces of different programs" }
+  }
 }
 
 fn run(command: Command) -> u8 {
@@ -131,6 +185,7 @@ fn run(command: Command) -> u8 {
     :record(source, options) => record(source.path(), options)
     :show(file, options) => show(file.path(), options)
     :diff(good, bad, options) => diff(good.path(), bad.path(), options)
+    :why(good, bad, options) => why(good.path(), bad.path(), options)
   }
 }
 

@@ -77,7 +77,13 @@ pub spec fn Source.is_unread(self) -> Bool {
 pub fn open(path: Path) -> (Program, Source) {
   claim if succeeds { result.1.is_unread() }
 
-  var input = frames.Reader.start(io.reader(path)), payload = List<u8>(), source = List<u8>()
+  read(io.reader(path))
+}
+
+pub fn read(take file: io.Reader) -> (Program, Source) {
+  claim if succeeds { result.1.is_unread() }
+
+  var input = frames.Reader.start(file), payload = List<u8>(), source = List<u8>()
   var kind = input.read(edit payload)
   while kind is :source {
     source.extend(payload)

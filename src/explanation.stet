@@ -1,0 +1,104 @@
+// Leads from the input to what went wrong, for `why`.
+//
+// Each trace is read twice. The first pass checks all of it, and finds the numbers of the chain's
+// steps. The second fetches the values and labels of just the links that are shown.
+import io
+import ./align { Pair }
+import ./causes { Causes }
+import ./flow { Flow }
+import ./links { Link }
+import ./lookup { Found }
+import ./ops { Code }
+import ./phrases { Phrases }
+import ./program { Program }
+import ./run { Outcome }
+import ./trace { Source, Steps }
+import ./wording
+
+const spare_links = 1 << 13  // Few enough to stay in the processor's cache.
+
+// `step` is the step of the bad run that's to be explained.
+pub data Question { step: Size?, depth: Size }
+
+pub type Unexplained = no_such_step(bad_steps: Int) | forged
+
+// A trace that's open for its first pass, and the file to read again.
+pub data Opened { source: Source, file: read io.File }
+
+// Returns the report, or none if there's nothing to explain.
+pub fn report(
+  loaded: Program,
+  take good: Opened,
+  take bad: Opened,
+  question: Question,
+) -> List<u8>? {
+  paths = Flow.of(loaded)
+  code = Code.of(loaded, paths)
+  (chain, good_run, bad_run) =
+    trace_back(code, Steps.of(take good.source), Steps.of(take bad.source), question.step)
+  if question.step is some(step) and not 1 <= step <= bad_run.steps {
+    fail Unexplained.no_such_step(bad_run.steps)
+  }
+
+  last = try chain.last()
+  if loaded.code[chain[0].address] is not :input(_) { fail Unexplained.forged }
+
+  words = Phrases(loaded, paths, question.depth)
+  in_good = find_again(code, words, good.file, chain.map(link => link.good_number))
+  in_bad = find_again(code, words, bad.file, chain.map(link => link.bad_number))
+  var text = List<u8>()
+  for index, link in chain {
+    pair = Pair {
+      good_number: link.good_number,
+      bad_number: link.bad_number,
+      good: in_good[index].step,
+      bad: in_bad[index].step,
+    }
+
+    text.extend("Link {link.number} at")
+    words.put_pair(edit text, pair, in_good[index].label.around())
+  }
+
+  text.extend("The good run {wording.ending_text(loaded, good_run.steps, good_run.ending)}.\n")
+  text.extend("The bad run {wording.ending_text(loaded, bad_run.steps, bad_run.ending)}.\n")
+  text.extend("The chain has {wording.shown_text(last.number, "link", chain.size)}, and starts at ")
+  text.extend("{byte_text(in_good[0])} of the good input and {byte_text(in_bad[0])} of the bad.\n")
+  text
+}
+
+// Returns the links that are shown, and how the good run and the bad run ended.
+fn trace_back(
+  code: Code,
+  take good: Steps,
+  take bad: Steps,
+  asked: Size?,
+) -> (List<Link>, Outcome, Outcome) {
+  var causes = Causes(code, asked, spare_links)
+  totals = align.align(
+    code.paths,
+    () => good.next(code),
+    () => bad.next(code),
+    (event, _) => causes.add(event),
+  )
+
+  (some(good_ending), some(bad_ending)) =
+    (good.ending, bad.ending) else panic("align reads both traces to their ends")
+  (
+    causes.chain(good_ending, bad_ending),
+    Outcome { steps: totals.good.steps, ending: good_ending },
+    Outcome { steps: totals.bad.steps, ending: bad_ending },
+  )
+}
+
+fn find_again(code: Code, words: Phrases, file: io.File, numbers: [Int]) -> List<Found> {
+  (loaded, source) = trace.read(file.reader())
+  if loaded.source != words.loaded.source { fail file.error(:changed) }
+  found = lookup.find(code, words, source, numbers)
+  if found.size < numbers.size { fail file.error(:changed) }
+  found
+}
+
+// Where in the input an `in` read.
+fn byte_text(read: Found) -> Text {
+  if read.step.first == -1 { "the end" } else { "byte {read.bytes_read + 1}" }
+}
