@@ -114,8 +114,8 @@ inline fn Causes.differing(self, operand: Operand) -> Cell? {
 
 // The links that are shown, once both runs have ended. There are none if there's nothing to
 // explain.
-pub fn Causes.chain(self, good: Ending, bad: Ending) -> List<Link> {
-  if @last_link(good, bad) is some(last) { @links.chain(last) } else { [] }
+pub fn Causes.chain(take self, good: Ending, bad: Ending) -> List<Link> {
+  if @last_link(good, bad) is some(last) { (take @links).chain(last) } else { [] }
 }
 
 fn Causes.last_link(self, good: Ending, bad: Ending) -> Id? {

@@ -10,7 +10,7 @@ import ./program { Address, Register, register_count }
 pub data Link { number: Size, address: Address, good_number: Int, bad_number: Int }
 
 // A link's position in `Links`. It's only good until the next `tidy`.
-pub type Id = Size
+pub type Id = u32 where it < 0xffff_ffff  // So an optional one takes no more room.
 
 // What a step reads or writes.
 pub type Cell = register(Register) | word(Int)
@@ -23,7 +23,12 @@ pub type Holder = cell(Cell) | role(Role)
 const role_count = Role.all.size
 
 // `earlier` is its cause, or once that's dropped, the nearest link before it that's shown.
-data Node { link: Link, earlier: Id? }
+// There may be millions, so this is kept to 32 bytes.
+data Node { number: Size, good_number: Int, bad_number: Int, address: u32, earlier: Id? }
+
+fn Node.link(self) -> Link {
+  Link { number: @number, address: @address, good_number: @good_number, bad_number: @bad_number }
+}
 
 // `held` has the registers' links, and then the roles'. At least `spare` links are added between
 // two prunings.
@@ -41,15 +46,15 @@ pub fn Links.new(instructions: Size, spare: Size) -> Links {
 }
 
 pub inline fn Links.add(edit self, pair: Pair, cause: Id?) -> Id {
-  link = Link {
-    number: if cause is some(id) { @nodes[id].link.number + 1 } else { 1 },
-    address: pair.good.address,
+  @nodes.push(Node {
+    number: if cause is some(id) { @nodes[id].number + 1 } else { 1 },
     good_number: pair.good_number,
     bad_number: pair.bad_number,
-  }
+    address: u32(pair.good.address),
+    earlier: cause,
+  })
 
-  @nodes.push(Node { link, earlier: cause })
-  @nodes.size - 1
+  Id(@nodes.size - 1)
 }
 
 pub inline fn Links.get(self, holder: Holder) -> Id? {
@@ -72,47 +77,63 @@ pub inline fn Links.set(edit self, holder: Holder, link: Id?) {
   }
 }
 
-// Pruning takes time in proportion to what's kept, so it waits for half as many new links.
+// Pruning takes time in proportion to what's kept, so it waits for a quarter as many new links.
 pub inline fn Links.tidy(edit self) {
   if @nodes.size < @prune_at { return }
-  var is_held = List.filled(@nodes.size, false)
+  var is_kept = List.filled(@nodes.size, false)
   for link in @held {
-    if link is some(id) { is_held[id] = true }
+    if link is some(id) { is_kept[id] = true }
   }
 
-  for _, id in @words { is_held[id] = true }
+  for _, id in @words { is_kept[id] = true }
 
-  (kept, moved_to) = pruned(@nodes, is_held, @instructions)
-  @nodes.clear()
-  @nodes.extend(kept)
+  moved_to = prune(edit @nodes, is_kept, @instructions)
   for edit link in @held { link = link.map(id => moved_to[id]) }
   for _, edit id in @words { id = moved_to[id] }
-  @prune_at = @nodes.size + max(@spare, (@nodes.size + @words.size) / 2)
+  @prune_at = @nodes.size + max(@spare, (@nodes.size + @words.size) / 4)
 }
 
 // The links that are shown of the chain that ends with `last`, from first to last.
-pub fn Links.chain(self, last: Id) -> List<Link> {
-  is_held = List.filled_by(@nodes.size, id => id == last)
-  pruned(@nodes, is_held, @instructions).0.map(node => node.link)
+pub fn Links.chain(take self, last: Id) -> List<Link> {
+  var nodes = take @nodes
+  is_kept = List.filled_by(nodes.size, id => id == last)
+  _ = prune(edit nodes, is_kept, @instructions)
+  nodes.map(node => node.link())
 }
 
-// Returns the links that are held or are shown before one that is, and each held link's new id.
+// Leaves just the links that are marked, and those that are shown before them. Returns their new
+// ids.
+fn prune(edit nodes: List<Node>, take is_kept: List<Bool>, instructions: Size) -> List<Id> {
+  mark_shown(edit nodes, edit is_kept, instructions)
+  var moved_to = List<Id>.filled(nodes.size, 0), kept = 0
+  for id in 0..nodes.size {
+    if not is_kept[id] { continue }
+    nodes[kept] = Node { ..nodes[id], earlier: nodes[id].earlier.map(earlier => moved_to[earlier]) }
+    moved_to[id] = Id(kept)
+    kept += 1
+  }
+
+  nodes.truncate(kept)
+  moved_to
+}
+
+// Marks the links that are shown before a marked one, and points each at the one that's shown
+// before it.
 //
 // Chains share their beginnings, so they form trees. A depth-first walk knows at each link which
 // instructions its chain has had, in a time that doesn't depend on the program's size.
-fn pruned(nodes: [Node], is_held: [Bool], instructions: Size) -> (List<Node>, List<Id>) {
-  forest = Forest.of(nodes, is_held)
-  var kept = List<Node>(), moved_to = List<Id>.filled(nodes.size, 0)
+fn mark_shown(edit nodes: [Node], edit is_kept: [Bool], instructions: Size) {
+  forest = Forest.of(nodes, is_kept)
   var is_in_chain = List.filled(instructions, false)
 
-  // `shown` is the new id of the last link that's shown of the chain so far.
+  // `shown` is the last link that's shown of the chain so far.
   var pending = List<(Id, Id?)>(), shown: Id? = none, next = forest.first_root
   loop {
     id = next else {
       (sibling, shared) = pending.pop() else break
       while shown != shared and shown is some(left) {
-        is_in_chain[kept[left].link.address] = false
-        shown = kept[left].earlier
+        is_in_chain[nodes[left].address] = false
+        shown = nodes[left].earlier
       }
 
       next = sibling
@@ -120,35 +141,27 @@ fn pruned(nodes: [Node], is_held: [Bool], instructions: Size) -> (List<Node>, Li
     }
 
     if forest.next_sibling[id] is some(sibling) { pending.push((sibling, shown)) }
-    link = nodes[id].link
-    is_first = not replace(edit is_in_chain[link.address], true)
-    if is_first or is_held[id] {
-      moved_to[id] = kept.size
-      kept.push(Node { link, earlier: shown })
-    }
-
-    if is_first { shown = moved_to[id] }
+    nodes[id].earlier = shown
+    if not replace(edit is_in_chain[nodes[id].address], true) { (is_kept[id], shown) = (true, id) }
     next = forest.first_child[id]
   }
-
-  (kept, moved_to)
 }
 
-// The links that lead to a held one. A link's children are those that it comes just before.
+// The links that lead to a marked one. A link's children are those that it comes just before.
 data Forest { first_root: Id? = none, first_child: List<Id?>, next_sibling: List<Id?> }
 
-fn Forest.of(nodes: [Node], is_held: [Bool]) -> Forest {
+fn Forest.of(nodes: [Node], is_kept: [Bool]) -> Forest {
   var forest = Forest {
     first_child: List.filled(nodes.size, none),
     next_sibling: List.filled(nodes.size, none),
   }
 
   for id, node in reverse nodes {
-    if not is_held[id] and forest.first_child[id] is none { continue }
+    if not is_kept[id] and forest.first_child[id] is none { continue }
     forest.next_sibling[id] = if node.earlier is some(parent) {
-      replace(edit forest.first_child[parent], id)
+      replace(edit forest.first_child[parent], Id(id))
     } else {
-      replace(edit forest.first_root, id)
+      replace(edit forest.first_root, Id(id))
     }
   }
 
