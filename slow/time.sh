@@ -41,3 +41,4 @@ for input in changed extra; do
 done
 
 measure show show good.trace --from 104000001 --to 104000050
+measure why why good.trace extra.trace

@@ -111,3 +111,35 @@ diff_old() { measure 1 diff "old$1" "parted$1"; }
 show_old() { measure 0 show "old$1"; }
 
 for command in diff_old show_old; do expect_steady 1 2048 $command $tiny $short; done
+
+# In each pass, one chain grows, and another starts afresh and is left in one of 1,024 words. The
+# last word of memory is used too, and the runs fork.
+cat > chains.asm <<'END'
+fn main
+  in r9
+  set r8, r9
+again:
+  band r3, r2, 1023
+  store r3, r1
+  store 1048575, r8
+  load r8, 1048575
+  beq r9, 0, skip
+  add r4, r4, 1
+skip:
+  add r2, r2, 1
+  in r1
+  bge r1, 0, again
+  out r8
+  ret
+END
+
+for size in $tiny $long; do
+  input 0 $size a | "$PROGRAM" record chains.asm -i - -o one$size > /dev/null 2>&1
+  input 1 $size b | "$PROGRAM" record chains.asm -i - -o other$size > /dev/null 2>&1
+done
+
+why_chains() { measure 0 why "one$1" "other$1"; }
+why_old() { measure 0 why "old$1" "parted$1" --step 8; }
+
+expect_steady 1 2048 why_chains $tiny $long
+expect_steady 1 2048 why_old $tiny $short
