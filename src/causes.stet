@@ -43,6 +43,12 @@ pub inline fn Causes.add(edit self, event: Event) {
 }
 
 inline fn Causes.add_pair(edit self, pair: Pair) {
+  // A pair is made a link just if its values differ, and an `in` has no cause.
+  claim Links.add.calls.size == Int(pair.good != pair.bad)
+  claim before Links.add(_, added, cause) {
+    added == pair and if old @code.paths.code[pair.good.address] is :input(_) { cause is none }
+  }
+
   instruction = @code.paths.code[pair.good.address]
   var link: Id? = none, is_parting = false
   if pair.good != pair.bad {

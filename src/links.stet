@@ -20,7 +20,7 @@ pub type Role = parting | first_output | asked_for
 
 pub type Holder = cell(Cell) | role(Role)
 
-const role_count = Role.all.size
+const held_count = register_count + Role.all.size
 
 // `earlier` is its cause, or once that's dropped, the nearest link before it that's shown.
 // There may be millions, so this is kept to 32 bytes.
@@ -37,7 +37,7 @@ pub type Links {
   spare: Size,
   prune_at: Size,
   nodes: List<Node> = [],
-  held: List<Id?> = List.filled(register_count + role_count, none),
+  held: [Id?; held_count] = [none; held_count],
   words: Map<Int, Id> = Map(),
 }
 
@@ -45,7 +45,14 @@ pub fn Links.new(instructions: Size, spare: Size) -> Links {
   Links { instructions, spare, prune_at: spare }
 }
 
+pub spec fn Links.link(self, id: Id?) -> Link? { @nodes.get(try id)?.link() }
+
 pub inline fn Links.add(edit self, pair: Pair, cause: Id?) -> Id {
+  // It has the pair's steps, and the number after its cause's.
+  claim @link(result) is some(added)
+    and (added.good_number, added.bad_number) == (pair.good_number, pair.bad_number)
+    and added.number == 1 + (old @link(cause)?.number else 0)
+
   @nodes.push(Node {
     number: if cause is some(id) { @nodes[id].number + 1 } else { 1 },
     good_number: pair.good_number,
@@ -79,22 +86,54 @@ pub inline fn Links.set(edit self, holder: Holder, link: Id?) {
 
 // Pruning takes time in proportion to what's kept, so it waits for a quarter as many new links.
 pub inline fn Links.tidy(edit self) {
-  if @nodes.size < @prune_at { return }
-  var is_kept = List.filled(@nodes.size, false)
-  for link in @held {
-    if link is some(id) { is_kept[id] = true }
+  // Each register, word and role still holds the same link.
+  claim every holder: Holder {
+    @link(@get(holder)) == (old self).link((old self).get(holder))
   }
 
-  for _, id in @words { is_kept[id] = true }
-
-  moved_to = prune(edit @nodes, is_kept, @instructions)
-  for edit link in @held { link = link.map(id => moved_to[id]) }
-  for _, edit id in @words { id = moved_to[id] }
+  if @nodes.size < @prune_at { return }
+  moved_to = prune(edit @nodes, @marks_for_held(), @instructions)
+  renumber(edit @held, edit @words, moved_to)
   @prune_at = @nodes.size + max(@spare, (@nodes.size + @words.size) / 4)
+}
+
+fn Links.marks_for_held(self) -> List<Bool> {
+  claim result.size == @nodes.size
+  claim every link in @held {
+    if link is some(id) { result.get(id) == true }
+  }
+
+  claim every _, id in @words { result.get(id) == true }
+
+  var marks = List.filled(@nodes.size, false)
+  for link in @held {
+    if link is some(id) { marks[id] = true }
+  }
+
+  for _, id in @words { marks[id] = true }
+  marks
+}
+
+fn renumber(edit held: [Id?], edit words: Map<Int, Id>, moved_to: [Id]) {
+  claim every index, link in old held {
+    held[index] == if link is some(id) { moved_to.get(id) } else { none }
+  }
+
+  claim every address: Int {
+    words.get(address) == if (old words).get(address) is some(id) { moved_to.get(id) } else { none }
+  }
+
+  for edit link in held { link = link.map(id => moved_to[id]) }
+  for _, edit id in words { id = moved_to[id] }
 }
 
 // The links that are shown of the chain that ends with `last`, from first to last.
 pub fn Links.chain(take self, last: Id) -> List<Link> {
+  claim if (old self).link(last) is some(link) { result.has(link) }
+  claim every link in result {
+    any node in old @nodes { node.link() == link }
+  }
+
   var nodes = take @nodes
   is_kept = List.filled_by(nodes.size, id => id == last)
   _ = prune(edit nodes, is_kept, @instructions)
@@ -104,9 +143,32 @@ pub fn Links.chain(take self, last: Id) -> List<Link> {
 // Leaves just the links that are marked, and those that are shown before them. Returns their new
 // ids.
 fn prune(edit nodes: List<Node>, take is_kept: List<Bool>, instructions: Size) -> List<Id> {
+  require is_kept.size == nodes.size
+
+  // No marked link is lost or changed, and no link is made up.
+  claim result.size == (old nodes).size and every id, is_marked in old is_kept {
+    if is_marked { nodes.get(result[id])?.link() == (old nodes)[id].link() }
+  }
+
+  claim every node in nodes {
+    any earlier in old nodes { earlier.link() == node.link() }
+  }
+
   mark_shown(edit nodes, edit is_kept, instructions)
   var moved_to = List<Id>.filled(nodes.size, 0), kept = 0
   for id in 0..nodes.size {
+    invariant kept <= id and nodes.size == (old nodes).size and moved_to.size == nodes.size
+    invariant every later in id..nodes.size { nodes[later].link() == (old nodes)[later].link() }
+    invariant every done in 0..id {
+      if is_kept[done] {
+        moved_to[done] < kept and nodes[moved_to[done]].link() == (old nodes)[done].link()
+      }
+    }
+
+    invariant every node in nodes[..kept] {
+      any earlier in old nodes { earlier.link() == node.link() }
+    }
+
     if not is_kept[id] { continue }
     nodes[kept] = Node { ..nodes[id], earlier: nodes[id].earlier.map(earlier => moved_to[earlier]) }
     moved_to[id] = Id(kept)
@@ -123,6 +185,11 @@ fn prune(edit nodes: List<Node>, take is_kept: List<Bool>, instructions: Size) -
 // Chains share their beginnings, so they form trees. A depth-first walk knows at each link which
 // instructions its chain has had, in a time that doesn't depend on the program's size.
 fn mark_shown(edit nodes: [Node], edit is_kept: [Bool], instructions: Size) {
+  claim every id, node in nodes { node.link() == (old nodes)[id].link() }
+  claim every id, is_marked in old is_kept {
+    if is_marked { is_kept[id] }
+  }
+
   forest = Forest.of(nodes, is_kept)
   var is_in_chain = List.filled(instructions, false)
 
