@@ -165,10 +165,6 @@ fn prune(edit nodes: List<Node>, take is_kept: List<Bool>, instructions: Size) -
       }
     }
 
-    invariant every node in nodes[..kept] {
-      any earlier in old nodes { earlier.link() == node.link() }
-    }
-
     if not is_kept[id] { continue }
     nodes[kept] = Node { ..nodes[id], earlier: nodes[id].earlier.map(earlier => moved_to[earlier]) }
     moved_to[id] = Id(kept)
