@@ -35,13 +35,17 @@ fn checked_chain(
 }
 
 test "any runs have the plain version's chain" (_: u8) {
-  loaded = if Sim.below(4) == 0 { any_program() } else { any_calculation() }
-  for _ in 0..3 {
+  set_time_limit(120s)
+  for _ in 0..25 {
+    loaded = if Sim.below(6) == 0 { any_program() } else { any_calculation() }
+
+    // Unrelated inputs make several things differ at once, so that the order of the rules matters.
     input = any_input().first_items(sim.one_of([4, 12, 80]))
-    good = record(loaded, input, sim.one_of([200, 200, Sim.below(200)]))
-    bad = record(loaded, changed(changed(input)), sim.one_of([200, 200, Sim.below(200)]))
+    other = if Sim.below(3) == 0 { changed(input) } else { input.map(_ => u8(Sim.below(4))) }
+    good = record(loaded, input, sim.one_of([120, 120, Sim.below(120)]))
+    bad = record(loaded, other, sim.one_of([120, 120, Sim.below(120)]))
     _ = checked_chain(loaded, good, bad, none, spare_links: sim.one_of([0, 5, 1000]))
-    for _ in 0..min(3, bad.steps.size) {
+    for _ in 0..min(6, bad.steps.size) {
       _ = checked_chain(loaded, good, bad, 1 + Sim.below(bad.steps.size), spare_links: 0)
     }
   }

@@ -68,7 +68,7 @@ pub fn any_calculation() -> Program {
   size = 2 + Sim.below(12)
   lines = List.filled_by(size, i => "p{i}:\n{any_calculation_step(i + 1 + Sim.below(size - i))}\n")
   last = sim.one_of(["ret", "out r1\nret", "halt r1", "beq r1, r2, p0\nhalt 1"])
-  assemble("fn main\n{lines.join("")}p{size}:\nin r0\nbge r0, 0, p0\n{last}\n")
+  assemble("fn main\nin r1\nin r2\n{lines.join("")}p{size}:\nin r0\nbge r0, 0, p0\n{last}\n")
 }
 
 fn any_calculation_step(ahead: Int) -> Text {
