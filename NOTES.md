@@ -6,6 +6,11 @@
   compares it. So the last link then comes from an `out`, if there is one.
 - **What should `why` say of a forged trace whose chain leads back to no `in`?** `diff` accepts one,
   but no run could have had its values, and rule 8 asks for real ones. For now it's refused with 2.
+- **May `why` need more memory as its chains reach more instructions?** For now it does, which is
+  a loose reading of rule 6. Each word's chain keeps a link for each instruction that it has been
+  through, so a longer run can need more until the chains stop reaching new ones. The ceiling is the
+  words that are used times the program's size, however long the run. Doing without that would take
+  a search backward, and several more passes over the traces.
 
 ## Rules that must always hold
 1. Two steps are paired only if they are the same instruction, in the same calls and loop passes.

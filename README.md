@@ -1,12 +1,14 @@
 # tracealign
 
 Lines up a good run of a program with a bad one, and shows where they part, where they rejoin, and
-the first values that differ. The programs are for a small invented machine, described below.
+the first values that differ. It also leads from the input to what went wrong. The programs are for
+a small invented machine, described below.
 
     stet build -o tracealign
     ./tracealign record examples/scores.asm -i examples/good.txt -o good.trace
     ./tracealign record examples/scores.asm -i examples/bad.txt -o bad.trace
     ./tracealign diff good.trace bad.trace
+    ./tracealign why good.trace bad.trace
     ./tracealign show bad.trace --from 36 --to 45
 
 The inputs are `72 10 95` and `72 100 95`. Here is part of [the report](examples/report.txt):
@@ -31,15 +33,49 @@ The inputs are `72 10 95` and `72 100 95`. Here is part of [the report](examples
 |-|-|-|
 | `record PROGRAM -o TRACE` | Runs a program, and saves its trace | `-i FILE` is its input, or `-` for standard input. `--max-steps N` stops a run that may never end |
 | `diff GOOD BAD` | Reports on two traces of one program | `--values N` shows the first N differing values (3). `--partings N` shows only the first N partings |
+| `why GOOD BAD` | Prints a chain of causes, from the input to what went wrong | `--step N` explains step N of the bad run |
 | `show TRACE` | Lists each step's number, label, instruction and values, between tabs | `--from N`, `--to N` |
 
-`diff` and `show` print the innermost 16 parts of a label, or `--depth N`. `diff` exits with 0 if
-the runs are the same and 1 if they differ. Each command exits with 2 for a bad file or option, and
-with 101 if its output couldn't be written.
+`diff`, `why` and `show` print the innermost 16 parts of a label, or `--depth N`. `diff` exits with
+0 if the runs are the same and 1 if they differ. `why` exits with 0, or with 1 if there's nothing to
+explain. Each command exits with 2 for a bad file or option, and with 101 if its output couldn't be
+written.
 
 If Ctrl-C or a closed output pipe stops `record`, it saves no trace. It leaves a hidden
 `.NAME.*.saving~` file, until the next `record` to that name. To keep the start of a run, use
 `--max-steps`.
+
+## Explaining a failure
+`why` prints one chain of causes. Each link is a pair of steps whose values differ. In
+[the example's chain](examples/why.txt), the fourth link is the bug:
+
+    Link 4 at good step 44, bad step 49
+      in    main > scores pass 2 > line 7 not taken
+      at    line 11: store r1, r2
+      good  1 to address 1
+      bad   1 to address 10
+
+A *fork* is a paired branch that sends the runs to different instructions. A unique step *stands
+for* the last pair before it, if that's a fork. A paired step stands for its pair, if their values
+differ. Other steps stand for nothing.
+
+To find a link's cause, take the first thing that it read whose value differs between the runs:
+operands from left to right, then a load's word. Find each run's last earlier write, if any, to that
+register or word. The cause is the later of the pairs that those writes stand for. An `in` has no
+cause, and is link 1.
+
+The last link is given by the first of these that applies. If there's none, `why` prints
+`Nothing to explain.`
+1. With `--step N`, only what step N of the bad run stands for. A step that it doesn't have is
+   refused.
+2. If the runs end differently, and their last pair is a fork or a `halt`: that pair.
+3. If both runs go from their last pair to the same instruction, and one faults while the other
+   carries it out: the cause of that divisor or address.
+4. The earliest pair that an `out` of either run stands for.
+
+Loops make long chains, so a link is left out if an earlier one has its instruction, unless it's the
+last. It keeps its number. The report ends with how each run ended, the chain's length, and the byte
+of each input that link 1 read, counting from 1.
 
 ## How it works
 Each step is labeled with the calls, branches and loop passes that enclose it, which is called
@@ -50,7 +86,7 @@ labels are paired, and the rest are unique. A loop's pass count leaves the label
 A trace doesn't store each step's values. It's cut into chunks of about 10,000 steps, and each has
 the input bytes and memory words that it took, and a checkpoint of the registers and the label at
 its end. Replaying a chunk gives all the rest, so `diff` and `show` share the chunks among the
-cores. Each trace is read once, and may be a pipe. `STET_CORES=1` keeps the tool to one core.
+cores. They read each trace once, so it may be a pipe. `STET_CORES=1` keeps the tool to one core.
 
 `slow/time.sh ./tracealign` times runs of examples/lines.asm, which take 104 million steps and make
 traces of 7 MB. On a machine with four cores:
@@ -60,6 +96,7 @@ traces of 7 MB. On a machine with four cores:
 | `record` | 0.19 s | 0.20 s | 3 MB |
 | `diff`, with one number changed | 0.05 s | 0.18 s | 4 MB |
 | `diff`, with an extra line, and a report of over 500 MB | 0.18 s | 0.63 s | 8 MB |
+| `why`, with an extra line | 6 s | 6 s | 4 MB |
 | `show`, 50 steps near the end | 0.05 s | 0.17 s | 4 MB |
 
 Runs of a billion steps took about the same memory. Comparing calls a million deep took 52 MB.
@@ -67,6 +104,13 @@ Runs of a billion steps took about the same memory. Comparing calls a million de
 Traces from the first version of the tool, which stored every value, still open. If either trace is
 one, `diff` uses the *plain aligner*, which takes one step at a time and needs 2 to 4 s for those
 runs.
+
+`why` always uses the plain aligner. As it goes, it keeps a chain for each register and word whose
+last write stands for a pair, with just the links that could be shown. Then it reads the traces
+again for the values and labels of one chain, so it refuses a pipe. However long the runs are, it
+keeps at most one link for each instruction in each of those chains, and their last links. But that
+can be a lot: a link takes about 60 bytes, and separate chains through six instructions in all 2^20
+words took 480 MB, and 14 s for 100 million steps.
 
 ## The machine
 It has 16 registers, `r0` to `r15`, and 2^20 words of memory. They hold signed 64-bit numbers, start
@@ -134,6 +178,13 @@ Of the engine, which records and replays:
   the call that's in its label. Those are only tested.
 - The arithmetic never crashes the tool, and has no answer only for a division by zero.
 
+Of `why`, where finding the causes is only tested:
+- Of the pairs that it's given, just those whose values differ are made links, and an `in` is given
+  no cause.
+- A link has its pair's step numbers, and the number after that of the cause that it was given.
+- Dropping links to save memory never changes the link that a register or a word leads to. The chain
+  that's picked for the report has the last link that was chosen, and no link that wasn't made.
+
 ### Checked on every run
 The proofs rest on these. If one failed, the tool would stop with 101 and print no summary.
 - The program's translation for the engine has the same operations, operands and jumps as its text
@@ -164,11 +215,16 @@ stopped are taken on their checksums, which catch damage but not forgery.
   lists the same steps as the plain one. Its whole report is compared with the plain aligner's on
   generated programs, with chunks and jobs that are small enough to end anywhere, and on traces with
   forged chunks.
+- Which link `why` takes as a cause or as the last, which links it shows and in what order, and
+  their values, labels and bytes. Its whole report is compared with a slow version that searches
+  backward through both runs, on generated programs in both formats. It's also tested to refuse the
+  forged traces that `diff` does.
 - That the output is the same on 1, 2, 3 and 8 real cores and in both formats, with limits that run
   out in the middle of a long comparison (test/cores.sh).
 - That memory doesn't grow with a run, its input or its report, or when one run is far longer than
   the other (test/memory.sh). It compares the peak at two sizes, so it would miss a leak of less
-  than 2 MB in 64 million steps.
+  than 2 MB in 64 million steps. It also tries `why`, on one long chain and many short ones.
+- That `why` is quick on a chain of 50 million links, a large program and deep calls (test/why.sh).
 - That neither a deep run beside a long one nor a large program makes `diff` slow (test/large.sh).
 - That `record` never replaces a file that it reads, and ends though its input doesn't
   (test/record.sh).
