@@ -171,8 +171,8 @@ Of the engine, which records and replays:
 - After any number of steps, it has the registers, memory, unread input and next instruction of a
   model of the machine, in src/model.stet. It exits only where the model does. It faults only where
   the model does, or when its own count of open calls is at the limit. That this applies is proved
-  for `record` and the fast aligner, and not for `show` or for a new trace that's compared with an
-  old one.
+  for `record` and the fast aligner, and not for `show`, `why` or a new trace that's compared with
+  an old one.
 - The model goes to the instruction that the program names. But it shares its arithmetic and its
   comparisons with the engine, takes the loops in a label from the engine's tables, and returns to
   the call that's in its label. Those are only tested.
