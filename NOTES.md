@@ -1,16 +1,7 @@
 # Notes
 
 ## Open questions
-- **For `why`, do two runs end differently if they exit with one status at different lines?** For
-  now they don't. An ending has a line only if the run was stopped, as `record` words it and `diff`
-  compares it. So the last link then comes from an `out`, if there is one.
-- **What should `why` say of a forged trace whose chain leads back to no `in`?** `diff` accepts one,
-  but no run could have had its values, and rule 8 asks for real ones. For now it's refused with 2.
-- **May `why` need more memory as its chains reach more instructions?** For now it does, which is
-  a loose reading of rule 6. Each word's chain keeps a link for each instruction that it has been
-  through, so a longer run can need more until the chains stop reaching new ones. The ceiling is the
-  words that are used times the program's size, however long the run. Doing without that would take
-  a search backward, and several more passes over the traces.
+None.
 
 ## Rules that must always hold
 1. Two steps are paired only if they are the same instruction, in the same calls and loop passes.
@@ -21,11 +12,14 @@
    really had.
 5. A trace that is damaged, cut short or from another program is refused. It never passes for a run
    that differs or one that matches.
-6. A longer run needs no more memory, unless its calls go deeper. In `why`, nor does a longer run or
-   chain, unless the program uses more words or deeper calls.
+6. A longer run needs no more memory, unless its calls go deeper. Nor does a longer stretch, with
+   `--expand`. `why` may also need more as its chains reach more words and instructions, but only up
+   to the words that are used times the program's size, however long the run or the chain.
 7. The output is the same on any number of cores, and for a trace in either format.
 8. Every link that `why` gives is a true pair, with the values that the runs really had, and each
    link after the first is caused by the one numbered before it.
+9. With `--expand`, the steps under a heading are just the ones that it names, in order, each as
+   `show` gives it. The rest of the report, and the exit code, are the same as without it.
 
 ## Other rules that a user would notice
 - A loop's pass starts at its head, which is where it's entered, and the loop is named by the label
@@ -60,9 +54,14 @@
 - `record` writes only the new format, which the first version of the tool says isn't a trace.
 - `diff` prints as it reads. If it meets damage, it stops with 2 and prints no summary. The report
   then leaves out the damaged chunk, or up to some 100,000 steps if the checksums were right.
+- `diff --expand` refuses a pipe, even if it has no stretch to show. It also refuses a trace that
+  changes while it's read, which it may only notice at the end. It then prints no summary.
 - `show --to` doesn't look past the chunk that has that step.
 - `why` reads both traces to their ends before it prints anything, even with `--step`. It refuses a
   pipe, a trace that changes while it's read, and `--step 0`.
+- Two runs that exit with one status end the same way, even at different lines. So `why` then takes
+  its last link from an `out`, if there is one.
+- `why` refuses a forged trace whose chain leads back to no `in`, with 2, though `diff` accepts it.
 - For `why`, a branch whose target is the next instruction is never a fork. A branch that sends the
   runs different ways is one even if a run ends before its next step.
 - For `why`, reaching the step limit isn't a fault, and a run that reaches it at an instruction
