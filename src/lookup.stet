@@ -1,10 +1,10 @@
-// Finds a few of a run's steps by their numbers. It skips the chunks that have none of them, so
-// it's only for a trace that has been checked already.
-import ./label { Label }
+// Finds some of a run's steps by their numbers. It skips the chunks that have none of them, so
+// it's only for steps that have been checked already.
+import ./label { Label, Part }
 import ./old_trace
 import ./ops { Code }
 import ./phrases { Phrases }
-import ./replay { Replay }
+import ./replay { Portion, Replay }
 import ./run { Step }
 import ./trace { Source }
 
@@ -13,58 +13,99 @@ pub data Found { step: Step, label: Label, bytes_read: Size }
 
 // `numbers` have to rise. The result stops short if the run does.
 pub fn find(code: Code, words: Phrases, take source: Source, numbers: [Int]) -> List<Found> {
+  var cursor = Cursor.of(source), found = List<Found>()
+  for number in numbers {
+    step = cursor.go_to(code, number) else break
+    label = words.visible_label(cursor.around(), step.address)
+    found.push(Found { step, label, bytes_read: cursor.bytes_read() })
+  }
+
+  found
+}
+
+// Goes forward through a trace, and reads no further than the step that it's asked for.
+pub type Cursor = old(OldCursor) | new(NewCursor)
+
+pub fn Cursor.of(take source: Source) -> Cursor {
   match take source {
-    :old(reader) => find_in_old(code, words, reader, numbers)
-    :new(reader) => find_in_new(code, words, reader, numbers)
+    :old(reader) => :old(OldCursor { reader })
+    :new(reader) => {
+      portion = reader.start()
+      :new(NewCursor { reader, portion })
+    }
   }
 }
 
-fn find_in_old(
-  code: Code,
-  words: Phrases,
-  take reader: old_trace.Reader,
-  numbers: [Int],
-) -> List<Found> {
-  var found = List<Found>(), position = Label {}, steps = 0, bytes_read = 0
-  while numbers.get(found.size) is some(number) and reader.next(code.paths.code) is some(step) {
-    steps += 1
-    _ = position.move_to(code.paths, step.address)
-    if steps == number {
-      found.push(Found {
-        step,
-        label: words.visible_label(position.around(), step.address),
-        bytes_read,
-      })
+// Returns none if the run ends first. `number` has to be higher than it was the last time.
+pub fn Cursor.go_to(edit self, code: Code, number: Int) -> Step? {
+  match edit self {
+    :old(cursor) => cursor.go_to(code, number)
+    :new(cursor) => cursor.go_to(code, number)
+  }
+}
+
+// The calls and passes that enclose the step that it went to.
+pub fn Cursor.around(self) -> [Part] {
+  match self {
+    :old(cursor) => cursor.position.around()
+    :new(cursor) => cursor.replay().place.around[..]
+  }
+}
+
+// How much input was read before that step.
+fn Cursor.bytes_read(self) -> Size {
+  match self {
+    :old(cursor) => cursor.bytes_read
+    :new(cursor) => cursor.earlier_bytes + cursor.replay().bytes_read()
+  }
+}
+
+// `reads_byte` is of the last step that was taken, and `bytes_read` of those before it.
+pub type OldCursor {
+  reader: old_trace.Reader,
+  position: Label = Label {},
+  steps: Size = 0,
+  bytes_read: Size = 0,
+  reads_byte: Bool = false,
+}
+
+fn OldCursor.go_to(edit self, code: Code, number: Int) -> Step? {
+  require number > @steps
+
+  loop {
+    step = try @reader.next(code.paths.code)
+    @steps += 1
+    _ = @position.move_to(code.paths, step.address)
+    @bytes_read += Int(@reads_byte)
+    @reads_byte = code.paths.code[step.address] is :input(_) and step.first != -1
+    if @steps == number { return step }
+  }
+}
+
+// `portion` has the last chunk that was read, and `playing` is just before one of its steps.
+pub type NewCursor {
+  reader: trace.Reader,
+  portion: Portion,
+  playing: Replay? = none,
+  earlier_bytes: Size = 0,
+}
+
+fn NewCursor.go_to(edit self, code: Code, number: Int) -> Step? {
+  while @portion.steps_after() < number {
+    if @portion.chunks.first() is some(passed) {
+      @earlier_bytes += passed.input.size
+      @portion = try @portion.following()
     }
 
-    if code.paths.code[step.address] is :input(_) and step.first != -1 { bytes_read += 1 }
+    @portion.chunks.push(@reader.next())
+    @playing = none
   }
 
-  found
+  if @playing is none { @playing = Replay(code, @portion) }
+  edit playing = @playing else panic("it was just started")
+  unwanted = number - 1 - playing.steps
+  if unwanted != 0 { playing.advance(code, @portion, unwanted) }
+  playing.peek(code, @portion)
 }
 
-fn find_in_new(
-  code: Code,
-  words: Phrases,
-  take reader: trace.Reader,
-  numbers: [Int],
-) -> List<Found> {
-  var found = List<Found>(), portion = reader.start(), earlier_bytes = 0
-  while found.size < numbers.size {
-    portion.chunks.push(reader.next())
-    if numbers[found.size] <= portion.steps_after() {
-      var playing = Replay(code, portion)
-      while numbers.get(found.size) is some(number) and number <= portion.steps_after() {
-        if playing.steps < number - 1 { playing.advance(code, portion, number - 1 - playing.steps) }
-        step = playing.peek(code, portion)
-        label = words.visible_label(playing.place.around, step.address)
-        found.push(Found { step, label, bytes_read: earlier_bytes + playing.bytes_read() })
-      }
-    }
-
-    earlier_bytes += portion.chunks[0].input.size
-    portion = portion.following() else break
-  }
-
-  found
-}
+fn NewCursor.replay(self) -> read Replay { @playing else panic("it has gone to a step") }

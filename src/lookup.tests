@@ -1,7 +1,9 @@
 import sim
 import system { FakeDisk }
+import ./assembler { assemble }
 import ./chunking { chunks_of, file_of }
 import ./flow { Flow }
+import ./frames { Refused }
 import ./old_writer
 import ./recorder { Settings }
 import ./recording { record }
@@ -32,4 +34,18 @@ test "it finds the steps that were asked for, in either format, as far as the ru
 
   expect find(code, words, trace.open("new").1, numbers) == expected
   expect find(code, words, trace.open("old").1, numbers) == expected
+}
+
+test "a cursor reads nothing after the chunk that has its step" {
+  loaded = assemble("fn main\nagain:\nadd r1, r1, 1\njmp again")
+  chunks = chunks_of(loaded, "", Settings { max_steps: 200, chunk_steps: 9 })
+  Fs.files["cut"] = file_of(loaded, chunks[..3])  // Each chunk has 10 steps.
+
+  paths = Flow.of(loaded)
+  code = Code.of(loaded, paths)
+  var cursor = Cursor.of(trace.open("cut").1)
+  expect cursor.go_to(code, 29) == Step { address: 0, first: 15 }
+  expect cursor.go_to(code, 30) == Step { address: 1 }
+  expect cursor.around() == [Part { address: 0, pass: 15 }]
+  expect cursor.go_to(code, 31) fails Refused { file: "cut", problem: :cut_short }
 }
