@@ -12,7 +12,7 @@ import ./ops { Code }
 import ./phrases { Phrases }
 import ./program { Program }
 import ./run { Outcome }
-import ./trace { Source, Steps }
+import ./trace { Opened, Steps }
 import ./wording
 
 const spare_links = 1 << 13  // Few enough to stay in the processor's cache.
@@ -21,9 +21,6 @@ const spare_links = 1 << 13  // Few enough to stay in the processor's cache.
 pub data Question { step: Size?, depth: Size }
 
 pub type Unexplained = no_such_step(bad_steps: Int) | forged
-
-// A trace that's open for its first pass, and the file to read again.
-pub data Opened { source: Source, file: read io.File }
 
 // Returns the report, or none if there's nothing to explain.
 pub fn report(
@@ -91,9 +88,7 @@ fn trace_back(
 }
 
 fn find_again(code: Code, words: Phrases, file: io.File, numbers: [Int]) -> List<Found> {
-  (loaded, source) = trace.read(file.reader())
-  if loaded.source != words.loaded.source { fail file.error(:changed) }
-  found = lookup.find(code, words, source, numbers)
+  found = lookup.find(code, words, trace.read_again(file, words.loaded), numbers)
   if found.size < numbers.size { fail file.error(:changed) }
   found
 }

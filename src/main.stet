@@ -4,14 +4,14 @@ import io
 import system
 import ./assembler
 import ./comparison
-import ./explanation { Opened, Question, Unexplained }
+import ./explanation { Question, Unexplained }
 import ./flow { Flow }
 import ./listing
 import ./ops { Code }
 import ./program { Program }
 import ./recorder
 import ./report { Limits }
-import ./trace
+import ./trace { Opened }
 import ./wording
 
 const name = "tracealign"
@@ -135,18 +135,10 @@ fn diff(good_path: Path, bad_path: Path, options: Diff) -> u8 {
 }
 
 fn why(good_path: Path, bad_path: Path, options: Why) -> u8 {
-  (good_file, bad_file) = (open_to_read_twice(good_path), open_to_read_twice(bad_path))
-  found = good_file.fail_if_changed(() => bad_file.fail_if_changed(() => {
-    (loaded, good) = trace.read(good_file.reader())
-    (other, bad) = trace.read(bad_file.reader())
-    expect_one_program(good_path, loaded, bad_path, other)
-    explanation.report(
-      loaded,
-      Opened { source: good, file: good_file },
-      Opened { source: bad, file: bad_file },
-      Question { step: options.step, depth: options.depth },
-    )
-  })) catch Unexplained(reason) {
+  question = Question { step: options.step, depth: options.depth }
+  found = read_twice("why", good_path, bad_path, (loaded, take good, take bad) => {
+    explanation.report(loaded, good, bad, question)
+  }) catch Unexplained(reason) {
     fail Refusal {
       message: match reason {
         :no_such_step(steps) => "--step isn't in the bad run, which has {steps.with_noun("step")}"
@@ -165,10 +157,31 @@ fn why(good_path: Path, bad_path: Path, options: Why) -> u8 {
   0
 }
 
-fn open_to_read_twice(path: Path) -> io.File {
+// Gives `use_traces` two traces of one program, and fails if either has changed by its end.
+fn read_twice<T: Owned, E>(
+  command: Str,
+  good_path: Path,
+  bad_path: Path,
+  use_traces: fn(Program, take Opened, take Opened) -> T fails E,
+) -> T {
+  good_file = open_to_read_twice(command, good_path)
+  bad_file = open_to_read_twice(command, bad_path)
+  good_file.fail_if_changed(() => bad_file.fail_if_changed(() => {
+    (loaded, good) = trace.read(good_file.reader())
+    (other, bad) = trace.read(bad_file.reader())
+    expect_one_program(good_path, loaded, bad_path, other)
+    use_traces(
+      loaded,
+      Opened { source: good, file: good_file },
+      Opened { source: bad, file: bad_file },
+    )
+  }))
+}
+
+fn open_to_read_twice(command: Str, path: Path) -> io.File {
   file = io.open(path)
   if file.stat().kind != :file {
-    fail Refusal { message: "{path} has to be a regular file, since `why` reads it twice" }
+    fail Refusal { message: "{path} has to be a regular file, since `{command}` reads it twice" }
   }
 
   file

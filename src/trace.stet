@@ -100,6 +100,16 @@ pub fn read(take file: io.Reader) -> (Program, Source) {
   (loaded, opened)
 }
 
+// A trace that's open for its first pass, and the file to read again.
+pub data Opened { source: Source, file: read io.File }
+
+// `loaded` is the program that the first pass found there.
+pub fn read_again(file: io.File, loaded: Program) -> Source {
+  (found, source) = read(file.reader())
+  if found.source != loaded.source { fail file.error(:changed) }
+  source
+}
+
 // Reads chunks, whose checksums it checks. Only a replay shows whether they make sense.
 pub type Reader {
   frames: frames.Reader,
