@@ -1,5 +1,6 @@
 // Compares two traces of one program, for `diff`.
 import ./align
+import ./expansion { Expander }
 import ./flow { Flow }
 import ./jobs { Job, Planner }
 import ./merge { Merge }
@@ -16,7 +17,10 @@ import ./trace { Source, Steps }
 // About how many steps a job has, and how much of its report is held before it's printed.
 pub data Sizes { job_steps: Size = 1 << 17, piece_bytes: Size = 1 << 20 }
 
-// Prints the report, and returns whether the runs were the same.
+// The report's last lines, which are for the caller to print.
+pub data Summary { text: List<u8>, are_same: Bool }
+
+// Prints the report up to its summary. It needs an expander if `limits` expands.
 pub fn print(
   loaded: Program,
   take good: Source,
@@ -24,7 +28,8 @@ pub fn print(
   limits: Limits,
   depth: Size,
   sizes: Sizes = Sizes {},
-) -> Bool {
+  take expander: Expander? = none,
+) -> Summary {
   proved require good.is_unread() and bad.is_unread()
 
   paths = Flow.of(loaded)
@@ -32,9 +37,10 @@ pub fn print(
   words = Phrases(loaded, paths, depth)
   match take (good, bad) {
     (:new(one), :new(other)) => {
-      print_by_jobs(code, words, Planner(one, other, sizes.job_steps), limits, sizes)
+      print_by_jobs(code, words, Planner(one, other, sizes.job_steps), limits, sizes, expander)
     }
-    (one, other) => print_by_steps(code, words, Steps.of(one), Steps.of(other), Report(limits))
+    (one, other) =>
+      print_by_steps(code, words, Steps.of(one), Steps.of(other), Report(limits), expander)
   }
 }
 
@@ -44,17 +50,18 @@ fn print_by_jobs(
   take planner: Planner,
   limits: Limits,
   sizes: Sizes,
-) -> Bool {
+  take expander: Expander?,
+) -> Summary {
   (joiner, _) = spread.in_order(
     planner,
     (edit rest) => rest.next(code.paths),
     job => job.good.is_heavy() or job.bad.is_heavy(),
     job => attempt(code, words, job, limits.guess(), sizes),
-    Joiner { report: Report(limits) },
+    Joiner { report: Report(limits), expander },
     (edit joiner, job, take attempted) => joiner.add_job(code, words, job, attempted, sizes),
   )
 
-  joiner.finish(words)
+  joiner.finish(code, words)
 }
 
 // A job's first piece, which is usually all of it.
@@ -74,6 +81,7 @@ fn attempt(code: Code, words: Phrases, job: Job, limits: Limits, sizes: Sizes) -
 // `open` has the unique steps since the last pair, up to `steps`.
 type Joiner {
   report: Report,
+  expander: Expander?,
   open: Gap = Gap {},
   steps: Counts = Counts {},
   endings: (Ending, Ending)? = none,
@@ -90,7 +98,7 @@ fn Joiner.add_job(
   sizes: Sizes,
 ) {
   if take attempted is some(done) and @report.agrees_with(done.piece.draft.report) {
-    @add(words, done.piece)
+    @add(code, words, done.piece)
     if done.rest is some(rest) {
       rest.merge.expect_code(code, rest.job)
       @complete(code, words, rest.job, rest.merge, sizes)
@@ -111,13 +119,13 @@ fn Joiner.complete(
   proved require merge.is_ready(code, job)
 
   while not merge.is_done {
-    @add(words, merge.next_piece(code, words, job, @report.limits_left(), sizes.piece_bytes))
+    @add(code, words, merge.next_piece(code, words, job, @report.limits_left(), sizes.piece_bytes))
   }
 }
 
 // Each job finds its own start by comparing labels. That it's where the last job ended depends on
 // their rising, which isn't proved, so it's checked here.
-fn Joiner.add(edit self, words: Phrases, piece: Piece) {
+fn Joiner.add(edit self, code: Code, words: Phrases, piece: Piece) {
   require piece.before == @steps
   proved require @report.agrees_with(piece.draft.report)
   claim @steps == piece.after and @endings == piece.endings
@@ -130,25 +138,25 @@ fn Joiner.add(edit self, words: Phrases, piece: Piece) {
       @report.add(words, :rejoined(pair), position.around())
     }
 
-    @report.print_with(draft.report)
+    @report.print_with(draft.report, code, words, edit @expander)
     gap = Gap {}
   }
 
   (@open, @steps, @endings) = (draft.closing.joined_to(gap), piece.after, piece.endings)
 }
 
-fn Joiner.finish(take self, words: Phrases) -> Bool {
+fn Joiner.finish(take self, code: Code, words: Phrases) -> Summary {
   (good, bad) = @endings else panic("the last job reads both traces to their ends")
-  var report = take @report
+  var report = take @report, expander = take @expander
   @open.add_to(edit report, words)
+  report.print(code, words, edit expander)
   are_same = report.finish(
     words.loaded,
     Outcome { steps: @steps.good, ending: good },
     Outcome { steps: @steps.bad, ending: bad },
   )
 
-  report.print()
-  are_same
+  Summary { text: report.text, are_same }
 }
 
 // A trace in the old format has no checkpoints, so it's aligned a step at a time.
@@ -158,7 +166,8 @@ fn print_by_steps(
   take good: Steps,
   take bad: Steps,
   take report: Report,
-) -> Bool {
+  take expander: Expander?,
+) -> Summary {
   totals = align.align(
     code.paths,
     () => good.next(code),
@@ -171,7 +180,7 @@ fn print_by_steps(
 
       if not report.tally.admits(event) { panic("align proves that of each event") }
       report.add(words, event, position.around())
-      if not report.text.is_empty() { report.print() }
+      if not report.text.is_empty() { report.print(code, words, edit expander) }
     },
   )
 
@@ -183,6 +192,6 @@ fn print_by_steps(
     Outcome { steps: totals.good.steps, ending: good_ending },
     Outcome { steps: totals.bad.steps, ending: bad_ending },
   )
-  report.print()
-  are_same
+
+  Summary { text: report.text, are_same }
 }

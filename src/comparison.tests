@@ -27,7 +27,12 @@ fn print_saved(options: Options, sizes: Sizes) -> Bool {
   (loaded, good) = trace.open("good")
   (_, bad) = trace.open("bad")
   limits = Limits { values: options.values, partings: options.partings }
-  print(loaded, good, bad, limits, options.depth, sizes)
+  printed(print(loaded, good, bad, limits, options.depth, sizes))
+}
+
+fn printed(summary: Summary) -> Bool {
+  Stdout.write(summary.text)
+  summary.are_same
 }
 
 fn compare_by_steps(options: Options) -> Bool {
@@ -36,7 +41,7 @@ fn compare_by_steps(options: Options) -> Bool {
   paths = Flow.of(loaded)
   (code, words) = (Code.of(loaded, paths), Phrases(loaded, paths, options.depth))
   limits = Limits { values: options.values, partings: options.partings }
-  print_by_steps(code, words, Steps.of(good), Steps.of(bad), Report(limits))
+  printed(print_by_steps(code, words, Steps.of(good), Steps.of(bad), Report(limits), none))
 }
 
 fn any_settings() -> Settings {

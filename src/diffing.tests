@@ -34,7 +34,8 @@ fn report_on(loaded: Program, good: [Bool], bad: [Bool], max_steps: Size?) -> Te
   with Fs, Disk, FileInfo, FileControl = edit disk, Stdout, Console = edit output {
     limits = Limits { values: sim.one_of([0, 3]), partings: none }
     sizes = Sizes { job_steps: Sim.below(80), piece_bytes: sim.one_of([0, 500, 1 << 20]) }
-    _ = comparison.print(loaded, trace.open("good").1, trace.open("bad").1, limits, 16, sizes)
+    summary = comparison.print(loaded, trace.open("good").1, trace.open("bad").1, limits, 16, sizes)
+    Stdout.write(summary.text)
   }
 
   output.out.utf8_lossy()

@@ -4,6 +4,7 @@ import io
 import system
 import ./assembler
 import ./comparison
+import ./expansion { Expander }
 import ./explanation { Question, Unexplained }
 import ./flow { Flow }
 import ./listing
@@ -47,6 +48,7 @@ data Show {
 data Diff {
   values: Count = 3,             // show the first N pairs whose values differ
   partings: Count?,              // show only the first N times that the runs part
+  expand: Bool,                  // list every step of each stretch that's shown
   depth: Count = default_depth,  // show only the innermost N parts of a label
 }
 
@@ -126,12 +128,28 @@ fn show(path: Path, options: Show) -> u8 {
 }
 
 fn diff(good_path: Path, bad_path: Path, options: Diff) -> u8 {
-  (loaded, good) = trace.open(good_path)
-  (other, bad) = trace.open(bad_path)
-  expect_one_program(good_path, loaded, bad_path, other)
+  limits = Limits { values: options.values, partings: options.partings, expands: options.expand }
+  summary = if options.expand {
+    read_twice("diff --expand", good_path, bad_path, (loaded, take good, take bad) => {
+      expander = Expander(loaded, good.file, bad.file)
+      comparison.print(
+        loaded,
+        take good.source,
+        take bad.source,
+        limits,
+        options.depth,
+        expander: expander,
+      )
+    })
+  } else {
+    (loaded, good) = trace.open(good_path)
+    (other, bad) = trace.open(bad_path)
+    expect_one_program(good_path, loaded, bad_path, other)
+    comparison.print(loaded, good, bad, limits, options.depth)
+  }
 
-  limits = Limits { values: options.values, partings: options.partings }
-  if comparison.print(loaded, good, bad, limits, options.depth) { 0 } else { runs_differ }
+  Stdout.write(summary.text)
+  if summary.are_same { 0 } else { runs_differ }
 }
 
 fn why(good_path: Path, bad_path: Path, options: Why) -> u8 {

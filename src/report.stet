@@ -1,24 +1,31 @@
 // Puts an alignment into words as it's found.
 import ./align { Event, Pair, Side, Stretch }
 import ./digits { put_decimal }
+import ./expansion { Expander }
 import ./label { Part }
+import ./ops { Code }
 import ./phrases { Phrases }
 import ./program { Program }
 import ./run { Outcome }
 import ./tally { Counts, Tally }
 import ./wording
 
-// How many pairs with differing values, and how many partings, are shown.
-pub data Limits { values: Size, partings: Size? }
+// How many pairs with differing values, and how many partings, are shown, and whether a stretch
+// shows all of its steps.
+pub data Limits { values: Size, partings: Size?, expands: Bool = false }
 
-// `text` has what's yet to be printed. Every event has to be one that `tally` admits, and the
-// summary is made from that.
+// A stretch whose steps are to be printed after this many bytes of a report's text.
+data Insert { offset: Size, side: Side, stretch: Stretch }
+
+// `text` and `inserts` have what's yet to be printed. Every event has to be one that `tally`
+// admits, and the summary is made from that.
 pub type Report {
   pub readonly limits: Limits,
   pub readonly differing_pairs: Size = 0,
   partings: Size = 0,
   pub readonly tally: Tally = Tally(),
   pub readonly text: List<u8> = [],
+  inserts: List<Insert> = [],
 }
 
 pub fn Report.new(limits: Limits) -> Report { Report { limits } }
@@ -32,9 +39,23 @@ pub fn Report.skip_to(edit self, start: Counts) {
 
 pub fn Report.reserve(edit self, bytes: Size) { @text.reserve_exact(bytes) }
 
-pub fn Report.print(edit self) {
-  Stdout.write(@text)
+// It needs an expander if its limits expand.
+pub fn Report.print(edit self, code: Code, phrases: Phrases, edit expander: Expander?) {
+  @write(code, phrases, edit expander)
   @text.clear()
+  @inserts.clear()
+}
+
+fn Report.write(self, code: Code, phrases: Phrases, edit expander: Expander?) {
+  var written = 0
+  for insert in @inserts {
+    Stdout.write(@text[written..insert.offset])
+    written = insert.offset
+    edit steps = expander else panic("a report that expands is printed with an expander")
+    steps.print(code, phrases, insert.side, insert.stretch)
+  }
+
+  Stdout.write(@text[written..])
 }
 
 // `around` has the calls and passes that enclose the event's pair, if it has one.
@@ -89,6 +110,7 @@ pub inline fn Report.count_pairs(edit self, pairs: Size, differing: Size) {
 // The limits for a separate report on what comes next.
 pub fn Report.limits_left(self) -> Limits {
   Limits {
+    ..@limits,
     values: max(@limits.values - @differing_pairs, 0),
     partings: @limits.partings.map(limit => max(limit - @partings, 0)),
   }
@@ -96,7 +118,9 @@ pub fn Report.limits_left(self) -> Limits {
 
 // The limits for a report on a later part, before it's known what's left of these. They're right
 // unless that part turns out to have something that this report still has room to show.
-pub fn Limits.guess(self) -> Limits { Limits { values: 0, partings: @partings.map(_ => Size(0)) } }
+pub fn Limits.guess(self) -> Limits {
+  Limits { ..self, values: 0, partings: @partings.map(_ => Size(0)) }
+}
 
 // Whether a later report shows as many values and partings as this one has room for.
 pub fn Report.agrees_with(self, later: Report) -> Bool {
@@ -113,7 +137,13 @@ fn Report.partings_within(self, limits: Limits) -> Int {
 }
 
 // Prints a later report after this one's text, and takes over its counts.
-pub fn Report.print_with(edit self, later: Report) {
+pub fn Report.print_with(
+  edit self,
+  later: Report,
+  code: Code,
+  phrases: Phrases,
+  edit expander: Expander?,
+) {
   proved require @tally.leads_to(later.tally) and @agrees_with(later)
 
   claim @differing_pairs == old @differing_pairs + later.differing_pairs
@@ -124,11 +154,11 @@ pub fn Report.print_with(edit self, later: Report) {
   claim @partings_within(@limits)
     == old @partings_within(@limits) + later.partings_within(later.limits)
 
-  @print()
   @tally.append(later.tally)
-  Stdout.write(later.text)
   @differing_pairs += later.differing_pairs
   @partings += later.partings
+  @print(code, phrases, edit expander)
+  later.write(code, phrases, edit expander)
 }
 
 // If a run has no steps, they part before any pair, and there's no event for that.
@@ -166,13 +196,24 @@ fn Report.put_stretch(edit self, phrases: Phrases, side: Side, stretch: Stretch)
 
   if stretch.first == stretch.last {
     @put_number(" ", stretch.first)
-    @text.extend("\n  at    ")
   } else {
     @put_number("s ", stretch.first)
     @put_number(" to ", stretch.last)
     length = stretch.size()
     if length < 1000 { @put_number(" (", length) } else { @text.extend(" ({length.with_commas()}") }
-    @text.extend(" steps)\n  from  ")
+    @text.extend(" steps)")
+  }
+
+  if @limits.expands {
+    @text.push('\n')
+    @inserts.push(Insert { offset: @text.size, side, stretch })
+    return @text.push('\n')
+  }
+
+  if stretch.first == stretch.last {
+    @text.extend("\n  at    ")
+  } else {
+    @text.extend("\n  from  ")
     phrases.put_instruction(edit @text, stretch.first_address)
     @text.extend("\n  to    ")
   }
