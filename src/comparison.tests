@@ -5,9 +5,10 @@ import ./assembler { assemble }
 import ./chunk { Chunk }
 import ./chunking { chunks_of, file_of }
 import ./frames { Refused }
+import ./old_writer
 import ./plain_report { Options }
 import ./recorder { Settings }
-import ./recording { record }
+import ./recording { Recording, record }
 import ./samples { any_input, any_program, changed }
 import ./tangles { Tangle }
 
@@ -26,8 +27,14 @@ fn compare_saved(options: Options) -> Bool {
 fn print_saved(options: Options, sizes: Sizes) -> Bool {
   (loaded, good) = trace.open("good")
   (_, bad) = trace.open("bad")
-  limits = Limits { values: options.values, partings: options.partings }
-  printed(print(loaded, good, bad, limits, options.depth, sizes))
+  limits = Limits { values: options.values, partings: options.partings, expands: options.expands }
+  if not options.expands {
+    return printed(print(loaded, good, bad, limits, options.depth, sizes))
+  }
+
+  (good_file, bad_file) = (io.open("good"), io.open("bad"))
+  expander = Expander(loaded, good_file, bad_file)
+  printed(print(loaded, good, bad, limits, options.depth, sizes, expander))
 }
 
 fn printed(summary: Summary) -> Bool {
@@ -181,13 +188,10 @@ test "runs that part while their calls are too deep to share out, and again afte
   inputs = [concat([[1, 0], [u8(1); 20_000]]), concat([[0, 2], [u8(1); 19_000]])]
   save("good", loaded, chunks_of(loaded, inputs[0], Settings { chunk_steps: 500 }))
   save("bad", loaded, chunks_of(loaded, inputs[1], Settings { chunk_steps: 700 }))
-  expect not print_saved(Options {}, Sizes { job_steps: 2000 })
-  expect Stdout.out.utf8() == plain_report.diff_text(
-    loaded,
-    record(loaded, inputs[0]),
-    record(loaded, inputs[1]),
-    Options {},
-  )
+  options = Options { expands: each(false, true) }
+  expect not print_saved(options, Sizes { job_steps: 2000 })
+  expect Stdout.out.utf8()
+    == plain_report.diff_text(loaded, record(loaded, inputs[0]), record(loaded, inputs[1]), options)
 }
 
 test "what comes before a cut is still reported, but there's no summary" {
@@ -205,4 +209,83 @@ test "what comes before a cut is still reported, but there's no summary" {
 
   whole = plain_report.diff_text(loaded, record(loaded, good), record(loaded, bad), options)
   expect Stdout.out.utf8() == whole.cut_text("Values differ at good step 51,").0
+}
+
+// It's saved in either format, and its chunks are small enough to end anywhere.
+fn save_any(name: Str, loaded: Program, input: [u8]) -> Recording {
+  settings = any_settings()
+  ran = record(loaded, input, settings.max_steps)
+  if Sim.below(4) == 0 {
+    Fs.files[name] = old_writer.written(loaded, ran)
+  } else {
+    save(name, loaded, chunks_of(loaded, input, settings))
+  }
+
+  ran
+}
+
+test "traces in either format give the plain report when it's expanded" (tangle: Tangle) {
+  for loaded in [any_program(), tangle.assembled()] {
+    (input, options) = (any_input(), Options { ..any_options(), expands: true })
+    good = save_any("good", loaded, input)
+    bad = save_any("bad", loaded, sim.one_of([changed(input), any_input()]))
+
+    before = Stdout.out.size
+    expect compare_saved(options) == (good.steps == bad.steps and good.ending == bad.ending)
+    expect Stdout.out[before..].utf8() == plain_report.diff_text(loaded, good, bad, options)
+  }
+}
+
+// The report without what's under its stretches' headings, and then how the comparison ended.
+fn outline(options: Options, sizes: Sizes) -> List<Text> {
+  before = Stdout.out.size
+  ending = "{print_saved(options, sizes)}" catch Refused(refused) { "{refused}" }
+  var lines = List<Text>(), is_in_stretch = false
+  for line in Stdout.out[before..].utf8_lossy().lines() {
+    if is_in_stretch and line.starts_with("  ") { continue }
+    is_in_stretch = line.starts_with("Only in ")
+    lines.push(line)
+  }
+
+  lines.push(ending)
+  lines
+}
+
+test "expanding changes neither which damaged traces are refused, nor how far the report gets" (
+  _: u8,
+) {
+  (loaded, input, options) = (any_program(), any_input(), any_options())
+  sizes = Sizes { job_steps: Sim.below(80), piece_bytes: sim.one_of([0, 500, 1 << 20]) }
+  for (honest, damaged) in [("good", "bad"), ("bad", "good")] {
+    _ = save_any(honest, loaded, input)
+    if Sim.below(2) == 0 {
+      save(damaged, loaded, forged(chunks_of(loaded, changed(input), any_settings())))
+    } else {
+      _ = save_any(damaged, loaded, changed(input))
+      var file = copy Fs.files.get(damaged) else panic("it was just saved")
+      at = max(file.size - 1 - Sim.below(200), 0)
+      if Sim.below(2) == 0 { file.truncate(at) } else { file[at] ^= 1 }
+      Fs.files[damaged] = file
+    }
+
+    expect outline(Options { ..options, expands: true }, sizes) == outline(options, sizes)
+  }
+}
+
+// Takes the steps of the good run's stretches from another file.
+fn expand_from(other: Path) -> Summary {
+  ((loaded, good), (_, bad)) = (trace.open("good"), trace.open("bad"))
+  (other_file, bad_file) = (io.open(other), io.open("bad"))
+  limits = Limits { values: 0, partings: none, expands: true }
+  print(loaded, good, bad, limits, 16, expander: Expander(loaded, other_file, bad_file))
+}
+
+test "a trace that has become another run's when it's read again is refused" {
+  loaded = assemble("fn main\nnop\nnop\nret")
+  save("good", loaded, chunks_of(loaded, "", Settings {}))
+  save("bad", loaded, chunks_of(loaded, "", Settings { max_steps: 1 }))
+  later = each(loaded, assemble("fn main\nnop\nnop\nnop\nret"))
+  save("later", later, chunks_of(later, "", Settings { max_steps: 2 }))
+
+  expect expand_from("later") fails io.Error { path: "later", reason: :changed, .. }
 }

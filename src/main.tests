@@ -419,17 +419,20 @@ test "why refuses a step that the bad run doesn't have" with scenarios {
   })
 }
 
+fn write_unusable_traces() {
+  var bytes = read_file_bytes("bad") else panic("it was just recorded")
+  write_file("cut", bytes[..bytes.size - 1])
+  write_file("long", concat([bytes, "x"]))
+  bytes[bytes.size - 1] ^= 1
+  write_file("damaged", bytes)
+  write_file("other.asm", scores.replace("48", "47"))
+  expect run_command("record other.asm -i bad.txt -o other").exit_code == 0
+}
+
 test "why refuses the files that diff does, and prints no report" with scenarios {
   with_tool(() => {
     record_both()
-    var bytes = read_file_bytes("bad") else panic("it was just recorded")
-    write_file("cut", bytes[..bytes.size - 1])
-    write_file("long", concat([bytes, "x"]))
-    bytes[bytes.size - 1] ^= 1
-    write_file("damaged", bytes)
-    write_file("other.asm", scores.replace("48", "47"))
-    expect run_command("record other.asm -i bad.txt -o other").exit_code == 0
-
+    write_unusable_traces()
     file = each("cut", "long", "damaged", "other", "missing", "scores.asm")
     files = each("good {file}", "{file} bad")
     expect run_command("why {files} {each("", "--step 41")}")
@@ -714,5 +717,16 @@ test "only diff takes --expand" with scenarios {
   with_tallies(() => {
     result = run_command("{each("show good", "why good bad", "record tally.asm -o t")} --expand")
     expect result.exit_code == 2 and result.stdout == "" and result.stderr.contains("--expand")
+  })
+}
+
+test "--expand refuses the files that diff does, in the same words" with scenarios {
+  with_tool(() => {
+    record_both()
+    write_unusable_traces()
+    file = each("cut", "long", "damaged", "other", "missing", "scores.asm")
+    files = each("good {file}", "{file} bad")
+    plain = run_command("diff {files}")
+    expect plain.exit_code == 2 and run_command("diff {files} --expand") == plain
   })
 }

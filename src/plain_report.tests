@@ -7,12 +7,21 @@ import ./recording { Recording }
 import ./run { Ending, Step }
 import ./wording { Namer }
 
-pub data Options { values: Size = 3, partings: Size? = none, depth: Size = 16 }
+pub data Options {
+  values: Size = 3,
+  partings: Size? = none,
+  depth: Size = 16,
+  expands: Bool = false,
+}
 
 pub fn diff_text(loaded: Program, good: Recording, bad: Recording, options: Options) -> Text {
   paths = Flow.of(loaded)
   namer = Namer(loaded, paths, options.depth)
   var report = Report { loaded, namer, max_values: options.values, max_partings: options.partings }
+  if options.expands {
+    report.rows = (rows(loaded, good.steps, options.depth), rows(loaded, bad.steps, options.depth))
+  }
+
   var good_left = good.steps.reversed(), bad_left = bad.steps.reversed()
   totals = align.align(
     paths,
@@ -40,11 +49,13 @@ pub fn rows(loaded: Program, steps: [Step], depth: Size) -> List<Text> {
   found
 }
 
+// With `--expand`, `rows` has what `show` prints for the good run and for the bad.
 type Report {
   loaded: read Program,
   namer: Namer,
   max_values: Size,
   max_partings: Size?,
+  rows: (List<Text>, List<Text>)? = none,
   differing_pairs: Int = 0,
   partings: Int = 0,
   text: Text = "",
@@ -105,16 +116,25 @@ fn Report.print_rejoining(edit self, pair: Pair, position: Label) {
 }
 
 fn Report.print_stretch(edit self, side: Side, stretch: Stretch) {
-  first = wording.instruction_text(@loaded, stretch.first_address)
   if stretch.first == stretch.last {
-    @print("Only in the {side.name} run: step {stretch.first}\n  at    {first}\n")
-    return
+    @print("Only in the {side.name} run: step {stretch.first}")
+  } else {
+    length = (stretch.last - stretch.first + 1).with_noun("step")
+    @print("Only in the {side.name} run: steps {stretch.first} to {stretch.last} ({length})")
   }
 
-  length = (stretch.last - stretch.first + 1).with_noun("step")
-  @print("Only in the {side.name} run: steps {stretch.first} to {stretch.last} ({length})")
-  @print("  from  {first}")
-  @print("  to    {wording.instruction_text(@loaded, stretch.last_address)}\n")
+  first = wording.instruction_text(@loaded, stretch.first_address)
+  if @rows is some((good, bad)) {
+    shown = if side is :good { good[..] } else { bad[..] }
+    for row in shown[stretch.first - 1..stretch.last] { @text += "  {row}" }
+  } else if stretch.first == stretch.last {
+    @print("  at    {first}")
+  } else {
+    @print("  from  {first}")
+    @print("  to    {wording.instruction_text(@loaded, stretch.last_address)}")
+  }
+
+  @print("")
 }
 
 fn Report.finish(edit self, totals: Totals, good: Ending, bad: Ending) {
