@@ -40,5 +40,6 @@ for input in changed extra; do
   measure "diff $input" diff good.trace $input.trace
 done
 
+measure "diff --expand" diff good.trace extra.trace --expand
 measure show show good.trace --from 104000001 --to 104000050
 measure why why good.trace extra.trace

@@ -17,6 +17,8 @@ pub data Limits { values: Size, partings: Size?, expands: Bool = false }
 // A stretch whose steps are to be printed after this many bytes of a report's text.
 data Insert { offset: Size, side: Side, stretch: Stretch }
 
+const insert_bytes = 96  // About twice its size, since a list grows by doubling.
+
 // `text` and `inserts` have what's yet to be printed. Every event has to be one that `tally`
 // admits, and the summary is made from that.
 pub type Report {
@@ -38,6 +40,9 @@ pub fn Report.skip_to(edit self, start: Counts) {
 }
 
 pub fn Report.reserve(edit self, bytes: Size) { @text.reserve_exact(bytes) }
+
+// About how much memory is taken by what's yet to be printed.
+pub inline fn Report.held_bytes(self) -> Int { @text.size + insert_bytes * @inserts.size }
 
 // It needs an expander if its limits expand.
 pub fn Report.print(edit self, code: Code, phrases: Phrases, edit expander: Expander?) {

@@ -61,6 +61,8 @@ for runs in "good extra" "good sparse" "good short" "short good"; do
   expect_one_report $runs --values $((values * 2 / 3))
   expect_one_report $runs --values $((values - 1)) --partings $((partings - 1))
   expect_one_report $runs --values $((values + 1)) --partings $partings
+  expect_one_report $runs --expand
+  expect_one_report $runs --expand --values $((values / 2)) --partings $((partings / 2)) --depth 2
 done
 
 "$PROGRAM" show extra.old --from 300000 --to 600000 > expected

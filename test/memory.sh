@@ -95,12 +95,18 @@ report_partings() { measure 1 diff good$long parted$long --partings "$1" | read_
 report_values() { measure 1 diff good$long changed$long --values "$1" | read_late; }
 report_all() { measure 1 diff "good$1" "parted$1" | read_late; }
 show_rows() { measure 0 show good$long --to $((2 * $1)) | read_late; }
+expand_all() { measure 1 diff "good$1" "parted$1" --expand | read_late; }
 
 # Each of four cores may be four jobs ahead, and hold a megabyte of the report for each.
-for command in report_partings report_values report_all show_rows; do
+for command in report_partings report_values report_all show_rows expand_all; do
   expect_steady 1 4096 $command $tiny $medium
   expect_steady 4 24576 $command $tiny $medium
 done
+
+# One stretch has nearly all of a run's steps, which take over 100 MB to list at the larger size.
+expand_long() { measure 1 diff "good$1" brief --expand | read_late; }
+expect_steady 1 2048 expand_long $tiny $short
+expect_steady 4 8192 expand_long $tiny $short
 
 # An old trace holds every value, so a run of two million steps is enough.
 for size in $tiny $short; do
@@ -109,8 +115,9 @@ done
 
 diff_old() { measure 1 diff "old$1" "parted$1"; }
 show_old() { measure 0 show "old$1"; }
+expand_old() { measure 1 diff brief "old$1" --expand; }
 
-for command in diff_old show_old; do expect_steady 1 2048 $command $tiny $short; done
+for command in diff_old show_old expand_old; do expect_steady 1 2048 $command $tiny $short; done
 
 # In each pass, one chain grows, and another starts afresh and is left in one of 1,024 words. The
 # last word of memory is used too, and the runs fork.

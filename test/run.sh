@@ -27,6 +27,7 @@ sed 1d long.txt > later.txt
 "$PROGRAM" record lines.asm -i later.txt -o later.trace > out
 for command in "record scores.asm -i good.txt -o again.trace" "show good.trace" "show long.trace" \
   "diff good.trace good.trace" "diff good.trace bad.trace" "diff long.trace later.trace" \
+  "diff good.trace bad.trace --expand" "diff long.trace later.trace --expand" \
   "why good.trace good.trace" "why good.trace bad.trace"; do
   code=0
   "$PROGRAM" $command > /dev/full 2> errors || code=$?

@@ -1,0 +1,38 @@
+// Prints the steps of unique stretches, for `diff --expand`.
+//
+// A heading comes before its steps, but isn't known until the last of them, and there may be too
+// many to hold. So they're read from the trace again, behind the aligner, which has checked them.
+import io
+import ./align { Side, Stretch }
+import ./lookup { Cursor }
+import ./ops { Code }
+import ./phrases { Phrases }
+import ./program { Program }
+import ./trace
+
+const indent = "  "
+
+pub type Expander { good: Reread, bad: Reread, row: List<u8> = [] }
+
+// `changed` is the failure for a run that ends sooner than it did for the aligner.
+type Reread { cursor: Cursor, changed: io.Error }
+
+pub fn Expander.new(loaded: Program, good: io.File, bad: io.File) -> Expander {
+  Expander { good: Reread(loaded, good), bad: Reread(loaded, bad) }
+}
+
+fn Reread.new(loaded: Program, file: io.File) -> Reread {
+  Reread { cursor: Cursor.of(trace.read_again(file, loaded)), changed: file.error(:changed) }
+}
+
+// Each run's stretches have to come in order.
+pub fn Expander.print(edit self, code: Code, words: Phrases, side: Side, stretch: Stretch) {
+  edit run = if side is :good { @good } else { @bad }
+  for number in stretch.first..=stretch.last {
+    step = run.cursor.go_to(code, number) else fail run.changed
+    @row.clear()
+    @row.extend(indent)
+    words.put_row(edit @row, number, run.cursor.around(), step)
+    Stdout.write(@row)
+  }
+}
