@@ -130,19 +130,20 @@ fn Joiner.add(edit self, code: Code, words: Phrases, piece: Piece) {
   proved require @report.agrees_with(piece.draft.report)
   claim @steps == piece.after and @endings == piece.endings
 
+  (@steps, @endings) = (piece.after, piece.endings)
   draft = piece.draft
-  var gap = draft.opening.joined_to(@open)
+  gap = draft.opening.joined_to(@open)
   if draft.first_pair is some((pair, position)) {
     if gap != Gap {} {
       gap.add_to(edit @report, words)
       @report.add(words, :rejoined(pair), position.around())
     }
 
+    @open = draft.closing
     @report.print_with(draft.report, code, words, edit @expander)
-    gap = Gap {}
+  } else {
+    @open = draft.closing.joined_to(gap)
   }
-
-  (@open, @steps, @endings) = (draft.closing.joined_to(gap), piece.after, piece.endings)
 }
 
 fn Joiner.finish(take self, code: Code, words: Phrases) -> Summary {
