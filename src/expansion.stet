@@ -27,6 +27,17 @@ fn Reread.new(loaded: Program, file: io.File) -> Reread {
 
 // Each run's stretches have to come in order.
 pub fn Expander.print(edit self, code: Code, words: Phrases, side: Side, stretch: Stretch) {
+  // It makes as many lines as the stretch has steps, each with the number that the cursor went to.
+  claim if succeeds {
+    Phrases.put_row.calls.size == max(stretch.last - stretch.first + 1, 0)
+  }
+
+  claim before Phrases.put_row(_, _, row_number, _, row_step) {
+    stretch.first <= row_number <= stretch.last
+      and last Cursor.go_to(number: row_number) returned some(found)
+      and found == row_step
+  }
+
   edit run = if side is :good { @good } else { @bad }
   for number in stretch.first..=stretch.last {
     step = run.cursor.go_to(code, number) else fail run.changed

@@ -38,9 +38,19 @@ pub fn Cursor.of(take source: Source) -> Cursor {
 
 // Returns none if the run ends first. `number` has to be higher than it was the last time.
 pub fn Cursor.go_to(edit self, code: Code, number: Int) -> Step? {
+  claim if succeeds and result is not none { @is_at(number) }
+
   match edit self {
     :old(cursor) => cursor.go_to(code, number)
     :new(cursor) => cursor.go_to(code, number)
+  }
+}
+
+// Whether it has counted this many steps, up to the one that it went to.
+spec fn Cursor.is_at(self, number: Int) -> Bool {
+  match self {
+    :old(cursor) => cursor.steps == number
+    :new(cursor) => cursor.playing is some(playing) and playing.steps == number - 1
   }
 }
 

@@ -75,6 +75,13 @@ pub inline fn Report.add(edit self, phrases: Phrases, event: Event, around: [Par
     Report.put_values.calls.size == Int(pair.good != pair.bad and (old self).wants_values())
   }
 
+  // If it expands, the steps of each stretch that's shown are to be printed, and no others.
+  claim if event is :unique(side, stretch) and @limits.expands and @shows_parting() {
+    @inserts == old @inserts + [Insert { offset: @text.size - 1, side, stretch }]
+  } else {
+    @inserts == old @inserts
+  }
+
   @tally.add(event)
   match event {
     :paired(pair) => {
