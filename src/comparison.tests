@@ -284,8 +284,10 @@ test "a trace that has become another run's when it's read again is refused" {
   loaded = assemble("fn main\nnop\nnop\nret")
   save("good", loaded, chunks_of(loaded, "", Settings {}))
   save("bad", loaded, chunks_of(loaded, "", Settings { max_steps: 1 }))
-  later = each(loaded, assemble("fn main\nnop\nnop\nnop\nret"))
-  save("later", later, chunks_of(later, "", Settings { max_steps: 2 }))
+
+  // It ends too soon, or it's long enough but of another program.
+  (later, max_steps) = each((loaded, 2), (assemble("fn main\nnop\nnop\nnop\nret"), 9))
+  save("later", later, chunks_of(later, "", Settings { max_steps }))
 
   expect expand_from("later") fails io.Error { path: "later", reason: :changed, .. }
 }
