@@ -32,7 +32,7 @@ The inputs are `72 10 95` and `72 100 95`. Here is part of [the report](examples
 | Command | What it does | Options |
 |-|-|-|
 | `record PROGRAM -o TRACE` | Runs a program, and saves its trace | `-i FILE` is its input, or `-` for standard input. `--max-steps N` stops a run that may never end |
-| `diff GOOD BAD` | Reports on two traces of one program | `--values N` shows the first N differing values (3). `--partings N` shows only the first N partings |
+| `diff GOOD BAD` | Reports on two traces of one program | `--values N` shows the first N differing values (3). `--partings N` shows only the first N partings. `--expand` lists the steps of each stretch |
 | `why GOOD BAD` | Prints a chain of causes, from the input to what went wrong | `--step N` explains step N of the bad run |
 | `show TRACE` | Lists each step's number, label, instruction and values, between tabs | `--from N`, `--to N` |
 
@@ -44,6 +44,22 @@ written.
 If Ctrl-C or a closed output pipe stops `record`, it saves no trace. It leaves a hidden
 `.NAME.*.saving~` file, until the next `record` to that name. To keep the start of a run, use
 `--max-steps`.
+
+## Listing a stretch's steps
+With `diff --expand`, each stretch that the report shows has all of its steps under its heading, in
+place of its `from` and `to` lines, or its `at` line. A step's line is two spaces, and then what
+`show` prints for it with the same `--depth`, tabs included. With `--depth 1`, the stretch above is:
+
+    Only in the bad run: steps 39 to 43 (5 steps)
+      39	... > digits pass 3	line 29: mul r1, r1, 10	r1 = 100
+      40	... > digits pass 3	line 30: sub r2, r2, 48	r2 = 0
+      41	... > digits pass 3	line 31: add r1, r1, r2	r1 = 100
+      42	... > digits pass 3	line 32: in r2	r2 = 32
+      43	... > digits pass 3	line 33: bge r2, 48, digits	32 >= 48: not taken
+
+The rest of the report is the same, and `--partings` still picks the stretches. A stretch is listed
+however long it is, even if it goes on to the end of its run. Each trace is read twice, so
+`--expand` refuses a pipe, or a file that changes meanwhile.
 
 ## Explaining a failure
 `why` prints one chain of causes. Each link is a pair of steps whose values differ. In
@@ -88,6 +104,9 @@ the input bytes and memory words that it took, and a checkpoint of the registers
 its end. Replaying a chunk gives all the rest, so `diff` and `show` share the chunks among the
 cores. They read each trace once, so it may be a pipe. `STET_CORES=1` keeps the tool to one core.
 
+For `--expand`, a second reader follows the aligner through each trace. It replays only the chunks
+that have a stretch to show, and prints each step as it comes to it, on one core.
+
 `slow/time.sh ./tracealign` times runs of examples/lines.asm, which take 104 million steps and make
 traces of 7 MB. On a machine with four cores:
 
@@ -96,6 +115,7 @@ traces of 7 MB. On a machine with four cores:
 | `record` | 0.19 s | 0.20 s | 3 MB |
 | `diff`, with one number changed | 0.05 s | 0.18 s | 4 MB |
 | `diff`, with an extra line, and a report of over 500 MB | 0.18 s | 0.63 s | 8 MB |
+| `diff --expand`, with an extra line, and a report of 5 GB | 7 s | 9 s | 16 MB |
 | `why`, with an extra line | 6 s | 6 s | 4 MB |
 | `show`, 50 steps near the end | 0.05 s | 0.17 s | 4 MB |
 
@@ -171,12 +191,17 @@ Of the engine, which records and replays:
 - After any number of steps, it has the registers, memory, unread input and next instruction of a
   model of the machine, in src/model.stet. It exits only where the model does. It faults only where
   the model does, or when its own count of open calls is at the limit. That this applies is proved
-  for `record` and the fast aligner, and not for `show`, `why` or a new trace that's compared with
-  an old one.
+  for `record` and the fast aligner, and not for `show`, `why`, the steps that `--expand` lists or a
+  new trace that's compared with an old one.
 - The model goes to the instruction that the program names. But it shares its arithmetic and its
   comparisons with the engine, takes the loops in a label from the engine's tables, and returns to
   the call that's in its label. Those are only tested.
 - The arithmetic never crashes the tool, and has no answer only for a division by zero.
+
+Of `--expand`, where what the lines say and where they're printed are only tested:
+- A report that expands notes each stretch that it shows for listing, once, and notes no other.
+- Listing a stretch makes as many lines as it has steps. Each has a number within the stretch, and
+  the step that the second reader gave when it had counted to that number.
 
 Of `why`, where finding the causes is only tested:
 - Of the pairs that it's given, just those whose values differ are made links, and an `in` is given
@@ -219,11 +244,16 @@ stopped are taken on their checksums, which catch damage but not forgery.
   their values, labels and bytes. Its whole report is compared with a slow version that searches
   backward through both runs, on generated programs in both formats. It's also tested to refuse the
   forged traces that `diff` does.
+- That `--expand` puts just a stretch's steps under its heading, as `show` gives them, and changes
+  nothing else. Its whole report is compared with a plain version's, on generated programs in both
+  formats. On damaged and forged traces, it's tested to get as far as `diff` does, and end the same
+  way. test/expand.sh tries a long stretch, deep calls, a pipe and a file that changes.
 - That the output is the same on 1, 2, 3 and 8 real cores and in both formats, with limits that run
   out in the middle of a long comparison (test/cores.sh).
 - That memory doesn't grow with a run, its input or its report, or when one run is far longer than
   the other (test/memory.sh). It compares the peak at two sizes, so it would miss a leak of less
-  than 2 MB in 64 million steps. It also tries `why`, on one long chain and many short ones.
+  than 2 MB in 64 million steps. It also tries `why`, on one long chain and many short ones, and
+  `--expand`, on one long stretch and many short ones.
 - That `why` is quick on a chain of 50 million links, a large program and deep calls (test/why.sh).
 - That neither a deep run beside a long one nor a large program makes `diff` slow (test/large.sh).
 - That `record` never replaces a file that it reads, and ends though its input doesn't
