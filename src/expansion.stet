@@ -3,7 +3,7 @@
 // A heading comes before its steps, but isn't known until the last of them, and there may be too
 // many to hold. So they're read from the trace again, behind the aligner, which has checked them.
 import io
-import ./align { Side, Stretch }
+import ./align { Side }
 import ./lookup { Cursor }
 import ./ops { Code }
 import ./phrases { Phrases }
@@ -26,20 +26,27 @@ fn Reread.new(loaded: Program, file: io.File) -> Reread {
 }
 
 // Each run's stretches have to come in order.
-pub fn Expander.print(edit self, code: Code, words: Phrases, side: Side, stretch: Stretch) {
+pub fn Expander.print(
+  edit self,
+  code: Code,
+  words: Phrases,
+  side: Side,
+  first_step: Int,
+  last_step: Int,
+) {
   // It makes as many lines as the stretch has steps, each with the number that the cursor went to.
   claim if succeeds {
-    Phrases.put_row.calls.size == max(stretch.last - stretch.first + 1, 0)
+    Phrases.put_row.calls.size == max(last_step - first_step + 1, 0)
   }
 
   claim before Phrases.put_row(_, _, row_number, _, row_step) {
-    stretch.first <= row_number <= stretch.last
+    first_step <= row_number <= last_step
       and last Cursor.go_to(number: row_number) returned some(found)
       and found == row_step
   }
 
   edit run = if side is :good { @good } else { @bad }
-  for number in stretch.first..=stretch.last {
+  for number in first_step..=last_step {
     step = run.cursor.go_to(code, number) else fail run.changed
     @row.clear()
     @row.extend(indent)

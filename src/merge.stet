@@ -85,7 +85,7 @@ pub fn Merge.new(code: Code, job: Job) -> Merge {
   merge
 }
 
-// Goes on until the job is done, or the report holds more than `max_bytes`.
+// Goes on until the job is done, or the report has more than `max_bytes`.
 pub fn Merge.next_piece(
   edit self,
   code: Code,
@@ -113,7 +113,7 @@ pub fn Merge.next_piece(
   before = @counts()
   var draft = Draft { report: Report(limits) }, endings: (Ending, Ending)? = none
   draft.report.reserve(max_bytes + 4096)  // Growing it would copy it, and leave holes in the heap.
-  while draft.report.held_bytes() <= max_bytes {
+  while draft.report.text.size <= max_bytes {
     invariant @is_ready(code, job)
       and draft.covers(before, @counts())
       and draft.report.limits == limits

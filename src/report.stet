@@ -14,10 +14,9 @@ import ./wording
 // shows all of its steps.
 pub data Limits { values: Size, partings: Size?, expands: Bool = false }
 
-// A stretch whose steps are to be printed after this many bytes of a report's text.
-data Insert { offset: Size, side: Side, stretch: Stretch }
-
-const insert_bytes = 96  // About twice its size, since a list grows by doubling.
+// The steps `first` to `last`, which are printed in place of `text[start..end]`. The text itself is
+// the same with or without them, so a report that's cut off by damage stops at the same place.
+data Insert { start: Size, end: Size, side: Side, first: Int, last: Int }
 
 // `text` and `inserts` have what's yet to be printed. Every event has to be one that `tally`
 // admits, and the summary is made from that.
@@ -39,10 +38,13 @@ pub fn Report.skip_to(edit self, start: Counts) {
   @tally = Tally.at_pair(start)
 }
 
-pub fn Report.reserve(edit self, bytes: Size) { @text.reserve_exact(bytes) }
+// A stretch comes with a parting and a rejoining, so it seldom takes less text than this.
+const bytes_per_stretch = 128
 
-// About how much memory is taken by what's yet to be printed.
-pub inline fn Report.held_bytes(self) -> Int { @text.size + insert_bytes * @inserts.size }
+pub fn Report.reserve(edit self, bytes: Size) {
+  @text.reserve_exact(bytes)
+  if @limits.expands { @inserts.reserve_exact(bytes / bytes_per_stretch) }
+}
 
 // It needs an expander if its limits expand.
 pub fn Report.print(edit self, code: Code, phrases: Phrases, edit expander: Expander?) {
@@ -54,10 +56,10 @@ pub fn Report.print(edit self, code: Code, phrases: Phrases, edit expander: Expa
 fn Report.write(self, code: Code, phrases: Phrases, edit expander: Expander?) {
   var written = 0
   for insert in @inserts {
-    Stdout.write(@text[written..insert.offset])
-    written = insert.offset
+    Stdout.write(@text[written..insert.start])
+    written = insert.end
     edit steps = expander else panic("a report that expands is printed with an expander")
-    steps.print(code, phrases, insert.side, insert.stretch)
+    steps.print(code, phrases, insert.side, insert.first, insert.last)
   }
 
   Stdout.write(@text[written..])
@@ -77,7 +79,9 @@ pub inline fn Report.add(edit self, phrases: Phrases, event: Event, around: [Par
 
   // If it expands, the steps of each stretch that's shown are to be printed, and no others.
   claim if event is :unique(side, stretch) and @limits.expands and @shows_parting() {
-    @inserts == old @inserts + [Insert { offset: @text.size - 1, side, stretch }]
+    @inserts.last() is some(added)
+      and @inserts == old @inserts + [added]
+      and (added.side, added.first, added.last) == (side, stretch.first, stretch.last)
   } else {
     @inserts == old @inserts
   }
@@ -216,12 +220,7 @@ fn Report.put_stretch(edit self, phrases: Phrases, side: Side, stretch: Stretch)
     @text.extend(" steps)")
   }
 
-  if @limits.expands {
-    @text.push('\n')
-    @inserts.push(Insert { offset: @text.size, side, stretch })
-    return @text.push('\n')
-  }
-
+  start = @text.size + 1  // After the heading's newline.
   if stretch.first == stretch.last {
     @text.extend("\n  at    ")
   } else {
@@ -232,6 +231,10 @@ fn Report.put_stretch(edit self, phrases: Phrases, side: Side, stretch: Stretch)
 
   phrases.put_instruction(edit @text, stretch.last_address)
   @text.extend("\n\n")
+  if @limits.expands {
+    end = @text.size - 1  // Before the blank line.
+    @inserts.push(Insert { start, end, side, first: stretch.first, last: stretch.last })
+  }
 }
 
 // Adds the summary, and returns whether the runs were the same in every way.

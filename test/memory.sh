@@ -95,13 +95,17 @@ report_partings() { measure 1 diff good$long parted$long --partings "$1" | read_
 report_values() { measure 1 diff good$long changed$long --values "$1" | read_late; }
 report_all() { measure 1 diff "good$1" "parted$1" | read_late; }
 show_rows() { measure 0 show good$long --to $((2 * $1)) | read_late; }
-expand_all() { measure 1 diff "good$1" "parted$1" --expand | read_late; }
 
 # Each of four cores may be four jobs ahead, and hold a megabyte of the report for each.
-for command in report_partings report_values report_all show_rows expand_all; do
+for command in report_partings report_values report_all show_rows; do
   expect_steady 1 4096 $command $tiny $medium
   expect_steady 4 24576 $command $tiny $medium
 done
+
+# With --expand, each of those 16 jobs may also hold 320 KB that says where its stretches' steps go.
+expand_all() { measure 1 diff "good$1" "parted$1" --expand | read_late; }
+expect_steady 1 4096 expand_all $tiny $medium
+expect_steady 4 $((24576 + 16 * 320)) expand_all $tiny $medium
 
 # One stretch has nearly all of a run's steps, which take over 100 MB to list at the larger size.
 expand_long() { measure 1 diff "good$1" brief --expand | read_late; }
