@@ -162,62 +162,66 @@ still saved. src/frames.stet, src/trace.stet, src/chunk.stet and src/checkpoint.
 file.
 
 ## What's proved, and what's tested
-`diff` compares two new traces with the *fast aligner*, in jobs. The proofs are about a comparison
-that isn't refused and doesn't crash, and they stop at the pairs, stretches and counts that the
-report is given. That a sound trace is accepted, and putting the results into words, are only
-tested.
+`diff` compares two new traces with the *fast aligner*, which cuts the work into *jobs* for the
+cores to share. `why` uses the plain aligner, and so does `diff` if either trace is an old one.
+
+The proofs are about a comparison that isn't refused and doesn't crash. They begin once the traces
+have been decoded, and stop at the pairs, stretches and counts that the report is given. That a
+sound trace is accepted and read rightly, and putting the results into words, are only tested.
 
 ### Proved
 Of both aligners:
-- The pairs and stretches name every step of each run once, in order, and the summary's counts of
-  paired and unique steps are of just those. A stretch is never empty or cut in two, and a rejoining
-  names the pair that follows it. From one job to the next, this is checked on every run.
-  `Tally.admits` states the rule exactly.
+- Every step of each run is in just one pair or unique stretch, in order, and the summary counts
+  just those. A stretch is never empty or cut in two, and a rejoining names the pair that follows
+  it. Where one job meets the next, this is checked on every run.
 - The two steps of a pair are the same instruction.
-- Two labels are found equal exactly when they are, although the parts that were compared before
-  are skipped.
+- When two labels are compared, they're found equal exactly when they are.
 - There's no summary until both runs have been read to their ends.
 
-Of the fast aligner, within each job:
-- Every pair has equal labels, including those that are counted thousands at a time.
-- A step is only unique if the other run has ended, or is already past its label. So if labels rise,
-  which is only tested, no two steps with equal labels are left unpaired.
+Of the fast aligner alone, within each job. For `why` and for old traces, these are only tested:
+- The two steps of a pair have equal labels, so they're in the same calls and loop passes.
+- A step is only unique if the other run has ended, or is already past its label. So no two steps
+  with equal labels are left unpaired, if every run goes through its labels in order. That it does
+  is only tested.
 - A pair that's shown has the values that the model, below, gives those steps. The count of pairs
-  whose values differ is exact, even in equal chunks that are replayed only once.
-- A pair whose values differ is never passed over while there's room to show one. When jobs are
-  joined, they have as much room for values and partings as one report would.
+  whose values differ is exact.
+- A pair whose values differ is never passed over while `--values` has room for it. Joined together,
+  the jobs have as much room for values and partings as one report would.
 
-Of the engine, which records and replays:
-- After any number of steps, it has the registers, memory, unread input and next instruction of a
-  model of the machine, in src/model.stet. It exits only where the model does. It faults only where
-  the model does, or when its own count of open calls is at the limit. That this applies is proved
-  for `record` and the fast aligner, and not for `show`, `why`, the steps that `--expand` lists or a
-  new trace that's compared with an old one.
-- The model goes to the instruction that the program names. But it shares its arithmetic and its
-  comparisons with the engine, takes the loops in a label from the engine's tables, and returns to
-  the call that's in its label. Those are only tested.
-- The arithmetic never crashes the tool, and has no answer only for a division by zero.
+Of running a program, in `record` and the fast aligner. For `show`, `why`, the steps that `--expand`
+lists and a new trace that's compared with an old one, these are only tested:
+- Through each chunk, a run has the same registers, memory, unread input and next instruction as a
+  simple *model* of the machine, in src/model.stet. That `record` begins each chunk where the last
+  one ended is only tested, as is a replay's having the memory that the recorded run had.
+- A run exits only where the model does. It faults only where the model does, or when the tool's
+  count of open calls is at the limit.
+- The model goes to the instruction that the program names. But it shares its arithmetic, its
+  comparisons and its labels with the tool, and returns to the call that's in its label. So those
+  are only tested.
 
-Of `--expand`, where what the lines say and where they're printed are only tested:
-- A report that expands notes each stretch that it shows for listing, once, and notes no other.
-- Listing a stretch makes as many lines as it has steps. Each has a number within the stretch, and
-  the step that the second reader gave when it had counted to that number.
+The arithmetic never crashes the tool, and fails only for a division by zero.
+
+Of `--expand`:
+- Each stretch that's shown is queued for listing once, and no other is.
+- Listing a range of steps makes as many lines as the range has steps, each with a number inside it.
+  That all of a queued stretch is listed, from the right run and under its heading, is only tested,
+  as is what the lines say.
 
 Of `why`, where finding the causes is only tested:
-- Of the pairs that it's given, just those whose values differ are made links, and an `in` is given
-  no cause.
-- A link has its pair's step numbers, and the number after that of the cause that it was given.
-- Dropping links to save memory never changes the link that a register or a word leads to. The chain
-  that's picked for the report has the last link that was chosen, and no link that wasn't made.
+- Just the pairs whose values differ are made links, and an `in` has no cause.
+- A link has its pair's step numbers, and is numbered one higher than the cause that it was given.
+- Dropping links to save memory never changes the last link of a register's or a word's chain. The
+  chain that's reported has the link that was chosen to end it, and no link that wasn't made. That a
+  chain keeps its earlier links, back to the input, is only tested.
 
 ### Checked on every run
 The proofs rest on these. If one failed, the tool would stop with 101 and print no summary.
-- The program's translation for the engine has the same operations, operands and jumps as its text
-  was assembled to.
+- A program is translated to run faster. The translation has the same operations, operands and jumps
+  as the assembled program.
 - Each part of the alignment starts at the steps where the last one ended, and the last reaches the
   ends of both runs. The prover can't follow jobs from one core to another.
 - A run that's behind the other takes at least one step.
-- The report on an old trace gets the events that the plain aligner gave.
+- The report on an old trace counts as many paired and unique steps as the plain aligner found.
 
 A trace is refused unless each frame matches its checksum before its steps are used, and each chunk
 that's read replays to its checkpoint. In an old trace, each frame has to follow its program's
