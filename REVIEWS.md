@@ -86,3 +86,67 @@ could hurt a user.
   different `halt 1` lines, and neither prints, `why` says `Nothing to explain.`
 - **A forged trace can pass.** With one loaded word changed and the checksums redone, `diff` says
   that the run printed 7 from a word that was never stored. Accidental damage was always caught.
+
+## 2027-01-07, of bed803c
+The code is the same as in the review above, whose two bugs are still open. This one looked
+elsewhere, and didn't check what README.md calls proved.
+
+### What was tried
+- Real old traces. I built the tool as it was at 08dc013 (the first format) and at b62cda6, and ran
+  all three on about 2,100 generated pairs of runs. They had loops with the test at the top or the
+  bottom, hundreds of different constants, extreme numbers, colliding addresses, and step limits at
+  a chunk's edge. `show` matched a separate interpreter, `diff` matched the first version in each
+  mix of formats, and `--expand` and `why`'s links matched `show`. Nothing differed.
+- Time and memory with a reader that stalls, with 16 and 64 cores asked for, with a recursion a
+  million deep that parts 500,000 times, and with an interpreter of 256 opcodes. All were in
+  proportion.
+- Short runs of large generated programs, which found the bug below.
+- `record` at a terminal, on non-blocking pipes, at a file size limit, and with its folder moved or
+  its hidden file removed. Also long and non-UTF-8 names, two saves to names that begin alike, each
+  option's extremes, and names that look like registers or instructions. I found nothing.
+
+### Bugs
+**1. Every command takes minutes just to open a large state machine, however short the run.** Bug 2
+above is time that's spent on each step. This comes before the first step, so a short input or
+`show --to 1` doesn't avoid it. This script writes the usual matcher for a list of keywords
+(Aho-Corasick):
+
+    import random, sys
+    r = random.Random(1)
+    words = {"".join(r.choices("etaoinshrdlu", k=8)) for _ in range(int(sys.argv[1]))}
+    states = {w[:i] for w in words for i in range(9)}
+    print("fn main")
+    for s in sorted(states):
+        print(f"at_{s}:\n" + "out 1\n" * (s in words) + f"in r1\nblt r1, 0, done\ntry_{s}:")
+        for c in "etaoinshrdlu":
+            if s + c in states: print(f"beq r1, {ord(c)}, at_{s}{c}")
+        back = next(s[i:] for i in range(1, 10) if s[i:] in states)
+        print(f"jmp try_{back}" if s else "jmp at_")
+    print("done:\nret")
+
+Give it 50000, record its program on `the toe` and on `the tie`, with no newline, and compare the
+traces. The runs have 85 and 86 steps.
+- Right: about a second for each command. README.md lists as tested that a large program doesn't
+  make `diff` or `why` slow, and test/large.sh says "No shape makes a program slow to open". With
+  each `jmp try_…` changed to `jmp at_`, a program of the same length is recorded in 0.7 s.
+- Seen, on four cores: 54 s for each `record`, 63 s for `diff`, 56 s for `why` and 61 s for
+  `show --to 1`, with no warning in README.md or NOTES.md. The time grows about as the square of the
+  program's size. The script of bug 2 above shows it too, on the input `1010`, which takes 23 steps.
+
+| Program | Lines | `record` |
+|-|-|-|
+| 10,000 keywords | 308,000 | 2 s |
+| 20,000 keywords | 583,000 | 12 s |
+| 50,000 keywords | 1,344,000 | 54 s |
+| Remainders, 20,011 states | 120,000 | 3 s |
+| Remainders, 50,021 states | 300,000 | 18 s |
+| Remainders, 100,003 states | 600,000 | 216 s |
+
+### Known gaps, for the owner to decide
+This is in addition to the five above.
+- **A `record` that's cut off leaves the earlier trace under its name.** README.md says that a
+  closed output pipe saves no trace, but not that an old one then stands in for it. I recorded
+  examples/lines.asm to `bad.trace` on the good input of slow/time.sh, and then again on the one
+  with an extra line, with `| head -1` to see the start of its output. That printed no error, and
+  the pipeline exited with 0. `diff` then said `The runs are the same.` The only sign was that
+  `record` hadn't printed its `The run exited` line.
