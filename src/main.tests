@@ -1,6 +1,7 @@
 // These tests run the real main on a simulated machine.
 import server/scenarios {
-  CommandResult, check_all_or_nothing, read_file, read_file_bytes, run_command, write_file,
+  CommandResult, becomes_true, check_all_or_nothing, read_file, read_file_bytes, run_command,
+  start_command, write_file,
 }
 import ./plain_report
 import ./tangles { Tangle, run_with }
@@ -57,6 +58,29 @@ test "whatever fails, a trace is saved whole or not at all" with scenarios {
 fn record_both() {
   expect run_command("record scores.asm -i good.txt -o good").exit_code == 0
   expect run_command("record scores.asm -i bad.txt -o bad").exit_code == 0
+}
+
+// It prints, and then reads all of its input.
+const reader = "fn main\nout 7\nagain:\nin r1\nbge r1, 0, again\nret"
+
+// Returns once the run has printed, and is waiting for more input.
+fn start_recording(out: Str) -> scenarios.HostProcess {
+  write_file("reader.asm", reader)
+  running = start_command("record reader.asm -i - -o {out}")
+  running.type_text("a".repeat(20_000))
+  expect becomes_true(1s, () => running.stdout() == "7\n")
+  running
+}
+
+test "an interrupted record doesn't leave the earlier trace in its place" with scenarios {
+  with_tool(() => {
+    record_both()
+    running = start_recording("bad")
+    running.signal(:int)
+    expect running.wait_for_exit(1s) is not none
+    command = each("show bad", "diff good bad", "diff bad good --expand", "why good bad")
+    expect run_command(command) == refused("bad isn't a trace")
+  })
 }
 
 test "show labels each step with its calls, branches and loop passes" with scenarios {
