@@ -1,7 +1,7 @@
 // These tests run the real main on a simulated machine.
 import server/scenarios {
-  CommandResult, becomes_true, check_all_or_nothing, read_file, read_file_bytes, run_command,
-  start_command, write_file,
+  CommandResult, becomes_true, check_all_or_nothing, power_loss, read_file, read_file_bytes,
+  run_command, start_command, write_file,
 }
 import ./plain_report
 import ./tangles { Tangle, run_with }
@@ -80,6 +80,36 @@ test "an interrupted record doesn't leave the earlier trace in its place" with s
     expect running.wait_for_exit(1s) is not none
     command = each("show bad", "diff good bad", "diff bad good --expand", "why good bad")
     expect run_command(command) == refused("bad isn't a trace")
+  })
+}
+
+test "whatever fails once a run has begun, its name gives its whole trace or is refused"
+    with scenarios {
+  with_tool(() => {
+    record_both()
+    (earlier, whole) = (run_command("show bad"), run_command("show good"))
+    recorded = simulate(() => run_command("record scores.asm -i good.txt -o bad"))
+    if each(false, true) { power_loss() }
+
+    found = run_command("show bad")
+    has_begun = not recorded.stdout.is_empty()
+    if recorded.exit_code == 0 {
+      expect found == whole
+    } else {
+      expect found == whole or found.exit_code == 2 or (found == earlier and not has_begun)
+    }
+  })
+}
+
+test "a record that's refused leaves the earlier trace alone" with scenarios {
+  with_tool(() => {
+    record_both()
+    before = read_file_bytes("bad")
+    write_file("typo.asm", "fn main\nreturn")
+    arguments =
+      each("typo.asm", "x", "scores.asm -i x", "scores.asm -i .", "scores.asm --max-steps -1")
+    expect run_command("record {arguments} -o bad").exit_code == 2
+    expect read_file_bytes("bad") == before
   })
 }
 

@@ -53,3 +53,42 @@ for last in 'ret' 'halt 1' 'div r1, 1, 0' 'load r1, -1' 'call main' 'jmp again';
       { echo "$endless, a run that ends with '$last' exited with $?"; exit 1; }
   done
 done
+
+# Once a run has begun, the earlier trace is gone from its name, however `record` is stopped. A link
+# stays a link, the file keeps its permissions, and a second name for the earlier trace keeps that.
+printf 'fn main\nagain:\nout 1\njmp again\n' > endless.asm
+record_endless() { exec env --default-signal "$PROGRAM" record endless.asm -o "$1"; }
+
+by_closed_pipe() { record_endless "$1" | head -1 > out; }
+by_size_limit() { (ulimit -f 8; record_endless "$1") > /dev/null || true; }
+by_signal() {
+  record_endless "$2" > printed &
+  { read -r _; kill -s "$1" $!; wait $! || true; } < printed
+}
+
+mkfifo printed
+ln -s trace link
+"$PROGRAM" record scores.asm -i bad.txt -o expected 2> errors
+for stop in by_closed_pipe by_size_limit 'by_signal INT' 'by_signal TERM' 'by_signal KILL'; do
+  for name in trace link; do
+    rm -f trace kept
+    $stop $name 2> errors
+    [ ! -e trace ] || { echo "stopped $stop, record made $name"; exit 1; }
+
+    "$PROGRAM" record scores.asm -i good.txt -o $name > out 2> errors
+    chmod 640 trace
+    ln trace kept
+    $stop $name 2> errors
+    for same in trace link; do
+      code=0
+      "$PROGRAM" diff kept $same > out 2> errors || code=$?
+      [ "$code" = 2 ] || { echo "stopped $stop, diff of $same exited with $code"; exit 1; }
+    done
+
+    "$PROGRAM" record scores.asm -i bad.txt -o $name 2> errors
+    cmp expected trace
+    [ -L link ]
+    [ "$(stat -c %a trace)" = 640 ]
+    "$PROGRAM" show kept > out 2> errors
+  done
+done
