@@ -1,7 +1,10 @@
 # Notes
 
 ## Open questions
-None.
+- What should two `record`s that run at the same time do with one name? Rule 10 says that the name
+  never gives an earlier run's trace, but a `record` that finishes is to save as it always has. For
+  now each saves as it finishes, so the one that began first can be left under the name. To rule
+  that out, the second would have to be refused, or the first would have to save nothing.
 
 ## Rules that must always hold
 1. Two steps are paired only if they are the same instruction, in the same calls and loop passes.
@@ -20,6 +23,8 @@ None.
    link after the first is caused by the one numbered before it.
 9. With `--expand`, the steps under a heading are just the ones that it names, in order, each as
    `show` gives it. The rest of the report, and the exit code, are the same as without it.
+10. Once a run has begun recording, its name gives that run's whole trace or is refused. It never
+    gives an earlier run's, however `record` is stopped. See the open question.
 
 ## Other rules that a user would notice
 - A loop's pass starts at its head, which is where it's entered, and the loop is named by the label
@@ -48,6 +53,9 @@ None.
 - `record` exits with 0 however the run ended. With no `-i`, the input is empty. With no
   `--max-steps`, an endless run goes on until it's interrupted or the disk is full.
 - `record` refuses to save the trace over the program or the input.
+- A run begins once its program has been assembled, and its input has given a byte or ended. A
+  `record` that's stopped before then leaves the earlier trace. Another hard link to that keeps it
+  in any case.
 - `record` reads at least 16 KB ahead of the run, or up to the step limit, so input that's typed or
   slow holds the run up until it ends. Once the run is over it reads no more, so a command that's
   still piping input in is cut off, as it is by `head`.

@@ -41,7 +41,9 @@ The inputs are `72 10 95` and `72 100 95`. Here is part of [the report](examples
 explain. Each command exits with 2 for a bad file or option, and with 101 if its output couldn't be
 written.
 
-If Ctrl-C or a closed output pipe stops `record`, it saves no trace. It leaves a hidden
+If `record` is cut off, as by Ctrl-C or a closed output pipe, it saves no trace. It empties any
+earlier file of that name as its run begins, so the other commands then refuse the name with 2. A
+`record` that's refused before its run leaves the file alone. One that's cut off may leave a hidden
 `.NAME.*.saving~` file, until the next `record` to that name. To keep the start of a run, use
 `--max-steps`.
 
@@ -262,6 +264,9 @@ stopped are taken on their checksums, which catch damage but not forgery.
 - That neither a deep run beside a long one nor a large program makes `diff` slow (test/large.sh).
 - That `record` never replaces a file that it reads, and ends though its input doesn't
   (test/record.sh).
+- That a `record` whose run has begun leaves no earlier trace under its name. It's simulated with a
+  kill, a power cut and a failing disk at each file operation, and test/record.sh tries real
+  signals, pipes, links and permissions.
 - The exit codes, the assembler, both trace formats, `show`, and the wording of the report.
 
 The scripts need Python 3, and test/memory.sh is skipped without GNU time.

@@ -90,6 +90,7 @@ fn record(source: Path, options: Record) -> u8 {
   var outcome = ""
   io.save_with(out, add => {
     var writer = trace.Writer.start(loaded, add)
+    discard_earlier_trace(out)  // Up to here, a refusal leaves it alone.
     ran = recorder.record(
       code,
       recorder.Settings { max_steps: options.max_steps },
@@ -103,6 +104,12 @@ fn record(source: Path, options: Record) -> u8 {
 
   io.print_error("The run {outcome}.")
   0
+}
+
+// A run can be cut off at any time, and an earlier one mustn't then pass for it. Replacing the file
+// with an empty one keeps its permissions and any link to it, which removing it wouldn't.
+fn discard_earlier_trace(out: Path) {
+  if io.stat(out)?.kind == :file { io.save(out, "") }
 }
 
 fn next_piece(edit input: io.Reader?) -> List<u8>? {

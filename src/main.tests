@@ -52,7 +52,24 @@ test "a trace never replaces the program or its input" with scenarios {
 }
 
 test "whatever fails, a trace is saved whole or not at all" with scenarios {
-  with_tool(() => check_all_or_nothing("record scores.asm -i good.txt -o t"))
+  with_tool(() => {
+    write_file("t", "")  // This is also what a record that's cut off leaves of an earlier trace.
+    check_all_or_nothing("record scores.asm -i good.txt -o t")
+  })
+}
+
+test "whatever fails, a new name gets the whole trace or no file" with scenarios {
+  with_tool(() => {
+    record_both()
+    recorded = simulate(() => run_command("record scores.asm -i good.txt -o t"))
+    if each(false, true) { power_loss() }
+    if recorded.exit_code == 0 or read_file_bytes("t") is not none {
+      expect read_file_bytes("t") == read_file_bytes("good")
+    }
+
+    expect run_command("record scores.asm -i good.txt -o t").exit_code == 0
+    expect read_file_bytes("t") == read_file_bytes("good")
+  })
 }
 
 fn record_both() {
@@ -98,6 +115,21 @@ test "whatever fails once a run has begun, its name gives its whole trace or is 
     } else {
       expect found == whole or found.exit_code == 2 or (found == earlier and not has_begun)
     }
+  })
+}
+
+test "of two records to one name at once, each saves its whole trace as it finishes"
+    with scenarios {
+  with_tool(() => {
+    record_both()
+    running = start_recording("bad")
+    expect run_command("record scores.asm -i good.txt -o bad").exit_code == 0
+    expect read_file_bytes("bad") == read_file_bytes("good")
+
+    running.close_input()
+    expect running.wait_for_exit(1s) == 0
+    expect run_command("show bad --from 50000").stderr
+      == "The run exited with 0 after 40,004 steps.\n"
   })
 }
 
