@@ -266,6 +266,15 @@ test "runs that differ only in a value aren't the same" with scenarios {
   })
 }
 
+test "nested loops that are written as README.md advises part once for an extra pass"
+    with scenarios {
+  with_tool(() => {
+    body = "jmp outer / words: / out r2 / jmp outer / letters: / add r2, r2, 1 / outer: / test:"
+      + " / in r1 / bgt r1, 32, letters / bge r1, 0, words / ret"
+    expect diff_of(body, "a b c d", "aa b c d").stdout.contains("They part 1 time,")
+  })
+}
+
 test "a fault parts the runs for good" with scenarios {
   with_tool(() => {
     expect diff_of("in r1 / nop / load r2, r1 / ret", "a", "").stdout.ends_with("""
