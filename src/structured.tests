@@ -10,11 +10,14 @@ import ./tangles { run_with }
 type Form = test_at_top | jump_to_test | test_at_bottom
 type Leap = breaks | continues | returns
 
+data Loop { form: Form, body: List<Statement> }
+
 // Every condition reads one choice. When they run out they're all false, so each run ends.
 type Statement =
   | mark
   | choose(List<Statement>, List<Statement>)
   | repeat(Form, List<Statement>)
+  | nest(List<Loop>)  // Each pass of a loop starts with the next loop, so all start together.
   | maybe(Leap)
   | maybe_call
 
@@ -29,7 +32,8 @@ fn compiled(block: [Statement], path: Str, loop_name: Str?) -> Text {
         "{go_if("{id}yes")}{compiled(no, "{id}n", loop_name)}jmp {id}end\n"
           + "{id}yes:\n{compiled(yes, "{id}y", loop_name)}{id}end:\n"
       }
-      :repeat(form, body) => compiled_loop(form, compiled(body, id, id), id)
+      :repeat(form, body) => compiled_loop(Loop { form, body }, [], id)
+      :nest(loops) => if loops.is_empty() { "" } else { compiled_loop(loops[0], loops[1..], id) }
       :maybe(leap) => go_if(match (leap, loop_name) {
         (:breaks, some(name)) => "{name}end"
         (:continues, some(name)) => "{name}test"
@@ -44,12 +48,32 @@ fn compiled(block: [Statement], path: Str, loop_name: Str?) -> Text {
   text
 }
 
-fn compiled_loop(form: Form, body: Str, id: Str) -> Text {
-  match form {
-    :test_at_top => "{id}test:\n{go_unless("{id}end")}{body}jmp {id}test\n{id}end:\n"
-    :jump_to_test => "jmp {id}test\n{compiled_loop(:test_at_bottom, body, id)}"
-    :test_at_bottom => "{id}body:\n{body}{id}test:\n{go_if("{id}body")}{id}end:\n"
+fn compiled_loop(outer: Loop, inner: [Loop], id: Str) -> Text {
+  jump = if outer.form is :jump_to_test { "jmp {outer.entry(id)}\n" } else { "" }
+  jump + loop_lines(outer, inner, id)
+}
+
+fn Loop.entry(self, id: Str) -> Text {
+  if @form is :test_at_bottom { "{id}body" } else { "{id}test" }
+}
+
+fn loop_lines(outer: Loop, inner: [Loop], id: Str) -> Text {
+  var start = "{outer.entry(id)}:\n"
+  if inner.first() is some(next) {
+    start = as_advised(outer.entry(id), next.entry("{id}i"), loop_lines(next, inner[1..], "{id}i"))
   }
+
+  body = compiled(outer.body, id, id)
+  match outer.form {
+    :test_at_top => "{start}{go_unless("{id}end")}{body}jmp {id}test\n{id}end:\n"
+    :jump_to_test => "{id}body:\n{body}{start}{go_if("{id}body")}{id}end:\n"
+    :test_at_bottom => "{start}{body}{id}test:\n{go_if("{id}body")}{id}end:\n"
+  }
+}
+
+// README.md's way to start an outer loop's pass with an inner loop, given the label of each.
+fn as_advised(outer: Str, inner: Str, inner_lines: Str) -> Text {
+  "jmp {outer}\n" + inner_lines.replace("{inner}:\n", "{outer}:\n{inner}:\n")
 }
 
 fn go_if(target: Str) -> Text { "in r1\nbgt r1, 0, {target}\n" }
@@ -71,7 +95,8 @@ fn Interpreter.run(edit self, block: [Statement], context: Str, is_in_loop: Bool
       :choose(yes, no) => {
         if @choose() { @run(yes, "{here} yes", is_in_loop) } else { @run(no, here, is_in_loop) }
       }
-      :repeat(form, body) => @run_loop(form, body, here)
+      :repeat(form, body) => @run_loops([Loop { form, body }], here)
+      :nest(loops) => @run_loops(loops, here)
       :maybe(wanted) => if not @choose() { none } else if is_in_loop { wanted } else { :returns }
       :maybe_call => {
         if @choose() { _ = @run(@helper, "{here} call", false) }
@@ -86,16 +111,18 @@ fn Interpreter.run(edit self, block: [Statement], context: Str, is_in_loop: Bool
   none
 }
 
-fn Interpreter.run_loop(edit self, form: Form, body: [Statement], context: Str) -> Leap? {
+fn Interpreter.run_loops(edit self, loops: [Loop], context: Str) -> Leap? {
+  outer = try loops.first()
   var pass = 1
-  while (pass == 1 and form is :test_at_bottom) or @choose() {
-    leap = @run(body, "{context} pass {pass}", true)
-    if leap == :breaks { break }
+  loop {
+    here = "{context} pass {pass}"
+    if @run_loops(loops[1..], here) == :returns { return :returns }
+    if outer.form is not :test_at_bottom and not @choose() { return none }
+    leap = @run(outer.body, here, true)
     if leap == :returns { return leap }
+    if leap == :breaks or (outer.form is :test_at_bottom and not @choose()) { return none }
     pass += 1
   }
-
-  none
 }
 
 fn marks_of(main: [Statement], helper: [Statement], choices: [Bool]) -> List<Text> {
@@ -138,15 +165,31 @@ fn names_by_step(steps: [Step], is_mark: [Bool], names: [Text]) -> Map<Int, Text
   found
 }
 
+fn expect_paired_by_name(main: [Statement], helper: [Statement], good: [Bool], bad: [Bool]) {
+  in_bad = Set.of(marks_of(main, helper, bad))
+  in_both = marks_of(main, helper, good).filter(name => in_bad.has(name))
+  expect paired_marks(main, helper, good, bad) == in_both.map(name => (name, name))
+}
+
 test "statements are paired just when they're in the same calls and passes" (
   main: List<Statement>,
   helper: List<Statement>,
   good: List<Bool>,
   bad: List<Bool>,
 ) {
-  in_bad = Set.of(marks_of(main, helper, bad))
-  in_both = marks_of(main, helper, good).filter(name => in_bad.has(name))
-  expect paired_marks(main, helper, good, bad) == in_both.map(name => (name, name))
+  expect_paired_by_name(main, helper, good, bad)
+}
+
+test "loops that are nested as README.md advises keep their passes, wherever their tests are" (
+  good: List<Bool>,
+  bad: List<Bool>,
+) {
+  for outer in Form.all {
+    for inner in Form.all {
+      loops = [outer, inner].map(form => Loop { form, body: [:mark] })
+      expect_paired_by_name([:nest(loops)], [], good, bad)
+    }
+  }
 }
 
 // Returns just the choices that one pass of the block uses, or none if it leaves the loop.
