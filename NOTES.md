@@ -10,7 +10,8 @@
 1. Two steps are paired only if they are the same instruction, in the same calls and loop passes.
 2. Every step of each run is paired once or listed as unique, and never both.
 3. An extra loop pass never misaligns what follows the loop. More generally, two steps that rule 1
-   allows to be paired are paired. Loops that are entered at one instruction count as one loop.
+   allows to be paired are paired. Loops that are entered at one instruction count as one loop,
+   but nested loops that are written as README.md advises never do.
 4. The values that are reported as the first to differ are the first, and are those that the runs
    really had.
 5. A trace that is damaged, cut short or from another program is refused. It never passes for a run

@@ -150,11 +150,6 @@ function, which has to end with `ret`, `halt` or `jmp`. Below, `a` and `b` are r
 | `jmp LABEL`, `beq a, b, LABEL`, and `bne blt ble bgt bge` | Jump, or jump if the comparison holds |
 | `call NAME`, `ret`, `halt a`, `nop` | `halt` exits with a, and main's `ret` with 0 |
 
-Two nested loops that start at the same instruction count as one, so an extra pass of the inner loop
-misaligns the rest of the outer one. That also happens if a jump from outside enters both at the
-inner loop's label. To keep them apart, put a second label above that one, and use it for every jump
-but the inner loop's own.
-
 The lines just before a `break` aren't in their loop, since control flow can't tell them from the
 lines after it. So they're paired even if the two runs broke out in different passes, and their
 label doesn't say which pass that was.
@@ -162,6 +157,55 @@ label doesn't say which pass that was.
 Dividing by zero, an address outside memory or a call that's too deep stops the run. Its trace is
 still saved. src/frames.stet, src/trace.stet, src/chunk.stet and src/checkpoint.stet describe the
 file.
+
+### Nested loops that start together
+Loops that are entered at one instruction are one loop, so an extra pass of the inner one misaligns
+the rest of the outer one. This program goes round `letters` inside `words`, and enters both at
+`test`:
+
+    fn main
+      jmp test
+    words:
+      out r2
+      jmp test
+    letters:
+      add r2, r2, 1
+    test:
+      in r1
+      bgt r1, 32, letters
+      bge r1, 0, words
+      ret
+
+There's no warning. In a report, the labels name one loop where you wrote two, as in
+`main > test pass 3`, and its count goes up with the passes of both. The runs part again and again
+after one extra pass, and the outer loop's own steps are listed as unique. On `a b c d` and
+`aa b c d`, these part 7 times, and no `out` is paired.
+
+To keep two loops apart, start the outer one with a jump of its own. That works wherever either loop
+has its test:
+1. Just above the inner loop's topmost line, put a new label, and then a `jmp` to the label where
+   the inner loop is entered.
+2. Send every jump that enters the outer loop, or starts another pass of it, to the new label. Leave
+   the jumps that repeat the inner loop as they are.
+
+Here the new label is `outer`, and the runs part once, for the extra letter:
+
+    fn main
+      jmp outer
+    words:
+      out r2
+    outer:
+      jmp test
+    letters:
+      add r2, r2, 1
+    test:
+      in r1
+      bgt r1, 32, letters
+      bge r1, 0, words
+      ret
+
+If more loops start together, do that for each but the innermost, from the inside out. A second label
+just above `test` wouldn't do, since `letters` falls into it.
 
 ## What's proved, and what's tested
 `diff` compares two new traces with the *fast aligner*, which cuts the work into *jobs* for the
@@ -235,7 +279,8 @@ stopped are taken on their checksums, which catch damage but not forgery.
   version, on generated programs whose jumps go anywhere.
 - That an extra loop pass never misaligns what follows. Both aligners are compared with an
   interpreter of generated structured programs, with nested loops, breaks, early returns and
-  recursion.
+  recursion. Loops that start together are kept apart there as advised above, with each one's test
+  at the top or the bottom.
 - That a run starts from the right state and gets all of its input, that its trace holds what it
   read and loaded, and that a job resumes rightly from a checkpoint. Replays are compared with a
   plain machine.

@@ -73,7 +73,7 @@ fn loop_lines(outer: Loop, inner: [Loop], id: Str) -> Text {
 
 // README.md's way to start an outer loop's pass with an inner loop, given the label of each.
 fn as_advised(outer: Str, inner: Str, inner_lines: Str) -> Text {
-  "jmp {outer}\n" + inner_lines.replace("{inner}:\n", "{outer}:\n{inner}:\n")
+  "{outer}:\njmp {inner}\n{inner_lines}"
 }
 
 fn go_if(target: Str) -> Text { "in r1\nbgt r1, 0, {target}\n" }
