@@ -1,0 +1,80 @@
+#!/usr/bin/env python3
+"""A program takes about as long wherever its jumps go.
+
+Each command's processor time on a state machine is compared with its time on a tame copy, whose
+jumps all go to the first state. So the limits hold on a slow or a busy computer too.
+"""
+import os
+import random
+import re
+import subprocess
+import sys
+
+COMMANDS = [
+    "record p.asm -i good.txt -o good",
+    "record p.asm -i bad.txt -o bad",
+    "diff good bad",
+    "why good bad",
+    "show bad --to 1",
+]
+
+
+def machine(states, target):
+    """Goes from each state to target(state, digit), and prints the state that it ends in."""
+    return "fn main\n" + "".join(
+        f"s{state}:\nset r2, {state}\nin r1\nblt r1, 0, done\n"
+        f"beq r1, 49, s{target(state, 1)}\njmp s{target(state, 0)}\n"
+        for state in range(states)
+    ) + "done:\nout r2\nret\n"
+
+
+def remainders(states):
+    return machine(states, lambda state, digit: (2 * state + digit) % states)
+
+
+def keywords(count):
+    """Aho and Corasick's matcher for some random words."""
+    draw, letters = random.Random(1), "etaoinshrdlu"
+    words = {"".join(draw.choices(letters, k=8)) for _ in range(count)}
+    states = {word[:size] for word in words for size in range(9)}
+    lines = ["fn main"]
+    for state in sorted(states):
+        lines += [f"s0{state}:"] + ["out 1"] * (state in words)
+        lines += ["in r1", "blt r1, 0, done", f"try{state}:"]
+        lines += [f"beq r1, {ord(c)}, s0{state}{c}" for c in letters if state + c in states]
+        back = next(state[size:] for size in range(1, 10) if state[size:] in states)
+        lines.append(f"jmp try{back}" if state else "jmp s0")
+    return "\n".join(lines + ["done:", "ret"])
+
+
+def seconds(command, name):
+    before = os.times()
+    arguments = [os.environ["PROGRAM"], *command.split()]
+    ran = subprocess.run(arguments, capture_output=True, text=True, timeout=200)
+    if ran.returncode not in ([0] if command.startswith(("record", "show")) else [0, 1]):
+        sys.exit(f"{name}: {command} exited with {ran.returncode}: {ran.stderr}")
+    after = os.times()
+    return sum(after[2:4]) - sum(before[2:4])
+
+
+def write(name, text):
+    with open(name, "w") as file:
+        file.write(text)
+
+
+def expect_quick(name, source, good, bad):
+    write("good.txt", good)
+    write("bad.txt", bad)
+    write("p.asm", re.sub(r" (s|try)\w*$", " s0", source, flags=re.MULTILINE))
+    tame = [seconds(command, name) for command in COMMANDS]
+    write("p.asm", source)
+    for command, usual in zip(COMMANDS, tame):
+        taken = seconds(command, name)
+        print(f"{name}: {command} took {taken:.2f} s, and {usual:.2f} s when tame")
+        if taken > 4 * usual + 1.5:
+            sys.exit("that's too slow")
+
+
+# Opening a large program.
+expect_quick("remainders by 50,021", remainders(50_021), "1010", "1011")
+expect_quick("50,000 keywords", keywords(50_000), "the toe", "the tie")
