@@ -32,6 +32,23 @@ def remainders(states):
     return machine(states, lambda state, digit: (2 * state + digit) % states)
 
 
+def shapes(states):
+    """Machines whose jumps enter, leave and repeat deeply nested loops in many ways."""
+    draw = random.Random(1)
+    rules = {
+        "on": lambda state: state + 1,
+        "anywhere": lambda state: draw.randrange(states),
+        "back": lambda state: max(state - 1, 0),
+        "across": lambda state: states - 1 - state,
+        "nearby": lambda state: state + draw.randrange(-50, 50),
+    }
+
+    for zero in ["on", "anywhere"]:
+        for one in ["anywhere", "back", "across", "nearby"]:
+            source = machine(states, lambda state, digit: rules[[zero, one][digit]](state) % states)
+            yield f"{states:,} states that go {zero} or {one}", source
+
+
 def keywords(count):
     """Aho and Corasick's matcher for some random words."""
     draw, letters = random.Random(1), "etaoinshrdlu"
@@ -76,5 +93,8 @@ def expect_quick(name, source, good, bad):
 
 
 # Opening a large program.
+for name, source in shapes(50_000):
+    expect_quick(name, source, "1010", "1011")
+
 expect_quick("remainders by 50,021", remainders(50_021), "1010", "1011")
 expect_quick("50,000 keywords", keywords(50_000), "the toe", "the tie")
