@@ -319,6 +319,48 @@ test "loops that are entered at one instruction are one loop, even under two lab
   })
 }
 
+test "a state machine's labels name each loop that its jumps have entered" with scenarios {
+  with_tool(() => {
+    states = List.filled_by(5, state => {
+      "s{state}: / set r2, {state} / in r1 / blt r1, 0, done / "
+        + "beq r1, 49, s{(2 * state + 1) % 5} / jmp s{2 * state % 5} / "
+    })
+
+    expect diff_of(states.join("") + "done: / out r2 / ret", "11010010", "11011010").exit_code == 1
+    loops = "main > s0 pass 1 > line 5 not taken > line 6 taken > s1 pass 2 > line 11 not taken > s2 pass 1"
+    expect run_command("diff good bad --values 1").stdout == """
+      Values differ at good step 19, bad step 19
+        in    {loops}
+        at    line 22: in r1
+        good  r1 = 48
+        bad   r1 = 49
+
+      The runs part after good step 21, bad step 21
+        in    {loops} > line 23 not taken
+        at    line 24: beq r1, 49, s2
+        good  48 == 49: not taken
+        bad   49 == 49: taken
+
+      Only in the good run: steps 22 to 39 (18 steps)
+        from  line 25: jmp s1
+        to    line 5: blt r1, 0, done
+
+      Only in the bad run: steps 22 to 38 (17 steps)
+        from  line 15: set r2, 2
+        to    line 23: blt r1, 0, done
+
+      They rejoin at good step 40, bad step 39
+        in    main
+        at    line 33: out r2
+
+      The good run exited with 0 after 41 steps: 23 paired, 18 unique.
+      The bad run exited with 0 after 40 steps: 23 paired, 17 unique.
+      They part 1 time, and values differ in 4 pairs (1 shown).
+
+      """
+  })
+}
+
 test "a fault parts the runs for good" with scenarios {
   with_tool(() => {
     expect diff_of("in r1 / nop / load r2, r1 / ret", "a", "").stdout.ends_with("""

@@ -92,6 +92,10 @@ def expect_quick(name, source, good, bad):
             sys.exit("that's too slow")
 
 
+# Taking many steps.
+digits = "".join(random.Random(1).choices("01", k=5_000_000))
+expect_quick("remainders by 5,003", remainders(5_003), digits + "0", digits + "1")
+
 # Opening a large program.
 for name, source in shapes(50_000):
     expect_quick(name, source, "1010", "1011")
