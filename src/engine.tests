@@ -49,7 +49,9 @@ fn expect_plain_run(loaded: Program, input: [u8], stride: Size) {
     _ = position.move_to(paths, step.address)
     if index < steps { continue }
     expect place.address(code) == step.address and place.around == position.around()
+    size = place.around.size
     progress = place.run(code, edit core, min(stride, max_steps - steps))
+    expect place.around.size <= size + progress.steps  // Or a step could take any time.
     (steps, halt) = (steps + progress.steps, progress.halt)
     if stride == 1 and loaded.code[step.address] is :set(target, _) | :compute(_, target, _, _) {
       expect core.slots[target] == step.first

@@ -24,6 +24,9 @@ pub inline fn Label.move_to(edit self, paths: Flow, next: Address) -> Size {
   claim @parts[..result] == (old @parts)[..result]
   claim @parts.last() == Part { address: next }
 
+  // So over a whole run, the parts that change are a few for each step, wherever its jumps go.
+  claim @parts.size - result <= 2
+
   last = @parts.size - 1
   if last >= 0 and paths.nodes[@parts[last].address].stays_in_pass {
     @parts[last] = Part { address: next }

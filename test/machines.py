@@ -95,6 +95,8 @@ def expect_quick(name, source, good, bad):
 # Taking many steps.
 digits = "".join(random.Random(1).choices("01", k=5_000_000))
 expect_quick("remainders by 5,003", remainders(5_003), digits + "0", digits + "1")
+for name, source in shapes(5_000):
+    expect_quick(name, source, digits[:1_000_000], "1" + digits[:1_000_000])
 
 # Opening a large program.
 for name, source in shapes(50_000):
