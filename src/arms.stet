@@ -12,8 +12,11 @@ pub type Arms { innermost: List<Arm?> }
 pub fn Arms.of(loaded: Program, paths: Flow) -> Arms {
   dominators = dominators_with_arms(loaded)
   var arms = Arms { innermost: List.filled(loaded.code.size, none) }
+  var members = Map<Address?, List<Address>>()
   for address in paths.order {
-    arms.innermost[address] = arms.find(address, paths, dominators)
+    edit siblings = members.get_or_insert(paths.nodes[address].parent, [])
+    arms.innermost[address] = arms.find(address, siblings, paths, dominators)
+    siblings.push(address)
   }
 
   arms
@@ -39,8 +42,9 @@ fn dominators_with_arms(loaded: Program) -> Dominators {
   Graph.of_lists(targets).dominators(3 * size)
 }
 
-// Looks up the dominator tree, whose instructions have lower ranks and so are already done.
-fn Arms.find(self, address: Address, paths: Flow, dominators: Dominators) -> Arm? {
+// Looks up the dominator tree, whose instructions come earlier and so are already done. `siblings`
+// has the earlier instructions and heads that have the same parent, by rank.
+fn Arms.find(self, address: Address, siblings: [Address], paths: Flow, dominators: Dominators) -> Arm? {
   size = paths.code.size
   parent = paths.nodes[address].parent
   var node = try dominators.immediate_dominator(address)
@@ -52,12 +56,9 @@ fn Arms.find(self, address: Address, paths: Flow, dominators: Dominators) -> Arm
   }
 
   // The arms in an inner loop don't count, and those around it are the same as its head's.
-  while node != parent {
-    if paths.nodes[node].parent == parent { return @innermost[node] }
-    node = try paths.nodes[node].parent
-  }
-
-  none
+  rank = paths.nodes[node].rank
+  reached = siblings.partition_point(sibling => paths.nodes[sibling].rank <= rank)
+  @innermost[try siblings[..reached].last()]
 }
 
 // The innermost arm around the loop whose head is at `head`, within that loop's parent.

@@ -64,7 +64,7 @@ fn read_size(bytes: [u8], edit offset: Int) -> Size? {
 // Returns none for an address that no run can reach.
 fn read_part(paths: Flow, bytes: [u8], edit offset: Int) -> Part? {
   address = try read_size(bytes, edit offset)
-  if paths.order[(try paths.nodes.get(address)).rank] != address { return none }
+  if not (try paths.nodes.get(address)).can_run { return none }
   Part { address, pass: try read_size(bytes, edit offset) }
 }
 

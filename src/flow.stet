@@ -1,21 +1,26 @@
 // Finds a program's loops, and the order in which one pass can reach its instructions.
 //
-// A depth-first search of each function ranks the instructions in reverse postorder. Control then
-// only moves to a higher rank, except when it goes back to a loop's head to start another pass. A
-// loop is its head, and all that can get back to the head without going below the head's rank.
-// This also holds if a jump enters a loop in the middle.
+// A depth-first search of each function puts the instructions in reverse postorder. Control then
+// only moves forward, except when it goes back to a loop's head to start another pass. A loop is
+// its head, and all that can get back to the head without going before it. This also holds if a
+// jump enters a loop in the middle.
+//
+// The ranks keep that order among what's directly in one loop, but give each loop a range of its
+// own. A state machine's loops nest thousands deep, so nothing may climb them for each jump.
 import graph { Graph }
 import ./program { Address, Instruction, Program }
 
 // A loop is known by the address of its head. The fields of code that can't run mean nothing.
 pub data Node {
+  can_run: Bool = false,
   rank: Size = 0,
+  last_rank: Size = 0,  // A head's loop has the ranks from its own up to this one.
   is_head: Bool = false,
   parent: Address? = none,      // The innermost loop around it. For a head, that's around its loop.
   stays_in_pass: Bool = false,  // Whether the next step is always in the same call and loop pass.
 }
 
-// `order` has the addresses of the code that can run, by rank.
+// `order` has the addresses of the code that can run, in reverse postorder.
 pub data Flow { code: [Instruction], nodes: List<Node>, order: List<u32> }
 
 // Where control can go next in the same function. Falling through comes first, so a loop with
@@ -46,22 +51,37 @@ pub fn Flow.of(loaded: Program) -> Flow {
   // allow(slow-guard): the entries are checked once for each program.
   order = edges.postorder(entries(loaded)).reversed()
 
-  var nodes = List.filled(size, Node {}), predecessors = List.filled(size, List<Address>())
-  for rank, address in order {
-    nodes[address].rank = rank
-    for next in edges.successors(address) { predecessors[next].push(address) }
+  // Inner loops have later heads, so they're found first, and each is then searched as one node.
+  var nodes = List.filled(size, Node {}), regions = Regions(size)
+  for address in reverse order {
+    for next in edges.successors(address) { regions.add_edge(address, next) }
+    regions.mark_loop(address, edit nodes)
   }
 
-  // Inner loops have higher ranks, so they come first, and each is then searched as one node.
-  var regions = Regions { predecessors, leaders: List.filled_by(size, address => address) }
-  for head in reverse order { regions.mark_loop(head, edit nodes) }
-
+  give_ranks(order, edit nodes)
   var paths = Flow { code: loaded.code, nodes, order }
   for address in order {
     paths.nodes[address].stays_in_pass = paths.stays_in_pass(address)
   }
 
   paths
+}
+
+fn give_ranks(order: [u32], edit nodes: [Node]) {
+  var widths = List.filled(nodes.size, 1)
+  for address in reverse order {
+    if nodes[address].parent is some(head) { widths[head] += widths[address] }
+  }
+
+  // The first rank that's still free in each loop, and outside them all.
+  var free_in = List.filled(nodes.size, 0), free_outside = 0
+  for address in order {
+    edit free = if nodes[address].parent is some(head) { free_in[head] } else { free_outside }
+    rank = copy free
+    free += widths[address]
+    nodes[address] = Node { ..nodes[address], can_run: true, rank, last_rank: free - 1 }
+    free_in[address] = rank + 1
+  }
 }
 
 fn Flow.stays_in_pass(self, address: Address) -> Bool {
@@ -71,8 +91,20 @@ fn Flow.stays_in_pass(self, address: Address) -> Bool {
 }
 
 // A region is an instruction, or a whole loop that's known by its head. Following `leaders` from an
-// instruction ends at its region, whose `predecessors` include all that lead into it from outside.
+// instruction ends at its region, whose `predecessors` are those that lead into it so far.
 type Regions { predecessors: List<List<Address>>, leaders: List<Address> }
+
+fn Regions.new(size: Size) -> Regions {
+  Regions {
+    predecessors: List.filled(size, List<Address>()),
+    leaders: List.filled_by(size, address => address),
+  }
+}
+
+fn Regions.add_edge(edit self, source: Address, to: Address) {
+  region = @region_of(to)
+  @predecessors[region].push(source)
+}
 
 fn Regions.region_of(edit self, address: Address) -> Address {
   var found = address
@@ -85,14 +117,10 @@ fn Regions.region_of(edit self, address: Address) -> Address {
 }
 
 // Searches backward from `head`, and makes it the parent of the regions in its loop, if it has one.
+// The edges from before the head haven't been added yet, so each edge is followed only once.
 fn Regions.mark_loop(edit self, head: Address, edit nodes: [Node]) {
   var pending = @predecessors[head].take()
   while pending.pop() is some(address) {
-    if nodes[address].rank < nodes[head].rank {
-      @predecessors[head].push(address)
-      continue
-    }
-
     nodes[head].is_head = true
     region = @region_of(address)
     if region != head {
@@ -130,7 +158,5 @@ pub fn Flow.loop_depths(self) -> List<Size> {
 }
 
 pub fn Flow.is_in_loop(self, address: Address, head: Address) -> Bool {
-  var inner = address
-  while @nodes[inner].rank > @nodes[head].rank { inner = @nodes[inner].parent else return false }
-  inner == head and @nodes[head].is_head
+  @nodes[head].is_head and @nodes[head].rank <= @nodes[address].rank <= @nodes[head].last_rank
 }
