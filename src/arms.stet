@@ -44,7 +44,13 @@ fn dominators_with_arms(loaded: Program) -> Dominators {
 
 // Looks up the dominator tree, whose instructions come earlier and so are already done. `siblings`
 // has the earlier instructions and heads that have the same parent, by rank.
-fn Arms.find(self, address: Address, siblings: [Address], paths: Flow, dominators: Dominators) -> Arm? {
+fn Arms.find(
+  self,
+  address: Address,
+  siblings: [Address],
+  paths: Flow,
+  dominators: Dominators,
+) -> Arm? {
   size = paths.code.size
   parent = paths.nodes[address].parent
   var node = try dominators.immediate_dominator(address)

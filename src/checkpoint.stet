@@ -1,25 +1,41 @@
 // All that's needed to resume a run before one of its steps, apart from memory. It's a series of
 // varints: how many parts the step's label has, each part's address and pass, and then each
-// register in zigzag form. A state has only one checkpoint, so two are compared by their bytes.
+// register in zigzag form. The label is in full, with its first passes. A state has only one
+// checkpoint, so two are compared by their bytes.
 import leb128
 import ./engine { Place }
 import ./flow { Flow }
-import ./label { Part }
+import ./label { Outward, Part }
 import ./ops { Code, Slots }
 import ./positions { Turn }
 import ./program { Address, max_call_depth, register_count }
 
-pub fn encode(code: Code, place: Place, slots: Slots, edit out: List<u8>) {
+// Returns how many calls and passes enclose the step.
+pub fn encode(code: Code, place: Place, slots: Slots, edit out: List<u8>) -> Size {
+  // The label is found from the inside out, so it's written backward and then turned around.
   out.clear()
-  leb128.put(edit out, u64(place.around.size + 1))
-  for part in place.around { put_part(edit out, part) }
-  put_part(edit out, Part { address: place.address(code) })
+  put_part_backward(edit out, Part { address: place.address(code) })
+  var enclosing = 0
+  for part in Outward(code.paths, place.around, place.address(code)) {
+    put_part_backward(edit out, part)
+    enclosing += 1
+  }
+
+  put_backward(edit out, u64(enclosing + 1))
+  out.reverse()
   for value in slots[..register_count] { leb128.put_zigzag(edit out, value) }
+  enclosing
 }
 
-fn put_part(edit out: List<u8>, part: Part) {
-  leb128.put(edit out, u64(part.address))
-  leb128.put(edit out, u64(part.pass))
+inline fn put_part_backward(edit out: List<u8>, part: Part) {
+  put_backward(edit out, u64(part.pass))
+  put_backward(edit out, u64(part.address))
+}
+
+inline fn put_backward(edit out: List<u8>, number: u64) {
+  start = out.size
+  leb128.put(edit out, number)
+  out[start..].reverse()
 }
 
 // Sets the registers, and returns the place. Returns none unless the label fits the program's loops
@@ -54,6 +70,7 @@ pub fn decode(code: Code, bytes: [u8], edit slots: Slots) -> Place? {
   }
 
   if step.pass > 0 or calls > max_call_depth or offset != bytes.size { return none }
+  around.retain(part => part.pass != 1)
   Place(code, step.address, around, calls)
 }
 

@@ -197,7 +197,7 @@ test "runs that part while their calls are too deep to share out, and again afte
 test "what comes before a cut is still reported, but there's no summary" {
   loaded = assemble("fn main\nagain:\nin r1\nbge r1, 0, again\nret")
   (good, bad) = (List.filled(40, u8(1)), List.filled(40, u8(2)))
-  settings = Settings { chunk_steps: 9 }  // Each chunk has 10 steps.
+  settings = Settings { chunk_steps: 9 }  // The first chunk has 18 steps, and the rest 10.
   save("good", loaded, chunks_of(loaded, good, settings))
   save("bad", loaded, chunks_of(loaded, bad, settings)[..5])
 
@@ -208,7 +208,7 @@ test "what comes before a cut is still reported, but there's no summary" {
   }
 
   whole = plain_report.diff_text(loaded, record(loaded, good), record(loaded, bad), options)
-  expect Stdout.out.utf8() == whole.cut_text("Values differ at good step 51,").0
+  expect Stdout.out.utf8() == whole.cut_text("Values differ at good step 59,").0
 }
 
 // It's saved in either format, and its chunks are small enough to end anywhere.

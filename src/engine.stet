@@ -23,7 +23,7 @@ pub trait Core {
   output(edit self, number: Int)
 }
 
-// Where a run is. `around` has the calls and passes that enclose its next step. `floor` is the
+// Where a run is. `around` has the calls and passes in its next step's label. `floor` is the
 // smallest size that `around` has had since the last `mark`.
 pub type Place {
   pub readonly op: Size,
@@ -95,14 +95,7 @@ pub fn Place.new(code: Code, address: Address, take around: List<Part>, calls: S
   Place { op: code.layout.spans[address].start, around, calls }
 }
 
-pub fn Place.start(code: Code) -> Place {
-  var around = List<Part>()
-  if code.paths.innermost_loop(code.entry) is some(head) {
-    enter_several(edit around, code.paths, head)
-  }
-
-  Place(code, code.entry, around, calls: 0)
-}
+pub fn Place.start(code: Code) -> Place { Place(code, code.entry, [], calls: 0) }
 
 pub inline fn Place.address(self, code: Code) -> Address { code.layout.addresses[@op] }
 
@@ -129,23 +122,6 @@ pub inline fn Place.follow(edit self, leader: Place, kept: Size) {
   (@op, @calls, @floor) = (leader.op, leader.calls, @around.size)
 }
 
-fn enter_several(edit around: List<Part>, paths: Flow, innermost: Address) {
-  claim around == old around + model.loops_entered(paths, model.open_loop(old around), innermost)
-
-  open: Address? = if around.last() is some(part) and part.pass > 0 { part.address } else { none }
-  first_new = around.size
-  var entered: Address? = innermost
-  while entered != open and entered is some(head) {
-    invariant model.loops_entered(paths, open, entered) + around[first_new..].reversed()
-      == model.loops_entered(paths, open, innermost)
-
-    around.push(Part { address: head, pass: 1 })
-    entered = paths.outer_loop(head)
-  }
-
-  around[first_new..].reverse()
-}
-
 // Why a run came back. An instruction that faults isn't a step. It's `split` before a branch that
 // it and its partner would take different ways.
 pub type Halt = paused | split | exited | faulted | partner_faulted
@@ -155,7 +131,7 @@ pub type Halt = paused | split | exited | faulted | partner_faulted
 pub data Progress { steps: Size, halt: Halt, differing: Size = 0, last: Size = 0 }
 
 // A run pauses before a step with at most `depth` parts around it and at least this rank. It also
-// pauses after any move that changes one of the first `depth` parts, or enters a loop just inside.
+// pauses after any move that changes one of the first `depth` parts, or adds a pass just inside.
 pub data Watch { depth: Size, rank: Size }
 
 pub inline fn Watch.for_moves(depth: Size) -> Watch { Watch { depth, rank: 1 << 56 } }
@@ -169,7 +145,7 @@ spec fn Watch.is_within(self, start: [Part], parts: [Part], paths: Flow) -> Bool
   @depth <= min(start.size, parts.size)
     and (every i in 0..@depth { parts[i] == start[i] })
     and if parts.get(@depth) is some(part) {
-      paths.rank(part.address) < @rank or start.get(@depth)?.address == part.address
+      part.any_rank(paths) < @rank or (start.get(@depth) is some(first) and first.is_like(part))
     }
 }
 
@@ -369,7 +345,7 @@ inline fn Place.execute<C: Core, P: Core>(
         is_taken = decide(mode, :beq, op, core, partner, edit differing, edit halt) else break
         if is_taken {
           (last, at, left) = (at, op.next, left - 1)
-          if op.target == 1 and @start_next_pass(mode, watch, edit halt) { break }
+          if op.target == 1 and @start_next_pass(op, mode, watch, edit halt) { break }
           continue
         }
       }
@@ -377,7 +353,7 @@ inline fn Place.execute<C: Core, P: Core>(
         is_taken = decide(mode, :bne, op, core, partner, edit differing, edit halt) else break
         if is_taken {
           (last, at, left) = (at, op.next, left - 1)
-          if op.target == 1 and @start_next_pass(mode, watch, edit halt) { break }
+          if op.target == 1 and @start_next_pass(op, mode, watch, edit halt) { break }
           continue
         }
       }
@@ -385,7 +361,7 @@ inline fn Place.execute<C: Core, P: Core>(
         is_taken = decide(mode, :blt, op, core, partner, edit differing, edit halt) else break
         if is_taken {
           (last, at, left) = (at, op.next, left - 1)
-          if op.target == 1 and @start_next_pass(mode, watch, edit halt) { break }
+          if op.target == 1 and @start_next_pass(op, mode, watch, edit halt) { break }
           continue
         }
       }
@@ -393,7 +369,7 @@ inline fn Place.execute<C: Core, P: Core>(
         is_taken = decide(mode, :ble, op, core, partner, edit differing, edit halt) else break
         if is_taken {
           (last, at, left) = (at, op.next, left - 1)
-          if op.target == 1 and @start_next_pass(mode, watch, edit halt) { break }
+          if op.target == 1 and @start_next_pass(op, mode, watch, edit halt) { break }
           continue
         }
       }
@@ -403,7 +379,7 @@ inline fn Place.execute<C: Core, P: Core>(
       }
       :jump_back => {
         (last, at, left) = (at, op.next, left - 1)
-        if @start_next_pass(mode, watch, edit halt) { break }
+        if @start_next_pass(op, mode, watch, edit halt) { break }
         continue
       }
       :call => {
@@ -422,7 +398,7 @@ inline fn Place.execute<C: Core, P: Core>(
 
         @calls -= 1
         at = code.layout.spans[caller.address].end
-        if @leave(1, mode, watch, edit halt) { break }
+        if @leave(@around.size - 1, mode, watch, edit halt) { break }
         continue
       }
       :halt => {
@@ -437,26 +413,17 @@ inline fn Place.execute<C: Core, P: Core>(
       }
       :leave => {
         at = op.next
-        if @leave(op.value, mode, watch, edit halt) { break }
+        if @leave(parts_outside(@around, op.value), mode, watch, edit halt) { break }
+        continue
+      }
+      :leave_several => {
+        at = op.next
+        if @leave(label.parts_kept(code.paths, @around, op.value), mode, watch, edit halt) { break }
         continue
       }
       :next_pass => {
         at = op.next
-        if @start_next_pass(mode, watch, edit halt) { break }
-        continue
-      }
-      :enter => {
-        must_pause = pauses(mode, @around.size <= watch.depth, edit halt)
-        @around.push(Part { address: op.value, pass: 1 })
-        at = op.next
-        if must_pause { break }
-        continue
-      }
-      :enter_several => {
-        must_pause = pauses(mode, @around.size <= watch.depth, edit halt)
-        enter_several(edit @around, code.paths, op.value)
-        at = op.next
-        if must_pause { break }
+        if @start_next_pass(op, mode, watch, edit halt) { break }
         continue
       }
     }
@@ -494,10 +461,9 @@ fn Place.finish_move(edit self, code: Code) {
 
     op = code.layout.ops[@op]
     match op.kind {
-      :leave => @around.truncate(@around.size - op.value)
-      :next_pass => @around[@around.size - 1].pass += 1
-      :enter => @around.push(Part { address: op.value, pass: 1 })
-      :enter_several => enter_several(edit @around, code.paths, op.value)
+      :leave => @around.truncate(parts_outside(@around, op.value))
+      :leave_several => @around.truncate(label.parts_kept(code.paths, @around, op.value))
+      :next_pass => label.start_next_pass(edit @around, op.value)
       else => return
     }
 
@@ -505,14 +471,26 @@ fn Place.finish_move(edit self, code: Code) {
   }
 }
 
-// These three return whether the watch pauses the run.
-inline fn Place.start_next_pass(edit self, mode: Mode, watch: Watch, edit halt: Halt) -> Bool {
-  @around[@around.size - 1].pass += 1
-  pauses(mode, @around.size <= watch.depth, edit halt)
+// How many parts are left once a run has left its innermost loop, whose head is at `head`.
+inline fn parts_outside(around: [Part], head: Address) -> Size {
+  around.size - Int(around.last() is some(part) and part.is_pass_of(head))
 }
 
-inline fn Place.leave(edit self, parts: Size, mode: Mode, watch: Watch, edit halt: Halt) -> Bool {
-  @around.truncate(@around.size - parts)
+// These three return whether the watch pauses the run.
+inline fn Place.start_next_pass(
+  edit self,
+  op: Op,
+  mode: Mode,
+  watch: Watch,
+  edit halt: Halt,
+) -> Bool {
+  is_watched = @around.size <= watch.depth
+  label.start_next_pass(edit @around, op.value)
+  pauses(mode, is_watched, edit halt)
+}
+
+inline fn Place.leave(edit self, kept: Size, mode: Mode, watch: Watch, edit halt: Halt) -> Bool {
+  @around.truncate(kept)
   @floor = min(@floor, @around.size)
   pauses(mode, @around.size < watch.depth, edit halt)
 }

@@ -14,10 +14,10 @@ import ./program { Address, Instruction, Program }
 pub data Node {
   can_run: Bool = false,
   rank: Size = 0,
-  last_rank: Size = 0,  // A head's loop has the ranks from its own up to this one.
+  end_rank: Size = 0,  // For a head, one more than the highest rank in its loop.
   is_head: Bool = false,
   parent: Address? = none,      // The innermost loop around it. For a head, that's around its loop.
-  stays_in_pass: Bool = false,  // Whether the next step is always in the same call and loop pass.
+  stays_in_pass: Bool = false,  // Whether the next step is always in the same call and passes.
 }
 
 // `order` has the addresses of the code that can run, in reverse postorder.
@@ -67,8 +67,9 @@ pub fn Flow.of(loaded: Program) -> Flow {
   paths
 }
 
+// A loop takes a rank for each of its instructions, and one at its end for its later passes.
 fn give_ranks(order: [u32], edit nodes: [Node]) {
-  var widths = List.filled(nodes.size, 1)
+  var widths = nodes.map(node => 1 + Int(node.is_head))
   for address in reverse order {
     if nodes[address].parent is some(head) { widths[head] += widths[address] }
   }
@@ -79,15 +80,14 @@ fn give_ranks(order: [u32], edit nodes: [Node]) {
     edit free = if nodes[address].parent is some(head) { free_in[head] } else { free_outside }
     rank = copy free
     free += widths[address]
-    nodes[address] = Node { ..nodes[address], can_run: true, rank, last_rank: free - 1 }
+    nodes[address] = Node { ..nodes[address], can_run: true, rank, end_rank: free - 1 }
     free_in[address] = rank + 1
   }
 }
 
 fn Flow.stays_in_pass(self, address: Address) -> Bool {
   if @code[address] is :call(_) | :ret { return false }
-  around = @innermost_loop(address)
-  successors(@code, address).all(next => not @nodes[next].is_head and @nodes[next].parent == around)
+  successors(@code, address).all(next => @move(address, next).is_plain())
 }
 
 // A region is an instruction, or a whole loop that's known by its head. Following `leaders` from an
@@ -137,26 +137,17 @@ pub fn Flow.innermost_loop(self, address: Address) -> Address? {
 
 pub spec fn Flow.rank(self, address: Int) -> Int { @nodes.get(address)?.rank else 0 }
 
-// The loop around the one at `head`. Its own head always comes earlier, so a climb has to end.
-pub fn Flow.outer_loop(self, head: Address) -> Address? {
-  claim if result is some(parent) { @rank(parent) < @rank(head) }
-
-  node = try @nodes.get(head)
-  parent = try node.parent
-  if (try @nodes.get(parent)).rank < node.rank { parent } else { none }
+pub inline fn Flow.is_in_loop(self, address: Address, head: Address) -> Bool {
+  @nodes[head].is_head and @nodes[head].rank <= @nodes[address].rank <= @nodes[head].end_rank
 }
 
-// For each address, how many loops it's in.
-pub fn Flow.loop_depths(self) -> List<Size> {
-  var depths = List<Size>.filled(@code.size, 0)
-  for address in @order {
-    node = @nodes[address]
-    depths[address] = Int(node.is_head) + (if node.parent is some(head) { depths[head] } else { 0 })
-  }
+// What going to an instruction does to the loops that a run is in. It may leave some, and may then
+// start another pass of one. Entering a loop takes no work, as label.stet explains.
+pub data Move { to: Address, leaves: Bool = false, is_next_pass: Bool = false }
 
-  depths
+pub inline fn Flow.move(self, source: Address, to: Address) -> Move {
+  leaves = @innermost_loop(source) is some(head) and not @is_in_loop(to, head)
+  Move { to, leaves, is_next_pass: @is_in_loop(source, to) }
 }
 
-pub fn Flow.is_in_loop(self, address: Address, head: Address) -> Bool {
-  @nodes[head].is_head and @nodes[head].rank <= @nodes[address].rank <= @nodes[head].last_rank
-}
+pub fn Move.is_plain(self) -> Bool { not @leaves and not @is_next_pass }

@@ -1,18 +1,23 @@
 // A step's label, or execution index: the calls and loop passes that enclose it, outermost first,
 // and then its own instruction. No two steps of a run have the same label.
 //
-// The branches that enclose a step follow from those parts, so they aren't stored.
-import ./flow { Flow }
+// The branches that enclose a step follow from those parts, so they aren't stored. Nor are the
+// loops that are in their first pass, since one jump can enter thousands. `Outward` puts those
+// back.
+import ./flow { Flow, Move, Node }
+import ./model
 import ./program { Address }
 
 // A pass of the loop whose head is at `address`, counted from 1. If `pass` is 0, it's the
 // instruction there, which is a call unless it's the last part.
 pub data Part { address: Address, pass: Int = 0 }
 
+pub inline fn Part.is_pass_of(self, head: Address) -> Bool { @address == head and @pass > 0 }
+
 // It's empty until the run's first step.
 pub data Label { parts: List<Part> = [] }
 
-// The calls and passes, without the step's own instruction.
+// The calls and later passes, without the step's own instruction.
 pub fn Label.around(self) -> [Part] { @parts[..max(@parts.size - 1, 0)] }
 
 pub spec fn Label.is_of(self, address: Address) -> Bool { @parts.last() == Part { address } }
@@ -36,52 +41,99 @@ pub inline fn Label.move_to(edit self, paths: Flow, next: Address) -> Size {
   @move_across(paths, next)
 }
 
-// Handles any move, including those that call, return, or enter, repeat or leave loops.
+// Handles any move, including those that call, return, or repeat or leave loops.
 fn Label.move_across(edit self, paths: Flow, next: Address) -> Size {
   claim result <= (old @parts).size and result < @parts.size
   claim @parts[..result] == (old @parts)[..result]
-  claim @parts.last() == Part { address: next }
+  claim @parts.last() == Part { address: next } and @parts.size - result <= 2
 
-  if @parts.last() is some(current) {
-    match paths.code[current.address] {
-      :call(_) => {}
-      :ret => @parts.truncate(@parts.size - 2)  // A ret is in no loop, so its call is just above.
-      else => @parts.truncate(@parts.size - 1)
-    }
+  var move = Move { to: next }
+  if @parts.last() is some(current) and paths.code[current.address] is not :call(_) {
+    // A ret is in no loop, so its call is just above. The run goes on from there.
+    source = @parts.size - if paths.code[current.address] is :ret { 2 } else { 1 }
+    move = paths.move(@parts[source].address, next)
+    @parts.truncate(source)
   }
 
-  while @open_loop() is some(head) and not paths.is_in_loop(next, head) { _ = @parts.pop() }
-
-  var kept = @parts.size
-  open = @open_loop()
-  if open == next {
-    kept -= 1
-    @parts[kept].pass += 1
-  }
-
-  first_new = @parts.size
-  var entered = paths.innermost_loop(next)
-  while entered != open and entered is some(head) {
-    @parts.push(Part { address: head, pass: 1 })
-    entered = paths.nodes[head].parent
-  }
-
-  @parts[first_new..].reverse()
+  if move.leaves { @parts.truncate(parts_kept(paths, @parts, next)) }
+  if move.is_next_pass { start_next_pass(edit @parts, next) }
+  kept = @parts.size - Int(move.is_next_pass)
   @parts.push(Part { address: next })
   kept
 }
 
-// The head of the loop that the last part is a pass of, if it is one.
-fn Label.open_loop(self) -> Address? {
-  part = try @parts.last()
-  if part.pass > 0 { part.address } else { none }
+// How many parts are left once the innermost call has left the loops that `to` isn't in.
+pub inline fn parts_kept(paths: Flow, around: [Part], to: Address) -> Size {
+  claim result <= around.size and around[..result] == model.leaving_for(paths, around, to)
+
+  var kept = around.size
+  while kept > 0
+      and around[kept - 1].pass > 0
+      and not paths.is_in_loop(to, around[kept - 1].address) {
+    invariant kept <= around.size
+      and model.leaving_for(paths, around[..kept], to) == model.leaving_for(paths, around, to)
+
+    kept -= 1
+  }
+
+  kept
+}
+
+// The loops inside the one at `head` have to have been left.
+pub inline fn start_next_pass(edit around: List<Part>, head: Address) {
+  if around.last() is some(part) and part.is_pass_of(head) {
+    around[around.size - 1].pass += 1
+  } else {
+    around.push(Part { address: head, pass: 2 })
+  }
+}
+
+// All the calls and passes that enclose a step, from the inside out, with the first passes too.
+pub type Outward { nodes: [Node], around: [Part], next_loop: Address? }
+
+pub inline fn Outward.new(paths: Flow, around: [Part], address: Address) -> Outward {
+  Outward { nodes: paths.nodes, around, next_loop: paths.innermost_loop(address) }
+}
+
+pub Outward is Iterator {
+  inline fn next(edit self) -> Part? {
+    if @next_loop is some(head) {
+      @next_loop = @nodes[head].parent
+      if not (@around.last() is some(last) and last.is_pass_of(head)) {
+        return Part { address: head, pass: 1 }
+      }
+    } else {
+      call = (try @around.last()).address
+      @next_loop = if @nodes[call].is_head { call } else { @nodes[call].parent }
+    }
+
+    part = @around[@around.size - 1]
+    @around = @around[..@around.size - 1]
+    part
+  }
 }
 
 // Labels are ordered as words are in a dictionary, by this order on their parts. Every run goes
 // through its labels in rising order, which is what lets two runs be merged in one pass.
 pub fn Part.is_before(self, other: Part, paths: Flow) -> Bool {
-  if @address == other.address { return @pass < other.pass }
-  paths.nodes[@address].rank < paths.nodes[other.address].rank
+  if @is_like(other) { @pass < other.pass } else { @rank(paths) < other.rank(paths) }
+}
+
+// Whether they're the same instruction, or passes of the same loop.
+pub inline fn Part.is_like(self, other: Part) -> Bool {
+  @address == other.address and (@pass > 0) == (other.pass > 0)
+}
+
+// A pass ranks after all that's in its loop, so it follows the first pass, which has no part.
+pub inline fn Part.rank(self, paths: Flow) -> Size {
+  node = paths.nodes[@address]
+  if @pass > 0 { node.end_rank } else { node.rank }
+}
+
+// The same, for a part that may not be in the program.
+pub spec fn Part.any_rank(self, paths: Flow) -> Int {
+  node = paths.nodes.get(@address) else return 0
+  if @pass > 0 { node.end_rank } else { node.rank }
 }
 
 // Whether the first label isn't the second, and doesn't come after it. Code that can run has no
@@ -98,6 +150,5 @@ pub spec fn is_behind_at(one: [Part], other: [Part], level: Int, paths: Flow) ->
 }
 
 pub spec fn Part.is_behind(self, other: Part, paths: Flow) -> Bool {
-  if @address == other.address { return @pass < other.pass }
-  paths.rank(@address) <= paths.rank(other.address)
+  if @is_like(other) { @pass < other.pass } else { @any_rank(paths) <= other.any_rank(paths) }
 }

@@ -4,23 +4,27 @@ import ./program { Program }
 import ./run { Step }
 import ./tangles { Tangle, run_with }
 
-fn labels_of(loaded: Program, steps: [Step]) -> List<Label> {
+fn indexes_of(loaded: Program, steps: [Step]) -> List<plain.Index> {
   paths = Flow.of(loaded)
-  var current = Label {}, labels = List<Label>()
+  var current = Label {}, indexes = List<plain.Index>()
   for step in steps {
     _ = current.move_to(paths, step.address)
-    labels.push(current)
+    indexes.push(current.index(paths))
   }
 
-  labels
+  indexes
 }
 
-fn Label.index(self) -> plain.Index { @parts.map(part => (Int(part.address), part.pass)) }
+// The label in full, as the plain version writes it.
+fn Label.index(self, paths: Flow) -> plain.Index {
+  own = @parts[@parts.size - 1]
+  parts = Outward(paths, @around(), own.address).map(part => part).reversed() + [own]
+  parts.map(part => (Int(part.address), part.pass))
+}
 
 test "a call in a loop, worked by hand" {
   loaded = assemble("fn main\nagain:\ncall f\nin r1\nbgt r1, 0, again\nret\nfn f\nret")
-  labels = labels_of(loaded, run_with(loaded, [true, false]).steps)
-  expect labels.map(each_label => each_label.index()) == [
+  expect indexes_of(loaded, run_with(loaded, [true, false]).steps) == [
     [(0, 1), (0, 0)],
     [(0, 1), (0, 0), (4, 0)],
     [(0, 1), (1, 0)],
@@ -36,8 +40,7 @@ test "a call in a loop, worked by hand" {
 test "the labels are the plain version's" (tangle: Tangle, choices: List<Bool>) {
   loaded = tangle.assembled()
   steps = run_with(loaded, choices).steps
-  expect labels_of(loaded, steps).map(each_label => each_label.index())
-    == plain.indexes(loaded, steps)
+  expect indexes_of(loaded, steps) == plain.indexes(loaded, steps)
 }
 
 test "each label is after the one before" (tangle: Tangle, choices: List<Bool>) {

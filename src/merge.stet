@@ -187,10 +187,10 @@ inline fn Merge.compare(edit self, code: Code) -> Move {
   // end.
   is_good_behind = good.is_before(bad, code.paths)
   ahead = if is_good_behind { bad } else { good }
-  watch = if good.address == bad.address {
+  watch = if good.is_like(bad) {
     Watch.for_moves(level + 1)
   } else {
-    Watch { depth: level, rank: code.paths.nodes[ahead.address].rank }
+    Watch { depth: level, rank: ahead.rank(code.paths) }
   }
 
   move = Move { turn: if is_good_behind { :good } else { :bad }, watch }

@@ -62,7 +62,7 @@ pub spec fn Midway.after(self, code: Code, op: Op) -> Midway? {
     return Midway {
       ..self,
       at: op.next,
-      around: if op.target == 1 { next_pass(@around) } else { @around },
+      around: if op.target == 1 { next_pass(@around, op.value) } else { @around },
     }
   }
 
@@ -74,7 +74,7 @@ pub spec fn Midway.after(self, code: Code, op: Op) -> Midway? {
     :input => Midway { ..next.put(op, @outside.byte()), outside: @outside.after_input() }
     :output | :nop => next
     :jump => Midway { ..self, at: op.next }
-    :jump_back => Midway { ..self, at: op.next, around: next_pass(@around) }
+    :jump_back => Midway { ..self, at: op.next, around: next_pass(@around, op.value) }
     :call => Midway { ..self, at: op.next, around: @around + [Part { address: op.value }] }
     :ret => if @around.last() is some(caller) {
       Midway {

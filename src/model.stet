@@ -149,9 +149,10 @@ pub spec fn State.jump(self, code: Code) -> State {
   op = code.layout.ops.get(span.end - 1) else return self
   is_next_pass =
     op.kind is :jump_back or (faithful.condition_of(op.kind) is not none and op.target == 1)
-  State { ..self, around: if is_next_pass { next_pass(@around) } else { @around } }.moved_from(
-    code, op.next,
-  )
+  State {
+    ..self,
+    around: if is_next_pass { next_pass(@around, op.value) } else { @around },
+  }.moved_from(code, op.next)
 }
 
 // Follows the ops that lead from `at` to an instruction.
@@ -179,31 +180,41 @@ pub spec fn past_move(code: Code, at: Int) -> Int {
 pub spec fn after_move(code: Code, at: Int, around: [Part]) -> [Part] {
   op = code.layout.ops.get(at) else return around
   match op.kind {
-    :leave => around[..max(around.size - op.value, 0)]
-    :next_pass => next_pass(around)
-    :enter => around + [Part { address: op.value, pass: 1 }]
-    :enter_several => around + loops_entered(code.paths, open_loop(around), Size(op.value))
+    :leave => leaving(around, op.value)
+    :leave_several => leaving_for(code.paths, around, Size(op.value))
+    :next_pass => next_pass(around, op.value)
     else => around
   }
 }
 
-pub spec fn next_pass(around: [Part]) -> [Part] {
+// What's left once the run has left its innermost loop, whose head is at `head`.
+spec fn leaving(around: [Part], head: u32) -> [Part] {
+  if has_pass_of(around, head) { around[..around.size - 1] } else { around }
+}
+
+// A loop has no part until its second pass.
+spec fn has_pass_of(around: [Part], head: u32) -> Bool {
+  around.last() is some(last) and last.address == head and last.pass > 0
+}
+
+// What's left once the innermost call has left the loops that `to` isn't in.
+pub spec fn leaving_for(paths: Flow, around: [Part], to: Address) -> [Part] {
+  decreases around.size
+
   last = around.last() else return around
+  head = paths.nodes.get(last.address) else return around
+  if last.pass <= 0 or (head.is_head and head.rank <= paths.rank(to) <= head.end_rank) {
+    return around
+  }
+
+  leaving_for(paths, around[..around.size - 1], to)
+}
+
+pub spec fn next_pass(around: [Part], head: u32) -> [Part] {
+  if not has_pass_of(around, head) { return around + [Part { address: head, pass: 2 }] }
+  last = around[around.size - 1]
   if last.pass == Int.max_value() { return around }
   around.with_item_at(around.size - 1, Part { ..last, pass: last.pass + 1 })
-}
-
-pub spec fn open_loop(around: [Part]) -> Address? {
-  if around.last() is some(part) and part.pass > 0 { part.address } else { none }
-}
-
-// The first passes of the loop at `innermost`, and of those around it that are inside `open`.
-pub spec fn loops_entered(paths: Flow, open: Address?, innermost: Address?) -> [Part] {
-  decreases if innermost is some(head) { paths.rank(head) + 1 } else { 0 }
-
-  head = innermost else return []
-  if open == head { return [] }
-  loops_entered(paths, open, paths.outer_loop(head)) + [Part { address: head, pass: 1 }]
 }
 
 // What a load would give, or none if it would fault.

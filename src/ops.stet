@@ -1,7 +1,7 @@
 // A program in the form that runs fastest. Each instruction becomes one op, whose operands are all
 // slots. What a jump does to the label is worked out here, once, and becomes extra ops on its way.
 import ./faithful
-import ./flow { Flow }
+import ./flow { Flow, Move }
 import ./program { Address, Condition, Instruction, Operand, Operator, Program, register_count }
 
 // The slots hold the registers, then two spares, and then as many of the constants as fit.
@@ -36,13 +36,13 @@ pub type Kind =
   | blt
   | ble
   | constant       // Puts a constant that has no slot in a spare, for the instruction that follows.
-  | leave          // Leaves `value` loops.
-  | next_pass      // Starts another pass of the innermost loop.
-  | enter          // Enters the loop whose head is at `value`.
-  | enter_several  // Enters that loop, and those around it that the run isn't in yet.
+  | leave          // Leaves the loop whose head is at `value`.
+  | leave_several  // Leaves the loops that the instruction at `value` isn't in.
+  | next_pass      // Starts another pass of the loop whose head is at `value`.
 
 // `next` is the op that it jumps to. If `target` is 1 in a branch, taking it starts another pass.
-// `value` is a call's address, or a constant's position in `far_constants`.
+// `value` is a call's address, the instruction that a jump or a branch names, or a constant's
+// position in `far_constants`.
 pub data Op {
   kind: Kind,
   target: u8 = 0,
@@ -54,7 +54,7 @@ pub data Op {
 }
 
 // Whether it's part of a move between two steps, where a run has no label.
-pub inline fn Op.is_move(self) -> Bool { @kind is :leave | :next_pass | :enter | :enter_several }
+pub inline fn Op.is_move(self) -> Bool { @kind is :leave | :leave_several | :next_pass }
 
 // The positions of an instruction's first op, and of the op that follows its own.
 pub data Span { start: u32, end: u32 }
@@ -85,19 +85,18 @@ pub fn Code.of(loaded: Program, paths: Flow) -> Code {
 
 fn Layout.of(paths: Flow) -> Layout {
   var layout = Layout {}, slot_of = Map<Int, u8>()
-  depths = paths.loop_depths()
   for address, instruction in paths.code {
     start = layout.ops.size
     layout.push(layout.translate(instruction, address, edit slot_of), address)
     layout.spans.push(Span { start: u32(start), end: u32(layout.ops.size) })
 
     // This keeps a place for the move's first op, until it's known where that leads.
-    if falls_through(instruction) and not Move.of(paths, depths, address, address + 1).is_plain() {
+    if falls_through(instruction) and not paths.move(address, address + 1).is_plain() {
       layout.push(Op { kind: :nop }, address)
     }
   }
 
-  for address in 0..paths.code.size { layout.link(paths, address, depths) }
+  for address in 0..paths.code.size { layout.link(paths, address) }
   for at, edit op in layout.ops { op.rank = u32(paths.nodes[layout.addresses[at]].rank) }
   layout
 }
@@ -172,50 +171,28 @@ fn Layout.slot_for(
   spare
 }
 
-// What going to an instruction does to the label's loops. It first leaves some. Then it may start
-// another pass of one, or enter some.
-data Move { to: Address, leaves: Size = 0, is_next_pass: Bool = false, enters: Size = 0 }
-
-fn Move.of(paths: Flow, depths: [Size], source: Address, to: Address) -> Move {
-  var move = Move { to }, left = paths.innermost_loop(source), entered = paths.innermost_loop(to)
-  while left != entered {
-    if depths[source] - move.leaves >= depths[to] - move.enters {
-      left = paths.nodes[left else panic("the deeper one is in a loop")].parent
-      move.leaves += 1
-    } else {
-      entered = paths.nodes[entered else panic("the deeper one is in a loop")].parent
-      move.enters += 1
-    }
-  }
-
-  Move { ..move, is_next_pass: left == to }
-}
-
-fn Move.is_plain(self) -> Bool { self == Move { to: @to } }
-
 // Points an instruction's ops at those that follow them.
-fn Layout.link(edit self, paths: Flow, address: Address, depths: [Size]) {
+fn Layout.link(edit self, paths: Flow, address: Address) {
   instruction = paths.code[address]
   own = Int(@spans[address].end) - 1
   if falls_through(instruction) {
-    move = Move.of(paths, depths, address, address + 1)
+    move = paths.move(address, address + 1)
     if not move.is_plain() { @ops[own + 1] = @first_op(paths, move, address) }
   }
 
   if instruction is :call(to) {
-    next = @start_of(paths, Move { to, enters: depths[to] }, address)
-    @ops[own].next = next
+    @ops[own].next = @spans[to].start
   } else if instruction is :jump(to) | :branch(_, _, _, to) {
-    var move = Move.of(paths, depths, address, to)
+    var move = paths.move(address, to)
 
     // Most loops end like this, so it takes no extra op.
-    if move.is_next_pass and move.leaves == 0 {
+    if move.is_next_pass and not move.leaves {
       move.is_next_pass = false
       if instruction is :jump(_) { @ops[own].kind = :jump_back } else { @ops[own].target = 1 }
     }
 
     next = @start_of(paths, move, address)
-    @ops[own].next = next
+    (@ops[own].next, @ops[own].value) = (next, u32(to))
   }
 }
 
@@ -227,13 +204,15 @@ fn Layout.start_of(edit self, paths: Flow, move: Move, source: Address) -> u32 {
 }
 
 fn Layout.first_op(edit self, paths: Flow, move: Move, source: Address) -> Op {
-  if move.leaves > 0 {
-    next = @start_of(paths, Move { ..move, leaves: 0 }, source)
-    return Op { kind: :leave, next, value: u32(move.leaves) }
+  if not move.leaves {
+    return Op { kind: :next_pass, next: @spans[move.to].start, value: u32(move.to) }
   }
 
-  next = @spans[move.to].start
-  if move.is_next_pass { return Op { kind: :next_pass, next } }
-  head = paths.innermost_loop(move.to) else panic("the move enters a loop")
-  Op { kind: if move.enters == 1 { :enter } else { :enter_several }, next, value: u32(head) }
+  next = @start_of(paths, Move { ..move, leaves: false }, source)
+  head = paths.innermost_loop(source) else panic("the move leaves a loop")
+  if paths.nodes[head].parent is some(outer) and not paths.is_in_loop(move.to, outer) {
+    return Op { kind: :leave_several, next, value: u32(move.to) }
+  }
+
+  Op { kind: :leave, next, value: u32(head) }
 }

@@ -2,7 +2,7 @@
 import ./align { Pair }
 import ./digits { put_decimal }
 import ./flow { Flow }
-import ./label { Label, Part }
+import ./label { Label, Outward, Part }
 import ./program { Address, Condition, Program }
 import ./run { Step }
 import ./wording { Namer }
@@ -15,6 +15,9 @@ const max_arms = 8
 
 // A short phrase is copied as this many bytes, which is quicker than copying its exact size.
 const block = 64
+
+// A label has no more parts than this to show at the default depth.
+const near_parts = 16
 
 // Some text in the pool. If it's part of a label, it has this many names, each after a separator.
 data Phrase { start: Size = 0, size: Size = 0, names: Size = 0 }
@@ -30,6 +33,7 @@ data Roles {
 
 pub type Phrases {
   pub readonly loaded: read Program,
+  paths: read Flow,
   namer: Namer,
   depth: Size,
   pool: List<u8> = [],
@@ -39,7 +43,7 @@ pub type Phrases {
 }
 
 pub fn Phrases.new(loaded: Program, paths: Flow, depth: Size) -> Phrases {
-  var phrases = Phrases { loaded, namer: Namer(loaded, paths, depth), depth }
+  var phrases = Phrases { loaded, paths, namer: Namer(loaded, paths, depth), depth }
   for address, origin in loaded.origins {
     var roles = Roles { instruction: phrases.keep(wording.instruction_text(loaded, address), 0) }
     roles.step = phrases.prepare(Part { address }, none)
@@ -96,22 +100,32 @@ inline fn Phrases.phrase_for(self, part: Part) -> Phrase? {
 // `around`.
 pub fn Phrases.put_context(self, edit out: List<u8>, around: [Part], address: Address) {
   innermost = @roles[address].step else return @put_long_context(edit out, around, address)
-  var first = around.size, names = innermost.names
-  while first > 0 and names < @depth {
-    first -= 1
-    names += (@phrase_for(around[first])
-      else return @put_long_context(edit out, around, address)).names
+
+  // The parts are found from the inside out. The first few are kept where nothing is allocated.
+  var near = [Part { address: 0 }; near_parts], near_count = 0, far = List<Part>()
+  var names = innermost.names
+  for part in Outward(@paths, around, address) {
+    if names >= @depth { break }
+    names += (@phrase_for(part) else return @put_long_context(edit out, around, address)).names
+    if near_count < near_parts {
+      near[near_count] = part
+      near_count += 1
+    } else {
+      far.push(part)
+    }
   }
 
   if names < @depth { out.extend("main") } else { out.extend("...") }
   start = out.size
-  for part in around[first..] {
-    @put(edit out, @phrase_for(part) else panic("it was there when its names were counted"))
-    if part.pass > 0 { put_decimal(edit out, part.pass) }
-  }
-
+  for part in reverse far { @put_part(edit out, part) }
+  for part in reverse near[..near_count] { @put_part(edit out, part) }
   @put(edit out, innermost)
   if names > @depth { remove_names(edit out, start, names - @depth) }
+}
+
+inline fn Phrases.put_part(self, edit out: List<u8>, part: Part) {
+  @put(edit out, @phrase_for(part) else panic("it was there when its names were counted"))
+  if part.pass > 0 { put_decimal(edit out, part.pass) }
 }
 
 // Removes the first `count` names from the label that's in `out[start..]`.
@@ -140,7 +154,10 @@ pub fn Phrases.visible_label(self, around: [Part], address: Address) -> Label {
 pub fn Phrases.put_values(self, edit out: List<u8>, step: Step) {
   match @loaded.code[step.address] {
     :set(target, _) | :compute(_, target, _, _) | :input(target) => {
-      out.extend("r{target} = {step.first}")
+      out.push('r')
+      put_decimal(edit out, target)
+      out.extend(" = ")
+      put_decimal(edit out, step.first)
     }
     :load(target, _) => out.extend("r{target} = {step.second} from address {step.first}")
     :store(_, _) => out.extend("{step.second} to address {step.first}")

@@ -26,3 +26,11 @@ test "a step, a call and a loop that are inside more arms than are prepared" {
   steps = run_with(loaded, [true, false, true, false, true]).steps
   expect_plain_rows(loaded, steps, each(0, 1, 2, 8, 9, 10, 11, 12, 20, 100))
 }
+
+test "a label that has more parts than are kept near, with some loops in their first pass" {
+  heads = List.filled_by(2 * near_parts, i => "loop{i}:\nnop\n")
+  tests = List.filled_by(2 * near_parts, i => "in r1\nbgt r1, 0, loop{i}\n")
+  loaded = assemble("fn main\n{heads.join("")}{tests.reversed().join("")}ret")
+  steps = run_with(loaded, List.filled_by(200, i => i % 7 == 6), 400).steps
+  expect_plain_rows(loaded, steps, each(near_parts, near_parts + 1, 2 * near_parts, 100))
+}

@@ -8,7 +8,7 @@ import ./model { Outside }
 import ./ops { Code, Slots }
 import ./run { Outcome }
 
-// A chunk has from `chunk_steps` steps to twice that, or more if the calls are deep.
+// A chunk has from `chunk_steps` steps to twice that, or more if its label is long.
 pub data Settings { max_steps: Size? = none, chunk_steps: Size = 1 << 13 }
   where 1 <= chunk_steps <= 1 << 15
 
@@ -31,8 +31,8 @@ pub fn record<E>(
     invariant place.is_ready(code, core)
 
     var start = List<u8>()
-    checkpoint.encode(code, place, core.slots, edit start)
-    length = max(settings.chunk_steps, 2 * place.around.size)
+    enclosing = checkpoint.encode(code, place, core.slots, edit start)
+    length = max(settings.chunk_steps, 2 * enclosing)
     most = if settings.max_steps is some(limit) {
       min(2 * length, limit - steps)
     } else {

@@ -185,7 +185,7 @@ fn Replay.finish_chunk(edit self, code: Code, portion: Portion, exit: Ending?) f
   if @left > 0 or not @core.has_used_all() { fail portion.refusal() }
   match (portion.chunks[@chunks_done].finish, exit) {
     (:checkpoint(expected), none) => {
-      checkpoint.encode(code, @place, @core.slots, edit @scratch)
+      _ = checkpoint.encode(code, @place, @core.slots, edit @scratch)
       if @scratch != expected { fail portion.refusal() }
     }
     (:exit, some(ending)) => @ending = ending

@@ -131,8 +131,9 @@ test "a watch pauses a run at a rank or a new pass, and not inside the calls and
   loaded = main_of("a: / call f / nop / nop / in r1 / bgt r1, 0, a / ret / fn f / nop / nop / ret")
   paths = Flow.of(loaded)
   code = Code.of(loaded, paths)
-  portion = Portion { file: "t", chunks: chunked(code, [1, 0], Settings {}).chunks }
+  portion = Portion { file: "t", chunks: chunked(code, [1, 1, 0], Settings {}).chunks }
   var playing = Replay(code, portion)
+  expect playing.advance_until(code, portion, 99, Watch { depth: 0, rank: 99 }).steps == 8
   expect playing.advance_until(code, portion, 99, Watch {
     depth: 1,
     rank: paths.nodes[2].rank,
@@ -148,7 +149,7 @@ test "a watch pauses a run at a rank or a new pass, and not inside the calls and
 test "a chunk goes on to the outer loop's next move, unless that doubles its length" {
   loaded = main_of("a: / set r1, 4 / b: / sub r1, r1, 1 / bgt r1, 0, b / jmp a")
   paths = Flow.of(loaded)
-  (chunk_steps, lengths) = each((12, [20, 20]), (10, [11, 19]), (4, [8, 8]))
-  ran = chunked(Code.of(loaded, paths), "", Settings { max_steps: 50, chunk_steps })
-  expect ran.chunks[..2].map(next => Int(next.steps)) == lengths[..]
+  (chunk_steps, lengths) = each((12, [24, 16, 13]), (10, [20, 13, 17]), (4, [8, 8, 7]))
+  ran = chunked(Code.of(loaded, paths), "", Settings { max_steps: 70, chunk_steps })
+  expect ran.chunks[..3].map(next => Int(next.steps)) == lengths[..]
 }

@@ -1,7 +1,7 @@
 // How the parts of a run are put into words.
 import ./arms { Arm, Arms }
 import ./flow { Flow }
-import ./label { Label, Part }
+import ./label { Label, Outward, Part }
 import ./program { Address, Program }
 import ./run { Ending }
 
@@ -47,11 +47,13 @@ pub fn Namer.new(loaded: Program, paths: Flow, depth: Size) -> Namer {
 
 // Returns a text such as "main > rows pass 2 > line 9 not taken > parse from line 10".
 pub fn Namer.context_text(self, position: Label) -> Text {
-  var names = List<Text>()  // From the inside out.
-  for index, part in reverse position.parts {
+  var inner = position.parts.last() else panic("a step's label ends with its instruction")
+  var names = @arm_names(inner, @depth + 1)  // From the inside out.
+  for part in Outward(@paths, position.around(), inner.address) {
     if names.size > @depth { break }
-    if index + 1 < position.parts.size { names.push(@part_text(part, position.parts[index + 1])) }
+    names.push(@part_text(part, inner))
     names.append(@arm_names(part, @depth + 1 - names.size))
+    inner = part
   }
 
   names.push("main")

@@ -88,7 +88,8 @@ def expect_quick(name, source, good, bad):
     for command, usual in zip(COMMANDS, tame):
         taken = seconds(command, name)
         print(f"{name}: {command} took {taken:.2f} s, and {usual:.2f} s when tame")
-        if taken > 4 * usual + 1.5:
+        # Little of a tame copy can run, so it has far fewer loops and branches to name.
+        if taken > 8 * usual + 1:
             sys.exit("that's too slow")
 
 
