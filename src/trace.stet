@@ -83,6 +83,17 @@ pub fn open(path: Path) -> (Program, Source) {
 pub fn read(take file: io.Reader) -> (Program, Source) {
   claim if succeeds { result.1.is_unread() }
 
+  opening = Opening.of(file)
+  text = opening.source.utf8() else fail opening.input.refusal(:damaged)
+  loaded = assembler.assemble(text) catch _ { fail opening.input.refusal(:damaged) }
+  steps = opening.into_source(loaded)
+  (loaded, steps)
+}
+
+// A trace that's been read as far as the frame after its program's text.
+type Opening { input: frames.Reader, source: List<u8>, kind: frames.Kind, payload: List<u8> }
+
+fn Opening.of(take file: io.Reader) -> Opening {
   var input = frames.Reader.start(file), payload = List<u8>(), source = List<u8>()
   var kind = input.read(edit payload)
   while kind is :source {
@@ -90,24 +101,24 @@ pub fn read(take file: io.Reader) -> (Program, Source) {
     kind = input.read(edit payload)
   }
 
-  text = source.utf8() else fail input.refusal(:damaged)
-  loaded = assembler.assemble(text) catch _ { fail input.refusal(:damaged) }
-  opened: Source = match input.version {
-    :steps => :old(old_trace.Reader(loaded, input, kind, payload))
-    :chunks => :new(Reader(input, kind, payload))
-  }
+  Opening { input, source, kind, payload }
+}
 
-  (loaded, opened)
+fn Opening.into_source(take self, loaded: Program) -> Source {
+  match @input.version {
+    :steps => :old(old_trace.Reader(loaded, take @input, @kind, take @payload))
+    :chunks => :new(Reader(take @input, @kind, take @payload))
+  }
 }
 
 // A trace that's open for its first pass, and the file to read again.
 pub data Opened { source: Source, file: read io.File }
 
-// `loaded` is the program that the first pass found there.
+// `loaded` is the program that the first pass found there, so it isn't assembled again.
 pub fn read_again(file: io.File, loaded: Program) -> Source {
-  (found, source) = read(file.reader())
-  if found.source != loaded.source { fail file.error(:changed) }
-  source
+  opening = Opening.of(file.reader())
+  if opening.source != loaded.source.bytes { fail file.error(:changed) }
+  opening.into_source(loaded)
 }
 
 // Reads chunks, whose checksums it checks. Only a replay shows whether they make sense.
