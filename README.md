@@ -101,6 +101,10 @@ execution indexing. The loops and branches are found from the control-flow graph
 an order on labels that every run follows. So aligning two runs is merging two sorted lists: equal
 labels are paired, and the rest are unique. A loop's pass count leaves the label when the loop ends.
 
+A state machine's loops nest thousands deep, and one jump can enter most of them. So a run only
+keeps track of the loops that are past their first pass. The others follow from its instruction, and
+are put back when a label is printed or saved.
+
 A trace doesn't store each step's values. It's cut into chunks of about 10,000 steps, and each has
 the input bytes and memory words that it took, and a checkpoint of the registers and the label at
 its end. Replaying a chunk gives all the rest, so `diff` and `show` share the chunks among the
@@ -122,6 +126,16 @@ traces of 7 MB. On a machine with four cores:
 | `show`, 50 steps near the end | 0.05 s | 0.17 s | 4 MB |
 
 Runs of a billion steps took about the same memory. Comparing calls a million deep took 52 MB.
+
+Opening a program takes time about in proportion to its length, wherever its jumps go. These state
+machines have a label for each state:
+
+| | `record` | `diff` | `why` |
+|-|-|-|-|
+| 22 million steps through 7 states | 0.1 s | 0.02 s | 0.9 s |
+| The same through 5,003 | 0.15 s | 0.07 s | 1.6 s |
+| The same through 50,021, with random jumps | 0.8 s | 1.2 s | 5 s |
+| 85 steps of a matcher for 50,000 keywords, in 1.3 million lines | 0.8 s | 2.4 s | 2.4 s |
 
 Traces from the first version of the tool, which stored every value, still open. If either trace is
 one, `diff` uses the *plain aligner*, which takes one step at a time and needs 2 to 4 s for those
@@ -275,8 +289,9 @@ control flow. The words that a chunk loads, the values in an old trace and the r
 stopped are taken on their checksums, which catch damage but not forgery.
 
 ### Only tested
-- That the labels are right, and rise. What both aligners pair is compared with a slow, obvious
-  version, on generated programs whose jumps go anywhere.
+- That the labels are right, and rise, and that their first passes are put back rightly. What both
+  aligners pair is compared with a slow, obvious version, on generated programs whose jumps go
+  anywhere.
 - That an extra loop pass never misaligns what follows. Both aligners are compared with an
   interpreter of generated structured programs, with nested loops, breaks, early returns and
   recursion. Loops that start together are kept apart there as advised above, with each one's test
@@ -307,6 +322,8 @@ stopped are taken on their checksums, which catch damage but not forgery.
   `--expand`, on one long stretch and many short ones.
 - That `why` is quick on a chain of 50 million links, a large program and deep calls (test/why.sh).
 - That neither a deep run beside a long one nor a large program makes `diff` slow (test/large.sh).
+- That large state machines are quick to open and to run (test/machines.py). Each command may take a
+  second more than eight times its time on a copy whose jumps all go to one state.
 - That `record` never replaces a file that it reads, and ends though its input doesn't
   (test/record.sh).
 - That a `record` whose run has begun leaves no earlier trace under its name. It's simulated with a
