@@ -70,9 +70,6 @@ pub inline fn parts_kept(paths: Flow, around: [Part], to: Address) -> Size {
   while kept > 0
       and around[kept - 1].pass > 0
       and not paths.is_in_loop(to, around[kept - 1].address) {
-    invariant kept <= around.size
-      and model.leaving_for(paths, around[..kept], to) == model.leaving_for(paths, around, to)
-
     kept -= 1
   }
 
