@@ -4,12 +4,15 @@
 Each command's processor time on a state machine is compared with its time on a tame copy, whose
 jumps all go to the first state. So the limits hold on a slow or a busy computer too.
 """
+import concurrent.futures
 import os
 import random
 import re
 import subprocess
 import sys
+import tempfile
 
+TOP = os.getcwd()
 COMMANDS = [
     "record p.asm -i good.txt -o good",
     "record p.asm -i bad.txt -o bad",
@@ -80,6 +83,7 @@ def write(name, text):
 
 
 def expect_quick(name, source, good, bad):
+    os.chdir(tempfile.mkdtemp(dir=TOP))
     write("good.txt", good)
     write("bad.txt", bad)
     write("p.asm", re.sub(r" (s|try)\w*$", " s0", source, flags=re.MULTILINE))
@@ -90,18 +94,24 @@ def expect_quick(name, source, good, bad):
         print(f"{name}: {command} took {taken:.2f} s, and {usual:.2f} s when tame")
         # Little of a tame copy can run, so it has far fewer loops and branches to name.
         if taken > 8 * usual + 1:
-            sys.exit("that's too slow")
+            sys.exit(f"{name}: {command} is too slow")
 
 
-# Taking many steps.
-digits = "".join(random.Random(1).choices("01", k=5_000_000))
-expect_quick("remainders by 5,003", remainders(5_003), digits + "0", digits + "1")
-for name, source in shapes(5_000):
-    expect_quick(name, source, digits[:1_000_000], "1" + digits[:1_000_000])
+def cases():
+    # Opening a large program.
+    yield "50,000 keywords", keywords(50_000), "the toe", "the tie"
+    yield "remainders by 50,021", remainders(50_021), "1010", "1011"
+    for name, source in shapes(50_000):
+        yield name, source, "1010", "1011"
 
-# Opening a large program.
-for name, source in shapes(50_000):
-    expect_quick(name, source, "1010", "1011")
+    # Taking many steps.
+    digits = "".join(random.Random(1).choices("01", k=5_000_000))
+    yield "remainders by 5,003", remainders(5_003), digits + "0", digits + "1"
+    for name, source in shapes(5_000):
+        yield name, source, digits[:1_000_000], "1" + digits[:1_000_000]
 
-expect_quick("remainders by 50,021", remainders(50_021), "1010", "1011")
-expect_quick("50,000 keywords", keywords(50_000), "the toe", "the tie")
+
+if __name__ == "__main__":
+    with concurrent.futures.ProcessPoolExecutor(3) as pool:
+        for trial in [pool.submit(expect_quick, *case) for case in cases()]:
+            trial.result()
