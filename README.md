@@ -45,7 +45,7 @@ If `record` is cut off, as by Ctrl-C or a closed output pipe, it saves no trace.
 earlier file of that name as its run begins, so the other commands then refuse the name with 2. A
 `record` that's refused before its run leaves the file alone. One that's cut off may leave a hidden
 `.NAME.*.saving~` file, until the next `record` to that name. To keep the start of a run, use
-`--max-steps`.
+`--max-steps`. `record` refuses to save the trace over the program or the input.
 
 ## Listing a stretch's steps
 With `diff --expand`, each stretch that the report shows has all of its steps under its heading, in
@@ -61,7 +61,7 @@ place of its `from` and `to` lines, or its `at` line. A step's line is two space
 
 The rest of the report is the same, and `--partings` still picks the stretches. A stretch is listed
 however long it is, even if it goes on to the end of its run. Each trace is read twice, so
-`--expand` refuses a pipe, or a file that changes meanwhile.
+`--expand` refuses a file that changes meanwhile, or a pipe, even if it has no stretch to show.
 
 ## Explaining a failure
 `why` prints one chain of causes. Each link is a pair of steps whose values differ. In
@@ -84,8 +84,8 @@ cause, and is link 1.
 
 The last link is given by the first of these that applies. If there's none, `why` prints
 `Nothing to explain.`
-1. With `--step N`, only what step N of the bad run stands for. A step that it doesn't have is
-   refused.
+1. With `--step N`, only what step N of the bad run stands for. A step that it doesn't have,
+   such as 0, is refused.
 2. If the runs end differently, and their last pair is a fork or a `halt`: that pair.
 3. If both runs go from their last pair to the same instruction, and one faults while the other
    carries it out: the cause of that divisor or address.
@@ -143,10 +143,10 @@ runs.
 
 `why` always uses the plain aligner. As it goes, it keeps a chain for each register and word whose
 last write stands for a pair, with just the links that could be shown. Then it reads the traces
-again for the values and labels of one chain, so it refuses a pipe. However long the runs are, it
-keeps at most one link for each instruction in each of those chains, and their last links. But that
-can be a lot: a link takes about 60 bytes, and separate chains through six instructions in all 2^20
-words took 480 MB, and 14 s for 100 million steps.
+again for the values and labels of one chain, so it refuses a pipe, or a file that changes
+meanwhile. However long the runs are, it keeps at most one link for each instruction in each of
+those chains, and their last links. But that can be a lot: a link takes about 60 bytes, and separate
+chains through six instructions in all 2^20 words took 480 MB, and 14 s for 100 million steps.
 
 ## The machine
 It has 16 registers, `r0` to `r15`, and 2^20 words of memory. They hold signed 64-bit numbers, start
@@ -164,9 +164,9 @@ function, which has to end with `ret`, `halt` or `jmp`. Below, `a` and `b` are r
 | `jmp LABEL`, `beq a, b, LABEL`, and `bne blt ble bgt bge` | Jump, or jump if the comparison holds |
 | `call NAME`, `ret`, `halt a`, `nop` | `halt` exits with a, and main's `ret` with 0 |
 
-The lines just before a `break` aren't in their loop, since control flow can't tell them from the
-lines after it. So they're paired even if the two runs broke out in different passes, and their
-label doesn't say which pass that was.
+Jumps back to one place are one loop, as with `continue`. Code that can't get back to a loop's start
+is outside the loop, and that includes the lines just before a `break`. So they're paired even if
+the two runs broke out in different passes, and their label doesn't say which pass that was.
 
 Dividing by zero, an address outside memory or a call that's too deep stops the run. Its trace is
 still saved. src/frames.stet, src/trace.stet, src/chunk.stet and src/checkpoint.stet describe the
@@ -286,7 +286,8 @@ The proofs rest on these. If one failed, the tool would stop with 101 and print 
 A trace is refused unless each frame matches its checksum before its steps are used, and each chunk
 that's read replays to its checkpoint. In an old trace, each frame has to follow its program's
 control flow. The words that a chunk loads, the values in an old trace and the reason that a run
-stopped are taken on their checksums, which catch damage but not forgery.
+stopped are taken on their checksums, which catch damage but not forgery. So a forged trace can load
+a word that was never stored, or say that it divided by zero at a `nop`.
 
 ### Only tested
 - That the labels are right, and rise, and that their first passes are put back rightly. What both
