@@ -1,7 +1,7 @@
 import ./aligning { aligned }
-import ./assembler { assemble }
 import ./diffing
 import ./plain
+import ./sketches { main_of }
 import ./tangles { Tangle, run_with }
 
 // Works out all the events from the pairs alone.
@@ -77,10 +77,10 @@ test "the report on new traces leaves just the steps with equal labels paired" (
   expect diffing.pairs(loaded, good, bad, 150) == plain.pairs(good_indexes, bad_indexes)
 }
 
-// Lines are separated by " / ", and "if L" stands for two steps that go to L on a choice of 1. Both
-// aligners have to give the same pairs.
+// In the body, "if L" stands for two steps that go to L on a choice of 1. Both aligners have to
+// give the same pairs.
 fn pairs_of(body: Str, good: Str, bad: Str) -> List<(Int, Int)> {
-  loaded = assemble("fn main\n" + body.replace(" / ", "\n").replace("if ", "in r1\nbgt r1, 0, "))
+  loaded = main_of(body.replace("if ", "in r1 / bgt r1, 0, "))
   (good_choices, bad_choices) = (good.bytes.map(c => c == '1'), bad.bytes.map(c => c == '1'))
   (good_run, bad_run) = (run_with(loaded, good_choices), run_with(loaded, bad_choices))
   pairs = aligned(loaded, good_run.steps, bad_run.steps).pairs()
@@ -119,6 +119,4 @@ test "an extra pass of an inner loop isn't counted against an outer one with the
     == [(1, 1), (2, 2), (3, 3), (4, 6), (5, 7), (6, 8)]
 }
 
-test "runs with no steps" {
-  expect aligned(assemble("fn main\nret"), [], []).events.is_empty()
-}
+test "runs with no steps" { expect aligned(main_of("ret"), [], []).events.is_empty() }

@@ -1,5 +1,5 @@
-import ./assembler { assemble }
 import ./plain
+import ./sketches { main_of }
 import ./tangles { Tangle }
 
 // Returns the arms around an instruction in its innermost loop, from the outside in.
@@ -15,7 +15,7 @@ fn Arms.all_around(self, address: Address, paths: Flow) -> List<Arm> {
 
 // Writes an arm as its branch's address, with + if it's taken and - if it isn't.
 fn arms_of(body: Str) -> List<Text> {
-  loaded = assemble("fn main\n" + body.replace(" / ", "\n"))
+  loaded = main_of(body)
   paths = Flow.of(loaded)
   arms = Arms.of(loaded, paths)
   List.filled_by(loaded.code.size, address => {

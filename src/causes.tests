@@ -1,11 +1,11 @@
 import sim
 import ./aligning { aligned }
-import ./assembler { assemble }
 import ./flow { Flow }
 import ./plain_causes
 import ./program { Program }
 import ./recording { Recording, record }
 import ./samples { any_calculation, any_input, any_program, changed }
+import ./sketches { main_of }
 
 // Returns the links that are shown, which have to be the plain version's.
 fn checked_chain(
@@ -51,10 +51,10 @@ test "any runs have the plain version's chain" (_: u8) {
   }
 }
 
-// Returns the instructions that are shown for a main function, whose lines are separated by " / ".
-// They have to be the same whichever run is the good one.
+// Returns the instructions that are shown for a main function. They have to be the same whichever
+// run is the good one.
 fn chain_of(body: Str, good: Str, bad: Str, bad_limit: Size? = none) -> Text {
-  loaded = assemble("fn main\n" + body.replace(" / ", "\n"))
+  loaded = main_of(body)
   (one, other) = (record(loaded, good), record(loaded, bad, bad_limit))
   shown = checked_chain(loaded, one, other, none, 0).map(link => link.address)
   expect checked_chain(loaded, other, one, none, 0).map(link => link.address) == shown

@@ -1,7 +1,7 @@
 import ./chunking { chunks_of }
 import ./plain
 import ./recorder { Settings }
-import ./tangles { Tangle, run_with }
+import ./tangles { Tangle, input_for, run_with }
 
 // Traces that are already saved have that, so they'd no longer open if it changed.
 test "a checkpoint starts with the plain version's label, first passes and all" (
@@ -10,9 +10,8 @@ test "a checkpoint starts with the plain version's label, first passes and all" 
 ) {
   loaded = tangle.assembled()
   indexes = plain.indexes(loaded, run_with(loaded, choices, 60).steps)
-  input = choices.map(choice => u8(Int(choice)))
   var steps = 0
-  for next in chunks_of(loaded, input, Settings { max_steps: 60, chunk_steps: 1 }) {
+  for next in chunks_of(loaded, input_for(choices), Settings { max_steps: 60, chunk_steps: 1 }) {
     steps += next.steps
     :checkpoint(bytes) = next.finish else break
     var expected = List<u8>()

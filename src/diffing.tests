@@ -6,6 +6,7 @@ import ./comparison { Sizes }
 import ./program { Program }
 import ./recorder { Settings }
 import ./report { Limits }
+import ./tangles { input_for }
 import ./trace
 
 // Returns the numbers of each two steps that were paired. Those are the steps that no stretch
@@ -27,8 +28,7 @@ fn report_on(loaded: Program, good: [Bool], bad: [Bool], max_steps: Size?) -> Te
   var disk = FakeDisk.new(), output = FakeStdout.new()
   settings = Settings { max_steps, chunk_steps: 1 + Sim.below(30) }
   for (name, choices) in [("good", good), ("bad", bad)] {
-    input = choices.map(choice => u8(Int(choice)))
-    disk.files[name] = file_of(loaded, chunks_of(loaded, input, settings))
+    disk.files[name] = file_of(loaded, chunks_of(loaded, input_for(choices), settings))
   }
 
   with Fs, Disk, FileInfo, FileControl = edit disk, Stdout, Console = edit output {

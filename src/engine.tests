@@ -5,7 +5,7 @@ import ./ops { Slots }
 import ./program { Program }
 import ./recording { record }
 import ./samples { any_input, any_program }
-import ./tangles { Tangle }
+import ./tangles { Tangle, input_for }
 
 type SimpleCore {
   slots: Slots,
@@ -70,7 +70,7 @@ test "any instructions run as on the plain machine" (stride: u8) {
 }
 
 test "any jumps give the plain labels" (tangle: Tangle, choices: List<Bool>, stride: u8) {
-  expect_plain_run(tangle.assembled(), choices.map(choice => u8(Int(choice))), 1 + stride % 4)
+  expect_plain_run(tangle.assembled(), input_for(choices), 1 + stride % 4)
 }
 
 test "jumps that enter and leave several loops at once" {

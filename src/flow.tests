@@ -1,5 +1,5 @@
-import ./assembler { assemble }
 import ./plain
+import ./sketches { main_of }
 import ./tangles { Tangle }
 
 fn Flow.loops_around(self, address: Address) -> List<Int> {
@@ -13,7 +13,7 @@ fn Flow.loops_around(self, address: Address) -> List<Int> {
 }
 
 fn loops_of(body: Str) -> List<List<Int>> {
-  loaded = assemble("fn main\n" + body.replace(" / ", "\n"))
+  loaded = main_of(body)
   flow = Flow.of(loaded)
   List.filled_by(loaded.code.size, address => flow.loops_around(address))
 }

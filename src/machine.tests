@@ -1,4 +1,3 @@
-import ./assembler { assemble }
 import ./chunking { chunked }
 import ./flow { Flow }
 import ./ops { Code }
@@ -7,11 +6,11 @@ import ./recorder { Settings }
 import ./recording { Recording, record }
 import ./replay { Portion, Replay }
 import ./run { Step }
+import ./sketches { main_of }
 
-// Records and replays a main function whose lines are separated by " / ". The plain machine has to
-// agree.
+// Records and replays a main function. The plain machine has to agree.
 fn run_main(body: Str, input: Str = "", max_steps: Size? = none) -> Recording {
-  loaded = assemble("fn main\n" + body.replace(" / ", "\n"))
+  loaded = main_of(body)
   paths = Flow.of(loaded)
   code = Code.of(loaded, paths)
   ran = chunked(code, input, Settings { max_steps })

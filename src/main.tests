@@ -4,7 +4,8 @@ import server/scenarios {
   run_command, start_command, write_file,
 }
 import ./plain_report
-import ./tangles { Tangle, run_with }
+import ./sketches { main_text }
+import ./tangles { Tangle, input_for, run_with }
 
 const scores: Str = embed "../examples/scores.asm"
 const scores_report: Str = embed "../examples/report.txt"
@@ -238,9 +239,9 @@ test "the summary counts what the options hide" with scenarios {
   })
 }
 
-// Records a main function, whose lines are separated by " / ", on two inputs, and compares them.
+// Records a main function on two inputs, and compares them.
 fn diff_of(body: Str, good: Str, bad: Str, bad_options: Str = "") -> CommandResult {
-  write_file("p.asm", "fn main\n" + body.replace(" / ", "\n"))
+  write_file("p.asm", main_text(body))
   expect run_command("record p.asm -i - -o good", input: good).exit_code == 0
   expect run_command("record p.asm -i - -o bad {bad_options}", input: bad).exit_code == 0
   run_command("diff good bad")
@@ -438,7 +439,7 @@ test "diff prints what the plain version does" (
   with_tool(() => {
     write_file("p.asm", loaded.source)
     for (run_name, choices) in [("good", good), ("bad", bad)] {
-      write_file("input", choices.map(choice => u8(Int(choice))))
+      write_file("input", input_for(choices))
       expect run_command("record p.asm -i input -o {run_name} --max-steps 150").exit_code == 0
     }
 

@@ -1,5 +1,4 @@
 import sim
-import ./assembler { assemble }
 import ./chunk { Finish }
 import ./chunking { chunked }
 import ./flow { Flow }
@@ -8,6 +7,7 @@ import ./recorder { Settings }
 import ./recording { record }
 import ./run { Outcome }
 import ./samples { any_input, any_program }
+import ./sketches { main_of }
 
 fn steps_of(code: Code, portion: Portion) -> (List<Step>, Ending?) {
   var replay = Replay(code, portion), steps = List<Step>()
@@ -48,8 +48,6 @@ test "a replay has the plain machine's steps" (chunk_steps: u8, max_steps: u8) {
     chunk_steps: 1 + chunk_steps % 40,
   })
 }
-
-fn main_of(body: Str) -> Program { assemble("fn main\n" + body.replace(" / ", "\n")) }
 
 test "a run that ends just after a checkpoint, in each way" {
   last = each("ret", "halt 3", "div r1, 1, 0 / ret", "load r1, -1 / ret", "store 1048576, 0 / ret")

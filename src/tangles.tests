@@ -35,7 +35,10 @@ fn function_text(name: Str, pieces: [Piece]) -> Text {
 
 fn branch_text(place: Int) -> Text { "in r1\nbgt r1, 0, p{place}\n" }
 
-// Each branch is taken if the next choice is true. A run may be endless, so it's cut off.
+// Each branch is taken if the next choice is true.
+pub fn input_for(choices: [Bool]) -> List<u8> { choices.map(choice => u8(Int(choice))) }
+
+// A run may be endless, so it's cut off.
 pub fn run_with(loaded: Program, choices: [Bool], max_steps: Size = 150) -> Recording {
-  record(loaded, choices.map(choice => u8(Int(choice))), max_steps)
+  record(loaded, input_for(choices), max_steps)
 }
