@@ -4,7 +4,8 @@ import ./flow { Flow }
 import ./ops { Code }
 import ./program { Program }
 import ./recorder { Settings }
-import ./run { Outcome }
+import ./replay { Portion, Replay }
+import ./run { Ending, Outcome, Step }
 import ./trace
 
 pub data Chunked { chunks: List<Chunk>, printed: List<u8>, outcome: Outcome }
@@ -27,6 +28,17 @@ pub fn chunked(code: Code, input: [u8], settings: Settings) -> Chunked {
 pub fn chunks_of(loaded: Program, input: [u8], settings: Settings) -> List<Chunk> {
   paths = Flow.of(loaded)
   chunked(Code.of(loaded, paths), input, settings).chunks
+}
+
+// Replays a portion a step at a time.
+pub fn steps_of(code: Code, portion: Portion) -> (List<Step>, Ending?) {
+  var playing = Replay(code, portion), steps = List<Step>()
+  while playing.left > 0 {
+    steps.push(playing.peek(code, portion))
+    playing.advance(code, portion, 1)
+  }
+
+  (steps, playing.ending)
 }
 
 pub fn file_of(loaded: Program, chunks: [Chunk]) -> List<u8> {

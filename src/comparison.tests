@@ -3,26 +3,19 @@ import sim
 import system { FakeDisk, FakeStdout }
 import ./assembler { assemble }
 import ./chunk { Chunk }
-import ./chunking { chunks_of, file_of }
+import ./chunking { chunks_of }
+import ./diffing { any_sizes }
 import ./frames { Refused }
-import ./old_writer
 import ./plain_report { Options }
 import ./recorder { Settings }
-import ./recording { Recording, record }
+import ./recording { record }
 import ./samples { any_input, any_program, changed }
+import ./saving { any_chunking, save, save_in_any_format }
 import ./tangles { Tangle }
 
 with Fs, Disk, FileInfo, FileControl = FakeDisk.new(), Stdout, Console = FakeStdout.new()
 
-fn save(name: Str, loaded: Program, chunks: [Chunk]) { Fs.files[name] = file_of(loaded, chunks) }
-
-// Its jobs and pieces are small enough to end anywhere.
-fn compare_saved(options: Options) -> Bool {
-  print_saved(options, Sizes {
-    job_steps: Sim.below(80),
-    piece_bytes: sim.one_of([0, 500, 1 << 20]),
-  })
-}
+fn compare_saved(options: Options) -> Bool { print_saved(options, any_sizes()) }
 
 fn print_saved(options: Options, sizes: Sizes) -> Bool {
   (loaded, good) = trace.open("good")
@@ -51,9 +44,9 @@ fn compare_by_steps(options: Options) -> Bool {
   printed(print_by_steps(code, words, Steps.of(good), Steps.of(bad), Report(limits), none))
 }
 
-fn any_settings() -> Settings {
-  Settings { max_steps: sim.one_of([200, 200, Sim.below(200)]), chunk_steps: 1 + Sim.below(30) }
-}
+fn any_step_limit() -> Size { sim.one_of([200, 200, Sim.below(200)]) }
+
+fn any_settings() -> Settings { any_chunking(any_step_limit()) }
 
 fn any_options() -> Options {
   Options {
@@ -211,24 +204,12 @@ test "what comes before a cut is still reported, but there's no summary" {
   expect Stdout.out.utf8() == whole.cut_text("Values differ at good step 59,").0
 }
 
-// It's saved in either format, and its chunks are small enough to end anywhere.
-fn save_any(name: Str, loaded: Program, input: [u8]) -> Recording {
-  settings = any_settings()
-  ran = record(loaded, input, settings.max_steps)
-  if Sim.below(4) == 0 {
-    Fs.files[name] = old_writer.written(loaded, ran)
-  } else {
-    save(name, loaded, chunks_of(loaded, input, settings))
-  }
-
-  ran
-}
-
 test "traces in either format give the plain report when it's expanded" (tangle: Tangle) {
   for loaded in [any_program(), tangle.assembled()] {
     (input, options) = (any_input(), Options { ..any_options(), expands: true })
-    good = save_any("good", loaded, input)
-    bad = save_any("bad", loaded, sim.one_of([changed(input), any_input()]))
+    good = save_in_any_format("good", loaded, input, any_step_limit())
+    other = sim.one_of([changed(input), any_input()])
+    bad = save_in_any_format("bad", loaded, other, any_step_limit())
 
     before = Stdout.out.size
     expect compare_saved(options) == (good.steps == bad.steps and good.ending == bad.ending)
@@ -255,13 +236,13 @@ test "expanding changes neither which damaged traces are refused, nor how far th
   _: u8,
 ) {
   (loaded, input, options) = (any_program(), any_input(), any_options())
-  sizes = Sizes { job_steps: Sim.below(80), piece_bytes: sim.one_of([0, 500, 1 << 20]) }
+  sizes = any_sizes()
   for (honest, damaged) in [("good", "bad"), ("bad", "good")] {
-    _ = save_any(honest, loaded, input)
+    _ = save_in_any_format(honest, loaded, input, any_step_limit())
     if Sim.below(2) == 0 {
       save(damaged, loaded, forged(chunks_of(loaded, changed(input), any_settings())))
     } else {
-      _ = save_any(damaged, loaded, changed(input))
+      _ = save_in_any_format(damaged, loaded, changed(input), any_step_limit())
       var file = copy Fs.files.get(damaged) else panic("it was just saved")
       at = max(file.size - 1 - Sim.below(200), 0)
       if Sim.below(2) == 0 { file.truncate(at) } else { file[at] ^= 1 }

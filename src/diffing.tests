@@ -4,8 +4,8 @@ import system { FakeDisk, FakeStdout }
 import ./chunking { chunks_of, file_of }
 import ./comparison { Sizes }
 import ./program { Program }
-import ./recorder { Settings }
 import ./report { Limits }
+import ./saving { any_chunking }
 import ./tangles { input_for }
 import ./trace
 
@@ -23,18 +23,22 @@ pub fn pairs(
   List.filled_by(good_paired.size, index => (good_paired[index], bad_paired[index]))
 }
 
-// Its chunks, jobs and pieces are small enough to end anywhere.
+// Its jobs and pieces are small enough to end anywhere.
+pub fn any_sizes() -> Sizes {
+  Sizes { job_steps: Sim.below(80), piece_bytes: sim.one_of([0, 500, 1 << 20]) }
+}
+
 fn report_on(loaded: Program, good: [Bool], bad: [Bool], max_steps: Size?) -> Text {
   var disk = FakeDisk.new(), output = FakeStdout.new()
-  settings = Settings { max_steps, chunk_steps: 1 + Sim.below(30) }
+  settings = any_chunking(max_steps)
   for (name, choices) in [("good", good), ("bad", bad)] {
     disk.files[name] = file_of(loaded, chunks_of(loaded, input_for(choices), settings))
   }
 
   with Fs, Disk, FileInfo, FileControl = edit disk, Stdout, Console = edit output {
     limits = Limits { values: sim.one_of([0, 3]), partings: none }
-    sizes = Sizes { job_steps: Sim.below(80), piece_bytes: sim.one_of([0, 500, 1 << 20]) }
-    summary = comparison.print(loaded, trace.open("good").1, trace.open("bad").1, limits, 16, sizes)
+    summary =
+      comparison.print(loaded, trace.open("good").1, trace.open("bad").1, limits, 16, any_sizes())
     Stdout.write(summary.text)
   }
 

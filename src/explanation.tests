@@ -1,7 +1,7 @@
 import sim
 import system { FakeDisk, FakeStdout }
 import ./assembler { assemble }
-import ./chunking { chunks_of, file_of }
+import ./chunking { chunks_of }
 import ./comparison
 import ./frames { Refused }
 import ./old_writer
@@ -11,6 +11,7 @@ import ./recorder { Settings }
 import ./recording { Recording, record }
 import ./report as diff_report { Limits }
 import ./samples { any_calculation, any_input, any_program, changed }
+import ./saving { save, save_in_any_format }
 
 with Fs, Disk, FileInfo, FileControl = FakeDisk.new(), Stdout, Console = FakeStdout.new()
 
@@ -26,19 +27,6 @@ fn explain_saved(question: Question = Question { step: none, depth: 16 }) -> Tex
   )
 
   text.utf8_lossy()
-}
-
-// It's saved in either format, and its chunks are small enough to end anywhere.
-fn save(name: Str, loaded: Program, input: [u8], max_steps: Size) -> Recording {
-  ran = record(loaded, input, max_steps)
-  settings = Settings { max_steps, chunk_steps: 1 + Sim.below(30) }
-  Fs.files[name] = if Sim.below(3) == 0 {
-    old_writer.written(loaded, ran)
-  } else {
-    file_of(loaded, chunks_of(loaded, input, settings))
-  }
-
-  ran
 }
 
 // The plain version's chain, in the words of the plain version of `show`.
@@ -74,8 +62,8 @@ fn plain_byte(loaded: Program, ran: Recording, number: Int) -> Text {
 test "any traces give the plain version's report" (_: u8) {
   loaded = if Sim.below(3) == 0 { any_program() } else { any_calculation() }
   input = any_input().first_items(sim.one_of([4, 12, 80]))
-  (good, bad) =
-    (save("good", loaded, input, 200), save("bad", loaded, changed(changed(input)), 200))
+  good = save_in_any_format("good", loaded, input, 200)
+  bad = save_in_any_format("bad", loaded, changed(changed(input)), 200)
   var steps: List<Size?> = [none]
   if not bad.steps.is_empty() { steps.push(1 + Sim.below(bad.steps.size)) }
   for step in steps {
@@ -88,9 +76,8 @@ test "only counts take commas" {
   loaded = assemble(
     "fn main\nagain:\nin r1\nbeq r1, 1, again\nmore:\nadd r1, r1, 1\nadd r2, r2, 1\nblt r2, 1000, more\nhalt r1"
   )
-  Fs.files["good"] =
-    file_of(loaded, chunks_of(loaded, concat([[u8(1); 1000], [u8(2)]]), Settings {}))
-  Fs.files["bad"] = file_of(loaded, chunks_of(loaded, [u8(1); 1000], Settings {}))
+  save("good", loaded, chunks_of(loaded, concat([[u8(1); 1000], [u8(2)]]), Settings {}))
+  save("bad", loaded, chunks_of(loaded, [u8(1); 1000], Settings {}))
   expect (explain_saved() else "").ends_with("""
     Link 1002 at good step 5003, bad step 5003
       in    main
@@ -139,7 +126,7 @@ fn why_refuses(step: Size?) -> Bool {
 test "a forged trace is refused just when diff refuses it, wherever the forgery is" (_: u8) {
   (loaded, input) = (any_calculation(), any_input())
   (honest, forgery) = each(("good", "bad"), ("bad", "good"))
-  _ = save(honest, loaded, input, 200)
+  _ = save_in_any_format(honest, loaded, input, 200)
   if Sim.below(2) == 0 {
     var chunks = chunks_of(loaded, changed(input), Settings { max_steps: 200, chunk_steps: 9 })
     edit victim = chunks[Sim.below(chunks.size)]
@@ -149,7 +136,7 @@ test "a forged trace is refused just when diff refuses it, wherever the forgery 
       victim.input = changed(victim.input)
     }
 
-    Fs.files[forgery] = file_of(loaded, chunks)
+    save(forgery, loaded, chunks)
   } else {
     var ran = record(loaded, changed(input), 200)
     if ran.steps.is_empty() { return }
@@ -163,20 +150,20 @@ test "a forged trace is refused just when diff refuses it, wherever the forgery 
 test "a difference that no input explains gets no report" {
   loaded = assemble("fn main\nload r1, 5\nhalt r1")
   var chunks = chunks_of(loaded, "", Settings {})
-  Fs.files["good"] = file_of(loaded, chunks)
+  save("good", loaded, chunks)
   chunks[0].loads = [2]
-  Fs.files["bad"] = file_of(loaded, chunks)
+  save("bad", loaded, chunks)
   expect explain_saved() fails Unexplained.forged
 }
 
 test "a trace that has become another run's by the second pass is refused" {
   loaded = assemble("fn main\nnop\nin r1\nhalt r1")
-  _ = save("good", loaded, "a", 9)
-  _ = save("bad", loaded, "b", 9)
+  _ = save_in_any_format("good", loaded, "a", 9)
+  _ = save_in_any_format("bad", loaded, "b", 9)
   if each(false, true) {
-    _ = save("later", loaded, "b", 2)
+    _ = save_in_any_format("later", loaded, "b", 2)
   } else {
-    _ = save("later", assemble("fn main\nret"), "", 9)
+    _ = save_in_any_format("later", assemble("fn main\nret"), "", 9)
   }
 
   (good_file, later_file) = (io.open("good"), io.open("later"))

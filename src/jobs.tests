@@ -1,8 +1,9 @@
 import system { FakeDisk }
 import ./assembler { assemble }
-import ./chunking { chunks_of, file_of }
-import ./recorder { Settings }
+import ./chunking { chunks_of }
 import ./program { Program }
+import ./recorder { Settings }
+import ./saving { save }
 
 with Fs, Disk, FileInfo, FileControl = FakeDisk.new()
 
@@ -46,8 +47,8 @@ const spinner = """
   """
 
 fn expect_little_extra_work(loaded: Program, good: [Chunk], bad: [Chunk]) {
-  Fs.files["good"] = file_of(loaded, good)
-  Fs.files["bad"] = file_of(loaded, bad)
+  save("good", loaded, good)
+  save("bad", loaded, bad)
   paths = Flow.of(loaded)
   var planner = Planner(reader_of("good"), reader_of("bad"), 1 << 14), planned = 0
   while planner.next(paths) is some(job) { planned += work_in(job.good) + work_in(job.bad) }

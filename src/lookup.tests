@@ -1,21 +1,21 @@
 import sim
 import system { FakeDisk }
 import ./assembler { assemble }
-import ./chunking { chunks_of, file_of }
+import ./chunking { chunks_of }
 import ./flow { Flow }
 import ./frames { Refused }
 import ./old_writer
 import ./recorder { Settings }
 import ./recording { record }
 import ./samples { any_input, any_program }
+import ./saving { any_chunking, save }
 
 with Fs, Disk, FileInfo, FileControl = FakeDisk.new()
 
 test "it finds the steps that were asked for, in either format, as far as the run goes" (_: u8) {
   (loaded, input, max_steps) = (any_program(), any_input(), Sim.below(200))
   ran = record(loaded, input, max_steps)
-  settings = Settings { max_steps, chunk_steps: 1 + Sim.below(30) }
-  Fs.files["new"] = file_of(loaded, chunks_of(loaded, input, settings))
+  save("new", loaded, chunks_of(loaded, input, any_chunking(max_steps)))
   Fs.files["old"] = old_writer.written(loaded, ran)
 
   paths = Flow.of(loaded)
@@ -39,7 +39,7 @@ test "it finds the steps that were asked for, in either format, as far as the ru
 test "a cursor reads nothing after the chunk that has its step" {
   loaded = assemble("fn main\nagain:\nadd r1, r1, 1\njmp again")
   chunks = chunks_of(loaded, "", Settings { max_steps: 200, chunk_steps: 9 })
-  Fs.files["cut"] = file_of(loaded, chunks[..3])  // They have 18, 10 and 10 steps.
+  save("cut", loaded, chunks[..3])  // They have 18, 10 and 10 steps.
 
   paths = Flow.of(loaded)
   code = Code.of(loaded, paths)

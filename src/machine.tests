@@ -1,11 +1,10 @@
-import ./chunking { chunked }
+import ./chunking { chunked, steps_of }
 import ./flow { Flow }
 import ./ops { Code }
 import ./program { max_call_depth }
 import ./recorder { Settings }
 import ./recording { Recording, record }
-import ./replay { Portion, Replay }
-import ./run { Step }
+import ./replay { Portion }
 import ./sketches { main_of }
 
 // Records and replays a main function. The plain machine has to agree.
@@ -14,16 +13,10 @@ fn run_main(body: Str, input: Str = "", max_steps: Size? = none) -> Recording {
   paths = Flow.of(loaded)
   code = Code.of(loaded, paths)
   ran = chunked(code, input, Settings { max_steps })
-  portion = Portion { file: "t", chunks: ran.chunks }
-  var playing = Replay(code, portion), steps = List<Step>()
-  while playing.left > 0 {
-    steps.push(playing.peek(code, portion))
-    playing.advance(code, portion, 1)
-  }
-
+  (steps, ending) = steps_of(code, Portion { file: "t", chunks: ran.chunks })
   output = ran.printed.words().filter_map(word => word.to_int())
   found = Recording { steps, output, ending: ran.outcome.ending }
-  expect found == record(loaded, input, max_steps) and playing.ending == found.ending
+  expect found == record(loaded, input, max_steps) and ending == found.ending
   found
 }
 

@@ -2,9 +2,11 @@ import system { FakeDisk }
 import ./assembler { assemble }
 import ./old_writer { steps_per_frame, written }
 import ./recording { record }
-import ./trace
+import ./saving { framed, is_damaged, read_back }
 
 with Fs, Disk, FileInfo, FileControl = FakeDisk.new()
+
+const version = frames.Version.steps
 
 // Uses every kind of instruction. A 0 in the input is a fault, and a 1 halts it.
 const sample = """
@@ -29,28 +31,10 @@ const sample = """
     ret
   """
 
-fn read_back(file: [u8]) -> (Text, List<Step>, Ending?) {
-  Fs.files["t"] = file
-  (loaded, source) = trace.open("t")
-  :old(opened) = take source else panic("it's in the old format")
-  var reader = take opened, steps = List<Step>()
-  while reader.next(loaded.code) is some(step) { steps.push(step) }
-  (loaded.source, steps, reader.ending)
-}
-
 fn expect_round_trip(source: Str, input: [u8], max_steps: Size?) {
   loaded = assemble(source)
   ran = record(loaded, input, max_steps)
   expect read_back(written(loaded, ran)) == (source, ran.steps, ran.ending)
-}
-
-// Makes a file with correct checksums out of any frames.
-fn framed(source: [u8], rest: [(frames.Kind, List<u8>)]) -> List<u8> {
-  var file = List<u8>()
-  var writer = frames.Writer.start(:steps, bytes => file.extend(bytes))
-  writer.write(:source, source, bytes => file.extend(bytes))
-  for (kind, payload) in rest { writer.write(kind, payload, bytes => file.extend(bytes)) }
-  file
 }
 
 test "a run reads back as it was recorded" (input: List<u8>, max_steps: u8?) {
@@ -71,30 +55,29 @@ const tiny = "fn main\nstore 1, -2\nhalt 70"
 test "the format, worked by hand" {
   loaded = assemble(tiny)
   expect written(loaded, record(loaded, ""))
-    == framed(tiny, [(:steps, [2, 0, 2, 3, 0x8c, 1]), (:end, [])])
-}
-
-fn is_damaged(source: [u8], rest: [(frames.Kind, List<u8>)]) -> Bool {
-  _ = read_back(framed(source, rest)) catch frames.Refused(e) { return e.problem is :damaged }
-  false
+    == framed(version, tiny, [(:steps, [2, 0, 2, 3, 0x8c, 1]), (:end, [])])
 }
 
 test "frames that make no sense are refused, though their checksums are right" {
-  expect not is_damaged(tiny, [(:steps, [1, 0, 2, 3]), (:end, [0])])
-  expect is_damaged(tiny, [(:steps, [1, 0, 2, 3]), (:end, [])])        // It hasn't exited.
-  expect is_damaged(tiny, [(:steps, [1, 0, 2, 3]), (:end, [4])])       // There's no such stop.
-  expect is_damaged(tiny, [(:steps, [2, 0, 2, 3, 0]), (:end, [0])])    // It has exited.
-  expect is_damaged(tiny, [(:steps, [3, 0, 2, 3, 0, 0]), (:end, [])])  // A step follows the exit.
-  expect is_damaged(tiny, [(:steps, [1, 0, 2]), (:end, [0])])          // A value is missing.
-  expect is_damaged(tiny, [(:steps, [1, 0, 2, 3, 0]), (:end, [0])])    // One is left over.
-  expect is_damaged(tiny, [(:steps, [0, 0]), (:source, []), (:end, [0])])
-  expect is_damaged(tiny, [(:more, [0]), (:end, [])]) and is_damaged(tiny, [(:chunk, [0, 0, 0, 1])])
-  expect is_damaged(tiny, [(:end, [0]), (:end, [0])])
-  expect is_damaged("fn main", [(:end, [0])]) and is_damaged([0xff], [(:end, [0])])
+  expect not is_damaged(version, tiny, [(:steps, [1, 0, 2, 3]), (:end, [0])])
+  expect is_damaged(version, tiny, [(:steps, [1, 0, 2, 3]), (:end, [])])  // It hasn't exited.
+  expect is_damaged(version, tiny, [(:steps, [1, 0, 2, 3]), (:end, [4])])  // There's no such stop.
+  expect is_damaged(version, tiny, [(:steps, [2, 0, 2, 3, 0]), (:end, [0])])  // It has exited.
+  expect is_damaged(version, tiny, [(:steps, [1, 0, 2]), (:end, [0])])  // A value is missing.
+  expect is_damaged(version, tiny, [(:steps, [1, 0, 2, 3, 0]), (:end, [0])])  // One is left over.
+  expect is_damaged(version, tiny, [(:steps, [0, 0]), (:source, []), (:end, [0])])
+  expect is_damaged(version, tiny, [(:more, [0]), (:end, [])])
+  expect is_damaged(version, tiny, [(:chunk, [0, 0, 0, 1])])
+  expect is_damaged(version, tiny, [(:end, [0]), (:end, [0])])
+  expect is_damaged(version, "fn main", [(:end, [0])])
+  expect is_damaged(version, [0xff], [(:end, [0])])
+
+  // A step follows the exit.
+  expect is_damaged(version, tiny, [(:steps, [3, 0, 2, 3, 0, 0]), (:end, [])])
 }
 
 test "any steps frame is read or refused" (count: u8, values: List<u8>, last: List<u8>) {
-  _ = is_damaged(sample, [(:steps, concat([[count, 0], values])), (:end, last)])
+  _ = is_damaged(version, sample, [(:steps, concat([[count, 0], values])), (:end, last)])
 }
 
 test "calls may go as deep as the machine's stack, and no deeper" {
@@ -103,6 +86,6 @@ test "calls may go as deep as the machine's stack, and no deeper" {
 
   // Each of these frames has 0x8000 calls.
   calls: List<(frames.Kind, List<u8>)> = List.filled(max_call_depth / 0x8000, (:steps, [0, 0x80]))
-  expect not is_damaged(source, calls + [(:end, [0])])
-  expect is_damaged(source, calls + [(:steps, [1, 0]), (:end, [0])])
+  expect not is_damaged(version, source, calls + [(:end, [0])])
+  expect is_damaged(version, source, calls + [(:steps, [1, 0]), (:end, [0])])
 }

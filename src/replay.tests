@@ -1,6 +1,6 @@
 import sim
 import ./chunk { Finish }
-import ./chunking { chunked }
+import ./chunking { chunked, steps_of }
 import ./flow { Flow }
 import ./program { Program, max_call_depth }
 import ./recorder { Settings }
@@ -8,16 +8,6 @@ import ./recording { record }
 import ./run { Outcome }
 import ./samples { any_input, any_program }
 import ./sketches { main_of }
-
-fn steps_of(code: Code, portion: Portion) -> (List<Step>, Ending?) {
-  var replay = Replay(code, portion), steps = List<Step>()
-  while replay.left > 0 {
-    steps.push(replay.peek(code, portion))
-    replay.advance(code, portion, 1)
-  }
-
-  (steps, replay.ending)
-}
 
 // Each chunk is replayed by itself, from the checkpoint before it.
 fn expect_plain_replay(loaded: Program, input: [u8], settings: Settings) {
