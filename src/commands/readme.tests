@@ -1,0 +1,56 @@
+// Runs README.md's examples.
+import server/scenarios { run_command }
+import ../main { diff_of, with_tool }
+
+const readme: Str = embed "../../README.md"
+
+// The bodies of README.md's programs: loops that start together, and the same kept apart.
+fn advised_bodies() -> List<Text> {
+  readme.split_text("\n\n")
+    .filter_map(block => block.strip_prefix("    fn main\n").map(x => copy x))
+}
+
+test "nested loops that are written as README.md advises part once for an extra pass"
+    with scenarios {
+  with_tool(() => {
+    expect diff_of(advised_bodies()[1], "a b c d", "aa b c d").exit_code == 1
+    expect run_command("diff good bad --values 0").stdout == """
+      The runs part after good step 7, bad step 7
+        in    main > outer pass 1 > test pass 2
+        at    line 11: bgt r1, 32, letters
+        good  32 > 32: not taken
+        bad   97 > 32: taken
+
+      Only in the bad run: steps 8 to 10 (3 steps)
+        from  line 8: add r2, r2, 1
+        to    line 11: bgt r1, 32, letters
+
+      They rejoin at good step 8, bad step 11
+        in    main > outer pass 1
+        at    line 12: bge r1, 0, words
+
+      The good run exited with 0 after 33 steps: 33 paired, 0 unique.
+      The bad run exited with 0 after 36 steps: 33 paired, 3 unique.
+      They part 1 time, and values differ in 8 pairs (0 shown).
+
+      """
+    expect run_command("show bad --from 11 --to 14").stdout == """
+      11\tmain > outer pass 1\tline 12: bge r1, 0, words\t32 >= 0: taken
+      12\tmain > outer pass 1 > line 12 taken\tline 4: out r2\tprints 2
+      13\tmain > outer pass 2\tline 6: jmp test\t
+      14\tmain > outer pass 2 > test pass 1\tline 10: in r1\tr1 = 98
+
+      """
+  })
+}
+
+test "loops that are entered at one instruction are one loop, even under two labels"
+    with scenarios {
+  with_tool(() => {
+    two_labels = "jmp outer / words: / out r2 / jmp outer / letters: / add r2, r2, 1 / outer:"
+      + " / test: / in r1 / bgt r1, 32, letters / bge r1, 0, words / ret"
+    (body, label) = each((advised_bodies()[0], "test"), (two_labels, "outer"))
+    report = diff_of(body, "a b c d", "aa b c d").stdout
+    expect report.contains("They part 7 times,") and report.contains("main > {label} pass 3\n")
+  })
+}
