@@ -177,7 +177,7 @@ Loops that are entered at one instruction are one loop, so an extra pass of the 
 the rest of the outer one. This program goes round `letters` inside `words`, and enters both at
 `test`:
 
-    fn main
+    fn main  ; The loops start together.
       jmp test
     words:
       out r2
@@ -204,7 +204,7 @@ has its test:
 
 Here the new label is `outer`, and the runs part once, for the extra letter:
 
-    fn main
+    fn main  ; The loops are kept apart.
       jmp outer
     words:
       out r2

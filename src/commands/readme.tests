@@ -4,16 +4,16 @@ import ../main { diff_of, with_tool }
 
 const readme: Str = embed "../../README.md"
 
-// The bodies of README.md's programs: loops that start together, and the same kept apart.
-fn advised_bodies() -> List<Text> {
-  readme.split_text("\n\n")
-    .filter_map(block => block.strip_prefix("    fn main\n").map(x => copy x))
+// The body of the program whose `fn main` has this comment.
+fn readme_body(comment: Str) -> Text {
+  rest = readme.cut_text("    fn main  ; {comment}\n").1 else panic("README.md has no such program")
+  rest.cut_text("\n\n").0
 }
 
 test "nested loops that are written as README.md advises part once for an extra pass"
     with scenarios {
   with_tool(() => {
-    expect diff_of(advised_bodies()[1], "a b c d", "aa b c d").exit_code == 1
+    expect diff_of(readme_body("The loops are kept apart."), "a b c d", "aa b c d").exit_code == 1
     expect run_command("diff good bad --values 0").stdout == """
       The runs part after good step 7, bad step 7
         in    main > outer pass 1 > test pass 2
@@ -49,7 +49,8 @@ test "loops that are entered at one instruction are one loop, even under two lab
   with_tool(() => {
     two_labels = "jmp outer / words: / out r2 / jmp outer / letters: / add r2, r2, 1 / outer:"
       + " / test: / in r1 / bgt r1, 32, letters / bge r1, 0, words / ret"
-    (body, label) = each((advised_bodies()[0], "test"), (two_labels, "outer"))
+    together = readme_body("The loops start together.")
+    (body, label) = each((together, "test"), (two_labels, "outer"))
     report = diff_of(body, "a b c d", "aa b c d").stdout
     expect report.contains("They part 7 times,") and report.contains("main > {label} pass 3\n")
   })
