@@ -2,14 +2,12 @@
 # The report is the same on any number of real cores, and for a trace in either format. Each
 # comparison takes many jobs, and the limits run out at its start, in its middle and at its end.
 set -eu
+. "$(dirname "$0")/helpers.sh"
 
-here=$(dirname "$0")
-source=$here/../examples/lines.asm
+source=$examples/lines.asm
 
 # 400 lines of 20 numbers, which take about 800,000 steps.
-awk 'BEGIN {
-  for (i = 1; i <= 8000; i++) printf "%d%s", 10000 + i * i % 89989 * i % 89989, i % 20 ? " " : "\n"
-}' > good.txt
+lines_of_numbers 8000 > good.txt
 sed 10p good.txt > extra.txt  # From there on, the runs part in every line.
 # Many jobs have no difference.
 awk 'NR % 130 < 3 && NR > 3 { $2 = 99999; $7 = 123; $15 = 12345 } 1' good.txt > sparse.txt
@@ -25,9 +23,7 @@ report() {
   file=$1
   cores=$2
   shift 2
-  code=0
-  STET_CORES=$cores "$PROGRAM" diff "$@" > "$file" || code=$?
-  [ "$code" = 1 ] || { echo "diff $* exited with $code on $cores cores"; exit 1; }
+  expect_exit 1 env STET_CORES=$cores "$PROGRAM" diff "$@" > "$file"
 }
 
 # Compares the runs $1 and $2, with the options that follow. Old traces say what's right.

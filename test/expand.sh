@@ -1,19 +1,10 @@
 #!/bin/sh
 # Tries `diff --expand` on long stretches, deep recursion and real files.
 set -eu
-
-# Records the program $1 on the inputs $2 and $3.
-record_both() {
-  printf "$2" | "$PROGRAM" record "$1" -i - -o good.trace
-  printf "$3" | "$PROGRAM" record "$1" -i - -o bad.trace
-}
+. "$(dirname "$0")/helpers.sh"
 
 # Leaves the report in the file out. None of these should take more than a few seconds.
-expand() {
-  code=0
-  timeout 60 "$PROGRAM" diff "$@" --expand > out || code=$?
-  [ "$code" = 1 ] || { echo "diff $* --expand exited with $code"; exit 1; }
-}
+expand() { expect_exit 1 timeout 60 "$PROGRAM" diff "$@" --expand > out; }
 
 # The report's steps have to be just those that `show` gives with these arguments.
 expect_steps() {
@@ -44,9 +35,7 @@ expect_steps bad.trace --from 100000003 --to 101000002
 mv out expected
 expand /dev/stdin /dev/fd/3 < good.trace 3< bad.trace
 cmp expected out
-code=0
-cat bad.trace | "$PROGRAM" diff good.trace /dev/stdin --expand > out 2> errors || code=$?
-[ "$code" = 2 ]
+cat bad.trace | expect_exit 2 "$PROGRAM" diff good.trace /dev/stdin --expand > out 2> errors
 [ ! -s out ]
 grep -qF 'has to be a regular file, since `diff --expand` reads it twice' errors
 
@@ -68,25 +57,7 @@ for run in good bad; do
 done
 
 # The runs part 100,000 times, a million calls deep. No stretch may cost as much as a checkpoint.
-cat > deep.asm <<'END'
-fn main
-  in r9
-  call down
-  ret
-fn down
-  add r1, r1, 1
-  beq r1, 1000000, bottom
-  call down
-  ret
-bottom:
-  beq r9, 0, skip
-  nop
-skip:
-  add r2, r2, 1
-  blt r2, 100000, bottom
-  ret
-END
-record_both deep.asm '\000' '\001'
+record_both "$here/data/deep.asm" '\000' '\001'
 expand good.trace bad.trace --depth 3
 "$PROGRAM" show bad.trace --from 3000000 --to 3400001 --depth 3 | grep 'line 12: nop' > shown
 [ "$(wc -l < shown)" = 100000 ]

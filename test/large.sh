@@ -1,19 +1,13 @@
 #!/bin/sh
 # Runs long traces, deep recursion and large programs through each command.
 set -eu
+. "$(dirname "$0")/helpers.sh"
 
 # Records the program $1 on the inputs $2 and $3, and leaves the report in the file out. None of
 # these comparisons should take more than a few seconds.
 compare() {
-  printf "$2" | "$PROGRAM" record "$1" -i - -o good.trace
-  printf "$3" | "$PROGRAM" record "$1" -i - -o bad.trace
-  code=0
-  timeout 30 "$PROGRAM" diff good.trace bad.trace > out || code=$?
-  [ "$code" = 1 ] || { echo "$1: diff exited with $code"; exit 1; }
-}
-
-expect_line() {
-  grep -qxF -- "$1" out || { echo "expected '$1', but the output ends:"; tail out; exit 1; }
+  record_both "$@"
+  expect_exit 1 timeout 30 "$PROGRAM" diff good.trace bad.trace > out
 }
 
 # A million rows of 5 steps and 10 passes of 5. In the bad run, row 500,000 has 11 passes.
@@ -36,7 +30,7 @@ fn mix
   mul r3, r1, 2654435761
   ret
 END
-compare long.asm '\000' '\001' > /dev/null
+compare long.asm '\000' '\001'
 expect_line 'Only in the bad run: steps 27500001 to 27500005 (5 steps)'
 expect_line 'They rejoin at good step 27500001, bad step 27500006'
 expect_line 'The good run exited with 0 after 55,000,003 steps: 55,000,003 paired, 0 unique.'
@@ -45,25 +39,7 @@ expect_line 'The bad run exited with 0 after 55,000,008 steps: 55,000,003 paired
 expect_line 'main > rows pass 500000 > columns pass 11 > mix from line 9'
 
 # The runs part 100,000 times, a million calls deep.
-cat > deep.asm <<'END'
-fn main
-  in r9
-  call down
-  ret
-fn down
-  add r1, r1, 1
-  beq r1, 1000000, bottom
-  call down
-  ret
-bottom:
-  beq r9, 0, skip
-  nop
-skip:
-  add r2, r2, 1
-  blt r2, 100000, bottom
-  ret
-END
-compare deep.asm '\000' '\001'
+compare "$here/data/deep.asm" '\000' '\001'
 expect_line 'The bad run exited with 0 after 4,400,002 steps: 4,300,002 paired, 100,000 unique.'
 [ "$(grep -c '^Only in the bad run' out)" = 100000 ]
 
@@ -80,12 +56,10 @@ expect_line 'The bad run exited with 0 after 206,004 steps: 106,001 paired, 100,
 
 # An extra line of input parts the runs some 90,000 times. The report is the same on any number of
 # cores, and through a pipe.
-awk 'BEGIN {
-  for (i = 1; i <= 100000; i++) printf "%d%s", 10000 + i * i % 89989 * i % 89989, i % 20 ? " " : "\n"
-}' > good.txt
+lines_of_numbers 100000 > good.txt
 sed 10p good.txt > bad.txt
 for run in good bad; do
-  "$PROGRAM" record "$(dirname "$0")/../examples/lines.asm" -i $run.txt -o $run.trace > /dev/null
+  "$PROGRAM" record "$examples/lines.asm" -i $run.txt -o $run.trace > /dev/null
 done
 STET_CORES=1 "$PROGRAM" diff good.trace bad.trace | cksum > out
 cat bad.trace | "$PROGRAM" diff good.trace /dev/stdin | cksum | diff - out

@@ -2,8 +2,8 @@
 # A longer run needs no more memory. Each command is run at two sizes, and the peak of its resident
 # memory may not grow by more than a small part of what it reads or prints at the larger one.
 set -eu
+. "$(dirname "$0")/helpers.sh"
 
-here=$(dirname "$0")
 if ! /usr/bin/time -f %M -o peak true 2> /dev/null; then
   echo "it needs GNU time" > "$SKIP_FILE"
   exit 0

@@ -1,8 +1,9 @@
 #!/bin/sh
 # Tries `record` on real redirections, links and pipes.
 set -eu
+. "$(dirname "$0")/helpers.sh"
 
-cp "$(dirname "$0")"/../examples/* .
+cp "$examples"/* .
 
 # A trace never replaces a file that `record` reads, however either of them is reached. The file
 # `precious` is both a program and an input.
@@ -71,6 +72,7 @@ ln -s trace link
 "$PROGRAM" record scores.asm -i bad.txt -o expected 2> errors
 for stop in by_closed_pipe by_size_limit 'by_signal INT' 'by_signal TERM' 'by_signal KILL'; do
   for name in trace link; do
+    echo "stopping a record to $name $stop"
     rm -f trace kept
     $stop $name 2> errors
     [ ! -e trace ] || { echo "stopped $stop, record made $name"; exit 1; }
@@ -80,9 +82,7 @@ for stop in by_closed_pipe by_size_limit 'by_signal INT' 'by_signal TERM' 'by_si
     ln trace kept
     $stop $name 2> errors
     for same in trace link; do
-      code=0
-      "$PROGRAM" diff kept $same > out 2> errors || code=$?
-      [ "$code" = 2 ] || { echo "stopped $stop, diff of $same exited with $code"; exit 1; }
+      expect_exit 2 "$PROGRAM" diff kept $same > out 2> errors
     done
 
     "$PROGRAM" record scores.asm -i bad.txt -o $name 2> errors

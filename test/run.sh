@@ -1,8 +1,9 @@
 #!/bin/sh
 # Tests the built program, $PROGRAM, on real files and pipes. It runs in an empty folder.
 set -eu
+. "$(dirname "$0")/helpers.sh"
 
-cp "$(dirname "$0")"/../examples/* .
+cp "$examples"/* .
 
 "$PROGRAM" record scores.asm -i good.txt -o good.trace > out
 echo 3 | diff - out
@@ -14,9 +15,7 @@ cmp good.trace again.trace
 
 # A trace is read in one pass, so it can come through a pipe.
 "$PROGRAM" record scores.asm -i bad.txt -o bad.trace
-code=0
-cat bad.trace | "$PROGRAM" diff good.trace /dev/stdin > out || code=$?
-[ "$code" = 1 ]
+cat bad.trace | expect_exit 1 "$PROGRAM" diff good.trace /dev/stdin > out
 diff report.txt out
 
 # Whatever a command found, it exits with 101 if its output is lost. That goes for a little output
@@ -29,9 +28,7 @@ for command in "record scores.asm -i good.txt -o again.trace" "show good.trace" 
   "diff good.trace good.trace" "diff good.trace bad.trace" "diff long.trace later.trace" \
   "diff good.trace bad.trace --expand" "diff long.trace later.trace --expand" \
   "why good.trace good.trace" "why good.trace bad.trace"; do
-  code=0
-  "$PROGRAM" $command > /dev/full 2> errors || code=$?
-  [ "$code" = 101 ] || { echo "$command lost its output, and exited with $code"; exit 1; }
+  expect_exit 101 "$PROGRAM" $command > /dev/full 2> errors
 
   code=0
   "$PROGRAM" $command > out 2> errors || code=$?

@@ -1,17 +1,13 @@
 #!/bin/sh
 # Runs long chains, large programs and deep recursion through `why`, and tries it on real files.
 set -eu
+. "$(dirname "$0")/helpers.sh"
 
 # Records the program $1 on the inputs $2 and $3, and leaves the report in the file out. None of
 # these should take more than a few seconds.
 explain() {
-  printf "$2" | "$PROGRAM" record "$1" -i - -o good.trace > /dev/null
-  printf "$3" | "$PROGRAM" record "$1" -i - -o bad.trace > /dev/null
+  record_both "$@"
   timeout 60 "$PROGRAM" why good.trace bad.trace > out
-}
-
-expect_line() {
-  grep -qxF -- "$1" out || { echo "expected '$1', but the output ends:"; tail out; exit 1; }
 }
 
 expect_chain() {
@@ -19,9 +15,8 @@ expect_chain() {
 }
 
 expect_refusal() {
-  code=0
-  timeout 60 "$PROGRAM" why "$@" > out 2> errors || code=$?
-  [ "$code" = 2 ] && [ ! -s out ] || { echo "why $* exited with $code"; exit 1; }
+  expect_exit 2 timeout 60 "$PROGRAM" why "$@" > out 2> errors
+  [ ! -s out ] || { echo "why $* printed a report"; exit 1; }
 }
 
 # Half of 100 million pairs differ, and they're all in the chain.
@@ -50,7 +45,7 @@ explain wide.asm a b
 expect_chain '5,000,002 links (25,002 shown)'
 
 # The chain goes a million calls deep, and back.
-cat > deep.asm <<'END'
+cat > down_and_back.asm <<'END'
 fn main
   in r1
   call down
@@ -63,7 +58,7 @@ bottom:
   add r1, r1, 1
   ret
 END
-explain deep.asm a b
+explain down_and_back.asm a b
 expect_line 'Link 2 at good step 3000002, bad step 3000002'
 expect_chain '1,000,002 links (3 shown)'
 
