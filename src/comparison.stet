@@ -1,18 +1,17 @@
 // Compares two traces of one program, for `diff`.
 import ./align
-import ./expansion { Expander }
 import ./flow { Flow }
 import ./jobs { Job, Planner }
 import ./merge { Merge }
 import ./ops { Code }
 import ./phrases { Phrases }
 import ./piece { Gap, Piece }
-import ./program { Program }
+import ./printer { Printer }
 import ./report { Limits, Report }
 import ./run { Ending, Outcome }
 import ./spread
 import ./tally { Counts }
-import ./trace { Source, Steps }
+import ./trace { Steps, Traces }
 
 // About how many steps a job has, and how much of its report is held before it's printed.
 pub data Sizes { job_steps: Size = 1 << 17, piece_bytes: Size = 1 << 20 }
@@ -20,27 +19,26 @@ pub data Sizes { job_steps: Size = 1 << 17, piece_bytes: Size = 1 << 20 }
 // The report's last lines, which are for the caller to print.
 pub data Summary { text: List<u8>, are_same: Bool }
 
-// Prints the report up to its summary. It needs an expander if `limits` expands.
+// Prints the report up to its summary.
 pub fn print(
-  loaded: Program,
-  take good: Source,
-  take bad: Source,
+  take traces: Traces,
   limits: Limits,
   depth: Size,
+  take printer: Printer,
   sizes: Sizes = Sizes {},
-  take expander: Expander? = none,
 ) -> Summary {
-  proved require good.is_unread() and bad.is_unread()
+  proved require traces.are_unread()
 
+  Traces { loaded, good, bad } = take traces
   paths = Flow.of(loaded)
   code = Code.of(loaded, paths)
   words = Phrases(loaded, paths, depth)
   match take (good, bad) {
     (:new(one), :new(other)) => {
-      print_by_jobs(code, words, Planner(one, other, sizes.job_steps), limits, sizes, expander)
+      print_by_jobs(code, words, Planner(one, other, sizes.job_steps), limits, sizes, printer)
     }
     (one, other) =>
-      print_by_steps(code, words, Steps.of(one), Steps.of(other), Report(limits), expander)
+      print_by_steps(code, words, Steps.of(one), Steps.of(other), Report(limits), printer)
   }
 }
 
@@ -50,14 +48,14 @@ fn print_by_jobs(
   take planner: Planner,
   limits: Limits,
   sizes: Sizes,
-  take expander: Expander?,
+  take printer: Printer,
 ) -> Summary {
   (joiner, _) = spread.in_order(
     planner,
     (edit rest) => rest.next(code.paths),
     job => job.good.is_heavy() or job.bad.is_heavy(),
     job => attempt(code, words, job, limits.guess(), sizes),
-    Joiner { report: Report(limits), expander },
+    Joiner { report: Report(limits), printer },
     (edit joiner, job, take attempted) => joiner.add_job(code, words, job, attempted, sizes),
   )
 
@@ -81,7 +79,7 @@ fn attempt(code: Code, words: Phrases, job: Job, limits: Limits, sizes: Sizes) -
 // `open` has the unique steps since the last pair, up to `steps`.
 type Joiner {
   report: Report,
-  expander: Expander?,
+  printer: Printer,
   open: Gap = Gap {},
   steps: Counts = Counts {},
   endings: (Ending, Ending)? = none,
@@ -140,7 +138,9 @@ fn Joiner.add(edit self, code: Code, words: Phrases, piece: Piece) {
     }
 
     @open = draft.closing
-    @report.print_with(draft.report, code, words, edit @expander)
+    @report.add_counts(draft.report)
+    @printer.drain(code, words, edit @report)
+    @printer.print(code, words, draft.report)
   } else {
     @open = draft.closing.joined_to(gap)
   }
@@ -148,9 +148,9 @@ fn Joiner.add(edit self, code: Code, words: Phrases, piece: Piece) {
 
 fn Joiner.finish(take self, code: Code, words: Phrases) -> Summary {
   (good, bad) = @endings else panic("the last job reads both traces to their ends")
-  var report = take @report, expander = take @expander
+  var report = take @report, printer = take @printer
   @open.add_to(edit report, words)
-  report.print(code, words, edit expander)
+  printer.drain(code, words, edit report)
   are_same = report.finish(
     words.loaded,
     Outcome { steps: @steps.good, ending: good },
@@ -167,7 +167,7 @@ fn print_by_steps(
   take good: Steps,
   take bad: Steps,
   take report: Report,
-  take expander: Expander?,
+  take printer: Printer,
 ) -> Summary {
   totals = align.align(
     code.paths,
@@ -181,7 +181,7 @@ fn print_by_steps(
 
       if not report.tally.admits(event) { panic("align proves that of each event") }
       report.add(words, event, position.around())
-      if not report.text.is_empty() { report.print(code, words, edit expander) }
+      if not report.text.is_empty() { printer.drain(code, words, edit report) }
     },
   )
 

@@ -5,29 +5,33 @@ import ./assembler { assemble }
 import ./chunk { Chunk }
 import ./chunking { chunks_of }
 import ./diffing { any_sizes }
+import ./expansion { Expander }
 import ./frames { Refused }
 import ./plain_report { Options }
+import ./program { Program }
 import ./recorder { Settings }
 import ./recording { record }
 import ./samples { any_input, any_program, changed }
-import ./saving { any_chunking, save, save_in_any_format }
+import ./saving { any_chunking, save, save_in_any_format, saved_traces }
 import ./tangles { Tangle }
+import ./trace { Files }
 
 with Fs, Disk, FileInfo, FileControl = FakeDisk.new(), Stdout, Console = FakeStdout.new()
 
 fn compare_saved(options: Options) -> Bool { print_saved(options, any_sizes()) }
 
-fn print_saved(options: Options, sizes: Sizes) -> Bool {
-  (loaded, good) = trace.open("good")
-  (_, bad) = trace.open("bad")
-  limits = Limits { values: options.values, partings: options.partings, expands: options.expands }
-  if not options.expands {
-    return printed(print(loaded, good, bad, limits, options.depth, sizes))
+// If it expands, the steps of the good run's stretches come from the file `good_again`.
+fn print_saved(options: Options, sizes: Sizes, good_again: Path = "good") -> Bool {
+  traces = saved_traces()
+  limits = Limits { values: options.values, partings: options.partings }
+  (good, bad) = (io.open(good_again), io.open("bad"))
+  output: Printer = if options.expands {
+    :expanding(Expander(traces.loaded, Files { good, bad }))
+  } else {
+    :brief
   }
 
-  (good_file, bad_file) = (io.open("good"), io.open("bad"))
-  expander = Expander(loaded, good_file, bad_file)
-  printed(print(loaded, good, bad, limits, options.depth, sizes, expander))
+  printed(print(traces, limits, options.depth, output, sizes))
 }
 
 fn printed(summary: Summary) -> Bool {
@@ -36,12 +40,11 @@ fn printed(summary: Summary) -> Bool {
 }
 
 fn compare_by_steps(options: Options) -> Bool {
-  (loaded, good) = trace.open("good")
-  (_, bad) = trace.open("bad")
+  Traces { loaded, good, bad } = take saved_traces()
   paths = Flow.of(loaded)
   (code, words) = (Code.of(loaded, paths), Phrases(loaded, paths, options.depth))
   limits = Limits { values: options.values, partings: options.partings }
-  printed(print_by_steps(code, words, Steps.of(good), Steps.of(bad), Report(limits), none))
+  printed(print_by_steps(code, words, Steps.of(good), Steps.of(bad), Report(limits), :brief))
 }
 
 fn any_step_limit() -> Size { sim.one_of([200, 200, Sim.below(200)]) }
@@ -253,14 +256,6 @@ test "expanding changes neither which damaged traces are refused, nor how far th
   }
 }
 
-// Takes the steps of the good run's stretches from another file.
-fn expand_from(other: Path) -> Summary {
-  ((loaded, good), (_, bad)) = (trace.open("good"), trace.open("bad"))
-  (other_file, bad_file) = (io.open(other), io.open("bad"))
-  limits = Limits { values: 0, partings: none, expands: true }
-  print(loaded, good, bad, limits, 16, expander: Expander(loaded, other_file, bad_file))
-}
-
 test "a trace that has become another run's when it's read again is refused" {
   loaded = assemble("fn main\nnop\nnop\nret")
   save("good", loaded, chunks_of(loaded, "", Settings {}))
@@ -270,5 +265,10 @@ test "a trace that has become another run's when it's read again is refused" {
   (later, max_steps) = each((loaded, 2), (assemble("fn main\nnop\nnop\nnop\nret"), 9))
   save("later", later, chunks_of(later, "", Settings { max_steps }))
 
-  expect expand_from("later") fails io.Error { path: "later", reason: :changed, .. }
+  options = Options { values: 0, expands: true }
+  expect print_saved(options, Sizes {}, "later") fails io.Error {
+    path: "later",
+    reason: :changed,
+    ..,
+  }
 }

@@ -5,9 +5,8 @@ import ./chunking { chunks_of, file_of }
 import ./comparison { Sizes }
 import ./program { Program }
 import ./report { Limits }
-import ./saving { any_chunking }
+import ./saving { any_chunking, saved_traces }
 import ./tangles { input_for }
-import ./trace
 
 // Returns the numbers of each two steps that were paired. Those are the steps that no stretch
 // names, in order.
@@ -37,8 +36,7 @@ fn report_on(loaded: Program, good: [Bool], bad: [Bool], max_steps: Size?) -> Te
 
   with Fs, Disk, FileInfo, FileControl = edit disk, Stdout, Console = edit output {
     limits = Limits { values: sim.one_of([0, 3]), partings: none }
-    summary =
-      comparison.print(loaded, trace.open("good").1, trace.open("bad").1, limits, 16, any_sizes())
+    summary = comparison.print(saved_traces(), limits, 16, :brief, any_sizes())
     Stdout.write(summary.text)
   }
 

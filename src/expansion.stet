@@ -8,7 +8,7 @@ import ./lookup { Cursor }
 import ./ops { Code }
 import ./phrases { Phrases }
 import ./program { Program }
-import ./trace
+import ./trace { Files }
 
 const indent = "  "
 
@@ -17,8 +17,9 @@ pub type Expander { good: Reread, bad: Reread, row: List<u8> = [] }
 // `changed` is the failure for a run that ends sooner than it did for the aligner.
 type Reread { cursor: Cursor, changed: io.Error }
 
-pub fn Expander.new(loaded: Program, good: io.File, bad: io.File) -> Expander {
-  Expander { good: Reread(loaded, good), bad: Reread(loaded, bad) }
+// The files have to stay open for as long as it's used.
+pub fn Expander.new(loaded: Program, files: Files) -> Expander {
+  Expander { good: Reread(loaded, files.good), bad: Reread(loaded, files.bad) }
 }
 
 fn Reread.new(loaded: Program, file: io.File) -> Reread {

@@ -10,9 +10,8 @@ import ./links { Link }
 import ./lookup { Found }
 import ./ops { Code }
 import ./phrases { Phrases }
-import ./program { Program }
 import ./run { Outcome }
-import ./trace { Opened, Steps }
+import ./trace { Files, Steps, Traces }
 import ./wording
 
 const spare_links = 1 << 13  // Few enough to stay in the processor's cache.
@@ -23,16 +22,11 @@ pub data Question { step: Size?, depth: Size }
 pub type Unexplained = no_such_step(bad_steps: Int) | forged
 
 // Returns the report, or none if there's nothing to explain.
-pub fn report(
-  loaded: Program,
-  take good: Opened,
-  take bad: Opened,
-  question: Question,
-) -> List<u8>? {
+pub fn report(take traces: Traces, files: Files, question: Question) -> List<u8>? {
+  Traces { loaded, good, bad } = take traces
   paths = Flow.of(loaded)
   code = Code.of(loaded, paths)
-  (chain, good_run, bad_run) =
-    trace_back(code, Steps.of(take good.source), Steps.of(take bad.source), question.step)
+  (chain, good_run, bad_run) = trace_back(code, Steps.of(good), Steps.of(bad), question.step)
   if question.step is some(step) and not 1 <= step <= bad_run.steps {
     fail Unexplained.no_such_step(bad_run.steps)
   }
@@ -41,8 +35,8 @@ pub fn report(
   if loaded.code[chain[0].address] is not :input(_) { fail Unexplained.forged }
 
   words = Phrases(loaded, paths, question.depth)
-  in_good = find_again(code, words, good.file, chain.map(link => link.good_number))
-  in_bad = find_again(code, words, bad.file, chain.map(link => link.bad_number))
+  in_good = find_again(code, words, files.good, chain.map(link => link.good_number))
+  in_bad = find_again(code, words, files.bad, chain.map(link => link.bad_number))
   var text = List<u8>()
   for index, link in chain {
     pair = Pair {

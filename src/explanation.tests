@@ -7,25 +7,18 @@ import ./frames { Refused }
 import ./old_writer
 import ./plain_causes
 import ./plain_report
+import ./program { Program }
 import ./recorder { Settings }
 import ./recording { Recording, record }
 import ./report as diff_report { Limits }
 import ./samples { any_calculation, any_input, any_program, changed }
-import ./saving { save, save_in_any_format }
+import ./saving { save, save_in_any_format, saved_traces }
 
 with Fs, Disk, FileInfo, FileControl = FakeDisk.new(), Stdout, Console = FakeStdout.new()
 
 fn explain_saved(question: Question = Question { step: none, depth: 16 }) -> Text? {
-  (good_file, bad_file) = (io.open("good"), io.open("bad"))
-  (loaded, good) = trace.read(good_file.reader())
-  (_, bad) = trace.read(bad_file.reader())
-  text = try report(
-    loaded,
-    Opened { source: good, file: good_file },
-    Opened { source: bad, file: bad_file },
-    question,
-  )
-
+  (good, bad) = (io.open("good"), io.open("bad"))
+  text = try report(saved_traces(), Files { good, bad }, question)
   text.utf8_lossy()
 }
 
@@ -94,20 +87,8 @@ test "only counts take commas" {
 
 // Each of these says whether a trace is refused for what it holds.
 fn diff_refuses() -> Bool {
-  ((loaded, good), (_, bad)) = (trace.open("good"), trace.open("bad")) catch Refused(_) {
-    return true
-  }
-
-  _ = comparison.print(
-    loaded,
-    good,
-    bad,
-    Limits { values: 3, partings: none },
-    16,
-  ) catch Refused(_) {
-    return true
-  }
-
+  limits = Limits { values: 3, partings: none }
+  _ = comparison.print(saved_traces(), limits, 16, :brief) catch Refused(_) { return true }
   false
 }
 
@@ -166,10 +147,9 @@ test "a trace that has become another run's by the second pass is refused" {
     _ = save_in_any_format("later", assemble("fn main\nret"), "", 9)
   }
 
-  (good_file, later_file) = (io.open("good"), io.open("later"))
-  good = Opened { source: trace.open("good").1, file: good_file }
-  bad = Opened { source: trace.open("bad").1, file: later_file }
-  expect report(loaded, good, bad, Question { step: none, depth: 16 }) fails io.Error {
+  (good, later) = (io.open("good"), io.open("later"))
+  question = Question { step: none, depth: 16 }
+  expect report(saved_traces(), Files { good, bad: later }, question) fails io.Error {
     reason: :changed,
     ..,
   }

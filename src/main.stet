@@ -3,16 +3,16 @@ import cli
 import io
 import system
 import ./assembler
-import ./comparison
+import ./comparison { Summary }
 import ./expansion { Expander }
 import ./explanation { Question, Unexplained }
 import ./flow { Flow }
 import ./listing
 import ./ops { Code }
-import ./program { Program }
+import ./printer { Printer }
 import ./recorder
 import ./report { Limits }
-import ./trace { Opened }
+import ./trace { Files, Traces }
 import ./wording
 
 const name = "tracealign"
@@ -135,34 +135,35 @@ fn show(path: Path, options: Show) -> u8 {
 }
 
 fn diff(good_path: Path, bad_path: Path, options: Diff) -> u8 {
-  limits = Limits { values: options.values, partings: options.partings, expands: options.expand }
   summary = if options.expand {
-    read_twice("diff --expand", good_path, bad_path, (loaded, take good, take bad) => {
-      expander = Expander(loaded, good.file, bad.file)
-      comparison.print(
-        loaded,
-        take good.source,
-        take bad.source,
-        limits,
-        options.depth,
-        expander: expander,
-      )
+    read_twice("diff --expand", good_path, bad_path, files => {
+      compare(good_path, bad_path, files, options)
     })
   } else {
-    (loaded, good) = trace.open(good_path)
-    (other, bad) = trace.open(bad_path)
-    expect_one_program(good_path, loaded, bad_path, other)
-    comparison.print(loaded, good, bad, limits, options.depth)
+    compare(good_path, bad_path, none, options)
   }
 
   Stdout.write(summary.text)
   if summary.are_same { 0 } else { runs_differ }
 }
 
+// The stretches are expanded if there are files to read their steps from.
+fn compare(good_path: Path, bad_path: Path, files: Files?, options: Diff) -> Summary {
+  traces = open_both(good_path, bad_path, files)
+  limits = Limits { values: options.values, partings: options.partings }
+  output: Printer = if files is some(again) {
+    :expanding(Expander(traces.loaded, again))
+  } else {
+    :brief
+  }
+
+  comparison.print(traces, limits, options.depth, output)
+}
+
 fn why(good_path: Path, bad_path: Path, options: Why) -> u8 {
   question = Question { step: options.step, depth: options.depth }
-  found = read_twice("why", good_path, bad_path, (loaded, take good, take bad) => {
-    explanation.report(loaded, good, bad, question)
+  found = read_twice("why", good_path, bad_path, files => {
+    explanation.report(open_both(good_path, bad_path, files), files, question)
   }) catch Unexplained(reason) {
     fail Refusal {
       message: match reason {
@@ -182,25 +183,29 @@ fn why(good_path: Path, bad_path: Path, options: Why) -> u8 {
   0
 }
 
-// Gives `use_traces` two traces of one program, and fails if either has changed by its end.
+// Opens two traces of one program. Without `files`, either may be a pipe.
+fn open_both(good_path: Path, bad_path: Path, files: Files?) -> Traces {
+  claim if succeeds { result.are_unread() }
+
+  (loaded, good) = trace.read(files?.good.reader() else io.reader(good_path))
+  (other, bad) = trace.read(files?.bad.reader() else io.reader(bad_path))
+  if loaded.source != other.source {
+    fail Refusal { message: "{good_path} and {bad_path} are traces of different programs" }
+  }
+
+  Traces { loaded, good, bad }
+}
+
+// Gives `use_files` two regular files, and fails if either has changed by its end.
 fn read_twice<T: Owned, E>(
   command: Str,
   good_path: Path,
   bad_path: Path,
-  use_traces: fn(Program, take Opened, take Opened) -> T fails E,
+  use_files: fn(Files) -> T fails E,
 ) -> T {
-  good_file = open_to_read_twice(command, good_path)
-  bad_file = open_to_read_twice(command, bad_path)
-  good_file.fail_if_changed(() => bad_file.fail_if_changed(() => {
-    (loaded, good) = trace.read(good_file.reader())
-    (other, bad) = trace.read(bad_file.reader())
-    expect_one_program(good_path, loaded, bad_path, other)
-    use_traces(
-      loaded,
-      Opened { source: good, file: good_file },
-      Opened { source: bad, file: bad_file },
-    )
-  }))
+  good = open_to_read_twice(command, good_path)
+  bad = open_to_read_twice(command, bad_path)
+  good.fail_if_changed(() => bad.fail_if_changed(() => use_files(Files { good, bad })))
 }
 
 fn open_to_read_twice(command: Str, path: Path) -> io.File {
@@ -210,12 +215,6 @@ fn open_to_read_twice(command: Str, path: Path) -> io.File {
   }
 
   file
-}
-
-fn expect_one_program(good_path: Path, good: Program, bad_path: Path, bad: Program) {
-  if good.source != bad.source {
-    fail Refusal { message: "{good_path} and {bad_path} are traces of different programs" }
-  }
 }
 
 fn run(command: Command) -> u8 {

@@ -1,24 +1,21 @@
 // Puts an alignment into words as it's found.
 import ./align { Event, Pair, Side, Stretch }
 import ./digits { put_decimal }
-import ./expansion { Expander }
 import ./label { Part }
-import ./ops { Code }
 import ./phrases { Phrases }
 import ./program { Program }
 import ./run { Outcome }
 import ./tally { Counts, Tally }
 import ./wording
 
-// How many pairs with differing values, and how many partings, are shown, and whether a stretch
-// shows all of its steps.
-pub data Limits { values: Size, partings: Size?, expands: Bool = false }
+// How many pairs with differing values, and how many partings, are shown.
+pub data Limits { values: Size, partings: Size? }
 
-// The steps `first` to `last`, which are printed in place of `text[start..end]`. The text itself is
-// the same with or without them, so a report that's cut off by damage stops at the same place.
-data Insert { start: Size, end: Size, side: Side, first: Int, last: Int }
+// A stretch that's shown. It has the steps `first` to `last`, and `text[start..end]` has the lines
+// under its heading.
+pub data Passage { start: Size, end: Size, side: Side, first: Int, last: Int }
 
-// `text` and `inserts` have what's yet to be printed. Every event has to be one that `tally`
+// `text` and `passages` have what's yet to be printed. Every event has to be one that `tally`
 // admits, and the summary is made from that.
 pub type Report {
   pub readonly limits: Limits,
@@ -26,7 +23,7 @@ pub type Report {
   partings: Size = 0,
   pub readonly tally: Tally = Tally(),
   pub readonly text: List<u8> = [],
-  inserts: List<Insert> = [],
+  pub readonly passages: List<Passage> = [],
 }
 
 pub fn Report.new(limits: Limits) -> Report { Report { limits } }
@@ -43,26 +40,13 @@ const bytes_per_stretch = 128
 
 pub fn Report.reserve(edit self, bytes: Size) {
   @text.reserve_exact(bytes)
-  if @limits.expands { @inserts.reserve_exact(bytes / bytes_per_stretch) }
+  @passages.reserve_exact(bytes / bytes_per_stretch)
 }
 
-// It needs an expander if its limits expand.
-pub fn Report.print(edit self, code: Code, phrases: Phrases, edit expander: Expander?) {
-  @write(code, phrases, edit expander)
+// Forgets what has been printed.
+pub fn Report.clear_text(edit self) {
   @text.clear()
-  @inserts.clear()
-}
-
-fn Report.write(self, code: Code, phrases: Phrases, edit expander: Expander?) {
-  var written = 0
-  for insert in @inserts {
-    Stdout.write(@text[written..insert.start])
-    written = insert.end
-    edit steps = expander else panic("a report that expands is printed with an expander")
-    steps.print(code, phrases, insert.side, insert.first, insert.last)
-  }
-
-  Stdout.write(@text[written..])
+  @passages.clear()
 }
 
 // `around` has the calls and passes that enclose the event's pair, if it has one.
@@ -77,13 +61,13 @@ pub inline fn Report.add(edit self, phrases: Phrases, event: Event, around: [Par
     Report.put_values.calls.size == Int(pair.good != pair.bad and (old self).wants_values())
   }
 
-  // If it expands, the steps of each stretch that's shown are to be printed, and no others.
-  claim if event is :unique(side, stretch) and @limits.expands and @shows_parting() {
-    @inserts.last() is some(added)
-      and @inserts == old @inserts + [added]
+  // Each stretch that's shown gets a passage, and no other does.
+  claim if event is :unique(side, stretch) and @shows_parting() {
+    @passages.last() is some(added)
+      and @passages == old @passages + [added]
       and (added.side, added.first, added.last) == (side, stretch.first, stretch.last)
   } else {
-    @inserts == old @inserts
+    @passages == old @passages
   }
 
   @tally.add(event)
@@ -126,7 +110,6 @@ pub inline fn Report.count_pairs(edit self, pairs: Size, differing: Size) {
 // The limits for a separate report on what comes next.
 pub fn Report.limits_left(self) -> Limits {
   Limits {
-    ..@limits,
     values: max(@limits.values - @differing_pairs, 0),
     partings: @limits.partings.map(limit => max(limit - @partings, 0)),
   }
@@ -134,9 +117,7 @@ pub fn Report.limits_left(self) -> Limits {
 
 // The limits for a report on a later part, before it's known what's left of these. They're right
 // unless that part turns out to have something that this report still has room to show.
-pub fn Limits.guess(self) -> Limits {
-  Limits { ..self, values: 0, partings: @partings.map(_ => Size(0)) }
-}
+pub fn Limits.guess(self) -> Limits { Limits { values: 0, partings: @partings.map(_ => Size(0)) } }
 
 // Whether a later report shows as many values and partings as this one has room for.
 pub fn Report.agrees_with(self, later: Report) -> Bool {
@@ -152,14 +133,8 @@ fn Report.partings_within(self, limits: Limits) -> Int {
   min(@partings, limits.partings else @partings)
 }
 
-// Prints a later report after this one's text, and takes over its counts.
-pub fn Report.print_with(
-  edit self,
-  later: Report,
-  code: Code,
-  phrases: Phrases,
-  edit expander: Expander?,
-) {
+// Takes over a later report's counts, but not its text.
+pub fn Report.add_counts(edit self, later: Report) {
   proved require @tally.leads_to(later.tally) and @agrees_with(later)
 
   claim @differing_pairs == old @differing_pairs + later.differing_pairs
@@ -173,8 +148,6 @@ pub fn Report.print_with(
   @tally.append(later.tally)
   @differing_pairs += later.differing_pairs
   @partings += later.partings
-  @print(code, phrases, edit expander)
-  later.write(code, phrases, edit expander)
 }
 
 // If a run has no steps, they part before any pair, and there's no event for that.
@@ -231,10 +204,8 @@ fn Report.put_stretch(edit self, phrases: Phrases, side: Side, stretch: Stretch)
 
   phrases.put_instruction(edit @text, stretch.last_address)
   @text.extend("\n\n")
-  if @limits.expands {
-    end = @text.size - 1  // Before the blank line.
-    @inserts.push(Insert { start, end, side, first: stretch.first, last: stretch.last })
-  }
+  end = @text.size - 1  // Before the blank line.
+  @passages.push(Passage { start, end, side, first: stretch.first, last: stretch.last })
 }
 
 // Adds the summary, and returns whether the runs were the same in every way.

@@ -11,7 +11,7 @@ import ./program { Program }
 import ./recorder { Settings }
 import ./recording { Recording, record }
 import ./run { Ending, Step }
-import ./trace { Steps }
+import ./trace { Steps, Traces }
 
 with Fs, Disk, FileInfo, FileControl = FakeDisk.new()
 
@@ -34,6 +34,12 @@ pub fn save_in_any_format(name: Str, loaded: Program, input: [u8], max_steps: Si
   }
 
   ran
+}
+
+// Opens the traces `good` and `bad`, which have to be of one program.
+pub fn saved_traces() -> Traces {
+  ((loaded, good), (_, bad)) = (trace.open("good"), trace.open("bad"))
+  Traces { loaded, good, bad }
 }
 
 // Returns the program's text, and the run.

@@ -111,8 +111,13 @@ fn Opening.into_source(take self, loaded: Program) -> Source {
   }
 }
 
-// A trace that's open for its first pass, and the file to read again.
-pub data Opened { source: Source, file: read io.File }
+// Two traces of one program.
+pub data Traces { loaded: Program, good: Source, bad: Source }
+
+pub spec fn Traces.are_unread(self) -> Bool { @good.is_unread() and @bad.is_unread() }
+
+// The files of two traces that are read a second time.
+pub data Files { good: read io.File, bad: read io.File }
 
 // `loaded` is the program that the first pass found there, so it isn't assembled again.
 pub fn read_again(file: io.File, loaded: Program) -> Source {

@@ -96,13 +96,14 @@ report_values() { measure 1 diff good$long changed$long --values "$1" | read_lat
 report_all() { measure 1 diff "good$1" "parted$1" | read_late; }
 show_rows() { measure 0 show good$long --to $((2 * $1)) | read_late; }
 
-# Each of four cores may be four jobs ahead, and hold a megabyte of the report for each.
+# Each of four cores may be four jobs ahead, and hold a megabyte of the report for each, with up to
+# 320 KB that says where its stretches are.
 for command in report_partings report_values report_all show_rows; do
   expect_steady 1 4096 $command $tiny $medium
   expect_steady 4 24576 $command $tiny $medium
 done
 
-# With --expand, each of those 16 jobs may also hold 320 KB that says where its stretches' steps go.
+# With --expand, the peak on four cores is a little higher, and varies more.
 expand_all() { measure 1 diff "good$1" "parted$1" --expand | read_late; }
 expect_steady 1 4096 expand_all $tiny $medium
 expect_steady 4 $((24576 + 16 * 320)) expand_all $tiny $medium
