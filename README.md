@@ -169,7 +169,7 @@ is outside the loop, and that includes the lines just before a `break`. So they'
 the two runs broke out in different passes, and their label doesn't say which pass that was.
 
 Dividing by zero, an address outside memory or a call that's too deep stops the run. Its trace is
-still saved. src/frames.stet, src/trace.stet, src/chunk.stet and src/checkpoint.stet describe the
+still saved. src/frames.stet, src/new_trace.stet, src/chunk.stet and src/checkpoint.stet describe the
 file.
 
 ### Nested loops that start together

@@ -1,12 +1,12 @@
 // A whole run's chunks in memory, for other modules' tests.
 import ./chunk { Chunk }
 import ./flow { Flow }
+import ./new_trace
 import ./ops { Code }
 import ./program { Program }
 import ./recorder { Settings }
 import ./replay { Portion, Replay }
 import ./run { Ending, Outcome, Step }
-import ./trace
 
 pub data Chunked { chunks: List<Chunk>, printed: List<u8>, outcome: Outcome }
 
@@ -43,7 +43,7 @@ pub fn steps_of(code: Code, portion: Portion) -> (List<Step>, Ending?) {
 
 pub fn file_of(loaded: Program, chunks: [Chunk]) -> List<u8> {
   var file = List<u8>()
-  var writer = trace.Writer.start(loaded, bytes => file.extend(bytes))
+  var writer = new_trace.Writer.start(loaded, bytes => file.extend(bytes))
   for next in chunks { writer.write(next, bytes => file.extend(bytes)) }
   file
 }

@@ -10,8 +10,9 @@ import ./printer { Printer }
 import ./report { Limits, Report }
 import ./run { Ending, Outcome }
 import ./spread
+import ./stepwise { Steps }
 import ./tally { Counts }
-import ./trace { Steps, Traces }
+import ./trace { Traces }
 
 // About how many steps a job has, and how much of its report is held before it's printed.
 pub data Sizes { job_steps: Size = 1 << 17, piece_bytes: Size = 1 << 20 }

@@ -11,7 +11,8 @@ import ./lookup { Found }
 import ./ops { Code }
 import ./phrases { Phrases }
 import ./run { Outcome }
-import ./trace { Files, Steps, Traces }
+import ./stepwise { Steps }
+import ./trace { Files, Traces }
 import ./wording
 
 const spare_links = 1 << 13  // Few enough to stay in the processor's cache.

@@ -6,6 +6,7 @@ import ./checkpoint
 import ./chunk { Chunk }
 import ./flow { Flow }
 import ./frames { Refused }
+import ./new_trace
 import ./positions { Turn }
 import ./replay { Portion }
 import ./trace
@@ -32,8 +33,8 @@ spec fn is_end_of(portion: Portion, chunks: [Chunk]) -> Bool {
 // `steps` is about how many new steps a job has, in its two runs together. `upcoming` is what the
 // next job begins with.
 pub type Planner {
-  good: trace.Reader,
-  bad: trace.Reader,
+  good: new_trace.Reader,
+  bad: new_trace.Reader,
   steps: Size,
   upcoming: (Portion, Portion)?,
   damage: Refused? = none,
@@ -45,7 +46,11 @@ pub type Planner {
       and bad.is_in_order()
   }
 
-pub fn Planner.new(take good: trace.Reader, take bad: trace.Reader, steps: Size) -> Planner {
+pub fn Planner.new(
+  take good: new_trace.Reader,
+  take bad: new_trace.Reader,
+  steps: Size,
+) -> Planner {
   proved require good.given.is_empty() and bad.given.is_empty()
 
   upcoming = (good.start(), bad.start())
@@ -108,7 +113,7 @@ fn cost_to_replay(portion: Portion) -> Int {
   portion.steps() + steps_per_byte * (portion.start?.size else 0)
 }
 
-fn add_chunk(edit portion: Portion, edit reader: trace.Reader) -> Size {
+fn add_chunk(edit portion: Portion, edit reader: new_trace.Reader) -> Size {
   proved require is_end_of(portion, reader.given)
     and portion.is_in_order()
     and not portion.ends_run()

@@ -1,13 +1,14 @@
 import system { FakeDisk }
 import ./assembler { assemble }
 import ./chunking { chunks_of }
+import ./new_trace
 import ./program { Program }
 import ./recorder { Settings }
 import ./saving { save }
 
 with Fs, Disk, FileInfo, FileControl = FakeDisk.new()
 
-fn reader_of(name: Str) -> trace.Reader {
+fn reader_of(name: Str) -> new_trace.Reader {
   :new(reader) = take trace.open("./{name}").1 else panic("it's in the new format")
   reader
 }

@@ -1,6 +1,7 @@
 // Prints some of a run's steps, for `show`.
 import ./flow { Flow }
 import ./label { Label }
+import ./new_trace
 import ./old_trace
 import ./ops { Code }
 import ./phrases { Phrases }
@@ -51,7 +52,7 @@ fn print_old(
 fn print_new(
   code: Code,
   words: Phrases,
-  take reader: trace.Reader,
+  take reader: new_trace.Reader,
   wanted: Range,
   job_steps: Size,
 ) -> Outcome? {
@@ -79,7 +80,7 @@ fn outcome_of(code: Code, portion: Portion) -> Outcome? {
   Outcome { steps: portion.steps_after(), ending: try replay.check(code, portion) }
 }
 
-type Walker { reader: trace.Reader, upcoming: Portion? }
+type Walker { reader: new_trace.Reader, upcoming: Portion? }
 
 // A portion ends at the first chunk that has a wanted step, so what's before any damage is printed.
 fn Walker.next(edit self, wanted: Range, job_steps: Size) -> Portion? {

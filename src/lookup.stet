@@ -1,6 +1,7 @@
 // Finds some of a run's steps by their numbers. It skips the chunks that have none of them, so
 // it's only for steps that have been checked already.
 import ./label { Label, Part }
+import ./new_trace
 import ./old_trace
 import ./ops { Code }
 import ./phrases { Phrases }
@@ -94,7 +95,7 @@ fn OldCursor.go_to(edit self, code: Code, number: Int) -> Step? {
 
 // `portion` has the last chunk that was read, and `playing` is just before one of its steps.
 pub type NewCursor {
-  reader: trace.Reader,
+  reader: new_trace.Reader,
   portion: Portion,
   playing: Replay? = none,
   earlier_bytes: Size = 0,

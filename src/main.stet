@@ -8,6 +8,7 @@ import ./expansion { Expander }
 import ./explanation { Question, Unexplained }
 import ./flow { Flow }
 import ./listing
+import ./new_trace
 import ./ops { Code }
 import ./printer { Printer }
 import ./recorder
@@ -89,7 +90,7 @@ fn record(source: Path, options: Record) -> u8 {
   code = Code.of(loaded, paths)
   var outcome = ""
   io.save_with(out, add => {
-    var writer = trace.Writer.start(loaded, add)
+    var writer = new_trace.Writer.start(loaded, add)
     discard_earlier_trace(out)  // Up to here, a refusal leaves it alone.
     ran = recorder.record(
       code,

@@ -11,7 +11,8 @@ import ./program { Program }
 import ./recorder { Settings }
 import ./recording { Recording, record }
 import ./run { Ending, Step }
-import ./trace { Steps, Traces }
+import ./stepwise { Steps }
+import ./trace { Traces }
 
 with Fs, Disk, FileInfo, FileControl = FakeDisk.new()
 
