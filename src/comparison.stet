@@ -1,5 +1,4 @@
 // Compares two traces of one program, for `diff`.
-import ./align
 import ./flow { Flow }
 import ./jobs { Job, Planner }
 import ./merge { Merge }
@@ -10,9 +9,9 @@ import ./printer { Printer }
 import ./report { Limits, Report }
 import ./run { Ending, Outcome }
 import ./spread
-import ./stepwise { Steps }
+import ./stepwise
 import ./tally { Counts }
-import ./trace { Traces }
+import ./trace { Source, Traces }
 
 // About how many steps a job has, and how much of its report is held before it's printed.
 pub data Sizes { job_steps: Size = 1 << 17, piece_bytes: Size = 1 << 20 }
@@ -38,8 +37,7 @@ pub fn print(
     (:new(one), :new(other)) => {
       print_by_jobs(code, words, Planner(one, other, sizes.job_steps), limits, sizes, printer)
     }
-    (one, other) =>
-      print_by_steps(code, words, Steps.of(one), Steps.of(other), Report(limits), printer)
+    (one, other) => print_by_steps(code, words, one, other, Report(limits), printer)
   }
 }
 
@@ -165,35 +163,23 @@ fn Joiner.finish(take self, code: Code, words: Phrases) -> Summary {
 fn print_by_steps(
   code: Code,
   words: Phrases,
-  take good: Steps,
-  take bad: Steps,
+  take good: Source,
+  take bad: Source,
   take report: Report,
   take printer: Printer,
 ) -> Summary {
-  totals = align.align(
-    code.paths,
-    () => good.next(code),
-    () => bad.next(code),
-    (event, position) => {
-      // Most pairs only need counting.
-      if event is :paired(pair) and pair.good == pair.bad and report.tally.admits_pairs() {
-        return report.count_pairs(1, differing: 0)
-      }
+  runs = stepwise.align_traces(code, good, bad, (event, position) => {
+    // Most pairs only need counting.
+    if event is :paired(pair) and pair.good == pair.bad and report.tally.admits_pairs() {
+      return report.count_pairs(1, differing: 0)
+    }
 
-      if not report.tally.admits(event) { panic("align proves that of each event") }
-      report.add(words, event, position.around())
-      if not report.text.is_empty() { printer.drain(code, words, edit report) }
-    },
-  )
+    if not report.tally.admits(event) { panic("align proves that of each event") }
+    report.add(words, event, position.around())
+    if not report.text.is_empty() { printer.drain(code, words, edit report) }
+  })
 
-  (some(good_ending), some(bad_ending)) =
-    (good.ending, bad.ending) else panic("align reads both traces to their ends")
-  if report.tally != totals.told { panic("the report got each of align's events") }
-  are_same = report.finish(
-    words.loaded,
-    Outcome { steps: totals.good.steps, ending: good_ending },
-    Outcome { steps: totals.bad.steps, ending: bad_ending },
-  )
-
+  if report.tally != runs.told { panic("the report got each of align's events") }
+  are_same = report.finish(words.loaded, runs.good, runs.bad)
   Summary { text: report.text, are_same }
 }

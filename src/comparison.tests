@@ -44,7 +44,7 @@ fn compare_by_steps(options: Options) -> Bool {
   paths = Flow.of(loaded)
   (code, words) = (Code.of(loaded, paths), Phrases(loaded, paths, options.depth))
   limits = Limits { values: options.values, partings: options.partings }
-  printed(print_by_steps(code, words, Steps.of(good), Steps.of(bad), Report(limits), :brief))
+  printed(print_by_steps(code, words, good, bad, Report(limits), :brief))
 }
 
 fn any_step_limit() -> Size { sim.one_of([200, 200, Sim.below(200)]) }

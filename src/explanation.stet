@@ -10,8 +10,7 @@ import ./links { Link }
 import ./lookup { Found }
 import ./ops { Code }
 import ./phrases { Phrases }
-import ./run { Outcome }
-import ./stepwise { Steps }
+import ./stepwise
 import ./trace { Files, Traces }
 import ./wording
 
@@ -27,9 +26,11 @@ pub fn report(take traces: Traces, files: Files, question: Question) -> List<u8>
   Traces { loaded, good, bad } = take traces
   paths = Flow.of(loaded)
   code = Code.of(loaded, paths)
-  (chain, good_run, bad_run) = trace_back(code, Steps.of(good), Steps.of(bad), question.step)
-  if question.step is some(step) and not 1 <= step <= bad_run.steps {
-    fail Unexplained.no_such_step(bad_run.steps)
+  var causes = Causes(code, question.step, spare_links)
+  runs = stepwise.align_traces(code, good, bad, (event, _) => causes.add(event))
+  chain = causes.chain(runs.good.ending, runs.bad.ending)
+  if question.step is some(step) and not 1 <= step <= runs.bad.steps {
+    fail Unexplained.no_such_step(runs.bad.steps)
   }
 
   last = try chain.last()
@@ -51,35 +52,11 @@ pub fn report(take traces: Traces, files: Files, question: Question) -> List<u8>
     words.put_pair(edit text, pair, in_good[index].label.around())
   }
 
-  text.extend("The good run {wording.ending_text(loaded, good_run.steps, good_run.ending)}.\n")
-  text.extend("The bad run {wording.ending_text(loaded, bad_run.steps, bad_run.ending)}.\n")
+  text.extend("The good run {wording.ending_text(loaded, runs.good.steps, runs.good.ending)}.\n")
+  text.extend("The bad run {wording.ending_text(loaded, runs.bad.steps, runs.bad.ending)}.\n")
   text.extend("The chain has {wording.shown_text(last.number, "link", chain.size)}, and starts at ")
   text.extend("{byte_text(in_good[0])} of the good input and {byte_text(in_bad[0])} of the bad.\n")
   text
-}
-
-// Returns the links that are shown, and how the good run and the bad run ended.
-fn trace_back(
-  code: Code,
-  take good: Steps,
-  take bad: Steps,
-  asked: Size?,
-) -> (List<Link>, Outcome, Outcome) {
-  var causes = Causes(code, asked, spare_links)
-  totals = align.align(
-    code.paths,
-    () => good.next(code),
-    () => bad.next(code),
-    (event, _) => causes.add(event),
-  )
-
-  (some(good_ending), some(bad_ending)) =
-    (good.ending, bad.ending) else panic("align reads both traces to their ends")
-  (
-    causes.chain(good_ending, bad_ending),
-    Outcome { steps: totals.good.steps, ending: good_ending },
-    Outcome { steps: totals.bad.steps, ending: bad_ending },
-  )
 }
 
 fn find_again(code: Code, words: Phrases, file: io.File, numbers: [Int]) -> List<Found> {

@@ -1,10 +1,42 @@
-// Goes through every step of a trace in either format, one at a time.
+// Feeds two traces, in either format, to the aligner that takes one step at a time.
+import ./align { Event }
+import ./label { Label }
 import ./new_trace { Reader }
 import ./ops { Code }
 import ./replay { Portion, Replay }
-import ./run { Ending, Step }
+import ./run { Ending, Outcome, Step }
+import ./tally { Counts, Tally }
 import ./trace { Source }
 
+// `told` counts the events that were given out.
+pub data Aligned { good: Outcome, bad: Outcome, told: Tally }
+
+// Reads both traces to their ends.
+pub fn align_traces<E>(
+  code: Code,
+  take good_source: Source,
+  take bad_source: Source,
+  on_event: fn(Event, Label) fails E,
+) -> Aligned {
+  // The events name all of each run's steps.
+  claim if succeeds {
+    result.told.start == Counts {}
+      and result.told.good_steps() == result.good.steps
+      and result.told.bad_steps() == result.bad.steps
+  }
+
+  var good = Steps.of(good_source), bad = Steps.of(bad_source)
+  totals = align.align(code.paths, () => good.next(code), () => bad.next(code), on_event)
+  (some(good_ending), some(bad_ending)) =
+    (good.ending, bad.ending) else panic("align reads both traces to their ends")
+  Aligned {
+    good: Outcome { steps: totals.good.steps, ending: good_ending },
+    bad: Outcome { steps: totals.bad.steps, ending: bad_ending },
+    told: totals.told,
+  }
+}
+
+// Gives the steps of a trace one at a time.
 pub type Steps {
   source: Source,
   current: (Portion, Replay)? = none,
