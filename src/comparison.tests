@@ -7,6 +7,7 @@ import ./chunking { chunks_of }
 import ./diffing { any_sizes }
 import ./expansion { Expander }
 import ./frames { Refused }
+import ./lookup { Files }
 import ./plain_report { Options }
 import ./program { Program }
 import ./recorder { Settings }
@@ -14,7 +15,6 @@ import ./recording { record }
 import ./samples { any_input, any_program, changed }
 import ./saving { any_chunking, save, save_in_any_format, saved_traces }
 import ./tangles { Tangle }
-import ./trace { Files }
 
 with Fs, Disk, FileInfo, FileControl = FakeDisk.new(), Stdout, Console = FakeStdout.new()
 

@@ -2,28 +2,20 @@
 //
 // A heading comes before its steps, but isn't known until the last of them, and there may be too
 // many to hold. So they're read from the trace again, behind the aligner, which has checked them.
-import io
 import ./align { Side }
-import ./lookup { Cursor }
+import ./cursor { Cursor }
+import ./lookup { Files, Reread }
 import ./ops { Code }
 import ./phrases { Phrases }
 import ./program { Program }
-import ./trace { Files }
 
 const indent = "  "
 
 pub type Expander { good: Reread, bad: Reread, row: List<u8> = [] }
 
-// `changed` is the failure for a run that ends sooner than it did for the aligner.
-type Reread { cursor: Cursor, changed: io.Error }
-
 // The files have to stay open for as long as it's used.
 pub fn Expander.new(loaded: Program, files: Files) -> Expander {
   Expander { good: Reread(loaded, files.good), bad: Reread(loaded, files.bad) }
-}
-
-fn Reread.new(loaded: Program, file: io.File) -> Reread {
-  Reread { cursor: Cursor.of(trace.read_again(file, loaded)), changed: file.error(:changed) }
 }
 
 // Each run's stretches have to come in order.
@@ -48,7 +40,7 @@ pub fn Expander.print(
 
   edit run = if side is :good { @good } else { @bad }
   for number in first_step..=last_step {
-    step = run.cursor.go_to(code, number) else fail run.changed
+    step = run.go_to(code, number)
     @row.clear()
     @row.extend(indent)
     words.put_row(edit @row, number, run.cursor.around(), step)

@@ -2,16 +2,15 @@
 //
 // Each trace is read twice. The first pass checks all of it, and finds the numbers of the chain's
 // steps. The second fetches the values and labels of just the links that are shown.
-import io
 import ./align { Pair }
 import ./causes { Causes }
 import ./flow { Flow }
 import ./links { Link }
-import ./lookup { Found }
+import ./lookup { Files, Found }
 import ./ops { Code }
 import ./phrases { Phrases }
 import ./stepwise
-import ./trace { Files, Traces }
+import ./trace { Traces }
 import ./wording
 
 const spare_links = 1 << 13  // Few enough to stay in the processor's cache.
@@ -37,8 +36,8 @@ pub fn report(take traces: Traces, files: Files, question: Question) -> List<u8>
   if loaded.code[chain[0].address] is not :input(_) { fail Unexplained.forged }
 
   words = Phrases(loaded, paths, question.depth)
-  in_good = find_again(code, words, files.good, chain.map(link => link.good_number))
-  in_bad = find_again(code, words, files.bad, chain.map(link => link.bad_number))
+  in_good = lookup.find(code, words, files.good, chain.map(link => link.good_number))
+  in_bad = lookup.find(code, words, files.bad, chain.map(link => link.bad_number))
   var text = List<u8>()
   for index, link in chain {
     pair = Pair {
@@ -57,12 +56,6 @@ pub fn report(take traces: Traces, files: Files, question: Question) -> List<u8>
   text.extend("The chain has {wording.shown_text(last.number, "link", chain.size)}, and starts at ")
   text.extend("{byte_text(in_good[0])} of the good input and {byte_text(in_bad[0])} of the bad.\n")
   text
-}
-
-fn find_again(code: Code, words: Phrases, file: io.File, numbers: [Int]) -> List<Found> {
-  found = lookup.find(code, words, trace.read_again(file, words.loaded), numbers)
-  if found.size < numbers.size { fail file.error(:changed) }
-  found
 }
 
 // Where in the input an `in` read.

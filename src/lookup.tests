@@ -1,18 +1,15 @@
 import sim
 import system { FakeDisk }
-import ./assembler { assemble }
 import ./chunking { chunks_of }
 import ./flow { Flow }
-import ./frames { Refused }
 import ./old_writer
-import ./recorder { Settings }
 import ./recording { record }
 import ./samples { any_input, any_program }
 import ./saving { any_chunking, save }
 
 with Fs, Disk, FileInfo, FileControl = FakeDisk.new()
 
-test "it finds the steps that were asked for, in either format, as far as the run goes" (_: u8) {
+test "it finds the steps that were asked for, in either format, unless the run ends first" (_: u8) {
   (loaded, input, max_steps) = (any_program(), any_input(), Sim.below(200))
   ran = record(loaded, input, max_steps)
   save("new", loaded, chunks_of(loaded, input, any_chunking(max_steps)))
@@ -32,20 +29,13 @@ test "it finds the steps that were asked for, in either format, as far as the ru
     expected.push(Found { step, label, bytes_read: min(reads, input.size) })
   }
 
-  expect find(code, words, trace.open("new").1, numbers) == expected
-  expect find(code, words, trace.open("old").1, numbers) == expected
-}
-
-test "a cursor reads nothing after the chunk that has its step" {
-  loaded = assemble("fn main\nagain:\nadd r1, r1, 1\njmp again")
-  chunks = chunks_of(loaded, "", Settings { max_steps: 200, chunk_steps: 9 })
-  save("cut", loaded, chunks[..3])  // They have 18, 10 and 10 steps.
-
-  paths = Flow.of(loaded)
-  code = Code.of(loaded, paths)
-  var cursor = Cursor.of(trace.open("cut").1)
-  expect cursor.go_to(code, 37) == Step { address: 0, first: 19 }
-  expect cursor.go_to(code, 38) == Step { address: 1 }
-  expect cursor.around() == [Part { address: 0, pass: 19 }]
-  expect cursor.go_to(code, 39) fails Refused { file: "cut", problem: :cut_short }
+  for file in [io.open("new"), io.open("old")] {
+    expect find(code, words, file, numbers[..expected.size]) == expected
+    if expected.size < numbers.size {
+      expect find(code, words, file, numbers[..expected.size + 1]) fails io.Error {
+        reason: :changed,
+        ..,
+      }
+    }
+  }
 }

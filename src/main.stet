@@ -8,12 +8,13 @@ import ./expansion { Expander }
 import ./explanation { Question, Unexplained }
 import ./flow { Flow }
 import ./listing
+import ./lookup { Files }
 import ./new_trace
 import ./ops { Code }
 import ./printer { Printer }
 import ./recorder
 import ./report { Limits }
-import ./trace { Files, Traces }
+import ./trace { Traces }
 import ./wording
 
 const name = "tracealign"

@@ -29,9 +29,14 @@ pub fn read(take file: io.Reader) -> (Program, Source) {
 }
 
 // A trace that's been read as far as the frame after its program's text.
-type Opening { input: frames.Reader, source: List<u8>, kind: frames.Kind, payload: List<u8> }
+pub type Opening {
+  input: frames.Reader,
+  pub readonly source: List<u8>,
+  kind: frames.Kind,
+  payload: List<u8>,
+}
 
-fn Opening.of(take file: io.Reader) -> Opening {
+pub fn Opening.of(take file: io.Reader) -> Opening {
   var input = frames.Reader.start(file), payload = List<u8>(), source = List<u8>()
   var kind = input.read(edit payload)
   while kind is :source {
@@ -42,7 +47,7 @@ fn Opening.of(take file: io.Reader) -> Opening {
   Opening { input, source, kind, payload }
 }
 
-fn Opening.into_source(take self, loaded: Program) -> Source {
+pub fn Opening.into_source(take self, loaded: Program) -> Source {
   match @input.version {
     :steps => :old(old_trace.Reader(loaded, take @input, @kind, take @payload))
     :chunks => :new(new_trace.Reader(take @input, @kind, take @payload))
@@ -53,13 +58,3 @@ fn Opening.into_source(take self, loaded: Program) -> Source {
 pub data Traces { loaded: Program, good: Source, bad: Source }
 
 pub spec fn Traces.are_unread(self) -> Bool { @good.is_unread() and @bad.is_unread() }
-
-// The files of two traces that are read a second time.
-pub data Files { good: read io.File, bad: read io.File }
-
-// `loaded` is the program that the first pass found there, so it isn't assembled again.
-pub fn read_again(file: io.File, loaded: Program) -> Source {
-  opening = Opening.of(file.reader())
-  if opening.source != loaded.source.bytes { fail file.error(:changed) }
-  opening.into_source(loaded)
-}
