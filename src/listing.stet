@@ -1,13 +1,13 @@
 // Prints some of a run's steps, for `show`.
+import ./cursor { OldWalk }
 import ./flow { Flow }
-import ./label { Label }
+import ./label { Part }
 import ./new_trace
-import ./old_trace
 import ./ops { Code }
 import ./phrases { Phrases }
 import ./program { Program }
 import ./replay { Portion, Replay }
-import ./run { Outcome }
+import ./run { Outcome, Step }
 import ./spread
 import ./trace { Source }
 
@@ -25,28 +25,19 @@ pub fn print(
   paths = Flow.of(loaded)
   words = Phrases(loaded, paths, depth)
   match take source {
-    :old(reader) => print_old(paths, words, reader, wanted)
+    :old(reader) => print_old(paths, words, OldWalk(reader), wanted)
     :new(reader) => print_new(Code.of(loaded, paths), words, reader, wanted, job_steps)
   }
 }
 
-fn print_old(
-  paths: Flow,
-  words: Phrases,
-  take reader: old_trace.Reader,
-  wanted: Range,
-) -> Outcome? {
-  var position = Label {}, number = 0, row = List<u8>()
-  while number != wanted.last and reader.next(paths.code) is some(step) {
-    number += 1
-    _ = position.move_to(paths, step.address)
-    if number < wanted.first { continue }
-    row.clear()
-    words.put_row(edit row, number, position.around(), step)
-    Stdout.write(row)
+fn print_old(paths: Flow, words: Phrases, take walk: OldWalk, wanted: Range) -> Outcome? {
+  var row = List<u8>()
+  while walk.steps != wanted.last and walk.next(paths) is some(step) {
+    if walk.steps < wanted.first { continue }
+    print_row(words, edit row, walk.steps, walk.position.around(), step)
   }
 
-  Outcome { steps: number, ending: try reader.ending }
+  Outcome { steps: walk.steps, ending: try walk.reader.ending }
 }
 
 fn print_new(
@@ -97,15 +88,18 @@ fn Walker.next(edit self, wanted: Range, job_steps: Size) -> Portion? {
 }
 
 fn print_rows(code: Code, words: Phrases, portion: Portion, wanted: Range) {
+  first = max(wanted.first, portion.steps_before + 1)
+  last = min(wanted.last else Int.max_value(), portion.steps_after())
   var playing = Replay(code, portion), row = List<u8>()
-  while playing.left > 0 and playing.steps < (wanted.last else Int.max_value()) {
-    unwanted = wanted.first - 1 - playing.steps
-    if unwanted <= 0 {
-      row.clear()
-      words.put_row(edit row, playing.steps + 1, playing.place.around, playing.peek(code, portion))
-      Stdout.write(row)
-    }
-
-    playing.advance(code, portion, unwanted.clamp(1, playing.left))
+  for number in first..=last {
+    step = playing.go_to(code, portion, number)
+    print_row(words, edit row, number, playing.place.around, step)
   }
+}
+
+// `row` is only passed in so that its memory is used again.
+inline fn print_row(words: Phrases, edit row: List<u8>, number: Int, around: [Part], step: Step) {
+  row.clear()
+  words.put_row(edit row, number, around, step)
+  Stdout.write(row)
 }

@@ -402,6 +402,16 @@ pub fn check(code: Code, portion: Portion) -> Ending? fails Refused {
   replay.ending
 }
 
+// Takes the steps before step `number`, which has to be in the portion, and returns that one.
+pub inline fn Replay.go_to(edit self, code: Code, portion: Portion, number: Int) -> Step
+    fails Refused {
+  require number > @steps
+  claim if succeeds { @steps == number - 1 }
+
+  while @steps < number - 1 { @advance(code, portion, min(number - 1 - @steps, @left)) }
+  @peek(code, portion)
+}
+
 // Returns the next step, without taking it.
 pub fn Replay.peek(self, code: Code, portion: Portion) -> Step fails Refused {
   require @left > 0

@@ -1,9 +1,10 @@
 // Feeds two traces, in either format, to the aligner that takes one step at a time.
 import ./align { Event }
+import ./cursor { NewCursor }
 import ./label { Label }
-import ./new_trace { Reader }
+import ./old_trace
 import ./ops { Code }
-import ./replay { Portion, Replay }
+import ./replay
 import ./run { Ending, Outcome, Step }
 import ./tally { Counts, Tally }
 import ./trace { Source }
@@ -38,41 +39,36 @@ pub fn align_traces<E>(
 
 // Gives the steps of a trace one at a time.
 pub type Steps {
-  source: Source,
-  current: (Portion, Replay)? = none,
+  walk: Walk,
   pub readonly ending: Ending? = none,  // This is set by the time `next` returns none.
 }
 
-pub fn Steps.of(take source: Source) -> Steps { Steps { source } }
+// The aligner keeps its own labels, so an old trace needs no cursor.
+type Walk = old(old_trace.Reader) | new(NewCursor, taken: Int)
+
+pub fn Steps.of(take source: Source) -> Steps {
+  match take source {
+    :old(reader) => Steps { walk: :old(reader) }
+    :new(reader) => Steps { walk: :new(NewCursor(reader), 0) }
+  }
+}
 
 pub inline fn Steps.next(edit self, code: Code) -> Step? {
-  match edit @source {
+  match edit @walk {
     :old(reader) => {
       step = reader.next(code.paths.code)
       if step is none { @ending = reader.ending }
       step
     }
-    :new(reader) => next_replayed(code, edit reader, edit @current, edit @ending)
-  }
-}
+    :new(cursor, taken) => {
+      // A chunk is checked in full before any of its steps is given out.
+      while taken == cursor.last_step {
+        if not cursor.read_chunk() { return none }
+        @ending = replay.check(code, cursor.portion)
+      }
 
-fn next_replayed(
-  code: Code,
-  edit reader: Reader,
-  edit current: (Portion, Replay)?,
-  edit ending: Ending?,
-) -> Step? {
-  loop {
-    if edit current is some((portion, playing)) and playing.left > 0 {
-      step = playing.peek(code, portion)
-      playing.advance(code, portion, 1)
-      return step
+      taken += 1
+      cursor.go_to(code, taken)
     }
-
-    var next = if current is some((done, _)) { try done.following() } else { reader.start() }
-    next.chunks.push(reader.next())
-    ending = replay.check(code, next)
-    playing = Replay(code, next)
-    current = (next, playing)
   }
 }
