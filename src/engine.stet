@@ -134,7 +134,11 @@ pub data Progress { steps: Size, halt: Halt, differing: Size = 0, last: Size = 0
 // pauses after any move that changes one of the first `depth` parts, or adds a pass just inside.
 pub data Watch { depth: Size, rank: Size }
 
-pub inline fn Watch.for_moves(depth: Size) -> Watch { Watch { depth, rank: 1 << 56 } }
+// No step has this rank. It's not an optional, since the engine compares it before every step.
+const above_every_rank = Size.largest()
+
+// A watch that no rank pauses.
+pub inline fn Watch.for_moves(depth: Size) -> Watch { Watch { depth, rank: above_every_rank } }
 
 // Whether a run that set out inside `start` may take a step with this label, and not pause first.
 pub spec fn Watch.lets_pass(self, start: [Part], label: [Part], paths: Flow) -> Bool {
@@ -198,7 +202,8 @@ pub inline fn Place.run_both<C: Core>(
 
 type Mode = alone | watched | paired
 
-// `mode` is always a literal, so each caller's copy has only the parts that it needs.
+// `mode` is always a literal, so each caller's copy has only the parts that it needs. `watch` is
+// only read if that's `watched`, and `partner` only matters if it's `paired`.
 inline fn Place.execute<C: Core, P: Core>(
   edit self,
   mode: Mode,
@@ -318,6 +323,8 @@ inline fn Place.execute<C: Core, P: Core>(
       watch.lets_pass(old @around, start.after(code, limit - left).label(), code.paths)
     }
 
+    // Each operator and condition is passed as a literal, so that it's compiled in, and an op takes
+    // only one dispatch.
     match op.kind {
       :add => differing += compute(mode, :add, op, edit core, edit partner, edit halt) else break
       :sub => differing += compute(mode, :sub, op, edit core, edit partner, edit halt) else break
@@ -341,35 +348,17 @@ inline fn Place.execute<C: Core, P: Core>(
         differing += count(mode, core.get(op.a) != partner.get(op.a))
       }
       :nop => {}
-      :beq => {
-        is_taken = decide(mode, :beq, op, core, partner, edit differing, edit halt) else break
-        if is_taken {
-          (last, at, left) = (at, op.next, left - 1)
-          if op.target == 1 and @start_next_pass(op, mode, watch, edit halt) { break }
-          continue
+      :beq | :bne | :blt | :ble => {
+        is_taken = match op.kind {
+          :beq => decide(mode, :beq, op, core, partner, edit differing, edit halt) else break
+          :bne => decide(mode, :bne, op, core, partner, edit differing, edit halt) else break
+          :blt => decide(mode, :blt, op, core, partner, edit differing, edit halt) else break
+          else => decide(mode, :ble, op, core, partner, edit differing, edit halt) else break
         }
-      }
-      :bne => {
-        is_taken = decide(mode, :bne, op, core, partner, edit differing, edit halt) else break
+
         if is_taken {
           (last, at, left) = (at, op.next, left - 1)
-          if op.target == 1 and @start_next_pass(op, mode, watch, edit halt) { break }
-          continue
-        }
-      }
-      :blt => {
-        is_taken = decide(mode, :blt, op, core, partner, edit differing, edit halt) else break
-        if is_taken {
-          (last, at, left) = (at, op.next, left - 1)
-          if op.target == 1 and @start_next_pass(op, mode, watch, edit halt) { break }
-          continue
-        }
-      }
-      :ble => {
-        is_taken = decide(mode, :ble, op, core, partner, edit differing, edit halt) else break
-        if is_taken {
-          (last, at, left) = (at, op.next, left - 1)
-          if op.target == 1 and @start_next_pass(op, mode, watch, edit halt) { break }
+          if op.is_branch_back() and @start_next_pass(op, mode, watch, edit halt) { break }
           continue
         }
       }
@@ -607,7 +596,7 @@ Nobody is Core {
   spec fn outside(self) -> Outside { Outside { memory: :whole([]), unread: [] } }
   spec fn is_nobody(self) -> Bool { true }
 
-  inline fn get(self, _slot: u8) -> Int { 1 }
+  inline fn get(self, _slot: u8) -> Int { 1 }  // So it never divides by zero.
   inline fn set(edit self, _slot: u8, _value: Int) {}
   inline fn load(edit self, _address: Int) -> Int? { 0 }
   inline fn store(edit self, _address: Int, _word: Int) -> Bool { true }

@@ -44,8 +44,10 @@ pub fn Merge.expect_code(self, code: Code, job: Job) {
   @bad.expect_code(code, job.bad)
 }
 
+const no_limit = Size.largest()  // No chunk has this many steps.
+
 // Whose step comes first, and how far that run can go before it may have caught up.
-data Move { turn: Turn, watch: Watch = Watch.for_moves(0), limit: Size = 1 << 56 }
+data Move { turn: Turn, watch: Watch = Watch.for_moves(0), limit: Size = no_limit }
 
 // Whether every step that it lets one run take is behind the other's next step.
 spec fn Move.keeps_behind(self, behind: Place, ahead: Place, code: Code) -> Bool {

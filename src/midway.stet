@@ -62,7 +62,7 @@ pub spec fn Midway.after(self, code: Code, op: Op) -> Midway? {
     return Midway {
       ..self,
       at: op.next,
-      around: if op.target == 1 { next_pass(@around, op.value) } else { @around },
+      around: if model.repeats_loop(op) { next_pass(@around, op.value) } else { @around },
     }
   }
 

@@ -6,7 +6,7 @@ import ./faithful
 import ./flow { Flow }
 import ./label { Part }
 import ./machine { memory_words }
-import ./ops { Code }
+import ./ops { Code, Op }
 import ./program { Address, Condition, Operand, Operator }
 import ./run { Step }
 
@@ -148,12 +148,16 @@ pub spec fn State.jump(self, code: Code) -> State {
   span = code.layout.spans.get(@address) else return self
   op = code.layout.ops.get(span.end - 1) else return self
   is_next_pass =
-    op.kind is :jump_back or (faithful.condition_of(op.kind) is not none and op.target == 1)
+    op.kind is :jump_back or (faithful.condition_of(op.kind) is not none and repeats_loop(op))
   State {
     ..self,
     around: if is_next_pass { next_pass(@around, op.value) } else { @around },
   }.moved_from(code, op.next)
 }
+
+// Whether taking a branch's op starts another pass. The engine has its own test for that, so that a
+// slip in one doesn't change both.
+pub spec fn repeats_loop(op: Op) -> Bool { op.target == 1 }
 
 // Follows the ops that lead from `at` to an instruction.
 pub spec fn State.moved_from(self, code: Code, at: Int) -> State {

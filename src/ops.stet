@@ -30,7 +30,7 @@ pub type Kind =
   | ret
   | halt
   | jump
-  | jump_back
+  | jump_back  // Jumps, and starts another pass of the loop whose head is at `value`.
   | beq
   | bne
   | blt
@@ -40,9 +40,9 @@ pub type Kind =
   | leave_several  // Leaves the loops that the instruction at `value` isn't in.
   | next_pass      // Starts another pass of the loop whose head is at `value`.
 
-// `next` is the op that it jumps to. If `target` is 1 in a branch, taking it starts another pass.
-// `value` is a call's address, the instruction that a jump or a branch names, or a constant's
-// position in `far_constants`.
+// `target` is the slot that it writes, and `a` and `b` are those that it reads. `next` is the op
+// that it jumps to. `value` is a call's address, the instruction that a jump or a branch names, or
+// a constant's position in `far_constants`. `rank` is its instruction's.
 pub data Op {
   kind: Kind,
   target: u8 = 0,
@@ -52,6 +52,14 @@ pub data Op {
   value: u32 = 0,
   rank: u32 = 0,
 }
+
+// A branch writes no slot, so it has this as its `target` if taking it starts another pass. A field
+// for that would take an op past 16 bytes, and made runs about 5% slower. A jump says the same by
+// its kind, which saves it the test, but branches would need four more kinds for that.
+const branches_back: u8 = 1
+
+// For a branch, whether taking it starts another pass of the loop whose head is at `value`.
+pub inline fn Op.is_branch_back(self) -> Bool { @target == branches_back }
 
 // Whether it's part of a move between two steps, where a run has no label.
 pub inline fn Op.is_move(self) -> Bool { @kind is :leave | :leave_several | :next_pass }
@@ -188,7 +196,11 @@ fn Layout.link(edit self, paths: Flow, address: Address) {
     // Most loops end like this, so it takes no extra op.
     if move.is_next_pass and not move.leaves {
       move.is_next_pass = false
-      if instruction is :jump(_) { @ops[own].kind = :jump_back } else { @ops[own].target = 1 }
+      if instruction is :jump(_) {
+        @ops[own].kind = :jump_back
+      } else {
+        @ops[own].target = branches_back
+      }
     }
 
     next = @start_of(paths, move, address)
