@@ -138,10 +138,10 @@ machines have a label for each state:
 | 85 steps of a matcher for 50,000 keywords, in 1.3 million lines | 0.8 s | 2.4 s | 2.4 s |
 
 Traces from the first version of the tool, which stored every value, still open. If either trace is
-one, `diff` uses the *plain aligner*, which takes one step at a time and needs 2 to 4 s for those
+one, `diff` uses the *stepwise aligner*, which takes one step at a time and needs 2 to 4 s for those
 runs.
 
-`why` always uses the plain aligner. As it goes, it keeps a chain for each register and word whose
+`why` always uses the stepwise aligner. As it goes, it keeps a chain for each register and word whose
 last write stands for a pair, with just the links that could be shown. Then it reads the traces
 again for the values and labels of one chain, so it refuses a pipe, or a file that changes
 meanwhile. However long the runs are, it keeps at most one link for each instruction in each of
@@ -223,7 +223,7 @@ just above `test` wouldn't do, since `letters` falls into it.
 
 ## What's proved, and what's tested
 `diff` compares two new traces with the *fast aligner*, which cuts the work into *jobs* for the
-cores to share. `why` uses the plain aligner, and so does `diff` if either trace is an old one.
+cores to share. `why` uses the stepwise aligner, and so does `diff` if either trace is an old one.
 
 The proofs are about a comparison that isn't refused and doesn't crash. They begin once the traces
 have been decoded, and stop at the pairs, stretches and counts that the report is given. That a
@@ -281,7 +281,7 @@ The proofs rest on these. If one failed, the tool would stop with 101 and print 
 - Each part of the alignment starts at the steps where the last one ended, and the last reaches the
   ends of both runs. The prover can't follow jobs from one core to another.
 - A run that's behind the other takes at least one step.
-- The report on an old trace counts as many paired and unique steps as the plain aligner found.
+- The report on an old trace counts as many paired and unique steps as the stepwise aligner found.
 
 A trace is refused unless each frame matches its checksum before its steps are used, and each chunk
 that's read replays to its checkpoint. In an old trace, each frame has to follow its program's
@@ -304,7 +304,7 @@ a word that was never stored, or say that it divided by zero at a `nop`.
   calls.
 - Where and how often either aligner says that the runs part, and which partings `--partings` shows.
 - The instructions at the ends of a stretch that crosses jobs, and that the fast aligner pairs and
-  lists the same steps as the plain one. Its whole report is compared with the plain aligner's on
+  lists the same steps as the stepwise one. Its whole report is compared with the stepwise aligner's on
   generated programs, with chunks and jobs that are small enough to end anywhere, and on traces with
   forged chunks.
 - Which link `why` takes as a cause or as the last, which links it shows and in what order, and

@@ -1,4 +1,4 @@
-// Lines up two runs of one program, in one pass over each.
+// The stepwise aligner, which lines up two runs of one program a step at a time, in one pass.
 //
 // Each run's labels rise, so this is the merge of two sorted lists. If the current steps have the
 // same label, they're paired. Otherwise the other run is already past the lower label, and can
@@ -6,7 +6,7 @@
 import ./flow { Flow }
 import ./label { Label }
 import ./positions { Positions, Turn }
-import ./program { Address }
+import ./program { Address, Instruction }
 import ./run { Step }
 import ./tally { Tally }
 
@@ -29,6 +29,13 @@ pub inline fn Stretch.joined_to(self, earlier: Stretch?) -> Stretch {
   } else {
     self
   }
+}
+
+// Whether it's a branch that sends the runs to different instructions.
+pub inline fn Pair.is_fork(self, code: [Instruction]) -> Bool {
+  :branch(condition, _, _, target) = code[@good.address] else return false
+  target != @good.address + 1
+    and condition.holds(@good.first, @good.second) != condition.holds(@bad.first, @bad.second)
 }
 
 fn Pair.followed_by(self, good: Step, bad: Step) -> Pair {

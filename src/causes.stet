@@ -5,7 +5,6 @@
 // pair.
 import ./align { Event, Pair, Side }
 import ./links { Cell, Id, Link, Links }
-import ./merge { go_apart }
 import ./ops { Code }
 import ./program { Instruction, Operand, register_count }
 import ./run { Ending, Step }
@@ -60,7 +59,7 @@ inline fn Causes.add_pair(edit self, pair: Pair) {
     }
 
     link = @links.add(pair, cause)
-    is_parting = instruction is :halt(_) or go_apart(@code, pair.good, pair.bad)
+    is_parting = instruction is :halt(_) or pair.is_fork(@code.paths.code)
   }
 
   @links.set(:role(:parting), if is_parting { link } else { none })

@@ -37,7 +37,8 @@ SimpleCore is Core {
   }
 }
 
-// Runs a few steps at a time, and compares each pause with the plain machine and the plain labels.
+// Runs a few steps at a time, and compares each pause with the plain machine, and with the label
+// that `Label.move_to` gives.
 fn expect_plain_run(loaded: Program, input: [u8], stride: Size) {
   max_steps = 120
   expected = record(loaded, input, max_steps)
@@ -69,7 +70,11 @@ test "any instructions run as on the plain machine" (stride: u8) {
   expect_plain_run(loaded, any_input(), sim.one_of([1, 1 + Int(stride)]))
 }
 
-test "any jumps give the plain labels" (tangle: Tangle, choices: List<Bool>, stride: u8) {
+test "any jumps give the stepwise aligner's labels" (
+  tangle: Tangle,
+  choices: List<Bool>,
+  stride: u8,
+) {
   expect_plain_run(tangle.assembled(), input_for(choices), 1 + stride % 4)
 }
 

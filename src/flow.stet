@@ -87,7 +87,7 @@ fn give_ranks(order: [u32], edit nodes: [Node]) {
 
 fn Flow.stays_in_pass(self, address: Address) -> Bool {
   if @code[address] is :call(_) | :ret { return false }
-  successors(@code, address).all(next => @move(address, next).is_plain())
+  successors(@code, address).all(next => @move(address, next).keeps_passes())
 }
 
 // A region is an instruction, or a whole loop that's known by its head. Following `leaders` from an
@@ -150,4 +150,4 @@ pub inline fn Flow.move(self, source: Address, to: Address) -> Move {
   Move { to, leaves, is_next_pass: @is_in_loop(source, to) }
 }
 
-pub fn Move.is_plain(self) -> Bool { not @leaves and not @is_next_pass }
+pub fn Move.keeps_passes(self) -> Bool { not @leaves and not @is_next_pass }

@@ -23,7 +23,8 @@ pub fn Label.around(self) -> [Part] { @parts[..max(@parts.size - 1, 0)] }
 pub spec fn Label.is_of(self, address: Address) -> Bool { @parts.last() == Part { address } }
 
 // Makes this the label of the run's next step, and returns how many leading parts were left alone.
-// The work is in proportion to the parts that change, however deep the calls go.
+// The work is in proportion to the parts that change, however deep the calls go. The engine's
+// labels are tested against these, so keep the two apart.
 pub inline fn Label.move_to(edit self, paths: Flow, next: Address) -> Size {
   claim result <= (old @parts).size and result < @parts.size
   claim @parts[..result] == (old @parts)[..result]

@@ -42,7 +42,8 @@ test "a false checkpoint is refused if it's before the last step that's wanted" 
   loaded = assemble("fn main\nagain:\nadd r1, r1, 1\njmp again")
   var chunks = chunks_of(loaded, "", Settings { max_steps: 200, chunk_steps: 9 })
 
-  // Each chunk has 10 steps. This leaves one out, and all the others are as they were.
+  // The first chunk has 18 steps, and the rest 10. This leaves out a later one, and all the others
+  // are as they were.
   index = 1 + Sim.below(17)
   chunks.remove(index)
   file = file_of(loaded, chunks)

@@ -1,4 +1,4 @@
-// Aligns one job's steps, and gives the events that align.stet would, but many steps at a time.
+// The fast aligner. It gives the events that align.stet would for one job, many steps at a time.
 //
 // While the runs are together, the engine runs both at once. While they're apart, it runs the one
 // that's behind until it may have caught up, and only then are the labels compared.
@@ -47,10 +47,10 @@ pub fn Merge.expect_code(self, code: Code, job: Job) {
 const no_limit = Size.largest()  // No chunk has this many steps.
 
 // Whose step comes first, and how far that run can go before it may have caught up.
-data Move { turn: Turn, watch: Watch = Watch.for_moves(0), limit: Size = no_limit }
+data Stride { turn: Turn, watch: Watch = Watch.for_moves(0), limit: Size = no_limit }
 
 // Whether every step that it lets one run take is behind the other's next step.
-spec fn Move.keeps_behind(self, behind: Place, ahead: Place, code: Code) -> Bool {
+spec fn Stride.keeps_behind(self, behind: Place, ahead: Place, code: Code) -> Bool {
   if @limit == 1 {
     return is_behind(behind.label(code), ahead.label(code), code.paths)
   }
@@ -70,18 +70,18 @@ pub fn Merge.new(code: Code, job: Job) -> Merge {
   claim if succeeds { result.is_ready(code, job) }
 
   var merge = Merge { good: Replay(code, job.good), bad: Replay(code, job.bad) }
-  var move = merge.compare(code)
-  behind = move.turn
-  while move.turn == behind {
+  var stride = merge.compare(code)
+  behind = stride.turn
+  while stride.turn == behind {
     if behind is :good and merge.good.left > 0 {
-      _ = merge.good.advance_until(code, job.good, move.limit, move.watch)
+      _ = merge.good.advance_until(code, job.good, stride.limit, stride.watch)
     } else if behind is :bad and merge.bad.left > 0 {
-      _ = merge.bad.advance_until(code, job.bad, move.limit, move.watch)
+      _ = merge.bad.advance_until(code, job.bad, stride.limit, stride.watch)
     } else {
       break
     }
 
-    move = merge.compare(code)
+    stride = merge.compare(code)
   }
 
   merge
@@ -120,14 +120,14 @@ pub fn Merge.next_piece(
       and draft.covers(before, @counts())
       and draft.report.limits == limits
 
-    move = @next_move(code) else {
+    stride = @next_stride(code) else {
       endings = @finish(job)
       break
     }
 
-    match move.turn {
-      :good => catch_up(code, job.good, move, edit @good, @bad, edit draft.closing.good)
-      :bad => catch_up(code, job.bad, move, edit @bad, @good, edit draft.closing.bad)
+    match stride.turn {
+      :good => catch_up(code, job.good, stride, edit @good, @bad, edit draft.closing.good)
+      :bad => catch_up(code, job.bad, stride, edit @bad, @good, edit draft.closing.bad)
       :both => {
         @close_gap(code, words, edit draft)
         @pair_up(code, words, job, edit draft.report)
@@ -141,21 +141,21 @@ pub fn Merge.next_piece(
 inline fn Merge.counts(self) -> Counts { Counts { good: @good.steps, bad: @bad.steps } }
 
 // Returns none if the next step isn't in this job.
-inline fn Merge.next_move(edit self, code: Code) -> Move? {
-  move = if @bad.ending is not none {
-    Move { turn: :good }
+inline fn Merge.next_stride(edit self, code: Code) -> Stride? {
+  stride = if @bad.ending is not none {
+    Stride { turn: :good }
   } else if @good.ending is not none {
-    Move { turn: :bad }
+    Stride { turn: :bad }
   } else {
     @compare(code)
   }
 
-  if move.turn is not :bad and @good.left == 0 { return none }
-  if move.turn is not :good and @bad.left == 0 { return none }
-  move
+  if stride.turn is not :bad and @good.left == 0 { return none }
+  if stride.turn is not :good and @bad.left == 0 { return none }
+  stride
 }
 
-inline fn Merge.compare(edit self, code: Code) -> Move {
+inline fn Merge.compare(edit self, code: Code) -> Stride {
   // It finds the labels equal exactly when they are, though it skips the parts that it has
   // compared.
   claim (result.turn is :both) == @is_together(code)
@@ -175,14 +175,14 @@ inline fn Merge.compare(edit self, code: Code) -> Move {
     and good_label[level] == good
     and bad_label[level] == bad
   if good == bad {
-    if good_around.size == bad_around.size { return Move { turn: :both } }
+    if good_around.size == bad_around.size { return Stride { turn: :both } }
 
     prove label.is_behind_at(good_label, bad_label, level + 1, code.paths)
       or label.is_behind_at(bad_label, good_label, level + 1, code.paths)
 
     // One run is at a call that the other is inside.
     turn: Turn = if good_around.size < bad_around.size { :good } else { :bad }
-    return Move { turn, limit: 1 }
+    return Stride { turn, limit: 1 }
   }
 
   // If they're in different passes of a loop, nothing changes until the next pass or the loop's
@@ -195,27 +195,27 @@ inline fn Merge.compare(edit self, code: Code) -> Move {
     Watch { depth: level, rank: ahead.rank(code.paths) }
   }
 
-  move = Move { turn: if is_good_behind { :good } else { :bad }, watch }
+  stride = Stride { turn: if is_good_behind { :good } else { :bad }, watch }
 
   // A loop's head is in its own loop, so this can't happen to labels that fit the program.
   if watch.depth > (if is_good_behind { good_around.size } else { bad_around.size }) {
-    return Move { ..move, limit: 1 }
+    return Stride { ..stride, limit: 1 }
   }
 
-  move
+  stride
 }
 
 // Adds at least one step to the `open` stretch. Only the claims read `_ahead`.
 inline fn catch_up(
   code: Code,
   portion: Portion,
-  move: Move,
+  stride: Stride,
   edit behind: Replay,
   _ahead: Replay,
   edit open: Stretch?,
 ) {
   proved require behind.left > 0 and behind.is_ready(code, portion) and behind.is_at_rest(code)
-  proved require _ahead.ending is not none or move.keeps_behind(behind.place, _ahead.place, code)
+  proved require _ahead.ending is not none or stride.keeps_behind(behind.place, _ahead.place, code)
   claim if succeeds {
     behind.follows(old behind, code, portion) and behind.is_at_rest(code)
   }
@@ -240,7 +240,7 @@ inline fn catch_up(
 
   proof replay.label_is_right(code, behind, portion)
   (first, first_address) = (behind.steps + 1, behind.place.address(code))
-  progress = behind.advance_until(code, portion, move.limit, move.watch)
+  progress = behind.advance_until(code, portion, stride.limit, stride.watch)
   if progress.steps == 0 { panic("a run that's behind can take a step") }
 
   last_address = code.layout.addresses[progress.last]
@@ -323,7 +323,7 @@ inline fn Merge.pair_up(edit self, code: Code, words: Phrases, job: Job, edit re
   prove report.tally.admits(:paired(pair))  // The proof is much quicker with this.
   report.add(words, :paired(pair), @good.place.around)
   (good_goes_on, bad_goes_on) = (@good.steps_before_last() > 0, @bad.steps_before_last() > 0)
-  if good_goes_on != bad_goes_on or (good_goes_on and go_apart(code, pair.good, pair.bad)) {
+  if good_goes_on != bad_goes_on or (good_goes_on and pair.is_fork(code.paths.code)) {
     report.add(words, :parted(pair), @good.place.around)
   }
 
@@ -348,13 +348,6 @@ inline fn Merge.next_pair(self, code: Code, job: Job) -> Pair {
 
   (good, bad) = (@good.peek(code, job.good), @bad.peek(code, job.bad))
   Pair { good_number: @good.steps + 1, bad_number: @bad.steps + 1, good, bad }
-}
-
-// Whether a pair is followed by two different instructions.
-pub inline fn go_apart(code: Code, good: Step, bad: Step) -> Bool {
-  :branch(condition, _, _, target) = code.paths.code[good.address] else return false
-  target != good.address + 1
-    and condition.holds(good.first, good.second) != condition.holds(bad.first, bad.second)
 }
 
 // A chunk is only checked when a replay reaches its end. One that isn't carried over to the next

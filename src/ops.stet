@@ -99,7 +99,7 @@ fn Layout.of(paths: Flow) -> Layout {
     layout.spans.push(Span { start: u32(start), end: u32(layout.ops.size) })
 
     // This keeps a place for the move's first op, until it's known where that leads.
-    if falls_through(instruction) and not paths.move(address, address + 1).is_plain() {
+    if falls_through(instruction) and not paths.move(address, address + 1).keeps_passes() {
       layout.push(Op { kind: :nop }, address)
     }
   }
@@ -185,7 +185,7 @@ fn Layout.link(edit self, paths: Flow, address: Address) {
   own = Int(@spans[address].end) - 1
   if falls_through(instruction) {
     move = paths.move(address, address + 1)
-    if not move.is_plain() { @ops[own + 1] = @first_op(paths, move, address) }
+    if not move.keeps_passes() { @ops[own + 1] = @first_op(paths, move, address) }
   }
 
   if instruction is :call(to) {
@@ -210,7 +210,7 @@ fn Layout.link(edit self, paths: Flow, address: Address) {
 
 // Returns where to jump to make a move, after pushing any ops that it takes.
 fn Layout.start_of(edit self, paths: Flow, move: Move, source: Address) -> u32 {
-  if move.is_plain() { return @spans[move.to].start }
+  if move.keeps_passes() { return @spans[move.to].start }
   @push(@first_op(paths, move, source), source)
   u32(@ops.size - 1)
 }

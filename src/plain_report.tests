@@ -1,4 +1,5 @@
-// The plain version of what `diff` and `show` print, from whole runs that are in memory.
+// The plain version of what `diff` and `show` print, from whole runs that are in memory. It takes
+// its pairs from the stepwise aligner, which align.tests checks.
 import ./align { Event, Ledger, Pair, Side, Stretch, Totals }
 import ./flow { Flow }
 import ./label { Label }

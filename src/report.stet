@@ -58,7 +58,7 @@ pub inline fn Report.add(edit self, phrases: Phrases, event: Event, around: [Par
 
   // A pair is shown just if its values differ, and it's one of the first that do.
   claim if event is :paired(pair) {
-    Report.put_values.calls.size == Int(pair.good != pair.bad and (old self).wants_values())
+    Phrases.put_pair.calls.size == Int(pair.good != pair.bad and (old self).wants_values())
   }
 
   // Each stretch that's shown gets a passage, and no other does.
@@ -77,7 +77,7 @@ pub inline fn Report.add(edit self, phrases: Phrases, event: Event, around: [Par
       @differing_pairs += 1
       if @differing_pairs <= @limits.values {
         @text.extend("Values differ at")
-        @put_values(phrases, pair, around)
+        phrases.put_pair(edit @text, pair, around)
       }
     }
     :parted(pair) => {
@@ -163,17 +163,13 @@ inline fn Report.put_number(edit self, before: Str, number: Int) {
   put_decimal(edit @text, number)
 }
 
-fn Report.put_values(edit self, phrases: Phrases, pair: Pair, around: [Part]) {
-  phrases.put_pair(edit @text, pair, around)
-}
-
 fn Report.put_parting(edit self, phrases: Phrases, pair: Pair, around: [Part]) {
   was_just_shown = pair.good != pair.bad and @differing_pairs <= @limits.values
   if was_just_shown {
     @text.extend("The runs part after that step.\n\n")
   } else {
     @text.extend("The runs part after")
-    @put_values(phrases, pair, around)
+    phrases.put_pair(edit @text, pair, around)
   }
 }
 

@@ -131,7 +131,8 @@ fn marks_of(main: [Statement], helper: [Statement], choices: [Bool]) -> List<Tex
   interpreter.marks
 }
 
-// Returns the names of the marks that `diff` paired. The plain aligner has to pair the same steps.
+// Returns the names of the marks that `diff` paired. The stepwise aligner has to pair the same
+// steps.
 fn paired_marks(
   main: [Statement],
   helper: [Statement],

@@ -45,7 +45,8 @@ pub fn Namer.new(loaded: Program, paths: Flow, depth: Size) -> Namer {
   Namer { loaded, paths, arms: Arms.of(loaded, paths), depth }
 }
 
-// Returns a text such as "main > rows pass 2 > line 9 not taken > parse from line 10".
+// Returns a text such as "main > rows pass 2 > line 9 not taken > parse from line 10". The quicker
+// `Phrases.put_context` is tested against this, so keep the two apart.
 pub fn Namer.context_text(self, position: Label) -> Text {
   var inner = position.parts.last() else panic("a step's label ends with its instruction")
   var names = @arm_names(inner, @depth + 1)  // From the inside out.

@@ -1,4 +1,4 @@
-"""Writes a run in the first version's format, so that `diff` gives it to the plain aligner.
+"""Writes a run in the first version's format, so that `diff` uses the stepwise aligner.
 
     tracealign show TRACE | python3 old_format.py PROGRAM > OLD_TRACE
 
