@@ -24,7 +24,7 @@ pub fn record<E>(
   var place = Place.start(code), steps = 0
 
   // A chunk is held back until it's known whether another step follows it.
-  var held: Chunk? = none
+  var held: Unfinished? = none
   proof engine.get_ready(code, place, core)
   loop {
     // So the engine's claims hold for every chunk.
@@ -45,8 +45,8 @@ pub fn record<E>(
     if not core.printed.is_empty() { print(core.printed) }
 
     if progress.steps > 0 or held is none {
-      if take held is some(earlier) { on_chunk(Chunk { ..earlier, finish: :checkpoint(start) }) }
-      held = core.chunk(progress.steps)
+      if take held is some(earlier) { on_chunk(earlier.finished(:checkpoint(start))) }
+      held = core.unfinished(progress.steps)
     }
 
     var ending = place.ending(code, core, progress.halt)
@@ -55,11 +55,7 @@ pub fn record<E>(
     }
 
     if ending is some(found) and held is some(last) {
-      on_chunk(Chunk {
-        ..last,
-        finish: if found is :stopped(stop, _) { :stop(stop) } else { :exit },
-      })
-
+      on_chunk(last.finished(if found is :stopped(stop, _) { :stop(stop) } else { :exit }))
       return Outcome { steps, ending: found }
     }
   }
@@ -116,8 +112,15 @@ fn Recorder.run_chunk(
   Progress { ..rest, steps: start.steps + rest.steps }
 }
 
-fn Recorder.chunk(self, steps: Size) -> Chunk {
-  Chunk { steps, input: @input[@first_byte..@next_byte], loads: @loads, finish: :exit }
+// A chunk's steps, before it's known how it finishes.
+data Unfinished { steps: Size, input: List<u8>, loads: List<u8> }
+
+fn Recorder.unfinished(self, steps: Size) -> Unfinished {
+  Unfinished { steps, input: @input[@first_byte..@next_byte], loads: @loads }
+}
+
+fn Unfinished.finished(take self, take finish: Finish) -> Chunk {
+  Chunk { steps: @steps, input: take @input, loads: take @loads, finish }
 }
 
 Recorder is Core {
