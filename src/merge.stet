@@ -195,14 +195,7 @@ inline fn Merge.compare(edit self, code: Code) -> Stride {
     Watch { depth: level, rank: ahead.rank(code.paths) }
   }
 
-  stride = Stride { turn: if is_good_behind { :good } else { :bad }, watch }
-
-  // A loop's head is in its own loop, so this can't happen to labels that fit the program.
-  if watch.depth > (if is_good_behind { good_around.size } else { bad_around.size }) {
-    return Stride { ..stride, limit: 1 }
-  }
-
-  stride
+  Stride { turn: if is_good_behind { :good } else { :bad }, watch }
 }
 
 // Adds at least one step to the `open` stretch. Only the claims read `_ahead`.
