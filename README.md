@@ -1,17 +1,21 @@
 # tracealign
 
-Lines up a good run of a program with a bad one, and shows where they part, where they rejoin, and
-the first values that differ. It also leads from the input to what went wrong. The programs are for
-a small invented machine, described below.
+One input works and a nearly identical one fails, but their runs take millions of instructions.
+`tracealign` lines up the good run with the bad one, and shows where they part, where they rejoin,
+and the first values that differ. It can also lead from the input to what went wrong. It works on
+programs for [a small invented machine](#the-machine).
+
+## A first comparison
+[examples/scores.asm](examples/scores.asm) counts exam scores, and has a bug. It works on
+`72 10 95`, and fails on `72 100 95`. These commands build the tool, save a *trace* of each run, and
+compare the two:
 
     stet build -o tracealign
     ./tracealign record examples/scores.asm -i examples/good.txt -o good.trace
     ./tracealign record examples/scores.asm -i examples/bad.txt -o bad.trace
     ./tracealign diff good.trace bad.trace
-    ./tracealign why good.trace bad.trace
-    ./tracealign show bad.trace --from 36 --to 45
 
-The inputs are `72 10 95` and `72 100 95`. Here is part of [the report](examples/report.txt):
+Here is part of [the report](examples/report.txt):
 
     Values differ at good step 38, bad step 38
       in    main > scores pass 2 > read_number from line 6 > line 26 not taken > digits pass 2
@@ -29,6 +33,93 @@ The inputs are `72 10 95` and `72 100 95`. Here is part of [the report](examples
       in    main > scores pass 2 > read_number from line 6
       at    line 35: ret
 
+A *step* is one instruction that a run carried out. Its *label*, which is the line that starts
+`in main`, names the calls, branches and loop passes that enclose it. Two steps, one from each run,
+make a *pair* if they're the same instruction in the same calls and loop passes. Any other step is
+*unique*, and unique steps in a row make a *stretch*. Here the bad run went round `digits` once
+more, for the third digit of 100, and then the runs rejoined.
+
+The first of these commands explains the failure, and the second lists the steps around the parting:
+
+    ./tracealign why good.trace bad.trace
+    ./tracealign show bad.trace --from 36 --to 45
+
+## The machine
+The machine has 16 registers, `r0` to `r15`, and 2^20 words of memory. They hold signed 64-bit
+numbers, start at 0, and are shared by all functions. Calls may go 2^20 deep. A run starts at
+`fn main`. Dividing by zero, an address outside memory or a call that's too deep stops the run, and
+its trace is still saved.
+
+A line has `fn NAME`, `TARGET:` or one instruction, and `;` starts a comment. A *target* names a
+place to jump to, and belongs to its function. (A message about a mistake in a program calls it a
+label.) A function has to end with `ret`, `halt` or `jmp`. Below, `a` and `b` are registers or
+numbers.
+
+| Instruction | Meaning |
+|-|-|
+| `set r, a` | r = a |
+| `add r, a, b`, and `sub mul div rem band bor bxor shl shr` | Arithmetic wraps, `div` rounds toward 0, and `shr` keeps the sign. A shift uses the low six bits of b |
+| `load r, a` and `store a, b` | Read and write the word at address a |
+| `in r` and `out a` | Read a byte, or -1 at the end of the input. Print a number on a line |
+| `jmp TARGET`, `beq a, b, TARGET`, and `bne blt ble bgt bge` | Jump, or jump if the comparison holds |
+| `call NAME`, `ret`, `halt a`, `nop` | `halt` exits with a, and main's `ret` with 0 |
+
+### Loops
+The tool finds a program's loops from its jumps, and jumps back to one target are one loop, as with
+`continue`. Code that can't get back to a loop's start is outside the loop, and that includes the
+lines just before a `break`. So they're paired even if the two runs broke out in different passes,
+and their label doesn't say which pass that was.
+
+### Nested loops that start together
+Loops that are entered at one instruction are one loop, so an extra pass of the inner one misaligns
+the rest of the outer one. This program goes round `letters` inside `words`, and enters both at
+`test`:
+
+    fn main  ; The loops start together.
+      jmp test
+    words:
+      out r2
+      jmp test
+    letters:
+      add r2, r2, 1
+    test:
+      in r1
+      bgt r1, 32, letters
+      bge r1, 0, words
+      ret
+
+There's no warning. In a report, the labels name one loop where you wrote two, as in
+`main > test pass 3`, and its count goes up with the passes of both. The runs part again and again
+after one extra pass, and the outer loop's own steps are listed as unique. On `a b c d` and
+`aa b c d`, these part 7 times, and no `out` is paired.
+
+To keep two loops apart, start the outer one with a jump of its own. That works wherever either loop
+has its test:
+1. Just above the inner loop's topmost line, put a new target, and then a `jmp` to the target where
+   the inner loop is entered.
+2. Send every jump that enters the outer loop, or starts another pass of it, to the new target.
+   Leave the jumps that repeat the inner loop as they are.
+
+Here the new target is `outer`, and the runs part once, for the extra letter:
+
+    fn main  ; The loops are kept apart.
+      jmp outer
+    words:
+      out r2
+    outer:
+      jmp test
+    letters:
+      add r2, r2, 1
+    test:
+      in r1
+      bgt r1, 32, letters
+      bge r1, 0, words
+      ret
+
+If more loops start together, do that for each but the innermost, from the inside out. A second
+target just above `test` wouldn't do, since `letters` falls into it.
+
+## The commands
 | Command | What it does | Options |
 |-|-|-|
 | `record PROGRAM -o TRACE` | Runs a program, and saves its trace | `-i FILE` is its input, or `-` for standard input. `--max-steps N` stops a run that may never end |
@@ -41,16 +132,18 @@ The inputs are `72 10 95` and `72 100 95`. Here is part of [the report](examples
 explain. Each command exits with 2 for a bad file or option, and with 101 if its output couldn't be
 written.
 
+### Recording a run
 If `record` is cut off, as by Ctrl-C or a closed output pipe, it saves no trace. It empties any
 earlier file of that name as its run begins, so the other commands then refuse the name with 2. A
 `record` that's refused before its run leaves the file alone. One that's cut off may leave a hidden
 `.NAME.*.saving~` file, until the next `record` to that name. To keep the start of a run, use
 `--max-steps`. `record` refuses to save the trace over the program or the input.
 
-## Listing a stretch's steps
+### Listing a stretch's steps
 With `diff --expand`, each stretch that the report shows has all of its steps under its heading, in
 place of its `from` and `to` lines, or its `at` line. A step's line is two spaces, and then what
-`show` prints for it with the same `--depth`, tabs included. With `--depth 1`, the stretch above is:
+`show` prints for it with the same `--depth`, tabs included. With `--depth 1`, the first example's
+stretch is:
 
     Only in the bad run: steps 39 to 43 (5 steps)
       39	... > digits pass 3	line 29: mul r1, r1, 10	r1 = 100
@@ -63,7 +156,7 @@ The rest of the report is the same, and `--partings` still picks the stretches. 
 however long it is, even if it goes on to the end of its run. Each trace is read twice, so
 `--expand` refuses a file that changes meanwhile, or a pipe, even if it has no stretch to show.
 
-## Explaining a failure
+### Explaining a failure
 `why` prints one chain of causes. Each link is a pair of steps whose values differ. In
 [the example's chain](examples/why.txt), the fourth link is the bug:
 
@@ -95,23 +188,11 @@ Loops make long chains, so a link is left out if an earlier one has its instruct
 last. It keeps its number. The report ends with how each run ended, the chain's length, and the byte
 of each input that link 1 read, counting from 1.
 
-## How it works
-Each step is labeled with the calls, branches and loop passes that enclose it, which is called
-execution indexing. The loops and branches are found from the control-flow graph, which also gives
-an order on labels that every run follows. So aligning two runs is merging two sorted lists: equal
-labels are paired, and the rest are unique. A loop's pass count leaves the label when the loop ends.
+`why` reads each trace twice, so it refuses a pipe, or a file that changes meanwhile.
 
-A state machine's loops nest thousands deep, and one jump can enter most of them. So a run only
-keeps track of the loops that are past their first pass. The others follow from its instruction, and
-are put back when a label is printed or saved.
-
-A trace doesn't store each step's values. It's cut into chunks of about 10,000 steps, and each has
-the input bytes and memory words that it took, and a checkpoint of the registers and the label at
-its end. Replaying a chunk gives all the rest, so `diff` and `show` share the chunks among the
-cores. They read each trace once, so it may be a pipe. `STET_CORES=1` keeps the tool to one core.
-
-For `--expand`, a second reader follows the aligner through each trace. It replays only the chunks
-that have a stretch to show, and prints each step as it comes to it, on one core.
+## Speed and memory
+`diff` and `show` use all the cores, unless `STET_CORES=1` keeps the tool to one. Without `--expand`
+they read each trace once, so it may be a pipe.
 
 `slow/time.sh ./tracealign` times runs of examples/lines.asm, which take 104 million steps and make
 traces of 7 MB. On a machine with four cores:
@@ -128,7 +209,7 @@ traces of 7 MB. On a machine with four cores:
 Runs of a billion steps took about the same memory. Comparing calls a million deep took 52 MB.
 
 Opening a program takes time about in proportion to its length, wherever its jumps go. These state
-machines have a label for each state:
+machines have a target for each state:
 
 | | `record` | `diff` | `why` |
 |-|-|-|-|
@@ -138,93 +219,62 @@ machines have a label for each state:
 | 85 steps of a matcher for 50,000 keywords, in 1.3 million lines | 0.8 s | 2.4 s | 2.4 s |
 
 Traces from the first version of the tool, which stored every value, still open. If either trace is
-one, `diff` uses the *stepwise aligner*, which takes one step at a time and needs 2 to 4 s for those
-runs.
+such an *old* one, `diff` needs 2 to 4 s for the runs of examples/lines.asm.
 
-`why` always uses the stepwise aligner. As it goes, it keeps a chain for each register and word whose
-last write stands for a pair, with just the links that could be shown. Then it reads the traces
-again for the values and labels of one chain, so it refuses a pipe, or a file that changes
-meanwhile. However long the runs are, it keeps at most one link for each instruction in each of
-those chains, and their last links. But that can be a lot: a link takes about 60 bytes, and separate
-chains through six instructions in all 2^20 words took 480 MB, and 14 s for 100 million steps.
+However long the runs are, `why` keeps just one chain for each register and word. A chain has at
+most one link for each instruction, and its last link. But that can be a lot: a link takes about 60
+bytes, and separate chains through six instructions in all 2^20 words took 480 MB, and 14 s for 100
+million steps. Chains through 51 instructions in each word took 2.4 GB.
 
-## The machine
-It has 16 registers, `r0` to `r15`, and 2^20 words of memory. They hold signed 64-bit numbers, start
-at 0, and are shared by all functions. Calls may go 2^20 deep. A run starts at `fn main`.
+## What's proved, in short
+For a comparison that isn't refused and doesn't crash, the compiler has proved that:
+- Every step of each run is in just one pair or one stretch, and the summary counts just those.
+  Where the work is shared among cores, that its parts fit together is checked on every run.
+- The two steps of a pair are the same instruction.
+- Within each part of a `diff` of two new traces, the two steps of a pair have the same label, as
+  the tool works labels out. The values that are shown are those of a simple model of the machine,
+  and the count of pairs whose values differ is exact.
 
-A line has `fn NAME`, `LABEL:` or one instruction, and `;` starts a comment. A label belongs to its
-function, which has to end with `ret`, `halt` or `jmp`. Below, `a` and `b` are registers or numbers.
+That the labels themselves are right is only tested, and so is the rule that an extra loop pass
+never misaligns what follows the loop. Reading and writing traces, the causes that `why` finds, the
+wording of reports, speed and memory are only tested too. Most of those tests compare the tool with
+a slow, plain version on generated programs. [The last section](#the-proofs-and-tests-in-full) has
+the details.
 
-| Instruction | Meaning |
-|-|-|
-| `set r, a` | r = a |
-| `add r, a, b`, and `sub mul div rem band bor bxor shl shr` | Arithmetic wraps, `div` rounds toward 0, and `shr` keeps the sign. A shift uses the low six bits of b |
-| `load r, a` and `store a, b` | Read and write the word at address a |
-| `in r` and `out a` | Read a byte, or -1 at the end of the input. Print a number on a line |
-| `jmp LABEL`, `beq a, b, LABEL`, and `bne blt ble bgt bge` | Jump, or jump if the comparison holds |
-| `call NAME`, `ret`, `halt a`, `nop` | `halt` exits with a, and main's `ret` with 0 |
+`stet prove --thorough` checks the proofs, and `stet test --thorough --scripts` runs the tests. The
+scripts need Python 3, and test/memory.sh is skipped without GNU time.
 
-Jumps back to one place are one loop, as with `continue`. Code that can't get back to a loop's start
-is outside the loop, and that includes the lines just before a `break`. So they're paired even if
-the two runs broke out in different passes, and their label doesn't say which pass that was.
+## How it works
+Labeling each step with what encloses it is called execution indexing. The loops and branches are
+found from the control-flow graph, which also gives an order on labels that every run follows. So
+aligning two runs is merging two sorted lists: equal labels are paired, and the rest are unique. A
+loop's pass count leaves the label when the loop ends.
 
-Dividing by zero, an address outside memory or a call that's too deep stops the run. Its trace is
-still saved. src/frames.stet, src/new_trace.stet, src/chunk.stet and src/checkpoint.stet describe the
-file.
+A state machine's loops nest thousands deep, and one jump can enter most of them. So a run only
+keeps track of the loops that are past their first pass. The others follow from its instruction, and
+are put back when a label is printed or saved.
 
-### Nested loops that start together
-Loops that are entered at one instruction are one loop, so an extra pass of the inner one misaligns
-the rest of the outer one. This program goes round `letters` inside `words`, and enters both at
-`test`:
+A trace doesn't store each step's values. It's cut into *chunks* of about 10,000 steps, and each has
+the input bytes and memory words that it took, and a *checkpoint* of the registers and the label at
+its end. Replaying a chunk gives all the rest. src/frames.stet, src/new_trace.stet, src/chunk.stet
+and src/checkpoint.stet describe the file, and src/old_trace.stet the old format.
 
-    fn main  ; The loops start together.
-      jmp test
-    words:
-      out r2
-      jmp test
-    letters:
-      add r2, r2, 1
-    test:
-      in r1
-      bgt r1, 32, letters
-      bge r1, 0, words
-      ret
+There are two aligners. `diff` compares two new traces with the *fast aligner*, in src/merge.stet,
+whose work is cut into *jobs* for the cores to share. The *stepwise aligner*, in src/align.stet,
+takes one step at a time. `why` always uses that, and so does `diff` if either trace is an old one.
 
-There's no warning. In a report, the labels name one loop where you wrote two, as in
-`main > test pass 3`, and its count goes up with the passes of both. The runs part again and again
-after one extra pass, and the outer loop's own steps are listed as unique. On `a b c d` and
-`aa b c d`, these part 7 times, and no `out` is paired.
+For `--expand`, a second reader follows the aligner through each trace. It replays only the chunks
+that have a stretch to show, and prints each step as it comes to it, on one core.
 
-To keep two loops apart, start the outer one with a jump of its own. That works wherever either loop
-has its test:
-1. Just above the inner loop's topmost line, put a new label, and then a `jmp` to the label where
-   the inner loop is entered.
-2. Send every jump that enters the outer loop, or starts another pass of it, to the new label. Leave
-   the jumps that repeat the inner loop as they are.
+As `why` goes, it keeps a chain for each register and word whose last write stands for a pair, with
+just the links that could be shown. Then it reads the traces again for the values and labels of one
+chain.
 
-Here the new label is `outer`, and the runs part once, for the extra letter:
+A module's tests are beside it, and src/commands/ tests the whole commands. The src/plain*.tests
+files are the slow, *plain* versions that the tests compare with, and the scripts in test/ try the
+built tool. [NOTES.md](NOTES.md) has the rules that a change has to keep.
 
-    fn main  ; The loops are kept apart.
-      jmp outer
-    words:
-      out r2
-    outer:
-      jmp test
-    letters:
-      add r2, r2, 1
-    test:
-      in r1
-      bgt r1, 32, letters
-      bge r1, 0, words
-      ret
-
-If more loops start together, do that for each but the innermost, from the inside out. A second label
-just above `test` wouldn't do, since `letters` falls into it.
-
-## What's proved, and what's tested
-`diff` compares two new traces with the *fast aligner*, which cuts the work into *jobs* for the
-cores to share. `why` uses the stepwise aligner, and so does `diff` if either trace is an old one.
-
+## The proofs and tests in full
 The proofs are about a comparison that isn't refused and doesn't crash. They begin once the traces
 have been decoded, and stop at the pairs, stretches and counts that the report is given. That a
 sound trace is accepted and read rightly, and putting the results into words, are only tested.
@@ -262,9 +312,9 @@ lists and a new trace that's compared with an old one, these are only tested:
 The arithmetic never crashes the tool, and fails only for a division by zero.
 
 Of `--expand`:
-- Each stretch that's shown is queued for listing once, and no other is.
+- Each stretch that's shown is noted for listing once, and no other is.
 - Listing a range of steps makes as many lines as the range has steps, each with a number inside it.
-  That all of a queued stretch is listed, from the right run and under its heading, is only tested,
+  That all of a noted stretch is listed, from the right run and under its heading, is only tested,
   as is what the lines say.
 
 Of `why`, where finding the causes is only tested:
@@ -291,8 +341,7 @@ a word that was never stored, or say that it divided by zero at a `nop`.
 
 ### Only tested
 - That the labels are right, and rise, and that their first passes are put back rightly. What both
-  aligners pair is compared with a slow, obvious version, on generated programs whose jumps go
-  anywhere.
+  aligners pair is compared with a plain version, on generated programs whose jumps go anywhere.
 - That an extra loop pass never misaligns what follows. Both aligners are compared with an
   interpreter of generated structured programs, with nested loops, breaks, early returns and
   recursion. Loops that start together are kept apart there as advised above, with each one's test
@@ -304,11 +353,11 @@ a word that was never stored, or say that it divided by zero at a `nop`.
   calls.
 - Where and how often either aligner says that the runs part, and which partings `--partings` shows.
 - The instructions at the ends of a stretch that crosses jobs, and that the fast aligner pairs and
-  lists the same steps as the stepwise one. Its whole report is compared with the stepwise aligner's on
-  generated programs, with chunks and jobs that are small enough to end anywhere, and on traces with
-  forged chunks.
+  lists the same steps as the stepwise one. Its whole report is compared with the stepwise aligner's
+  on generated programs, with chunks and jobs that are small enough to end anywhere, and on traces
+  with forged chunks.
 - Which link `why` takes as a cause or as the last, which links it shows and in what order, and
-  their values, labels and bytes. Its whole report is compared with a slow version that searches
+  their values, labels and bytes. Its whole report is compared with a plain version that searches
   backward through both runs, on generated programs in both formats. It's also tested to refuse the
   forged traces that `diff` does.
 - That `--expand` puts just a stretch's steps under its heading, as `show` gives them, and changes
@@ -331,5 +380,3 @@ a word that was never stored, or say that it divided by zero at a `nop`.
   kill, a power cut and a failing disk at each file operation, and test/record.sh tries real
   signals, pipes, links and permissions.
 - The exit codes, the assembler, both trace formats, `show`, and the wording of the report.
-
-The scripts need Python 3, and test/memory.sh is skipped without GNU time.

@@ -4,10 +4,37 @@ import ../main { diff_of, with_tool }
 
 const readme: Str = embed "../../README.md"
 
+// What follows `./tracealign` in each command that README.md shows.
+fn readme_commands() -> List<Text> {
+  readme.lines()
+    .filter_map(line => (try line.strip_prefix("    ./tracealign ")).replace("examples/", ""))
+}
+
+// The blocks that quote a report, without their indent.
+fn readme_quotations() -> List<Text> {
+  readme.split_text("\n\n")
+    .filter(block => block.starts_with("    ") and block.contains(" step"))
+    .map(block => block.lines().map(line => line.trim_prefix("    ")).join("\n"))
+}
+
 // The body of the program whose `fn main` has this comment.
 fn readme_body(comment: Str) -> Text {
   rest = readme.cut_text("    fn main  ; {comment}\n").1 else panic("README.md has no such program")
   rest.cut_text("\n\n").0
+}
+
+test "the first example runs as shown, and prints what README.md quotes" with scenarios {
+  with_tool(() => {
+    commands = readme_commands() + ["diff good.trace bad.trace --expand --depth 1"]
+    results = commands.map(command => run_command(command))
+    expect results.map(result => Int(result.exit_code)) == [0, 0, 1, 0, 0, 1]
+
+    quotations = readme_quotations()
+    expect quotations.size == 6
+    for quotation in quotations {
+      expect results.any(result => result.stdout.contains(quotation + "\n"))
+    }
+  })
 }
 
 test "nested loops that are written as README.md advises part once for an extra pass"
@@ -44,14 +71,14 @@ test "nested loops that are written as README.md advises part once for an extra 
   })
 }
 
-test "loops that are entered at one instruction are one loop, even under two labels"
+test "loops that are entered at one instruction are one loop, even under two targets"
     with scenarios {
   with_tool(() => {
-    two_labels = "jmp outer / words: / out r2 / jmp outer / letters: / add r2, r2, 1 / outer:"
+    two_targets = "jmp outer / words: / out r2 / jmp outer / letters: / add r2, r2, 1 / outer:"
       + " / test: / in r1 / bgt r1, 32, letters / bge r1, 0, words / ret"
     together = readme_body("The loops start together.")
-    (body, label) = each((together, "test"), (two_labels, "outer"))
+    (body, target) = each((together, "test"), (two_targets, "outer"))
     report = diff_of(body, "a b c d", "aa b c d").stdout
-    expect report.contains("They part 7 times,") and report.contains("main > {label} pass 3\n")
+    expect report.contains("They part 7 times,") and report.contains("main > {target} pass 3\n")
   })
 }
