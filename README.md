@@ -201,7 +201,7 @@ traces of 7 MB. On a machine with four cores:
 |-|-|-|-|
 | `record` | 0.19 s | 0.20 s | 3 MB |
 | `diff`, with one number changed | 0.05 s | 0.18 s | 4 MB |
-| `diff`, with an extra line, and a report of over 500 MB | 0.18 s | 0.63 s | 8 MB |
+| `diff`, with an extra line, and a report of over 500 MB | 0.18 s | 0.63 s | 9 MB |
 | `diff --expand`, with an extra line, and a report of 5 GB | 7 s | 9 s | 16 MB |
 | `why`, with an extra line | 6 s | 6 s | 4 MB |
 | `show`, 50 steps near the end | 0.05 s | 0.17 s | 4 MB |
